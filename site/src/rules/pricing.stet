@@ -17,6 +17,7 @@ pub spec fn Portion.twice_middle(self) -> Int { @amount * (@rate.low + @rate.hig
 // priced: 100 km less and then 30 km more is as uncertain as 70 km, and not as 130.
 pub fn price(portions: [Portion]) -> Range {
   claim result.low <= result.high
+  claim if portions.all(portion => portion.amount >= 0) { result.low >= 0 }
   claim result.twice_middle() == portions.sum(portion => portion.twice_middle())
 
   first = portions.first() else return Range {}

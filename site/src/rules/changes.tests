@@ -1,0 +1,53 @@
+import ./range { parts_per_kg }
+
+const petrol = Rate { factor_id: "petrol", low: 200, high: 300 }
+const electric = Rate { factor_id: "electric", low: 40, high: 60 }
+const truck = Rate { factor_id: "truck", low: 400, high: 600 }
+
+// 10,000 km, which is 2,000 to 3,000 kg.
+const driving = Activity {
+  rate: petrol,
+  quantity: 10_000_000,
+  steps: [
+    Step { coupon_id: "half", percent: 50 },
+    Step { coupon_id: "most", percent: 60 },
+    Step {
+      coupon_id: "electric",
+      percent: 100,
+      instead: Replacement { rate: electric, hundredths: 100 },
+    },
+    Step {
+      coupon_id: "truck",
+      percent: 100,
+      instead: Replacement { rate: truck, hundredths: 100 },
+    },
+  ],
+}
+
+fn kg(low: Int, high: Int) -> Range { Range { low: low * parts_per_kg, high: high * parts_per_kg } }
+
+expect footprint([], ["half"]) == kg(0, 0)
+expect footprint([driving], []) == kg(2000, 3000)
+
+test "50% off and 60% off is 80% off, and not 110%" {
+  expect footprint([driving], ["half", "most"]) == kg(400, 600)
+  expect added_by([driving], ["half", "most"], "half") == kg(400, 600)
+  expect added_by([driving], ["half", "most"], "most") == kg(600, 900)
+  expect credits([driving], ["half", "most"]).overlap() == 750 * parts_per_kg
+}
+
+test "driving less adds little once the car is electric" {
+  expect added_by([driving], [], "half") == kg(1000, 1500)
+  expect added_by([driving], ["electric"], "half") == kg(200, 300)
+  expect added_by([driving], ["half"], "electric") == kg(700, 1300)
+  expect saving([driving], [], ["half", "electric"]) == kg(1700, 2800)
+}
+
+test "a swap to something dirtier is a negative saving" {
+  expect added_by([driving], [], "truck") == kg(-4000, -1000)
+  expect added_by([driving], ["truck"], "half") == kg(2000, 3000)
+}
+
+test "a second swap of everything finds nothing left" {
+  expect added_by([driving], ["electric"], "truck") == kg(0, 0)
+}

@@ -1,0 +1,110 @@
+// Why no saving is claimed twice: each coupon takes a share of an activity that no other coupon
+// has, and what it adds is at most what it saves on that share.
+part of changes
+
+// Twice the middle of what the coupons in `owners` save on their own shares.
+spec fn saved_by(owners: [Text], rate: Rate, left: Int, steps: [Step], made: [Text]) -> Int {
+  claim if owners.is_empty() { result == 0 }
+
+  step = steps.first() else return 0
+  if not made.has(step.coupon_id) { return saved_by(owners, rate, left, steps[1..], made) }
+
+  share = left * step.percent / 100
+  own = if owners.has(step.coupon_id) { share * step.gain(rate) } else { 0 }
+  own + saved_by(owners, rate, left - share, steps[1..], made)
+}
+
+spec fn all_saved_by(owners: [Text], activities: [Activity], made: [Text]) -> Int {
+  activities.sum(it => saved_by(owners, it.rate, it.quantity, it.steps, made))
+}
+
+spec fn unchanged(activities: [Activity]) -> Int {
+  activities.sum(it => it.quantity * 100 * (it.rate.low + it.rate.high))
+}
+
+spec fn lost_without(id: Text, activities: [Activity], made: [Text]) -> Int {
+  others = without(made, id)
+  all_saved_by(made, activities, made) - all_saved_by(others, activities, others)
+}
+
+// With more to start from, a step takes no less and leaves no less, even though it rounds.
+proof fn shares_grow(left: Int, more: Int, percent: Percent) {
+  require 0 <= left <= more
+  claim 0 <= left * percent / 100 <= more * percent / 100
+  claim 0 <= left - left * percent / 100 <= more - more * percent / 100
+}
+
+// If one coupon is dropped, the others' shares can only grow. So no more is lost than its own.
+proof fn drop_loses_own_share(
+  id: Text,
+  rate: Rate,
+  left: Int,
+  more: Int,
+  steps: [Step],
+  made: [Text],
+  others: [Text],
+) {
+  require 0 <= left <= more and none_is_dirtier(rate, steps, made)
+  require every other: Text { others.has(other) == (made.has(other) and other != id) }
+  claim saved_by(made, rate, left, steps, made) - saved_by(others, rate, more, steps, others)
+    <= saved_by([id], rate, left, steps, made)
+
+  step = steps.first() else return
+  (share, larger_share) = (left * step.percent / 100, more * step.percent / 100)
+  shares_grow(left, more, step.percent)
+  if not made.has(step.coupon_id) {
+    drop_loses_own_share(id, rate, left, more, steps[1..], made, others)
+  } else if step.coupon_id == id {
+    drop_loses_own_share(id, rate, left - share, more, steps[1..], made, others)
+  } else {
+    mul_monotonic(share, larger_share, step.gain(rate))
+    drop_loses_own_share(id, rate, left - share, more - larger_share, steps[1..], made, others)
+  }
+}
+
+proof fn claim_fits_its_share(activities: [Activity], made: [Text], id: Text) {
+  require made.has(id)
+  require every activity in activities { none_is_dirtier(activity.rate, activity.steps, made) }
+  claim lost_without(id, activities, made) <= all_saved_by([id], activities, made)
+
+  others = without(made, id)
+  prove every it in activities {
+    saved_by(made, it.rate, it.quantity, it.steps, made)
+        - saved_by(others, it.rate, it.quantity, it.steps, others)
+      <= saved_by([id], it.rate, it.quantity, it.steps, made)
+  } by {
+    drop_loses_own_share(id, it.rate, it.quantity, it.quantity, it.steps, made, others)
+  }
+}
+
+proof fn shares_are_separate(owners: [Text], rate: Rate, left: Int, steps: [Step], made: [Text]) {
+  require owners.size > 0 and not owners[1..].has(owners[0])
+  claim saved_by(owners, rate, left, steps, made)
+    == saved_by([owners[0]], rate, left, steps, made)
+      + saved_by(owners[1..], rate, left, steps, made)
+
+  step = steps.first() else return
+  shares_are_separate(owners, rate, left, steps[1..], made)
+  shares_are_separate(owners, rate, left - left * step.percent / 100, steps[1..], made)
+}
+
+proof fn claims_fit_their_shares(activities: [Activity], made: [Text], owners: [Text]) {
+  spec is_fair = are_distinct(owners)
+    and owners.all(id => made.has(id))
+    and activities.all(it => none_is_dirtier(it.rate, it.steps, made))
+  claim if is_fair {
+    owners.sum(id => lost_without(id, activities, made)) <= all_saved_by(owners, activities, made)
+  }
+
+  if not is_fair { return }
+  first = owners.first() else return
+  claim_fits_its_share(activities, made, first)
+  claims_fit_their_shares(activities, made, owners[1..])
+  prove every it in activities {
+    saved_by(owners, it.rate, it.quantity, it.steps, made)
+      == saved_by([first], it.rate, it.quantity, it.steps, made)
+        + saved_by(owners[1..], it.rate, it.quantity, it.steps, made)
+  } by {
+    shares_are_separate(owners, it.rate, it.quantity, it.steps, made)
+  }
+}
