@@ -3,25 +3,25 @@
 // Each coupon takes its share of what the ones before it have left of an activity, so a kilometre
 // or a meal goes to one coupon at most. Savings are never added to each other. Each one is the
 // difference between two whole years.
+import ./household { CouponId, Percent }
 import ./pricing { Portion, Rate, price }
 import ./range { Range, Weight }
 
 part proofs/changes
 
-pub type Percent = Int where 1 <= it <= 100
 pub type Thousandths = Int where it >= 0
 
 // What a swap uses instead: `hundredths` of a unit for each unit that's given up.
 pub data Replacement { rate: Rate, hundredths: Int } where hundredths >= 0
 
 // What one coupon does to one activity. With nothing `instead`, its share simply isn't used.
-pub data Step { coupon_id: Text, percent: Percent, instead: Replacement? = none }
+pub data Step { coupon_id: CouponId, percent: Percent, instead: Replacement? = none }
 
 // A year of one line, with every coupon that could change it, in the order that they'd be applied.
 pub data Activity { rate: Rate, quantity: Thousandths, steps: List<Step> = [] }
 
 // The year's total, once the coupons whose ids are in `made` have been made.
-pub fn footprint(activities: [Activity], made: [Text]) -> Range {
+pub fn footprint(activities: [Activity], made: [CouponId]) -> Range {
   // However many coupons pile up, they can't save more than there was.
   claim 0 <= result.low <= result.high
   claim result.twice_middle() == unchanged(activities) - all_saved_by(made, activities, made)
@@ -30,7 +30,7 @@ pub fn footprint(activities: [Activity], made: [Text]) -> Range {
 }
 
 // What's saved by going from one set of coupons to another. It's negative if emissions go up.
-pub fn saving(activities: [Activity], from: [Text], to: [Text]) -> Range {
+pub fn saving(activities: [Activity], from: [CouponId], to: [CouponId]) -> Range {
   claim result.twice_middle()
     == all_saved_by(to, activities, to) - all_saved_by(from, activities, from)
   claim result.twice_middle()
@@ -40,7 +40,7 @@ pub fn saving(activities: [Activity], from: [Text], to: [Text]) -> Range {
 }
 
 // What one coupon saves once all the others in `made` have been made.
-pub fn added_by(activities: [Activity], made: [Text], coupon_id: Text) -> Range {
+pub fn added_by(activities: [Activity], made: [CouponId], coupon_id: CouponId) -> Range {
   if made.has(coupon_id) {
     saving(activities, without(made, coupon_id), made)
   } else {
@@ -51,7 +51,7 @@ pub fn added_by(activities: [Activity], made: [Text], coupon_id: Text) -> Range 
 // What some coupons save together, and what each of them adds to the others.
 pub data Credits { together: Range, each: List<Range> }
 
-pub fn credits(activities: [Activity], made: [Text]) -> Credits {
+pub fn credits(activities: [Activity], made: [CouponId]) -> Credits {
   claim result.together == saving(activities, [], made)
   claim result.each.size == made.size
   claim every at, id in made { result.each[at] == added_by(activities, made, id) }
@@ -79,13 +79,13 @@ pub fn Credits.overlap(self) -> Weight {
   (@together.low + @together.high - @each.sum(credit => credit.low + credit.high)) / 2
 }
 
-pub spec fn are_distinct(ids: [Text]) -> Bool {
+pub spec fn are_distinct(ids: [CouponId]) -> Bool {
   every later in 0..ids.size {
     every earlier in 0..later { ids[earlier] != ids[later] }
   }
 }
 
-pub spec fn none_is_dirtier(rate: Rate, steps: [Step], made: [Text]) -> Bool {
+pub spec fn none_is_dirtier(rate: Rate, steps: [Step], made: [CouponId]) -> Bool {
   every step in steps { not made.has(step.coupon_id) or step.gain(rate) >= 0 }
 }
 
@@ -96,7 +96,7 @@ pub spec fn Step.gain(self, rate: Rate) -> Int {
   given_up - instead.hundredths * (instead.rate.low + instead.rate.high)
 }
 
-fn year_with(activities: [Activity], made: [Text]) -> List<Portion> {
+fn year_with(activities: [Activity], made: [CouponId]) -> List<Portion> {
   claim every portion in result { portion.amount >= 0 }
   claim result.sum(portion => portion.twice_middle())
     == unchanged(activities) - all_saved_by(made, activities, made)
@@ -110,7 +110,7 @@ fn year_with(activities: [Activity], made: [Text]) -> List<Portion> {
 }
 
 // What `left` of an activity has turned into after these steps.
-fn apply(rate: Rate, left: Thousandths, steps: [Step], made: [Text]) -> List<Portion> {
+fn apply(rate: Rate, left: Thousandths, steps: [Step], made: [CouponId]) -> List<Portion> {
   claim every portion in result { portion.amount >= 0 }
   claim result.sum(portion => portion.twice_middle())
     == left * 100 * (rate.low + rate.high) - saved_by(made, rate, left, steps, made)
@@ -128,4 +128,4 @@ fn negated(portions: [Portion]) -> List<Portion> {
   portions.map(portion => Portion { ..portion, amount: -portion.amount })
 }
 
-fn without(ids: [Text], id: Text) -> List<Text> { ids.filter(other => other != id) }
+fn without(ids: [CouponId], id: CouponId) -> List<CouponId> { ids.filter(other => other != id) }

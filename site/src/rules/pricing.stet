@@ -1,14 +1,12 @@
 // Turns amounts of things into a range of CO₂e.
+import ./household { FactorId }
 import ./range { Range }
 
-// An amount is counted in these, so that a share of a share of a line is still a whole number.
-pub const parts_per_unit = 100_000
-
 // An emission factor, in grams for each unit. The id tells apart factors that have the same ends.
-pub data Rate { factor_id: Text, low: Int, high: Int } where 0 <= low <= high
+pub data Rate { factor_id: FactorId, low: Int, high: Int } where 0 <= low <= high
 
-// Some amount of one thing. In a saving, what's given up is positive and what's taken up instead is
-// negative.
+// Some amount of one thing, in 100,000ths of its unit. In a saving, what's given up is positive and
+// what's taken up instead is negative.
 pub data Portion { rate: Rate, amount: i128 }
 
 pub spec fn Portion.twice_middle(self) -> Int { @amount * (@rate.low + @rate.high) }

@@ -3,7 +3,13 @@
 part of changes
 
 // Twice the middle of what the coupons in `owners` save on their own shares.
-spec fn saved_by(owners: [Text], rate: Rate, left: Int, steps: [Step], made: [Text]) -> Int {
+spec fn saved_by(
+  owners: [CouponId],
+  rate: Rate,
+  left: Int,
+  steps: [Step],
+  made: [CouponId],
+) -> Int {
   claim if owners.is_empty() { result == 0 }
 
   step = steps.first() else return 0
@@ -14,7 +20,7 @@ spec fn saved_by(owners: [Text], rate: Rate, left: Int, steps: [Step], made: [Te
   own + saved_by(owners, rate, left - share, steps[1..], made)
 }
 
-spec fn all_saved_by(owners: [Text], activities: [Activity], made: [Text]) -> Int {
+spec fn all_saved_by(owners: [CouponId], activities: [Activity], made: [CouponId]) -> Int {
   activities.sum(it => saved_by(owners, it.rate, it.quantity, it.steps, made))
 }
 
@@ -22,7 +28,7 @@ spec fn unchanged(activities: [Activity]) -> Int {
   activities.sum(it => it.quantity * 100 * (it.rate.low + it.rate.high))
 }
 
-spec fn lost_without(id: Text, activities: [Activity], made: [Text]) -> Int {
+spec fn lost_without(id: CouponId, activities: [Activity], made: [CouponId]) -> Int {
   others = without(made, id)
   all_saved_by(made, activities, made) - all_saved_by(others, activities, others)
 }
@@ -36,16 +42,16 @@ proof fn shares_grow(left: Int, more: Int, percent: Percent) {
 
 // If one coupon is dropped, the others' shares can only grow. So no more is lost than its own.
 proof fn drop_loses_own_share(
-  id: Text,
+  id: CouponId,
   rate: Rate,
   left: Int,
   more: Int,
   steps: [Step],
-  made: [Text],
-  others: [Text],
+  made: [CouponId],
+  others: [CouponId],
 ) {
   require 0 <= left <= more and none_is_dirtier(rate, steps, made)
-  require every other: Text { others.has(other) == (made.has(other) and other != id) }
+  require every other: CouponId { others.has(other) == (made.has(other) and other != id) }
   claim saved_by(made, rate, left, steps, made) - saved_by(others, rate, more, steps, others)
     <= saved_by([id], rate, left, steps, made)
 
@@ -62,7 +68,7 @@ proof fn drop_loses_own_share(
   }
 }
 
-proof fn claim_fits_its_share(activities: [Activity], made: [Text], id: Text) {
+proof fn claim_fits_its_share(activities: [Activity], made: [CouponId], id: CouponId) {
   require made.has(id)
   require every activity in activities { none_is_dirtier(activity.rate, activity.steps, made) }
   claim lost_without(id, activities, made) <= all_saved_by([id], activities, made)
@@ -77,7 +83,13 @@ proof fn claim_fits_its_share(activities: [Activity], made: [Text], id: Text) {
   }
 }
 
-proof fn shares_are_separate(owners: [Text], rate: Rate, left: Int, steps: [Step], made: [Text]) {
+proof fn shares_are_separate(
+  owners: [CouponId],
+  rate: Rate,
+  left: Int,
+  steps: [Step],
+  made: [CouponId],
+) {
   require owners.size > 0 and not owners[1..].has(owners[0])
   claim saved_by(owners, rate, left, steps, made)
     == saved_by([owners[0]], rate, left, steps, made)
@@ -88,7 +100,7 @@ proof fn shares_are_separate(owners: [Text], rate: Rate, left: Int, steps: [Step
   shares_are_separate(owners, rate, left - left * step.percent / 100, steps[1..], made)
 }
 
-proof fn claims_fit_their_shares(activities: [Activity], made: [Text], owners: [Text]) {
+proof fn claims_fit_their_shares(activities: [Activity], made: [CouponId], owners: [CouponId]) {
   spec is_fair = are_distinct(owners)
     and owners.all(id => made.has(id))
     and activities.all(it => none_is_dirtier(it.rate, it.steps, made))

@@ -1,0 +1,137 @@
+// All that a family has entered. This is what's saved, and every figure is worked out from it.
+import json { Json }
+import unicode
+
+pub type PersonId = distinct Text
+pub type FactorId = distinct Text
+pub type LineId = distinct Text
+pub type CouponId = distinct Text
+
+pub table Category | title: Str   | noun: Str {
+  trips            | "Trips"      | "trip"
+  bills            | "Fuel bills" | "fuel bill"
+  meals            | "Meals"      | "meal"
+  purchases        | "Purchases"  | "purchase"
+}
+
+// A car's kilometre carries everyone in it, while a seat-km is one ticket's.
+pub table Unit | one: Str  | many: Str {
+  km           | "km"      | "km"
+  mile         | "mile"    | "miles"
+  seat_km      | "seat-km" | "seat-km"
+  kwh          | "kWh"     | "kWh"
+  litre        | "litre"   | "litres"
+  gallon       | "gallon"  | "gallons"
+  cubic_metre  | "m³"      | "m³"
+  therm        | "therm"   | "therms"
+  kg           | "kg"      | "kg"
+  portion      | "portion" | "portions"
+  item         | "item"    | "items"
+  night        | "night"   | "nights"
+}
+
+// The limits are far above what a household uses, and keep the arithmetic from overflowing.
+pub type TwoPlaces = Decimal(2)
+pub type ThreePlaces = Decimal(3)
+pub type Amount = TwoPlaces where 0 < it <= 1_000_000, "Enter a number above 0, up to 1,000,000."
+pub type Ratio = TwoPlaces where 0 < it <= 100, "Enter a number above 0, up to 100."
+pub type KgPerUnit = ThreePlaces where 0 <= it <= 100_000, "Enter a number from 0 to 100,000."
+pub type Times = Int where 1 <= it <= 2000, "Enter a whole number from 1 to 2,000."
+pub type Seats = Int where 1 <= it <= 99, "Enter a whole number from 1 to 99."
+pub type Percent = Int where 1 <= it <= 100, "Enter a whole number from 1 to 100."
+
+pub data Factor { name: Text, category: Category, unit: Unit, low: KgPerUnit, high: KgPerUnit }
+  where low <= high
+
+pub data Line {
+  name: Text,
+  category: Category,
+  unit: Unit,
+  factor: FactorId? = none,
+  amount: Amount,
+  times_a_year: Times = 1,
+  seats: Seats = 1,
+  // This only says who the line is split between. If it names nobody, that's everyone.
+  people: List<PersonId> = [],
+}
+
+// Each `from` unit that's given up becomes `ratio` units of the factor `to`.
+pub data Swap { from: Unit, to: FactorId, ratio: Ratio = 1 }
+
+// A planned change, which takes `percent` of some lines away, or swaps it for something else.
+pub data Coupon {
+  name: Text,
+  lines: List<LineId>,
+  percent: Percent,
+  swap: Swap? = none,
+  is_clipped: Bool = false,
+}
+
+pub data Household {
+  name: Text,
+  people: Map<PersonId, Text>,
+  factors: Map<FactorId, Factor>,
+  lines: Map<LineId, Line>,
+  coupons: Map<CouponId, Coupon>,
+}
+
+pub Household is Json
+
+// It's none if the line never had a factor, or if that has since been deleted. A factor that's in
+// another unit says nothing about the line either.
+pub fn Household.factor_of(self, line: Line) -> Factor? {
+  factor = try @factors.get(try line.factor)
+  if factor.unit == line.unit { factor } else { none }
+}
+
+pub fn Household.sharers(self, line: Line) -> List<PersonId> {
+  named = @people.keys().filter(id => line.people.has(id))
+  if named.is_empty() { @people.keys() } else { named }
+}
+
+// Finds a trip that's probably the same journey, as when two people each enter their holiday.
+pub fn Household.trip_like(self, trip: Line) -> LineId? {
+  if trip.category != :trips { return none }
+  for id, line in @lines {
+    if line.category != :trips { continue }
+    has_same_name = unicode.name_key(line.name) == unicode.name_key(trip.name)
+    has_same_route =
+      (line.factor, line.amount, line.times_a_year) == (trip.factor, trip.amount, trip.times_a_year)
+    if has_same_name or has_same_route { return id }
+  }
+
+  none
+}
+
+// Adds people to a line that's already there. As on a line, naming nobody means everyone.
+pub fn Household.join(edit self, id: LineId, people: [PersonId]) {
+  edit line = @lines.get(id) else return
+  if people.is_empty() or line.people.is_empty() {
+    line.people.clear()
+  } else {
+    line.people += people.filter(person => not line.people.has(person))
+  }
+}
+
+// The person's lines stay on the receipt, and are split between those who are left.
+pub fn Household.remove_person(edit self, id: PersonId) {
+  @people.retain((other, _) => other != id)
+  for _, edit line in @lines { line.people.retain(other => other != id) }
+}
+
+pub fn Household.remove_line(edit self, id: LineId) {
+  @lines.retain((other, _) => other != id)
+  for _, edit coupon in @coupons { coupon.lines.retain(other => other != id) }
+}
+
+pub fn Household.remove_factor(edit self, id: FactorId) {
+  @factors.retain((other, _) => other != id)
+}
+
+pub fn Household.remove_coupon(edit self, id: CouponId) {
+  @coupons.retain((other, _) => other != id)
+}
+
+pub fn Household.set_clipped(edit self, id: CouponId, is_clipped: Bool) {
+  if edit @coupons.get(id) is some(coupon) { coupon.is_clipped = is_clipped }
+}
