@@ -20,11 +20,18 @@ pub data Step { coupon_id: CouponId, percent: Percent, instead: Replacement? = n
 // A year of one line, with every coupon that could change it, in the order that they'd be applied.
 pub data Activity { rate: Rate, quantity: Thousandths, steps: List<Step> = [] }
 
+pub spec fn Activity.lowest(self) -> Int { @quantity * 100 * @rate.low }
+pub spec fn Activity.highest(self) -> Int { @quantity * 100 * @rate.high }
+
 // The year's total, once the coupons whose ids are in `made` have been made.
 pub fn footprint(activities: [Activity], made: [CouponId]) -> Range {
   // However many coupons pile up, they can't save more than there was.
   claim 0 <= result.low <= result.high
   claim result.twice_middle() == unchanged(activities) - all_saved_by(made, activities, made)
+  claim if made.is_empty() {
+    result.low == activities.sum(it => it.lowest())
+      and result.high == activities.sum(it => it.highest())
+  }
 
   price(year_with(activities, made))
 }
@@ -100,6 +107,10 @@ fn year_with(activities: [Activity], made: [CouponId]) -> List<Portion> {
   claim every portion in result { portion.amount >= 0 }
   claim result.sum(portion => portion.twice_middle())
     == unchanged(activities) - all_saved_by(made, activities, made)
+  claim if made.is_empty() {
+    result.sum(it => it.lowest()) == activities.sum(it => it.lowest())
+      and result.sum(it => it.highest()) == activities.sum(it => it.highest())
+  }
 
   var portions = List<Portion>()
   for activity in activities {
@@ -114,6 +125,9 @@ fn apply(rate: Rate, left: Thousandths, steps: [Step], made: [CouponId]) -> List
   claim every portion in result { portion.amount >= 0 }
   claim result.sum(portion => portion.twice_middle())
     == left * 100 * (rate.low + rate.high) - saved_by(made, rate, left, steps, made)
+  claim if made.is_empty() {
+    result.size == 1 and result[0].rate == rate and result[0].amount == left * 100
+  }
 
   step = steps.first() else return [Portion { rate, amount: i128(left) * 100 }]
   if not made.has(step.coupon_id) { return apply(rate, left, steps[1..], made) }

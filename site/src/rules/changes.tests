@@ -1,3 +1,4 @@
+import ./fixtures { kg }
 import ./range { parts_per_kg }
 
 const petrol = Rate { factor_id: "petrol", low: 200, high: 300 }
@@ -23,8 +24,6 @@ const driving = Activity {
     },
   ],
 }
-
-fn kg(low: Int, high: Int) -> Range { Range { low: low * parts_per_kg, high: high * parts_per_kg } }
 
 expect footprint([], ["half"]) == kg(0, 0)
 expect footprint([driving], []) == kg(2000, 3000)

@@ -1,5 +1,10 @@
 // A small household whose figures are easy to work out by hand.
 import ./household { Coupon, CouponId, Factor, FactorId, Household, Line, LineId, PersonId, Swap }
+import ./range { Range, parts_per_kg }
+
+pub fn kg(low: Int, high: Int) -> Range {
+  Range { low: low * parts_per_kg, high: high * parts_per_kg }
+}
 
 pub fn small_household() -> Household {
   var home = Household {

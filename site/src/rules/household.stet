@@ -77,11 +77,21 @@ pub data Household {
 
 pub Household is Json
 
+pub fn Line.in_a_year(self) -> TwoPlaces { @amount * @times_a_year * @seats }
+
 // It's none if the line never had a factor, or if that has since been deleted. A factor that's in
 // another unit says nothing about the line either.
 pub fn Household.factor_of(self, line: Line) -> Factor? {
   factor = try @factors.get(try line.factor)
   if factor.unit == line.unit { factor } else { none }
+}
+
+pub fn Household.clipped(self) -> List<CouponId> {
+  @coupons.filter((_, coupon) => coupon.is_clipped).keys()
+}
+
+pub fn Household.lines_of(self, coupon: Coupon) -> List<Line> {
+  @lines.filter((id, _) => coupon.lines.has(id)).values()
 }
 
 pub fn Household.sharers(self, line: Line) -> List<PersonId> {

@@ -2,6 +2,8 @@
 import ./household { FactorId }
 import ./range { Range }
 
+part proofs/pricing
+
 // An emission factor, in grams for each unit. The id tells apart factors that have the same ends.
 pub data Rate { factor_id: FactorId, low: Int, high: Int } where 0 <= low <= high
 
@@ -9,19 +11,30 @@ pub data Rate { factor_id: FactorId, low: Int, high: Int } where 0 <= low <= hig
 // what's taken up instead is negative.
 pub data Portion { rate: Rate, amount: i128 }
 
+pub spec fn Portion.lowest(self) -> Int { @amount * @rate.low }
+pub spec fn Portion.highest(self) -> Int { @amount * @rate.high }
 pub spec fn Portion.twice_middle(self) -> Int { @amount * (@rate.low + @rate.high) }
+
+spec fn none_is_negative(portions: [Portion]) -> Bool {
+  every portion in portions { portion.amount >= 0 }
+}
 
 // A factor has one true value, though we don't know which. So its amounts are netted before they're
 // priced: 100 km less and then 30 km more is as uncertain as 70 km, and not as 130.
 pub fn price(portions: [Portion]) -> Range {
   claim result.low <= result.high
-  claim if portions.all(portion => portion.amount >= 0) { result.low >= 0 }
+  claim if none_is_negative(portions) {
+    result.low == portions.sum(portion => portion.lowest())
+      and result.high == portions.sum(portion => portion.highest())
+  }
+
+  claim if none_is_negative(portions) { result.low >= 0 }
   claim result.twice_middle() == portions.sum(portion => portion.twice_middle())
 
   first = portions.first() else return Range {}
   same = portions.filter(portion => portion.rate == first.rate)
   others = portions.filter(portion => portion.rate != first.rate)
-  proof take_out_factor(portions, first.rate, rate => rate.low + rate.high)
+  proof ends_by_factor(portions, first.rate)
   first.rate.times(same.sum(portion => portion.amount)).plus(price(others))
 }
 
@@ -47,20 +60,4 @@ pub proof fn range_holds_the_truth(portions: [Portion], true_value: fn(Rate) -> 
   net = portions.filter(portion => portion.rate == first.rate).sum(portion => portion.amount)
   product_is_between(net, first.rate.low, true_value(first.rate), first.rate.high)
   range_holds_the_truth(portions.filter(portion => portion.rate != first.rate), true_value)
-}
-
-proof fn take_out_factor(portions: [Portion], rate: Rate, value: fn(Rate) -> Int) {
-  spec same = portions.filter(portion => portion.rate == rate)
-  spec others = portions.filter(portion => portion.rate != rate)
-  claim portions.sum(portion => portion.amount * value(portion.rate))
-    == same.sum(portion => portion.amount) * value(rate)
-      + others.sum(portion => portion.amount * value(portion.rate))
-
-  if portions.size > 0 { take_out_factor(portions[..portions.size - 1], rate, value) }
-}
-
-proof fn product_is_between(amount: Int, low: Int, value: Int, high: Int) {
-  require low <= value <= high
-  claim if amount >= 0 { amount * low <= amount * value <= amount * high }
-  claim if amount < 0 { amount * high <= amount * value <= amount * low }
 }

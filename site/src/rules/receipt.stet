@@ -1,0 +1,139 @@
+// Adds up a household's year.
+import ./activities { activity, can_work_out }
+import ./changes { Activity, Credits, added_by, credits, footprint }
+import ./estimate { Estimate }
+import ./household { Category, Coupon, CouponId, Household, Line, LineId }
+import ./range { Range, parts_per_kg }
+
+// A line's weight as things are, and once the clipped coupons have been made.
+pub data Weights { now: Range, planned: Range }
+
+pub data Entry { key id: LineId, line: Line, weights: Weights? }
+
+pub data Offer {
+  key id: CouponId,
+  coupon: Coupon,
+  // What it would save if it were the only change.
+  alone: Estimate,
+  // What it saves, or would if it were clipped, once the other clipped coupons have been made.
+  adds: Estimate,
+  // The names of its lines that it can't be worked out for.
+  unknown_lines: List<Text>,
+}
+
+pub data Receipt {
+  entries: List<Entry>,
+  offers: List<Offer>,
+  now: Estimate,
+  planned: Estimate,
+  credits: Credits,
+}
+
+pub fn Receipt.new(home: Household) -> Receipt {
+  spec lines = home.lines.values()
+  spec unknown = lines.count(line => home.factor_of(line) is none)
+
+  // Every line is listed, and has a weight just if it has a factor.
+  claim result.entries.map(it => it.line) == lines
+  claim every it in result.entries { (it.weights is none) == (home.factor_of(it.line) is none) }
+
+  // A total never passes for complete while a line is unknown, and has no number if they all are.
+  claim every total in [result.now, result.planned] {
+    (total is :known(_)) == (unknown == 0)
+      and (total is :unknown) == (0 < unknown and unknown == lines.size)
+  }
+
+  // Each line counts once, whoever shares it.
+  claim if result.now.range() is some(now) {
+    now.low == lines.sum(line => ends_of(home, line).0)
+      and now.high == lines.sum(line => ends_of(home, line).1)
+  }
+
+  claim if result.now.range() is some(now) and result.planned.range() is some(planned) {
+    planned.twice_middle() == now.twice_middle() - result.credits.together.twice_middle()
+  }
+
+  made = home.clipped()
+  (entries, known) = itemize(home, made)
+  unknown_count = entries.size - known.size
+  Receipt {
+    entries,
+    offers: home.coupons.map((id, coupon) => offer(home, known, made, id, coupon)),
+    now: Estimate(footprint(known, []), known.size, unknown_count),
+    planned: Estimate(footprint(known, made), known.size, unknown_count),
+    credits: credits(known, made),
+  }
+}
+
+// A line's amount times each end of its factor. Who shares the line doesn't come into it.
+spec fn ends_of(home: Household, line: Line) -> (Int, Int) {
+  factor = home.factor_of(line) else return (0, 0)
+  hundredths = line.amount.units * line.times_a_year * line.seats
+  parts_per_gram = hundredths * (parts_per_kg / 1000 / 100)
+  (parts_per_gram * factor.low.units, parts_per_gram * factor.high.units)
+}
+
+// Returns an entry for every line, and an activity for each one that has a factor.
+fn itemize(home: Household, made: [CouponId]) -> (List<Entry>, List<Activity>) {
+  spec lines = home.lines.values()
+  claim result.0.map(it => it.line) == lines
+  claim every it in result.0 { (it.weights is none) == (home.factor_of(it.line) is none) }
+  claim result.1.size == lines.size - lines.count(line => home.factor_of(line) is none)
+  claim result.1.sum(it => it.lowest()) == lines.sum(line => ends_of(home, line).0)
+  claim result.1.sum(it => it.highest()) == lines.sum(line => ends_of(home, line).1)
+
+  var entries = List<Entry>(), known = List<Activity>()
+  for id, line in home.lines {
+    if activity(home, id, line) is some(found) {
+      weights = Weights { now: footprint([found], []), planned: footprint([found], made) }
+      entries.push(Entry { id, line, weights })
+      known.push(found)
+    } else {
+      entries.push(Entry { id, line, weights: none })
+    }
+  }
+
+  (entries, known)
+}
+
+fn offer(
+  home: Household,
+  known: [Activity],
+  made: [CouponId],
+  id: CouponId,
+  coupon: Coupon,
+) -> Offer {
+  claim (result.adds is :known(_))
+    == home.lines_of(coupon).all(line => can_work_out(home, coupon, line))
+  claim if result.adds.range() is some(adds) { adds == added_by(known, made, id) }
+
+  lines = home.lines_of(coupon)
+  unknown_lines = lines.filter(line => not can_work_out(home, coupon, line)).map(line => line.name)
+  known_count = lines.size - unknown_lines.size
+  Offer {
+    id,
+    coupon,
+    alone: Estimate(added_by(known, [], id), known_count, unknown_lines.size),
+    adds: Estimate(added_by(known, made, id), known_count, unknown_lines.size),
+    unknown_lines,
+  }
+}
+
+pub fn Receipt.entries_in(self, category: Category) -> List<Entry> {
+  @entries.filter(entry => entry.line.category == category)
+}
+
+pub fn Receipt.unknown_entries(self) -> List<Entry> {
+  @entries.filter(entry => entry.weights is none)
+}
+
+pub fn Receipt.clipped(self) -> List<Offer> { @offers.filter(it => it.coupon.is_clipped) }
+
+pub fn Receipt.saved(self) -> Estimate {
+  clipped = @clipped()
+  Estimate(
+    @credits.together,
+    clipped.count(it => it.adds is not :unknown),
+    clipped.count(it => it.adds is not :known(_)),
+  )
+}

@@ -1,0 +1,103 @@
+import ./fixtures { kg, small_household }
+import ./household { Factor, Percent, PersonId, Swap }
+import ./range { parts_per_kg }
+
+fn clipping(ids: [CouponId]) -> Household {
+  var home = small_household()
+  for id in ids { home.set_clipped(id, true) }
+  home
+}
+
+test "each line is its amount times its factor, and the total leaves the logs unknown" {
+  receipt = Receipt(small_household())
+  expect receipt.entries.map(it => it.weights?.now)
+    == [kg(2000, 3000), kg(400, 1200), kg(2400, 3000), none]
+  expect receipt.now == :partly_known(kg(4800, 7200))
+  expect receipt.planned == receipt.now
+}
+
+test "a trip weighs the same whoever shares it" (people: List<PersonId>) {
+  var home = clipping(["less"])
+  before = Receipt(home)
+  home.lines["commute"].people = people + ["bo", "cy"]
+  expect (Receipt(home).now, Receipt(home).planned) == (before.now, before.planned)
+}
+
+test "coupons on one line are worked out together" {
+  receipt = Receipt(clipping(["less", "switch"]))
+  expect receipt.planned == :partly_known(kg(3040, 4560))
+  expect receipt.saved() == :known(kg(1640, 2760))
+  expect receipt.clipped().map(it => it.alone) == [:known(kg(800, 1200)), :known(kg(1400, 2600))]
+  expect receipt.clipped().map(it => it.adds) == [:known(kg(160, 240)), :known(kg(840, 1560))]
+  expect receipt.credits.overlap() == 800 * parts_per_kg
+}
+
+test "a coupon names the lines that it can't be worked out for" {
+  receipt = Receipt(clipping(["attic"]))
+  expect receipt.saved() == :partly_known(kg(240, 300))
+  expect receipt.clipped()[0].unknown_lines == ["Logs"]
+}
+
+test "a swap to a deleted factor saves an unknown amount, and not everything" {
+  var home = clipping(["switch"])
+  home.remove_factor("electric")
+  receipt = Receipt(home)
+  expect receipt.saved() == :unknown and receipt.planned == receipt.now
+}
+
+test "a swap doesn't carry its ratio over to another unit" {
+  var home = clipping(["switch"])
+  home.lines["commute"] = home.lines["holiday"]
+  expect Receipt(home).saved() == :unknown
+}
+
+test "with no factors the total is unknown, and with no lines it's zero" {
+  var home = small_household()
+  home.factors.clear()
+  expect Receipt(home).now == :unknown
+  home.lines.clear()
+  expect Receipt(home).now == :known(kg(0, 0))
+}
+
+test "a partial swap takes its share before a whole one, and the cleaner of two whole ones wins" {
+  var home = clipping(["switch"])
+  home.factors["hybrid"] = Factor { ..home.factors["petrol"], low: 0.1, high: 0.2 }
+  home.coupons["less"] = Coupon { ..home.coupons["switch"], swap: Swap { from: :km, to: "hybrid" } }
+  expect Receipt(home).entries[0].weights?.planned == kg(400, 600)
+  home.coupons["less"].percent = 50
+  expect Receipt(home).entries[0].weights?.planned == kg(700, 1300)
+}
+
+data Plan { percent: Percent, is_swap: Bool, is_clipped: Bool }
+
+fn with_plans(plans: [Plan]) -> Household {
+  var home = Household { ..small_household(), coupons: Map() }
+  for at, plan in plans[..min(plans.size, 6)] {
+    home.coupons[CouponId("{at}")] = Coupon {
+      name: "Plan",
+      lines: if plan.is_swap { ["commute"] } else { ["commute", "heating"] },
+      percent: plan.percent,
+      swap: if plan.is_swap { Swap { from: :km, to: "electric", ratio: 1.5 } } else { none },
+      is_clipped: plan.is_clipped,
+    }
+  }
+
+  home
+}
+
+test "the new total matches a plain model, and no saving is claimed twice" (plans: List<Plan>) {
+  home = with_plans(plans)
+  var used = 1.0, still_petrol = 1.0
+  for _, coupon in home.coupons {
+    if not coupon.is_clipped { continue }
+    kept = 1.0 - F64(coupon.percent) / 100.0
+    if coupon.swap is none { used *= kept } else { still_petrol *= kept }
+  }
+
+  expected = 800.0 + used * (2700.0 + 2500.0 * still_petrol + 750.0 * (1.0 - still_petrol))
+  receipt = Receipt(home)
+  planned = receipt.planned.range() else panic("three lines are known")
+  expect (F64(Int(planned.middle())) / F64(parts_per_kg) - expected).abs() < 0.01
+  expect receipt.credits.overlap() >= 0
+  expect receipt.clipped().filter_map(it => it.adds.range()) == receipt.credits.each
+}
