@@ -1,0 +1,34 @@
+import ./rules/fixtures { small_household }
+
+fn grams(count: Int) -> Weight { count * (parts_per_kg / 1000) }
+fn between(low: Int, high: Int) -> Range { Range { low: grams(low), high: grams(high) } }
+
+expect [0, 1, 499, 500, 1_234_567_400].map(it => kg(grams(it)))
+  == ["0", "<1", "<1", "1", "1,234,567"]
+
+expect [2000, 0, -2000].map(it => discount(grams(it))) == ["−2", "0", "+2"]
+
+test "a range is rounded outward" {
+  expect kg_range(between(1900, 2100)) == "1–3"
+  expect kg_range(between(-1100, 2000)) == "−2 to 2"
+  expect headline_range(between(1_290_000, 2_010_000)) == "1.2 to 2.1 t"
+  expect headline_range(between(-10_000, 3_000_000)) == "−0.1 to 3.0 t"
+  expect headline_range(between(20_000, 40_000)) == "20–40 kg"
+}
+
+test "a figure says when it's incomplete" {
+  expect headline(:known(between(1_000_000, 2_100_000))) == "1.6 t"
+  expect headline(:partly_known(between(20_000, 40_000))) == "30 kg + ?"
+  expect headline(:unknown) == "unknown"
+}
+
+test "amounts and factors" {
+  home = small_household()
+  expect home.lines.values().map(line_amount)
+    == ["50 km × 200", "2,000 km × 2 seats", "1,000 kWh × 12", "300 kg"]
+  expect factor_range(home.factors["gas"]) == "0.2–0.25 kg per kWh"
+  expect quantity(1, :item) == "1 item" and quantity(10.5, :litre) == "10.5 litres"
+}
+
+expect listed([]) == "" and listed(["Ann"]) == "Ann"
+expect listed(["Ann", "Bo", "Cy"]) == "Ann, Bo and Cy"
