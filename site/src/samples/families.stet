@@ -30,7 +30,7 @@ fn sample_lines() -> Map<LineId, Line> {
   var lines = Map<LineId, Line>()
   lines["commute"] = line("Ana's commute", :petrol_car, 44, times: 220, people: ["Ana"])
   lines["school"] = line("School run", :petrol_car, 12, times: 190, people: ["Ben", "Mia", "Theo"])
-  lines["grandma"] = line("Visiting Grandma", :petrol_car, 380, times: 6)
+  lines["grandma"] = line("Visiting Grandma", :petrol_car, 460, times: 6)
   lines["holiday"] = line("Summer holiday", :short_flight, 2200, seats: 4)
   lines["heating"] = line("Heating and hot water", :gas, 14_000)
   lines["power"] = line("Electricity", :grid_power, 320, times: 12)

@@ -1,0 +1,25 @@
+.desk { max-width: 82rem; margin-inline: auto; padding: 1.5rem 2rem 4rem }
+
+.masthead {
+  display: flex;
+  flex-wrap: wrap;
+  align-items: center;
+  justify-content: space-between;
+  gap: 0.75rem 2rem;
+  margin-bottom: 1.5rem;
+}
+
+h1 { font-size: clamp(1.6rem, 4vw, 2.25rem); letter-spacing: -0.02em }
+
+main {
+  display: grid;
+  grid-template-columns: 26rem minmax(0, 1fr);
+  align-items: start;
+  gap: 2.25rem;
+}
+
+@media (max-width: 62rem) {
+  .desk { padding: 1rem 0.75rem 4rem }
+  main { grid-template-columns: minmax(0, 1fr) }
+  .till { width: 100%; max-width: 30rem; margin-inline: auto }
+}

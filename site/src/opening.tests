@@ -1,0 +1,18 @@
+// Helpers for the page tests.
+import json
+import test_tabs { BrowserTab, css, open_blank_tab }
+import ./rules/fixtures { small_household }
+import ./rules/household { Household }
+
+pub fn open_with(home: Household) -> BrowserTab {
+  tab = open_blank_tab()
+  tab.store(:local, "household", json.encode(home))
+  tab.visit("/")
+  tab
+}
+
+pub fn open_small() -> BrowserTab { open_with(small_household()) }
+
+pub fn subtotal(tab: BrowserTab) -> List<Text> {
+  tab.texts(css(".subtotal .figure, .subtotal .ends"))
+}

@@ -1,0 +1,9 @@
+// The household that's saved in this browser, and its receipt.
+import storage
+import ./rules/receipt { Receipt }
+import ./samples/families { sample_household }
+
+live saved = storage.slot("household", sample_household())
+
+pub live home = @saved.value
+pub live totals = Receipt(@home)

@@ -1,0 +1,102 @@
+// The receipt itself.
+import ../rules/estimate { Estimate }
+import ../rules/household { Category }
+import ../rules/receipt { Entry }
+import ../store
+import ../wording { kg, kg_estimate, kg_range, listed }
+import ./bars { RangeBar, Scale }
+
+pub view Paper() {
+  live scale = Scale(store.totals.entries.filter_map(entry => entry.weights?.now))
+
+  <article id="receipt" class="paper light" aria-label="Receipt" tabindex="-1">
+    <header>
+      <h2>{store.home.name}</h2>
+      <p>{store.home.people.values().join(" · ")}</p>
+      <p>"One year, in kg of CO₂e"</p>
+    </header>
+    for category in Category.all { <Aisle category={category} scale={@scale}/> }
+    <section>
+      <Total class="subtotal" label="Subtotal" total={store.totals.now}/>
+    </section>
+    <Unknowns/>
+    <footer>
+      <p>
+        "Each single figure is the middle of its range. Figures are rounded, so a column can be off by a few kg."
+      </p>
+      <div class="barcode"></div>
+      <p>"Thank you for counting"</p>
+    </footer>
+  </article>
+}
+
+view Aisle(category: Category, scale: Scale) {
+  live entries = store.totals.entries_in(category)
+
+  <section class="aisle" data-category={category}>
+    <h3 class="pair">
+      <span>{category.title}</span>
+      if not @entries.is_empty() {
+        <span class="figure">{kg_estimate(Estimate.sum(@entries.map(it => it.weights?.now)))}</span>
+      }
+    </h3>
+    <ul>
+      for entry in @entries { <li><Item entry={entry} scale={scale}/></li> }
+    </ul>
+  </section>
+}
+
+view Item(entry: Entry, scale: Scale) {
+  live factor_name = store.home.factor_of(entry.line)?.name else "no factor"
+
+  <div class="item">
+    <span class="pair">
+      <span class="name">{entry.line.name}</span>
+      if entry.weights is some(weights) {
+        <span class="figure">{kg(weights.now.middle())}</span>
+      } else {
+        <mark class="figure">"unknown"</mark>
+      }
+    </span>
+    <small class="pair">
+      <span class="working">"{wording.line_amount(entry.line)} · {@factor_name}"</span>
+      if entry.weights is some(weights) { <span class="ends">{kg_range(weights.now)}</span> }
+    </small>
+    if sharing_note(entry) is some(note) { <small class="sharing">{note}</small> }
+    if entry.weights is some(weights) {
+      <RangeBar class="gauge" weight={weights.now} scale={scale}/>
+    }
+  </div>
+}
+
+// Everyone shares most bills and meals, so that's only worth saying of a trip.
+fn sharing_note(entry: Entry) -> Text? {
+  names = store.home.sharers(entry.line).map(id => store.home.people[id])
+  if names.size < store.home.people.size {
+    return if names.size == 1 { "Just {names[0]}" } else { "{listed(names)}, counted once" }
+  }
+
+  if names.size > 1 and entry.line.category == :trips { "Everyone, counted once" } else { none }
+}
+
+view Total(label: Str, total: Estimate, ...div) {
+  <div class="total" ...>
+    <p class="pair"><span>{label}</span><span class="figure">{kg_estimate(total)}</span></p>
+    if total.range() is some(range) {
+      <small class="pair">
+        <span>"low to high"</span><span class="ends">{kg_range(range)}</span>
+      </small>
+    }
+  </div>
+}
+
+view Unknowns() {
+  live names = store.totals.unknown_entries().map(entry => entry.line.name)
+
+  if not @names.is_empty() {
+    <section class="unknowns">
+      <h3><mark>"+ ? Unknown, not zero"</mark></h3>
+      <p>"With no factor, the totals leave out: {listed(@names)}."</p>
+    </section>
+  }
+}

@@ -1,0 +1,42 @@
+import test_tabs { css }
+import ../opening { open_small, open_with, subtotal }
+import ../rules/fixtures { small_household }
+
+with test_tabs
+
+test "the receipt shows each line's working, middle and range" {
+  tab = open_small()
+  expect tab.texts(css(".item .name")) == ["Commute", "Holiday", "Heating", "Logs"]
+  expect tab.texts(css(".item .working")) == [
+    "50 km × 200 · Petrol car",
+    "2,000 km × 2 seats · Plane",
+    "1,000 kWh × 12 · Gas",
+    "300 kg · no factor",
+  ]
+  expect tab.texts(css(".item .figure")) == ["2,500", "800", "2,700", "unknown"]
+  expect tab.texts(css(".item .ends")) == ["2,000–3,000", "400–1,200", "2,400–3,000"]
+  expect tab.texts(css(".sharing")) == ["Just Ann", "Ann and Bo, counted once", "Just Bo"]
+}
+
+test "a total that leaves out an unknown line says so" {
+  tab = open_small()
+  expect tab.texts(css(".aisle h3 .figure")) == ["3,300", "2,700 + ?"]
+  expect subtotal(tab) == ["6,000 + ?", "4,800–7,200"]
+  expect tab.texts(css(".unknowns p")) == ["With no factor, the totals leave out: Logs."]
+}
+
+test "if every line is unknown, there's no number at all" {
+  var home = small_household()
+  home.factors.clear()
+  tab = open_with(home)
+  expect tab.texts(css(".aisle h3 .figure")) == ["unknown", "unknown"]
+  expect subtotal(tab) == ["unknown"]
+}
+
+test "a line's bar is hatched from its low to its high, on the scale of the largest" {
+  tab = open_small()
+  holiday = ".aisle[data-category=trips] li:last-child"
+  expect tab.attribute(css("{holiday} .certain"), "style") == "left: 0%; width: 13.3%;"
+  expect tab.attribute(css("{holiday} .possible"), "style") == "left: 13.3%; width: 26.6%;"
+  expect tab.attribute(css("{holiday} .tick"), "style") == "left: 26.6%; width: 0%;"
+}
