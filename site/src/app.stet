@@ -1,3 +1,4 @@
+import ./views/coupons { CouponBook }
 import ./views/paper { Paper }
 
 view Page() {
@@ -10,6 +11,7 @@ view Page() {
     </header>
     <main>
       <div class="till"><Paper/></div>
+      <div class="bench"><CouponBook/></div>
     </main>
   </div>
 }

@@ -13,6 +13,10 @@ pub fn open_with(home: Household) -> BrowserTab {
 
 pub fn open_small() -> BrowserTab { open_with(small_household()) }
 
+pub fn new_total(tab: BrowserTab) -> List<Text> {
+  tab.texts(css(".new-total .figure, .new-total .ends"))
+}
+
 pub fn subtotal(tab: BrowserTab) -> List<Text> {
   tab.texts(css(".subtotal .figure, .subtotal .ends"))
 }

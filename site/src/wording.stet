@@ -24,6 +24,14 @@ pub fn discount(saved: Weight) -> Text {
 
 pub fn kg_estimate(estimate: Estimate) -> Text { marked(estimate, range => kg(range.middle())) }
 
+pub fn saving(estimate: Estimate) -> Text {
+  if estimate is :unknown { return "Saving unknown" }
+  marked(estimate, saved => {
+    weight = kg(saved.middle().abs())
+    if saved.middle() < 0 { "Emits {weight} kg more" } else { "Saves {weight} kg" }
+  })
+}
+
 // A headline figure, with its unit.
 pub fn headline(estimate: Estimate) -> Text {
   marked(estimate, range => {

@@ -37,9 +37,11 @@ mark { padding-inline: 0.3em; background: #ffe680; color: #4a3a00 }
 
 .pair { display: flex; justify-content: space-between; align-items: baseline; gap: 1rem }
 .figure, .ends { flex: none; max-width: 60%; text-align: end }
-.item { display: block; padding-block: 0.35rem }
+.item, .discount { display: block; padding-block: 0.35rem }
 .gauge { margin-block: 0.25rem 0.15rem }
 .total > p { font-size: 0.95rem; font-weight: 700; text-transform: uppercase }
+.new-total > p { font-size: 1.25rem }
+.discounts h3, .discounts .figure { color: #1f6b4a; font-weight: 700 }
 
 .barcode {
   width: 75%;

@@ -3,7 +3,7 @@ import ../rules/estimate { Estimate }
 import ../rules/household { Category }
 import ../rules/receipt { Entry }
 import ../store
-import ../wording { kg, kg_estimate, kg_range, listed }
+import ../wording { discount, kg, kg_estimate, kg_range, listed, marked }
 import ./bars { RangeBar, Scale }
 
 pub view Paper() {
@@ -19,6 +19,7 @@ pub view Paper() {
     <section>
       <Total class="subtotal" label="Subtotal" total={store.totals.now}/>
     </section>
+    if not store.totals.clipped().is_empty() { <Discounts/> }
     <Unknowns/>
     <footer>
       <p>
@@ -77,6 +78,40 @@ fn sharing_note(entry: Entry) -> Text? {
   }
 
   if names.size > 1 and entry.line.category == :trips { "Everyone, counted once" } else { none }
+}
+
+view Discounts() {
+  live overlap = store.totals.credits.overlap()
+
+  <section class="discounts">
+    <h3>"Coupons"</h3>
+    <small>"Each is what it adds once the others are made."</small>
+    <ul>
+      for offer in store.totals.clipped() {
+        <li class="discount">
+          <p class="pair">
+            <span class="name">{offer.coupon.name}</span>
+            <span class="figure">{marked(offer.adds, saved => discount(saved.middle()))}</span>
+          </p>
+          if offer.adds.range() is some(saved) {
+            <small class="pair">
+              <span>"saves"</span><span class="ends">{kg_range(saved)}</span>
+            </small>
+          }
+        </li>
+      }
+      if @overlap != 0 {
+        <li class="discount">
+          <p class="pair">
+            <span class="name">"Overlap, counted once"</span>
+            <span class="figure">{discount(@overlap)}</span>
+          </p>
+          <small>"where coupons work on the same line"</small>
+        </li>
+      }
+    </ul>
+  </section>
+  <section><Total class="new-total" label="New total" total={store.totals.planned}/></section>
 }
 
 view Total(label: Str, total: Estimate, ...div) {

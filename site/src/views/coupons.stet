@@ -1,0 +1,67 @@
+// The planned changes, drawn as coupons to clip on to the receipt.
+import icons { Icon }
+import ../rules/household { Coupon }
+import ../rules/receipt { Offer }
+import ../store
+import ../wording { kg_range, listed, saving }
+
+pub view CouponBook() {
+  <ul class="book" tabindex="-1">
+    for offer in store.totals.offers { <CouponCard offer={offer}/> }
+  </ul>
+}
+
+view CouponCard(offer: Offer) {
+  live coupon = offer.coupon
+  live category = store.home.lines_of(@coupon).first()?.category
+
+  <li class="coupon" class.clipped={@coupon.is_clipped} data-category={@category}>
+    <p class="stub">
+      <strong>"{@coupon.percent}%"</strong>
+      if @coupon.swap is none { " less" } else { " swap" }
+    </p>
+    <div class="face">
+      <h3>{@coupon.name}</h3>
+      <p class="terms">{terms(@coupon)}</p>
+      <Worth offer={offer}/>
+      <footer>
+        <label class="clip">
+          <input
+            type="checkbox"
+            aria-label="Clip on {@coupon.name}"
+            checked={@coupon.is_clipped}
+            on.change={store.set_clipped(offer.id, checked)}
+          />
+          "Clip on"
+        </label>
+      </footer>
+    </div>
+    <span class="fastener">
+      <Icon name={if @coupon.is_clipped { icons.paperclip } else { icons.scissors }}/>
+    </span>
+  </li>
+}
+
+pub view Worth(offer: Offer) {
+  <div class="worth">
+    <p>
+      <strong>{saving(offer.adds)}</strong>
+      if offer.adds.range() is some(saved) { <span class="ends">" ({kg_range(saved)})"</span> }
+    </p>
+    if saving(offer.alone) != saving(offer.adds) {
+      <p class="note">"after your other coupons. {saving(offer.alone)} alone."</p>
+    }
+    if not offer.unknown_lines.is_empty() {
+      <p class="note warning">
+        "It lacks a factor for {listed(offer.unknown_lines)}, so nothing is taken off there."
+      </p>
+    }
+  </div>
+}
+
+fn terms(coupon: Coupon) -> Text {
+  names = store.home.lines_of(coupon).map(line => line.name)
+  if names.is_empty() { return "Its lines are no longer on the receipt." }
+  swap = coupon.swap else return listed(names)
+  "{listed(names)} → {store.home.factors.get(swap.to)?.name else "a deleted factor"}"
+}

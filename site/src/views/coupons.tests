@@ -1,0 +1,62 @@
+import test_tabs { BrowserTab, css }
+import ../opening { new_total, open_small, open_with, subtotal }
+import ../rules/fixtures { small_household }
+
+with test_tabs
+
+fn discounts(tab: BrowserTab) -> List<Text> { tab.texts(css(".discount .name, .discount .figure")) }
+
+test "clipping one coupon changes what another on the same line is worth" {
+  tab = open_small()
+  expect tab.texts(css(".worth strong")) == ["Saves 1,000 kg", "Saves 2,000 kg", "Saves 270 kg + ?"]
+  expect new_total(tab) == []
+
+  tab.click("Clip on Switch cars")
+  expect tab.texts(css(".coupon:first-child .worth p"))
+    == ["Saves 200 kg (160–240)", "after your other coupons. Saves 1,000 kg alone."]
+  expect discounts(tab) == ["Switch cars", "−2,000"]
+  expect new_total(tab) == ["4,000 + ?", "3,200–4,800"]
+}
+
+test "the coupons and their overlap add up to the new total, in either order" {
+  tab = open_small()
+  for name in each(["Drive less", "Switch cars"], ["Switch cars", "Drive less"]) {
+    tab.click("Clip on {name}")
+  }
+
+  expect subtotal(tab) == ["6,000 + ?", "4,800–7,200"]
+  expect discounts(tab)
+    == ["Drive less", "−200", "Switch cars", "−1,200", "Overlap, counted once", "−800"]
+  expect tab.texts(css(".discount .ends")) == ["160–240", "840–1,560"]
+  expect new_total(tab) == ["3,800 + ?", "3,040–4,560"]
+}
+
+test "a coupon stays clipped after a reload, until it's taken off" {
+  tab = open_small()
+  tab.click("Clip on Insulate")
+  tab.reload()
+  expect discounts(tab) == ["Insulate", "−270 + ?"]
+  tab.click("Clip on Insulate")
+  expect discounts(tab) == []
+}
+
+test "a swap to something dirtier adds to the total" {
+  var home = small_household()
+  home.factors["electric"].high = 0.96
+  tab = open_with(home)
+  tab.click("Clip on Switch cars")
+  expect tab.texts(css(".clipped .worth")) == ["Emits 2,500 kg more (−7,600 to 2,600)"]
+  tab.click("Clip on Drive less")
+  expect tab.texts(css(".discount .figure")) == ["−2,000", "+1,500", "+1,000"]
+  expect new_total(tab) == ["6,500 + ?", "3,040–9,960"]
+}
+
+test "a swap to something with no factor takes nothing off" {
+  var home = small_household()
+  home.remove_factor("electric")
+  tab = open_with(home)
+  tab.click("Clip on Switch cars")
+  expect discounts(tab) == ["Switch cars", "unknown"]
+  expect tab.is_visible("It lacks a factor for Commute, so nothing is taken off there.")
+  expect new_total(tab) == subtotal(tab)
+}
