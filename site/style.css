@@ -16,3 +16,11 @@ body { background: var(--desk) }
 [data-category="bills"] { --hue: light-dark(#a84a14, #f0a06c) }
 [data-category="meals"] { --hue: light-dark(#48701a, #a5cf70) }
 [data-category="purchases"] { --hue: light-dark(#85429b, #d3a0e4) }
+
+/* This keeps whatever has the focus from being scrolled under the headline figures. */
+html { scroll-padding-top: 11rem }
+
+.sheet { padding: 1.1rem 1.25rem; border-radius: 0.8rem; background: var(--sheet) }
+.sheet > header { margin-bottom: 0.9rem }
+.sheet > header h2 { margin: 0; font-size: 1.35rem }
+.sheet > header p { margin: 0.25rem 0 0; color: var(--muted-foreground) }

@@ -1,5 +1,8 @@
+import ./store
 import ./views/coupons { CouponBook }
+import ./views/league { League, Verdict }
 import ./views/paper { Paper }
+import ./views/summary { Summary }
 
 view Page() {
   <div class="desk">
@@ -11,7 +14,12 @@ view Page() {
     </header>
     <main>
       <div class="till"><Paper/></div>
-      <div class="bench"><CouponBook/></div>
+      <div class="bench">
+        <Summary/>
+        <Verdict/>
+        <CouponBook/>
+        if store.totals.offers.size > 1 { <League/> }
+      </div>
     </main>
   </div>
 }

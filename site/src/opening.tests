@@ -20,3 +20,10 @@ pub fn new_total(tab: BrowserTab) -> List<Text> {
 pub fn subtotal(tab: BrowserTab) -> List<Text> {
   tab.texts(css(".subtotal .figure, .subtotal .ends"))
 }
+
+// An element's inline styles, sorted, since a browser gives them in the order that they last
+// changed.
+pub fn styles(tab: BrowserTab, selector: Str) -> List<Text> {
+  style = tab.attribute(css(selector), "style") else ""
+  style.split(';').list().map(it => Text(it.trim())).filter(it => not it.is_empty()).sorted()
+}

@@ -14,7 +14,7 @@ p, h3 { margin: 0 }
   --ink: var(--hue, var(--muted-foreground));
   position: relative;
   display: grid;
-  grid-template-columns: 4.75rem minmax(0, 1fr);
+  grid-template-columns: 5.25rem minmax(0, 1fr);
   margin: 0;
   border: 2px dashed color-mix(in srgb, var(--ink) 55%, transparent);
   border-radius: 0.6rem;

@@ -8,7 +8,8 @@ fn discounts(tab: BrowserTab) -> List<Text> { tab.texts(css(".discount .name, .d
 
 test "clipping one coupon changes what another on the same line is worth" {
   tab = open_small()
-  expect tab.texts(css(".worth strong")) == ["Saves 1,000 kg", "Saves 2,000 kg", "Saves 270 kg + ?"]
+  expect tab.texts(css(".coupon .worth strong"))
+    == ["Saves 1,000 kg", "Saves 2,000 kg", "Saves 270 kg + ?"]
   expect new_total(tab) == []
 
   tab.click("Clip on Switch cars")

@@ -1,5 +1,5 @@
 import test_tabs { css }
-import ../opening { open_small, open_with, subtotal }
+import ../opening { open_small, open_with, styles, subtotal }
 import ../rules/fixtures { small_household }
 
 with test_tabs
@@ -36,7 +36,7 @@ test "if every line is unknown, there's no number at all" {
 test "a line's bar is hatched from its low to its high, on the scale of the largest" {
   tab = open_small()
   holiday = ".aisle[data-category=trips] li:last-child"
-  expect tab.attribute(css("{holiday} .certain"), "style") == "left: 0%; width: 13.3%;"
-  expect tab.attribute(css("{holiday} .possible"), "style") == "left: 13.3%; width: 26.6%;"
-  expect tab.attribute(css("{holiday} .tick"), "style") == "left: 26.6%; width: 0%;"
+  expect styles(tab, "{holiday} .certain") == ["left: 0%", "width: 13.3%"]
+  expect styles(tab, "{holiday} .possible") == ["left: 13.3%", "width: 26.6%"]
+  expect styles(tab, "{holiday} .tick") == ["left: 26.6%", "width: 0%"]
 }

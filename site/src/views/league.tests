@@ -1,0 +1,41 @@
+import test_tabs { css }
+import ../opening { open_small, open_with, styles }
+import ../rules/fixtures { small_household }
+
+with test_tabs
+
+test "the order follows what each change adds, and not what it would save alone" {
+  tab = open_small()
+  expect tab.texts(css(".place .name")) == ["Switch cars", "Drive less", "Insulate"]
+  tab.click("Clip on Switch cars")
+  expect tab.texts(css(".place .name")) == ["Switch cars", "Insulate", "Drive less"]
+
+  // The scale ends at 2,600 kg, and driving less adds 200 where alone it would save 1,000.
+  expect styles(tab, ".place:last-child .adds .tick") == ["left: 7.6%", "width: 0%"]
+  expect styles(tab, ".place:last-child .alone .tick") == ["left: 38.4%", "width: 0%"]
+}
+
+test "the verdict is plain only if every other range is lower" {
+  var home = small_household()
+  home.remove_line("logs")
+  expect open_with(home).texts(css(".verdict")) == ["“Switch cars” matters most."]
+  home.coupons["less"].percent = 50
+  expect open_with(home).has_text(css(".verdict"), "though “Drive less” can't be ruled out")
+}
+
+test "an unknown saving comes last, even after a loss, and is never ruled out" {
+  var home = small_household()
+  home.coupons["attic"].lines = ["logs"]
+  home.factors["electric"].high = 0.5
+  home.factors["electric"].low = 0.4
+  tab = open_with(home)
+  expect tab.texts(css(".place .worth strong"))
+    == ["Saves 1,000 kg", "Emits 2,000 kg more", "Saving unknown"]
+  expect tab.has_text(css(".verdict"), "though “Insulate” can't be ruled out")
+}
+
+test "there's no verdict if nothing is known to save anything" {
+  var home = small_household()
+  if each(true, false) { home.factors.clear() } else { home.lines.clear() }
+  expect open_with(home).count(css(".verdict")) == 0
+}
