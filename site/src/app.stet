@@ -1,16 +1,29 @@
+import widgets/shortcuts { Command }
+import widgets/toasts { ToastList }
+import widgets/tooltips { Tooltips }
 import ./store
 import ./views/coupons { CouponBook }
 import ./views/league { League, Verdict }
 import ./views/paper { Paper }
 import ./views/summary { Summary }
+import ./views/toolbar { Toolbar }
+
+type Shortcut = undo | redo
 
 view Page() {
-  <div class="desk">
+  var listener = shortcuts.Listener()
+  live commands = [
+    Command { id: Shortcut.undo, label: "Undo", keys: "mod+z" },
+    Command { id: Shortcut.redo, label: "Redo", keys: "mod+shift+z" },
+  ]
+
+  <div class="desk" on.keydown={if @listener.press(event, @commands) is some(id) { run(id) }}>
     <header class="masthead">
       <hgroup>
         <h1>"Household Carbon Receipt"</h1>
         <p>"Ring up your year, clip on your good intentions, and see which would matter most."</p>
       </hgroup>
+      <Toolbar/>
     </header>
     <main>
       <div class="till"><Paper/></div>
@@ -21,5 +34,14 @@ view Page() {
         if store.totals.offers.size > 1 { <League/> }
       </div>
     </main>
+    <ToastList/>
+    <Tooltips/>
   </div>
+}
+
+fn run(shortcut: Shortcut) {
+  match shortcut {
+    :undo => store.undo()
+    :redo => store.redo()
+  }
 }

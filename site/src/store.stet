@@ -1,14 +1,58 @@
-// The household that's saved in this browser, and its receipt.
+// The household that's saved in this browser, and its receipt. Every change goes through here, so
+// every change can be undone.
 import storage
-import ./rules/household { CouponId }
+import extra/undo { History }
+import widgets/toasts
+import ./rules/household { Household }
 import ./rules/receipt { Receipt }
 import ./samples/families { sample_household }
 
-live saved = storage.slot("household", sample_household())
+var history = History<Household>.new()
+
+// After another tab has saved, an undo here would erase its work.
+live saved = storage.slot("household", sample_household(), on.outside_change: forget_history())
 
 pub live home = @saved.value
 pub live totals = Receipt(@home)
+pub live can_undo = @history.can_undo()
+pub live can_redo = @history.can_redo()
 
-pub fn set_clipped(id: CouponId, is_clipped: Bool) {
-  @saved.change(it => it.set_clipped(id, is_clipped))
+pub fn change(make_change: pure fn(edit Household)) {
+  offer_undo.stop()
+  before = @saved.change(it => {
+    earlier = copy it
+    make_change(edit it)
+    earlier
+  })
+
+  if before != @home { @history.record(before) }
+}
+
+// For a change that takes something away, which gets a toast with an Undo button.
+pub fn discard(notice: Text, make_change: pure fn(edit Household)) {
+  change(make_change)
+  offer_undo(notice)
+}
+
+// Any later change stops this, so the button never undoes something other than what it names.
+action offer_undo(notice: Text) {
+  restart if running
+
+  if await toasts.show_with_button(notice, "Undo") { undo() }
+}
+
+pub fn undo() {
+  var earlier = copy @home
+  if @history.undo(edit earlier) { @saved.set(earlier) }
+  offer_undo.stop()
+}
+
+pub fn redo() {
+  var later = copy @home
+  if @history.redo(edit later) { @saved.set(later) }
+}
+
+fn forget_history() {
+  @history.clear()
+  offer_undo.stop()
 }

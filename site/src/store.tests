@@ -1,0 +1,44 @@
+import test_tabs { css, open_tab }
+import ./opening { new_total, open_small, subtotal }
+
+with test_tabs
+
+test "a change can be undone and redone, by the buttons or the keys" {
+  tab = open_small()
+  expect tab.is_disabled("Undo last change")
+  tab.click("Clip on Drive less")
+  tab.click("Undo last change")
+  expect not tab.is_checked("Clip on Drive less")
+  tab.click("Redo")
+  expect new_total(tab) == ["5,000 + ?", "4,000–6,000"]
+  tab.press("ctrl+z")
+  expect new_total(tab) == []
+  tab.press("ctrl+shift+z")
+  expect tab.is_checked("Clip on Drive less")
+}
+
+test "a blank receipt can be taken back from its toast" {
+  tab = open_small()
+  tab.click("Start a blank receipt")
+  expect subtotal(tab) == ["0", "0–0"] and tab.count(css(".item, .coupon")) == 0
+  tab.click("Undo")
+  expect subtotal(tab) == ["6,000 + ?", "4,800–7,200"]
+}
+
+test "a toast's Undo goes once its change is no longer the latest" {
+  tab = open_small()
+  tab.click("Clip on Drive less")
+  tab.click("Start a blank receipt")
+  expect tab.is_visible("Started a blank receipt.")
+  tab.press("ctrl+z")
+  expect not tab.is_visible("Started a blank receipt.")
+}
+
+test "two tabs keep each other's changes, and neither can undo the other's" {
+  first = open_small()
+  second = open_tab("/")
+  first.click("Clip on Drive less")
+  second.click("Clip on Switch cars")
+  expect new_total(first) == ["3,800 + ?", "3,040–4,560"] and new_total(second) == new_total(first)
+  expect first.is_disabled("Undo last change")
+}
