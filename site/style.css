@@ -24,3 +24,6 @@ html { scroll-padding-top: 11rem }
 .sheet > header { margin-bottom: 0.9rem }
 .sheet > header h2 { margin: 0; font-size: 1.35rem }
 .sheet > header p { margin: 0.25rem 0 0; color: var(--muted-foreground) }
+
+.field-row { display: flex; flex-wrap: wrap; align-items: start; gap: 0.75rem }
+.field-row > label { flex: 1 1 8rem; min-width: 0 }

@@ -18,8 +18,6 @@ main {
   gap: 2.25rem;
 }
 
-.bench { display: flex; flex-direction: column; align-self: stretch; gap: 1.25rem }
-
 @media (max-width: 62rem) {
   .desk { padding: 1rem 0.75rem 4rem }
   main { grid-template-columns: minmax(0, 1fr) }

@@ -1,11 +1,10 @@
 import widgets/shortcuts { Command }
 import widgets/toasts { ToastList }
 import widgets/tooltips { Tooltips }
+import ./forms/editor { Editor }
 import ./store
-import ./views/coupons { CouponBook }
-import ./views/league { League, Verdict }
+import ./views/bench { Bench }
 import ./views/paper { Paper }
-import ./views/summary { Summary }
 import ./views/toolbar { Toolbar }
 
 type Shortcut = undo | redo
@@ -27,13 +26,9 @@ view Page() {
     </header>
     <main>
       <div class="till"><Paper/></div>
-      <div class="bench">
-        <Summary/>
-        <Verdict/>
-        <CouponBook/>
-        if store.totals.offers.size > 1 { <League/> }
-      </div>
+      <Bench/>
     </main>
+    <Editor/>
     <ToastList/>
     <Tooltips/>
   </div>

@@ -3,9 +3,9 @@
 import storage
 import extra/undo { History }
 import widgets/toasts
-import ./rules/household { Household }
+import ./rules/household { CouponId, Factor, FactorId, Household }
 import ./rules/receipt { Receipt }
-import ./samples/families { sample_household }
+import ./samples/families { blank_household, sample_household }
 
 var history = History<Household>.new()
 
@@ -17,7 +17,20 @@ pub live totals = Receipt(@home)
 pub live can_undo = @history.can_undo()
 pub live can_redo = @history.can_redo()
 
-pub fn change(make_change: pure fn(edit Household)) {
+pub fn start_blank() {
+  discard("Started a blank receipt.", it => it = blank_household())
+}
+
+pub fn set_clipped(id: CouponId, is_clipped: Bool) { change(it => it.set_clipped(id, is_clipped)) }
+
+pub fn save_factor(id: FactorId, factor: Factor) { change(it => it.factors[id] = copy factor) }
+
+pub fn delete_factor(id: FactorId) {
+  factor = @home.factors.get(id) else return
+  discard("Deleted “{factor.name}”.", it => it.remove_factor(id))
+}
+
+fn change(make_change: pure fn(edit Household)) {
   offer_undo.stop()
   before = @saved.change(it => {
     earlier = copy it
@@ -29,7 +42,7 @@ pub fn change(make_change: pure fn(edit Household)) {
 }
 
 // For a change that takes something away, which gets a toast with an Undo button.
-pub fn discard(notice: Text, make_change: pure fn(edit Household)) {
+fn discard(notice: Text, make_change: pure fn(edit Household)) {
   change(make_change)
   offer_undo(notice)
 }

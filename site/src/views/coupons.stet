@@ -30,7 +30,7 @@ view CouponCard(offer: Offer) {
             type="checkbox"
             aria-label="Clip on {@coupon.name}"
             checked={@coupon.is_clipped}
-            on.change={store.change(home => home.set_clipped(offer.id, checked))}
+            on.change={store.set_clipped(offer.id, checked)}
           />
           "Clip on"
         </label>

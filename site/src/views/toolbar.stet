@@ -1,5 +1,4 @@
 import icons { Icon }
-import ../samples/families { blank_household }
 import ../store
 
 pub view Toolbar() {
@@ -22,12 +21,8 @@ pub view Toolbar() {
     >
       <Icon name={icons.redo_2}/>
     </button>
-    <button on.click={start_blank()}>
+    <button on.click={store.start_blank()}>
       <Icon name={icons.receipt_text}/>"Start a blank receipt"
     </button>
   </div>
-}
-
-fn start_blank() {
-  store.discard("Started a blank receipt.", home => home = blank_household())
 }

@@ -1,0 +1,3 @@
+.form-dialog { width: 33rem }
+h2 { font-size: 1.4rem }
+.delete { margin-inline-end: auto }
