@@ -27,3 +27,8 @@ html { scroll-padding-top: 11rem }
 
 .field-row { display: flex; flex-wrap: wrap; align-items: start; gap: 0.75rem }
 .field-row > label { flex: 1 1 8rem; min-width: 0 }
+.field-row > button { align-self: end }
+
+/* A form's working, in the receipt's own type. */
+.preview { margin: 0; padding: 0.6rem 0.8rem; border: 1px dashed var(--input); font: 0.8rem/1.5 var(--font-till) }
+.preview strong { display: block; font-size: 1rem }

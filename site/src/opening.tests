@@ -1,6 +1,6 @@
 // Helpers for the page tests.
 import json
-import test_tabs { BrowserTab, css, open_blank_tab }
+import test_tabs { BrowserTab, css, open_blank_tab, role }
 import ./rules/fixtures { small_household }
 import ./rules/household { Household }
 
@@ -26,4 +26,10 @@ pub fn subtotal(tab: BrowserTab) -> List<Text> {
 pub fn styles(tab: BrowserTab, selector: Str) -> List<Text> {
   style = tab.attribute(css(selector), "style") else ""
   style.split(';').list().map(it => Text(it.trim())).filter(it => not it.is_empty()).sorted()
+}
+
+pub fn pick(tab: BrowserTab, field: Str, option: Str) {
+  tab.type(field, option)
+  tab.click(role(:option, option))
+  tab.press("tab")
 }

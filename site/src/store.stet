@@ -3,7 +3,7 @@
 import storage
 import extra/undo { History }
 import widgets/toasts
-import ./rules/household { CouponId, Factor, FactorId, Household }
+import ./rules/household { CouponId, Factor, FactorId, Household, Line, LineId }
 import ./rules/receipt { Receipt }
 import ./samples/families { blank_household, sample_household }
 
@@ -22,6 +22,13 @@ pub fn start_blank() {
 }
 
 pub fn set_clipped(id: CouponId, is_clipped: Bool) { change(it => it.set_clipped(id, is_clipped)) }
+
+pub fn save_line(id: LineId, line: Line) { change(it => it.lines[id] = copy line) }
+
+pub fn delete_line(id: LineId) {
+  line = @home.lines.get(id) else return
+  discard("Deleted “{line.name}”.", it => it.remove_line(id))
+}
 
 pub fn save_factor(id: FactorId, factor: Factor) { change(it => it.factors[id] = copy factor) }
 

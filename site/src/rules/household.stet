@@ -7,11 +7,11 @@ pub type FactorId = distinct Text
 pub type LineId = distinct Text
 pub type CouponId = distinct Text
 
-pub table Category | title: Str   | noun: Str {
-  trips            | "Trips"      | "trip"
-  bills            | "Fuel bills" | "fuel bill"
-  meals            | "Meals"      | "meal"
-  purchases        | "Purchases"  | "purchase"
+pub table Category | title: Str   | noun: Str   | usual_unit: Unit {
+  trips            | "Trips"      | "trip"      | :km
+  bills            | "Fuel bills" | "fuel bill" | :kwh
+  meals            | "Meals"      | "meal"      | :portion
+  purchases        | "Purchases"  | "purchase"  | :item
 }
 
 // A car's kilometre carries everyone in it, while a seat-km is one ticket's.

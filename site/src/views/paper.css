@@ -38,6 +38,21 @@ mark { padding-inline: 0.3em; background: #ffe680; color: #4a3a00 }
 .pair { display: flex; justify-content: space-between; align-items: baseline; gap: 1rem }
 .figure, .ends { flex: none; max-width: 60%; text-align: end }
 .item, .discount { display: block; padding-block: 0.35rem }
+.item { width: calc(100% + 1rem); margin-inline: -0.5rem; padding-inline: 0.5rem; border-radius: 4px }
+.item:hover, .add:hover { background: color-mix(in srgb, var(--hue) 9%, transparent) }
+.pencil { display: inline; width: 0.8em; height: 0.8em; margin-left: 0.5em; opacity: 0.35; vertical-align: baseline }
+.item:is(:hover, :focus-visible) .pencil { opacity: 1 }
+
+.add {
+  display: flex;
+  align-items: center;
+  gap: 0.3rem;
+  margin-left: -0.5rem;
+  padding: 0.35rem 0.5rem;
+  border-radius: 4px;
+  color: var(--hue);
+}
+
 .gauge { margin-block: 0.25rem 0.15rem }
 .total > p { font-size: 0.95rem; font-weight: 700; text-transform: uppercase }
 .new-total > p { font-size: 1.25rem }

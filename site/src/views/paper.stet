@@ -1,4 +1,6 @@
 // The receipt itself.
+import icons { Icon }
+import ../forms/editor
 import ../rules/estimate { Estimate }
 import ../rules/household { Category }
 import ../rules/receipt { Entry }
@@ -44,15 +46,22 @@ view Aisle(category: Category, scale: Scale) {
     <ul>
       for entry in @entries { <li><Item entry={entry} scale={scale}/></li> }
     </ul>
+    <button class="plain add" on.click={editor.add_line(category)}>
+      <Icon name={icons.plus}/>"Add a {category.noun}"
+    </button>
   </section>
 }
 
 view Item(entry: Entry, scale: Scale) {
   live factor_name = store.home.factor_of(entry.line)?.name else "no factor"
 
-  <div class="item">
+  <button
+    class="plain item"
+    aria-haspopup="dialog"
+    on.click={editor.edit_line(entry.id, entry.line.category)}
+  >
     <span class="pair">
-      <span class="name">{entry.line.name}</span>
+      <span class="name">{entry.line.name}<Icon class="pencil" name={icons.pencil}/></span>
       if entry.weights is some(weights) {
         <span class="figure">{kg(weights.now.middle())}</span>
       } else {
@@ -67,7 +76,7 @@ view Item(entry: Entry, scale: Scale) {
     if entry.weights is some(weights) {
       <RangeBar class="gauge" weight={weights.now} scale={scale}/>
     }
-  </div>
+  </button>
 }
 
 // Everyone shares most bills and meals, so that's only worth saying of a trip.

@@ -1,0 +1,152 @@
+import page
+import unicode
+import widgets/combobox { Option }
+import ../rules/activities { activity }
+import ../rules/changes { footprint }
+import ../rules/household { Amount, Category, FactorId, Line, LineId, PersonId, Seats, Times, Unit }
+import ../store
+import ../wording { factor_range, kg_range, quantity }
+import ./factor_form { FactorForm }
+import ./form_dialog { FormDialog }
+import ./inputs { FactorOptions, Picker }
+
+// Edits the line that has this id, or else adds it.
+pub view LineForm(id: LineId, category: Category, on.close) {
+  var original = store.home.lines.get(id)
+  var name = @original?.name else ""
+  var factor_id = chosen_factor(@original) else ""
+  var unit_if_unknown = @original?.unit else category.usual_unit
+  var amount: Amount? = @original?.amount
+  var times: Times? = @original?.times_a_year else 1
+  var seats: Seats? = @original?.seats else 1
+  var people = (@original?.people else []).map(person => Text(person))
+  var new_factor: FactorId? = none
+  var problem: Text? = none
+
+  live factor = store.home.factors.get(FactorId(@factor_id))
+  live unit = @factor?.unit else @unit_if_unknown
+  live draft = read_fields()
+
+  // It's none while a number is missing.
+  fn read_fields() -> Line? {
+    typed_name = unicode.trim(@name)
+    Line {
+      name: if typed_name.is_empty() { @factor?.name else "" } else { typed_name },
+      category,
+      unit: @unit,
+      factor: @factor.map(_ => FactorId(@factor_id)),
+      amount: try @amount,
+      times_a_year: try @times,
+      seats: if @unit == :seat_km { try @seats } else { 1 },
+      people: @people.map(person => PersonId(person)),
+    }
+  }
+
+  fn save() {
+    line = @draft else return refuse("Fill in each number. A rough guess will do.")
+    if line.name.is_empty() { return refuse("Give it a name.") }
+    store.save_line(id, line)
+    on.close()
+  }
+
+  fn refuse(message: Str) { @problem = message }
+
+  fn close_factor_form(added: FactorId) {
+    if store.home.factors.has(added) { @factor_id = Text(added) }
+    @new_factor = none
+  }
+
+  <FormDialog
+    title="{if @original is none { "Add a" } else { "Edit" }} {category.noun}"
+    problem={@problem}
+    can_delete={@original is not none}
+    on.save={save()}
+    on.delete={store.delete_line(id)}
+    on.close={on.close()}
+  >
+    <label>"Name" <input maxlength="60" placeholder={@factor?.name} value={edit @name}/></label>
+    <div class="field-row">
+      <label>
+        "Emission factor"
+        <select
+          value={if @factor is none { "" } else { @factor_id }}
+          on.change={@factor_id = value}
+        >
+          <option value="">"None yet, so list it as unknown"</option>
+          <FactorOptions first={category}/>
+        </select>
+      </label>
+      <button type="button" on.click={@new_factor = FactorId(page.uuid())}>"New factor"</button>
+    </div>
+    if @factor is none {
+      <label>
+        "Measured in"
+        <select value={edit @unit_if_unknown}>
+          for choice in Unit.all { <option value={choice.name}>{choice.many}</option> }
+        </select>
+      </label>
+    }
+    <AmountFields unit={@unit} amount={edit @amount} seats={edit @seats} times={edit @times}/>
+    if not store.home.people.is_empty() {
+      <Picker
+        label="Who shares it"
+        placeholder="Everyone"
+        options={store.home.people.map((person, label) => Option { value: Text(person), label })}
+        chosen={edit @people}
+      />
+    }
+    if @draft is some(line) { <Working id={id} line={line}/> }
+  </FormDialog>
+  if @new_factor is some(added) {
+    <FactorForm
+      id={added}
+      suggested_name={@name}
+      suggested_category={category}
+      suggested_unit={@unit}
+      on.close={close_factor_form(added)}
+    />
+  }
+}
+
+fn chosen_factor(original: Line?) -> Text? {
+  line = try original
+  if store.home.factor_of(line) is none { none } else { Text(try line.factor) }
+}
+
+view AmountFields(unit: Unit, edit amount: Amount?, edit seats: Seats?, edit times: Times?) {
+  <div class="field-row">
+    <label>
+      "Each time"
+      <span class="input">
+        <input aria-label="Each time" inputmode="decimal" value={edit @amount}/>
+        <span>
+          if unit == :seat_km { "km" } else { {unit.many} }
+        </span>
+      </span>
+      if unit is :km | :mile | :seat_km { <small>"There and back"</small> }
+    </label>
+    if unit == :seat_km {
+      <label>
+        "Seats"
+        <input aria-label="Seats" inputmode="numeric" value={edit @seats}/>
+        <small>"One for each traveller"</small>
+      </label>
+    }
+    <label>
+      "Times a year"
+      <input aria-label="Times a year" inputmode="numeric" value={edit @times}/>
+      <small>"Monthly is 12, weekly 52"</small>
+    </label>
+  </div>
+}
+
+view Working(id: LineId, line: Line) {
+  <p class="preview">
+    {quantity(line.in_a_year(), line.unit)}
+    if store.home.factor_of(line) is some(factor) and activity(store.home, id, line) is some(year) {
+      " × {factor_range(factor)} " <strong>"{kg_range(footprint([year], []))} kg a year"</strong>
+    } else {
+      " × no factor " <strong>"Unknown"</strong>
+    }
+  </p>
+}

@@ -1,0 +1,91 @@
+import test_tabs { css, open_tab, role }
+import ../opening { open_small, pick, subtotal }
+
+with test_tabs
+
+test "a car trip for three people is added once" {
+  tab = open_small()
+  tab.click("Add a trip")
+  tab.type("Name", "Seaside")
+  tab.type("Emission factor", "Petrol car")
+  tab.type("Each time", "250")
+  tab.type("Times a year", "4")
+  for name in ["Ann", "Bo", "Cy"] { pick(tab, "Who shares it", name) }
+  expect tab.texts(css(".preview")) == ["1,000 km × 0.2–0.3 kg per km 200–300 kg a year"]
+  tab.double_click("Save")
+  expect tab.texts(css(".item .name")) == ["Commute", "Holiday", "Seaside", "Heating", "Logs"]
+  expect subtotal(tab) == ["6,250 + ?", "5,000–7,500"]
+}
+
+test "seats count on a plane, and stop counting if the trip is changed to a car" {
+  tab = open_small()
+  tab.click(css(".item .name", text: "Holiday"))
+  tab.type("Seats", "3")
+  tab.click("Save")
+  expect tab.texts(css(".item .figure"))[1] == "1,200"
+  tab.click(css(".item .name", text: "Holiday"))
+  tab.type("Emission factor", "Petrol car")
+  tab.click("Save")
+  expect tab.texts(css(".item .figure"))[1] == "500"
+  expect tab.is_visible("Ann and Bo, counted once")
+}
+
+test "a half-filled form says what's missing, and leaves nothing behind" {
+  tab = open_small()
+  tab.click("Add a purchase")
+  tab.click("Save")
+  expect tab.is_visible("Fill in each number. A rough guess will do.")
+  tab.type("Each time", "2")
+  tab.click("Save")
+  expect tab.is_visible("Give it a name.")
+  tab.press("escape")
+  expect tab.count(css(".item")) == 4
+  tab.click("Add a purchase")
+  expect tab.value("Each time") == ""
+}
+
+test "a line with no factor is listed as unknown" {
+  tab = open_small()
+  tab.click("Add a purchase")
+  tab.type("Name", "Piano")
+  tab.type("Each time", "1")
+  tab.click("Save")
+  expect tab.texts(css(".aisle[data-category=purchases] .figure")) == ["unknown", "unknown"]
+  expect tab.is_visible("With no factor, the totals leave out: Logs and Piano.")
+}
+
+test "an unknown line can be given a new factor without leaving its form" {
+  tab = open_small()
+  tab.click(css(".item .name", text: "Logs"))
+  tab.click("New factor")
+  tab.press("escape")
+  tab.click("New factor")
+  tab.type("Low", "0.1")
+  tab.type("High", "1.5")
+  tab.press("enter")
+  tab.click("Save")
+  expect subtotal(tab) == ["6,240", "4,830–7,650"]
+  expect tab.count(css(".unknowns, .caveat")) == 0
+}
+
+test "undoing a line's deletion puts it back on its coupons" {
+  tab = open_small()
+  tab.click(css(".item .name", text: "Commute"))
+  tab.click("Delete")
+  expect subtotal(tab) == ["3,500 + ?", "2,800–4,200"]
+  expect tab.texts(css(".terms"))[0] == "Its lines are no longer on the receipt."
+  tab.click("Undo")
+  expect tab.texts(css(".terms"))[0] == "Commute"
+}
+
+test "if another tab deletes the factor while the form is open, the line is saved as unknown" {
+  tab = open_small()
+  tab.click(css(".item .name", text: "Heating"))
+  other = open_tab("/")
+  other.click(role(:tab, "Factors"))
+  other.click("Edit factor Gas")
+  other.click("Delete")
+  tab.type("Each time", "900")
+  tab.click("Save")
+  expect tab.texts(css(".item .working"))[2] == "900 kWh × 12 · no factor"
+}
