@@ -3,7 +3,7 @@
 import storage
 import extra/undo { History }
 import widgets/toasts
-import ./rules/household { CouponId, Factor, FactorId, Household, Line, LineId }
+import ./rules/household { CouponId, Factor, FactorId, Household, Line, LineId, PersonId }
 import ./rules/receipt { Receipt }
 import ./samples/families { blank_household, sample_household }
 
@@ -24,6 +24,8 @@ pub fn start_blank() {
 pub fn set_clipped(id: CouponId, is_clipped: Bool) { change(it => it.set_clipped(id, is_clipped)) }
 
 pub fn save_line(id: LineId, line: Line) { change(it => it.lines[id] = copy line) }
+
+pub fn join_trip(id: LineId, people: [PersonId]) { change(it => it.join(id, people)) }
 
 pub fn delete_line(id: LineId) {
   line = @home.lines.get(id) else return

@@ -95,7 +95,13 @@ pub view LineForm(id: LineId, category: Category, on.close) {
         chosen={edit @people}
       />
     }
-    if @draft is some(line) { <Working id={id} line={line}/> }
+    if @draft is some(line) {
+      <Working id={id} line={line}/>
+      if store.home.lacks_seats(line) {
+        <p class="alert warning">"More people share this than it has seats."</p>
+      }
+      if @original is none { <SameTrip trip={line} on.join={on.close()}/> }
+    }
   </FormDialog>
   if @new_factor is some(added) {
     <FactorForm
@@ -149,4 +155,20 @@ view Working(id: LineId, line: Line) {
       " × no factor " <strong>"Unknown"</strong>
     }
   </p>
+}
+
+view SameTrip(trip: Line, on.join) {
+  fn join(id: LineId) {
+    store.join_trip(id, trip.people)
+    on.join()
+  }
+
+  id = store.home.trip_like(trip) else return
+
+  <div class="alert warning">
+    <span>
+      "“{store.home.lines[id].name}” is on the receipt already. If this is the same trip, it should only count once."
+    </span>
+    <button type="button" class="small" on.click={join(id)}>"Share that trip"</button>
+  </div>
 }

@@ -89,3 +89,28 @@ test "if another tab deletes the factor while the form is open, the line is save
   tab.click("Save")
   expect tab.texts(css(".item .working"))[2] == "900 kWh × 12 · no factor"
 }
+
+test "someone who enters a trip that's already there can share it instead" {
+  tab = open_small()
+  tab.click("Add a trip")
+  tab.type("Emission factor", "Petrol car")
+  tab.type("Each time", "50")
+  pick(tab, "Who shares it", "Cy")
+  expect not tab.is_visible("Share that trip")
+  tab.type("Times a year", "200")
+  tab.click("Share that trip")
+  expect tab.texts(css(".sharing"))[0] == "Ann and Cy, counted once"
+  expect subtotal(tab) == ["6,000 + ?", "4,800–7,200"]
+}
+
+test "a third person on a flight with two seats is pointed out, and adds nothing unasked" {
+  tab = open_small()
+  expect not tab.is_visible("More people than seats")
+  tab.click(css(".item .name", text: "Holiday"))
+  pick(tab, "Who shares it", "Cy")
+  expect tab.is_visible("More people share this than it has seats.")
+  expect not tab.is_visible("Share that trip")
+  tab.click("Save")
+  expect tab.is_visible("More people than seats")
+  expect subtotal(tab) == ["6,000 + ?", "4,800–7,200"]
+}

@@ -99,6 +99,11 @@ pub fn Household.sharers(self, line: Line) -> List<PersonId> {
   if named.is_empty() { @people.keys() } else { named }
 }
 
+// Naming more people never adds seats, so the page points out when there seem to be too few.
+pub fn Household.lacks_seats(self, line: Line) -> Bool {
+  line.unit == :seat_km and line.seats < @sharers(line).size
+}
+
 // Finds a trip that's probably the same journey, as when two people each enter their holiday.
 pub fn Household.trip_like(self, trip: Line) -> LineId? {
   if trip.category != :trips { return none }

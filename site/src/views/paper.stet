@@ -73,6 +73,7 @@ view Item(entry: Entry, scale: Scale) {
       if entry.weights is some(weights) { <span class="ends">{kg_range(weights.now)}</span> }
     </small>
     if sharing_note(entry) is some(note) { <small class="sharing">{note}</small> }
+    if store.home.lacks_seats(entry.line) { <small><mark>"More people than seats"</mark></small> }
     if entry.weights is some(weights) {
       <RangeBar class="gauge" weight={weights.now} scale={scale}/>
     }
