@@ -31,4 +31,4 @@ html { scroll-padding-top: 11rem }
 
 /* A form's working, in the receipt's own type. */
 .preview { margin: 0; padding: 0.6rem 0.8rem; border: 1px dashed var(--input); font: 0.8rem/1.5 var(--font-till) }
-.preview strong { display: block; font-size: 1rem }
+.preview > strong { display: block; font-size: 1rem }

@@ -3,7 +3,7 @@
 import storage
 import extra/undo { History }
 import widgets/toasts
-import ./rules/household { CouponId, Factor, FactorId, Household, Line, LineId, PersonId }
+import ./rules/household { Coupon, CouponId, Factor, FactorId, Household, Line, LineId, PersonId }
 import ./rules/receipt { Receipt }
 import ./samples/families { blank_household, sample_household }
 
@@ -22,6 +22,13 @@ pub fn start_blank() {
 }
 
 pub fn set_clipped(id: CouponId, is_clipped: Bool) { change(it => it.set_clipped(id, is_clipped)) }
+
+pub fn save_coupon(id: CouponId, coupon: Coupon) { change(it => it.coupons[id] = copy coupon) }
+
+pub fn delete_coupon(id: CouponId) {
+  coupon = @home.coupons.get(id) else return
+  discard("Deleted “{coupon.name}”.", it => it.remove_coupon(id))
+}
 
 pub fn save_line(id: LineId, line: Line) { change(it => it.lines[id] = copy line) }
 

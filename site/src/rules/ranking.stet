@@ -20,7 +20,8 @@ pub fn verdict(offers: [Offer]) -> Verdict? {
   saved = try best.adds.range()
   if saved.middle() <= 0 { return none }
 
-  rival =
-    order[1..].first_where(offer => not (offer.adds is :known(other) and other.high < saved.low))
+  rival = copy order[1..].first_where(
+    offer => not (offer.adds is :known(other) and other.high < saved.low)
+  )
   Verdict { best, rival }
 }

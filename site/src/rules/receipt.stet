@@ -119,6 +119,13 @@ fn offer(
   }
 }
 
+// What a coupon would be worth if it were saved under this id.
+pub fn try_out(take home: Household, id: CouponId, coupon: Coupon) -> Offer {
+  home.coupons[id] = coupon
+  made = home.clipped()
+  offer(home, itemize(home, made).1, made, id, coupon)
+}
+
 pub fn Receipt.entries_in(self, category: Category) -> List<Entry> {
   @entries.filter(entry => entry.line.category == category)
 }

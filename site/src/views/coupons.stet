@@ -1,5 +1,6 @@
 // The planned changes, drawn as coupons to clip on to the receipt.
 import icons { Icon }
+import ../forms/editor
 import ../rules/household { Coupon }
 import ../rules/receipt { Offer }
 import ../store
@@ -9,6 +10,11 @@ pub view CouponBook() {
   <ul class="book" tabindex="-1">
     for offer in store.totals.offers { <CouponCard offer={offer}/> }
   </ul>
+  <div class="row">
+    <button class="primary" disabled={store.home.lines.is_empty()} on.click={editor.add_coupon()}>
+      <Icon name={icons.plus}/>"Add a coupon"
+    </button>
+  </div>
 }
 
 view CouponCard(offer: Offer) {
@@ -34,6 +40,13 @@ view CouponCard(offer: Offer) {
           />
           "Clip on"
         </label>
+        <button
+          class="ghost small"
+          aria-label="Edit coupon {@coupon.name}"
+          on.click={editor.edit_coupon(offer.id, @coupon)}
+        >
+          "Edit"
+        </button>
       </footer>
     </div>
     <span class="fastener">

@@ -1,0 +1,121 @@
+import unicode
+import widgets/combobox { Option }
+import ../rules/household { Coupon, CouponId, FactorId, LineId, Percent, Ratio, Swap, Unit }
+import ../rules/receipt { try_out }
+import ../store
+import ../views/coupons { Worth }
+import ./form_dialog { FormDialog }
+import ./inputs { FactorOptions, Picker }
+
+table Mistake | message: Str {
+  no_lines    | "Choose at least one line for it to change."
+  mixed_units | "To be swapped together, lines have to be measured in the same unit."
+  no_factor   | "Its factor has been deleted, so choose another."
+  no_ratio    | "Say how much of the new thing it takes."
+}
+
+// Edits the coupon that has this id, or else adds it. The fields begin with what's in `start`.
+pub view CouponForm(id: CouponId, start: Coupon, on.close) {
+  var is_new = not store.home.coupons.has(id)
+  var name = start.name
+  var line_ids = start.lines.map(line => Text(line))
+  var percent: Percent = start.percent
+  var swap_to = start.swap.map(swap => Text(swap.to)) else ""
+  var ratio: Ratio? = start.swap?.ratio
+  var ratio_units = (start.swap?.from, store.home.factors.get(FactorId(@swap_to))?.unit)
+  var problem: Text? = none
+
+  live lines = store.home.lines.filter((line, _) => @line_ids.has(Text(line)))
+  live replacement = store.home.factors.get(FactorId(@swap_to))
+  live units = (@lines.values().first()?.unit, @replacement?.unit)
+  live draft: Coupon? = read_fields() catch _ { none }
+
+  // A ratio that was given for one pair of units means nothing for another.
+  task reset_ratio {
+    restart on @units
+
+    (some(from), some(to)) = @units else return
+    if @units == @ratio_units { return }
+    @ratio_units = @units
+    @ratio = if from == to { 1 } else { none }
+  }
+
+  fn read_fields() -> Coupon {
+    if @lines.is_empty() { fail Mistake.no_lines }
+    Coupon {
+      name: unicode.trim(@name),
+      lines: @lines.keys(),
+      percent: @percent,
+      swap: if @swap_to.is_empty() { none } else { read_swap() },
+      is_clipped: store.home.coupons.get(id)?.is_clipped else true,
+    }
+  }
+
+  fn read_swap() -> Swap {
+    (some(from), some(_)) = @units else fail Mistake.no_factor
+    if @lines.any((_, line) => line.unit != from) { fail Mistake.mixed_units }
+    Swap { from, to: FactorId(@swap_to), ratio: @ratio else fail Mistake.no_ratio }
+  }
+
+  fn save() {
+    coupon = read_fields() catch mistake { return refuse(mistake.message) }
+    if coupon.name.is_empty() { return refuse("Give it a name.") }
+    store.save_coupon(id, coupon)
+    on.close()
+  }
+
+  fn refuse(message: Str) { @problem = message }
+
+  <FormDialog
+    title={if @is_new { "Add a coupon" } else { "Edit coupon" }}
+    problem={@problem}
+    can_delete={not @is_new}
+    on.save={save()}
+    on.delete={store.delete_coupon(id)}
+    on.close={on.close()}
+  >
+    <label>"Name" <input maxlength="60" placeholder="Drive less" value={edit @name}/></label>
+    <Picker
+      label="Lines it changes"
+      placeholder="Choose from your receipt"
+      options={store.home.lines.map((key, line) => Option { value: Text(key), label: line.name })}
+      chosen={edit @line_ids}
+    />
+    <label>
+      "How much of them: {@percent}%"
+      <input type="range" aria-label="How much of them" min="1" max="100" value={edit @percent}/>
+    </label>
+    <label>
+      "Swap that for"
+      <select value={edit @swap_to}>
+        <option value="">"Nothing, we'll just use less"</option>
+        if not @swap_to.is_empty() and @replacement is none {
+          <option value={@swap_to}>"A deleted factor"</option>
+        }
+        <FactorOptions first={@lines.values().first()?.category else :trips}/>
+      </select>
+    </label>
+    if @units is (some(from), some(to)) { <RatioField from={from} to={to} ratio={edit @ratio}/> }
+    if @draft is some(coupon) {
+      <div class="preview"><Worth offer={try_out(store.home, id, coupon)}/></div>
+    }
+  </FormDialog>
+}
+
+view RatioField(from: Unit, to: Unit, edit ratio: Ratio?) {
+  <label>
+    "Each {from.one} becomes"
+    <span class="input">
+      <input aria-label="Each {from.one} becomes" inputmode="decimal" value={edit @ratio}/>
+      <span>{to.many}</span>
+    </span>
+    <small>{ratio_hint(from, to)}</small>
+  </label>
+}
+
+table ratio_hint(from: Unit, to: Unit) -> Str {
+  :km      | :seat_km => "One seat-km for each person who was in the car."
+  :seat_km | :km      => "If four people would share one car, that's 0.25."
+  :kwh     | :kwh     => "Usually 1, but about 0.3 for a heat pump in place of a boiler."
+  else                => "How much of the new thing does the same job."
+}

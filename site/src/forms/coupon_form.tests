@@ -1,0 +1,68 @@
+import test_tabs { css }
+import ../opening { new_total, open_small, open_with, pick }
+import ../rules/fixtures { small_household }
+
+with test_tabs
+
+test "a new coupon shows what it would add, and is clipped on when it's saved" {
+  tab = open_small()
+  tab.click("Clip on Drive less")
+  tab.click("Add a coupon")
+  tab.type("Name", "Stay home")
+  pick(tab, "Lines it changes", "Commute")
+  pick(tab, "Lines it changes", "Holiday")
+  tab.type("How much of them", "50")
+  expect tab.texts(css(".preview p"))
+    == ["Saves 1,150 kg (800–1,500)", "after your other coupons. Saves 1,650 kg alone."]
+  tab.click("Save")
+  expect new_total(tab) == ["3,850 + ?", "3,200–4,500"]
+}
+
+test "a coupon needs a line and a name, and a swap needs lines in one unit" {
+  tab = open_small()
+  tab.click("Add a coupon")
+  tab.click("Save")
+  expect tab.is_visible("Choose at least one line for it to change.")
+  pick(tab, "Lines it changes", "Commute")
+  pick(tab, "Lines it changes", "Heating")
+  tab.click("Save")
+  expect tab.is_visible("Give it a name.")
+  tab.type("Name", "All electric")
+  tab.type("Swap that for", "Electric car")
+  tab.click("Save")
+  expect tab.is_visible("To be swapped together, lines have to be measured in the same unit.")
+  tab.click("Cancel")
+  expect tab.count(css(".coupon")) == 3
+}
+
+test "a swap to another unit asks for its ratio, and then keeps it" {
+  tab = open_small()
+  tab.click("Edit coupon Switch cars")
+  tab.type("Swap that for", "Plane")
+  tab.click("Save")
+  expect tab.is_visible("Say how much of the new thing it takes.")
+  tab.type("Each km becomes", "2")
+  tab.click("Save")
+  tab.click("Edit coupon Switch cars")
+  tab.click("Save")
+  expect tab.texts(css(".coupon .worth"))[1] == "Emits 1,500 kg more (−4,000 to 1,000)"
+  expect not tab.is_checked("Clip on Switch cars")
+}
+
+test "saving a swap whose factor was deleted doesn't turn it into using none at all" {
+  var home = small_household()
+  home.remove_factor("electric")
+  tab = open_with(home)
+  tab.click("Edit coupon Switch cars")
+  tab.click("Save")
+  expect tab.is_visible("Its factor has been deleted, so choose another.")
+}
+
+test "deleting a coupon gives its overlap back to the other" {
+  tab = open_small()
+  tab.click("Clip on Drive less")
+  tab.click("Clip on Switch cars")
+  tab.click("Edit coupon Switch cars")
+  tab.click("Delete")
+  expect tab.texts(css(".discount .figure")) == ["−1,000"]
+}
