@@ -1,8 +1,9 @@
 // The two households that someone can start from.
 import ../rules/household {
-  Amount, Coupon, CouponId, Household, Line, LineId, Percent, PersonId, Ratio, Seats, Swap, Times,
+  Amount, Coupon, CouponId, Household, Line, LineId, PersonId, Seats, Times,
 }
 import ./factors { Sample, sample_factors }
+import ./ideas { Idea }
 
 pub fn blank_household() -> Household {
   Household {
@@ -17,13 +18,15 @@ pub fn blank_household() -> Household {
 // The first visit shows this family, who have a shared trip, an unknown line and coupons that
 // overlap.
 pub fn sample_household() -> Household {
-  Household {
+  var home = Household {
+    ..blank_household(),
     name: "The Sample family",
     people: Map.of(["Ana", "Ben", "Mia", "Theo"], name => (PersonId(name), Text(name))),
-    factors: sample_factors(),
     lines: sample_lines(),
-    coupons: sample_coupons(),
   }
+
+  home.coupons = sample_coupons(home)
+  home
 }
 
 fn sample_lines() -> Map<LineId, Line> {
@@ -43,18 +46,19 @@ fn sample_lines() -> Map<LineId, Line> {
   lines
 }
 
-fn sample_coupons() -> Map<CouponId, Coupon> {
-  driving: List<LineId> = ["commute", "school", "grandma"]
+fn sample_coupons(home: Household) -> Map<CouponId, Coupon> {
   var coupons = Map<CouponId, Coupon>()
-  coupons["home"] = cut("Work from home two days a week", ["commute"], 40)
-  coupons["car"] = swap("Switch to an electric car", driving, 100, :electric_car)
-  coupons["attic"] = cut("Insulate the attic", ["heating"], 15)
-  coupons["pump"] = swap("Fit a heat pump", ["heating"], 100, :grid_power, ratio: 0.28)
-  coupons["beans"] = swap("Beans for half the beef", ["beef"], 50, :plant_meal)
-  coupons["train"] = swap("Take the train on holiday", ["holiday"], 100, :train)
-  coupons["cycle"] = swap("Cycle to school in good weather", ["school"], 60, :bicycle, ratio: 3)
-  coupons["thrift"] = swap("Buy half our clothes used", ["clothes"], 50, :used_clothes)
-  for id in ["home", "car", "attic"] { coupons[CouponId(id)].is_clipped = true }
+  coupons["remote"] = Coupon {
+    name: "Work from home twice a week",
+    lines: ["commute"],
+    percent: 40,
+    is_clipped: true,
+  }
+
+  for idea in [Idea.electric_car, :attic, :heat_pump, :beans, :train] {
+    coupons[idea.id()] = Coupon { ..idea.coupon(home), is_clipped: idea is :electric_car | :attic }
+  }
+
   coupons
 }
 
@@ -76,12 +80,4 @@ fn line(
     seats,
     people,
   }
-}
-
-fn cut(name: Str, lines: List<LineId>, percent: Percent) -> Coupon {
-  Coupon { name, lines, percent }
-}
-
-fn swap(name: Str, lines: List<LineId>, percent: Percent, to: Sample, ratio: Ratio = 1) -> Coupon {
-  Coupon { name, lines, percent, swap: Swap { from: to.unit, to: to.id(), ratio } }
 }

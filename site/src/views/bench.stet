@@ -27,6 +27,7 @@ pub view Bench() {
     </Tabs>
     <Panel id="topics" class="panel">
       match @topic {
+        :coupons if store.home.lines.is_empty() and store.home.coupons.is_empty() => <FirstSteps/>
         :coupons => {
           <Verdict/>
           <CouponBook/>
@@ -36,4 +37,15 @@ pub view Bench() {
       }
     </Panel>
   </div>
+}
+
+view FirstSteps() {
+  <section class="sheet">
+    <header><h2>"Begin with the receipt"</h2></header>
+    <ol>
+      <li>"Add the year's trips, fuel bills, meals and purchases. Rough figures will do."</li>
+      <li>"Coupons that suit your lines will be suggested here, or you can write your own."</li>
+      <li>"Clip them on, and see what each one adds once the others have been made."</li>
+    </ol>
+  </section>
 }

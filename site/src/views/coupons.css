@@ -8,6 +8,10 @@
   outline: none;
 }
 
+.book:empty { display: none }
+.idea { border: 1px dashed var(--input); background: transparent }
+.idea:hover { background: var(--sheet) }
+
 p, h3 { margin: 0 }
 
 .coupon {

@@ -3,6 +3,7 @@ import icons { Icon }
 import ../forms/editor
 import ../rules/household { Coupon }
 import ../rules/receipt { Offer }
+import ../samples/ideas { ideas_for }
 import ../store
 import ../wording { kg_range, listed, saving }
 
@@ -11,9 +12,14 @@ pub view CouponBook() {
     for offer in store.totals.offers { <CouponCard offer={offer}/> }
   </ul>
   <div class="row">
-    <button class="primary" disabled={store.home.lines.is_empty()} on.click={editor.add_coupon()}>
+    <button class="primary" on.click={editor.add_coupon()}>
       <Icon name={icons.plus}/>"Add a coupon"
     </button>
+    for idea in ideas_for(store.home) {
+      <button class="idea" on.click={editor.edit_coupon(idea.id(), idea.coupon(store.home))}>
+        <Icon name={icons.lightbulb}/>{idea.title}
+      </button>
+    }
   </div>
 }
 
