@@ -1,5 +1,6 @@
 // The household that's saved in this browser, and its receipt. Every change goes through here, so
 // every change can be undone.
+import page
 import storage
 import extra/undo { History }
 import widgets/toasts
@@ -19,6 +20,17 @@ pub live can_redo = @history.can_redo()
 
 pub fn start_blank() {
   discard("Started a blank receipt.", it => it = blank_household())
+}
+
+pub fn rename_household(name: Text) { change(it => it.name = copy name) }
+
+pub fn add_person(name: Text) { save_person(PersonId(page.uuid()), name) }
+
+pub fn save_person(id: PersonId, name: Text) { change(it => it.people[id] = copy name) }
+
+pub fn delete_person(id: PersonId) {
+  name = @home.people.get(id) else return
+  discard("Removed {name}.", it => it.remove_person(id))
 }
 
 pub fn set_clipped(id: CouponId, is_clipped: Bool) { change(it => it.set_clipped(id, is_clipped)) }

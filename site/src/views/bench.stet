@@ -4,10 +4,12 @@ import ../store
 import ./coupons { CouponBook }
 import ./factor_table { FactorTable }
 import ./league { League, Verdict }
+import ./people { People }
 import ./summary { Summary }
 
 table Topic | title: Str {
   coupons   | "Coupons"
+  people    | "People"
   factors   | "Factors"
 }
 
@@ -33,6 +35,7 @@ pub view Bench() {
           <CouponBook/>
           if store.totals.offers.size > 1 { <League/> }
         }
+        :people => <People/>
         :factors => <FactorTable/>
       }
     </Panel>
