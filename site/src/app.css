@@ -11,6 +11,8 @@
 
 h1 { font-size: clamp(1.6rem, 4vw, 2.25rem); letter-spacing: -0.02em }
 
+.alert { margin-bottom: 1.5rem }
+
 main {
   display: grid;
   grid-template-columns: 26rem minmax(0, 1fr);
@@ -22,4 +24,9 @@ main {
   .desk { padding: 1rem 0.75rem 4rem }
   main { grid-template-columns: minmax(0, 1fr) }
   .till { width: 100%; max-width: 30rem; margin-inline: auto }
+}
+
+@media print {
+  .masthead, main > :global(.bench) { display: none }
+  main { display: block }
 }

@@ -24,6 +24,11 @@ view Page() {
       </hgroup>
       <Toolbar/>
     </header>
+    if store.is_unreadable {
+      <p class="alert warning" role="alert">
+        "The receipt that was saved here can't be read, so this is the sample family's."
+      </p>
+    }
     <main>
       <div class="till"><Paper/></div>
       <Bench/>

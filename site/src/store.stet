@@ -6,7 +6,7 @@ import extra/undo { History }
 import widgets/toasts
 import ./rules/household { Coupon, CouponId, Factor, FactorId, Household, Line, LineId, PersonId }
 import ./rules/receipt { Receipt }
-import ./samples/families { blank_household, sample_household }
+import ./samples/families { sample_household }
 
 var history = History<Household>.new()
 
@@ -15,12 +15,11 @@ live saved = storage.slot("household", sample_household(), on.outside_change: fo
 
 pub live home = @saved.value
 pub live totals = Receipt(@home)
+pub live is_unreadable = @saved.is_unreadable
 pub live can_undo = @history.can_undo()
 pub live can_redo = @history.can_redo()
 
-pub fn start_blank() {
-  discard("Started a blank receipt.", it => it = blank_household())
-}
+pub fn replace_with(other: Household, notice: Text) { discard(notice, it => it = copy other) }
 
 pub fn rename_household(name: Text) { change(it => it.name = copy name) }
 

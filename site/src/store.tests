@@ -42,3 +42,20 @@ test "two tabs keep each other's changes, and neither can undo the other's" {
   expect new_total(first) == ["3,800 + ?", "3,040–4,560"] and new_total(second) == new_total(first)
   expect first.is_disabled("Undo last change")
 }
+
+test "if what was saved can't be read, the page says so" {
+  tab = open_small()
+  tab.store(:local, "household", "damaged")
+  tab.reload()
+  expect tab.has_text(css(".alert"), "can't be read") and tab.is_visible("The Sample family")
+}
+
+test "when the browser's storage is full, changes still show and can be undone" {
+  tab = open_small()
+  tab.set_storage_full(true)
+  tab.click("Clip on Drive less")
+  tab.click("Clip on Switch cars")
+  expect new_total(tab) == ["3,800 + ?", "3,040–4,560"]
+  tab.click("Undo last change")
+  expect new_total(tab) == ["5,000 + ?", "4,000–6,000"]
+}

@@ -1,5 +1,6 @@
 // What lies beside the receipt: the headline figures, and a tab for each thing to work on.
 import widgets/tabs { Panel, Tabs }
+import ../samples/families { sample_household }
 import ../store
 import ./coupons { CouponBook }
 import ./factor_table { FactorTable }
@@ -50,5 +51,11 @@ view FirstSteps() {
       <li>"Coupons that suit your lines will be suggested here, or you can write your own."</li>
       <li>"Clip them on, and see what each one adds once the others have been made."</li>
     </ol>
+    <button
+      class="link"
+      on.click={store.replace_with(sample_household(), "This is the sample family.")}
+    >
+      "Or look at the sample family"
+    </button>
   </section>
 }

@@ -66,3 +66,9 @@ mark { padding-inline: 0.3em; background: #ffe680; color: #4a3a00 }
     repeating-linear-gradient(90deg, currentColor 0 2px, #0000 0 5px, currentColor 0 6px, #0000 0 11px),
     repeating-linear-gradient(90deg, #0000 0 14px, currentColor 0 17px);
 }
+
+@media print {
+  .paper { box-shadow: none }
+  .add, .pencil { display: none }
+  li, .total { break-inside: avoid }
+}

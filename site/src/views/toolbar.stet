@@ -1,28 +1,38 @@
 import icons { Icon }
+import uploads { FileButton }
+import ../backup
+import ../samples/families { blank_household }
 import ../store
 
 pub view Toolbar() {
-  <div class="row">
-    <button
-      class="ghost icon"
-      aria-label="Undo last change"
-      data-tip="Undo"
-      disabled={not store.can_undo}
-      on.click={store.undo()}
-    >
+  <div class="row toolbar">
+    <Tool label="Undo last change" disabled={not store.can_undo} on.click={store.undo()}>
       <Icon name={icons.undo_2}/>
-    </button>
-    <button
-      class="ghost icon"
-      aria-label="Redo"
-      data-tip="Redo"
-      disabled={not store.can_redo}
-      on.click={store.redo()}
-    >
+    </Tool>
+    <Tool label="Redo" disabled={not store.can_redo} on.click={store.redo()}>
       <Icon name={icons.redo_2}/>
-    </button>
-    <button on.click={store.start_blank()}>
-      <Icon name={icons.receipt_text}/>"Start a blank receipt"
+    </Tool>
+    <Tool label="Print the receipt" on.click={Window.print()}><Icon name={icons.printer}/></Tool>
+    <Tool label="Save to a file" on.click={backup.download()}><Icon name={icons.download}/></Tool>
+    <FileButton
+      class="ghost icon"
+      aria-label="Open a file"
+      data-tip="Open a file"
+      accept=".json"
+      multiple={false}
+      on.files={for file in value { backup.open_file(file) }}
+    >
+      <Icon name={icons.folder_open}/>
+    </FileButton>
+    <button
+      class="start-over"
+      on.click={store.replace_with(blank_household(), "Started a blank receipt.")}
+    >
+      "Start a blank receipt"
     </button>
   </div>
+}
+
+view Tool(label: Literal, children: view(), ...button) {
+  <button class="ghost icon" aria-label={label} data-tip={label} ...>children()</button>
 }

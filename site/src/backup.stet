@@ -1,0 +1,20 @@
+// Keeping a household in a file, to move it to another device or send it to someone.
+import browser
+import json
+import widgets/toasts
+import ./rules/household { Household }
+import ./store
+
+pub fn download() {
+  Files.download(File([json.encode(store.home)], "carbon-receipt.json"))
+}
+
+pub action open_file(file: File) {
+  queue if running
+
+  if await Files.read_text(file) is some(text) and json.try_decode<Household>(text) is some(home) {
+    store.replace_with(home, "Opened {Files.name(file)}.")
+  } else {
+    toasts.show("That isn't a receipt from this page, so nothing has changed.", kind: :error)
+  }
+}
