@@ -9,7 +9,11 @@
   --sheet: light-dark(#faf8f1, #222925);
 }
 
-body { background: var(--desk) }
+h2, h3 { font-family: var(--font-heading) }
+
+@media screen {
+  html, body { background: var(--desk) }
+}
 
 /* Whatever belongs to a category is drawn in its color. */
 [data-category="trips"] { --hue: light-dark(#28629e, #82b6ec) }

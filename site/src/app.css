@@ -20,10 +20,11 @@ main {
   gap: 2.25rem;
 }
 
-@media (max-width: 62rem) {
+@media screen and (max-width: 62rem) {
   .desk { padding: 1rem 0.75rem 4rem }
   main { grid-template-columns: minmax(0, 1fr) }
-  .till { width: 100%; max-width: 30rem; margin-inline: auto }
+  .masthead { margin-bottom: 1rem }
+  .till { display: none }
 }
 
 @media print {

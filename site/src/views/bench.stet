@@ -5,31 +5,47 @@ import ../store
 import ./coupons { CouponBook }
 import ./factor_table { FactorTable }
 import ./league { League, Verdict }
+import ./paper { Paper }
 import ./people { People }
 import ./summary { Summary }
 
+// At this width app.css has no room for the receipt beside the tabs, so it becomes one of them.
+const narrow_window = "(max-width: 62rem)"
+
 table Topic | title: Str {
+  receipt   | "Receipt"
   coupons   | "Coupons"
   people    | "People"
   factors   | "Factors"
 }
 
 pub view Bench() {
-  var topic = Topic.coupons
+  var is_narrow = Window.matches_media(narrow_window)
+  var chosen = Topic.receipt
+  live topics = Topic.all.filter(it => it != :receipt or @is_narrow)
+  live topic = if @topics.has(@chosen) { @chosen } else { Topic.coupons }
+
+  task follow_width {
+    loop {
+      await Window.wait_for(["resize"])
+      @is_narrow = Window.matches_media(narrow_window)
+    }
+  }
 
   <div class="bench">
     <Summary/>
     <Tabs
       id="topics"
       aria-label="Topics"
-      items={Topic.all}
+      items={@topics}
       selected={@topic}
-      on.select={@topic = value}
+      on.select={@chosen = value}
     >
       view label(it) { {it.title} }
     </Tabs>
     <Panel id="topics" class="panel">
       match @topic {
+        :receipt => <Paper/>
         :coupons if store.home.lines.is_empty() and store.home.coupons.is_empty() => <FirstSteps/>
         :coupons => {
           <Verdict/>

@@ -1,8 +1,10 @@
 .paper {
   --paper: #fffefa;
   position: relative;
-  margin-block: 8px;
-  padding: 1.5rem 1.5rem 1.25rem;
+  width: 100%;
+  max-width: 30rem;
+  margin: 8px auto;
+  padding: 1.5rem min(1.5rem, 4vw) 1.25rem;
   background: var(--paper);
   color: #26241f;
   font: 0.8125rem/1.45 var(--font-till);

@@ -11,7 +11,7 @@ import ./bars { RangeBar, Scale }
 pub view Paper() {
   live scale = Scale(store.totals.entries.filter_map(entry => entry.weights?.now))
 
-  <article id="receipt" class="paper light" aria-label="Receipt" tabindex="-1">
+  <article class="paper light" aria-label="Receipt" tabindex="-1">
     <header>
       <h2>{store.home.name}</h2>
       <p>{store.home.people.values().join(" · ")}</p>
