@@ -29,6 +29,7 @@ test "the coupons and their overlap add up to the new total, in either order" {
   expect discounts(tab)
     == ["Drive less", "−200", "Switch cars", "−1,200", "Overlap, counted once", "−800"]
   expect tab.texts(css(".discount .ends")) == ["160–240", "840–1,560"]
+  expect tab.texts(css(".after > span")) == ["with coupons", "300 (240–360)"]
   expect new_total(tab) == ["3,800 + ?", "3,040–4,560"]
 }
 

@@ -56,6 +56,8 @@ mark { padding-inline: 0.3em; background: #ffe680; color: #4a3a00 }
 }
 
 .gauge { margin-block: 0.25rem 0.15rem }
+.after { align-items: center; color: #1f6b4a; font-weight: 700 }
+.after > span { display: flex; align-items: center; gap: 0.3rem }
 .total > p { font-size: 0.95rem; font-weight: 700; text-transform: uppercase }
 .new-total > p { font-size: 1.25rem }
 .discounts h3, .discounts .figure { color: #1f6b4a; font-weight: 700 }

@@ -76,6 +76,12 @@ view Item(entry: Entry, scale: Scale) {
     if store.home.lacks_seats(entry.line) { <small><mark>"More people than seats"</mark></small> }
     if entry.weights is some(weights) {
       <RangeBar class="gauge" weight={weights.now} scale={scale}/>
+      if weights.planned != weights.now {
+        <small class="pair after">
+          <span><Icon name={icons.paperclip}/>"with coupons"</span>
+          <span>"{kg(weights.planned.middle())} ({kg_range(weights.planned)})"</span>
+        </small>
+      }
     }
   </button>
 }
