@@ -21,11 +21,17 @@ pub view LineForm(id: LineId, category: Category, on.close) {
   var seats: Seats? = @original?.seats else 1
   var people = (@original?.people else []).map(person => Text(person))
   var new_factor: FactorId? = none
+  var is_different = false
   var problem: Text? = none
 
   live factor = store.home.factors.get(FactorId(@factor_id))
   live unit = @factor?.unit else @unit_if_unknown
   live draft = read_fields()
+  live twin = if @original is none and @draft is some(line) {
+    store.home.trip_like(line)
+  } else {
+    none
+  }
 
   // It's none while a number is missing.
   fn read_fields() -> Line? {
@@ -45,6 +51,7 @@ pub view LineForm(id: LineId, category: Category, on.close) {
   fn save() {
     line = @draft else return refuse("Fill in each number. A rough guess will do.")
     if line.name.is_empty() { return refuse("Give it a name.") }
+    if @twin is not none and not @is_different { return refuse("Say whether it's the same trip.") }
     store.save_line(id, line)
     on.close()
   }
@@ -100,7 +107,14 @@ pub view LineForm(id: LineId, category: Category, on.close) {
       if store.home.lacks_seats(line) {
         <p class="alert warning">"More people share this than it has seats."</p>
       }
-      if @original is none { <SameTrip trip={line} on.join={on.close()}/> }
+      if @twin is some(twin) {
+        <SameTrip
+          twin={twin}
+          people={line.people}
+          is_different={edit @is_different}
+          on.join={on.close()}
+        />
+      }
     }
   </FormDialog>
   if @new_factor is some(added) {
@@ -157,18 +171,19 @@ view Working(id: LineId, line: Line) {
   </p>
 }
 
-view SameTrip(trip: Line, on.join) {
-  fn join(id: LineId) {
-    store.join_trip(id, trip.people)
+view SameTrip(twin: LineId, people: [PersonId], edit is_different: Bool, on.join) {
+  fn join() {
+    store.join_trip(twin, people)
     on.join()
   }
 
-  id = store.home.trip_like(trip) else return
+  other = store.home.lines.get(twin) else return
 
   <div class="alert warning">
     <span>
-      "“{store.home.lines[id].name}” is on the receipt already. If this is the same trip, it should only count once."
+      "“{other.name}” is on the receipt already. If this is the same trip, it should only count once."
     </span>
-    <button type="button" class="small" on.click={join(id)}>"Share that trip"</button>
+    <button type="button" class="small" on.click={join()}>"Share that trip"</button>
+    <label><input type="checkbox" checked={edit @is_different}/>"It's a different trip"</label>
   </div>
 }

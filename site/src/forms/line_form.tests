@@ -114,3 +114,15 @@ test "a third person on a flight with two seats is pointed out, and adds nothing
   expect tab.is_visible("More people than seats")
   expect subtotal(tab) == ["6,000 + ?", "4,800–7,200"]
 }
+
+test "a trip that looks like another is only added once someone says that it's different" {
+  tab = open_small()
+  tab.click("Add a trip")
+  tab.type("Name", "holiday")
+  tab.type("Each time", "2000")
+  tab.press("enter")
+  expect tab.is_visible("Say whether it's the same trip.")
+  tab.click("It's a different trip")
+  tab.click("Save")
+  expect tab.count(css(".item")) == 5
+}
