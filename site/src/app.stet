@@ -1,3 +1,4 @@
+import widgets/dialog { ConfirmDialog }
 import widgets/shortcuts { Command }
 import widgets/toasts { ToastList }
 import widgets/tooltips { Tooltips }
@@ -34,6 +35,7 @@ view Page() {
       <Bench/>
     </main>
     <Editor/>
+    <ConfirmDialog/>
     <ToastList/>
     <Tooltips/>
   </div>

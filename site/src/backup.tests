@@ -8,6 +8,7 @@ test "a downloaded receipt opens as it was" {
   tab.click("Clip on Drive less")
   tab.click("Save to a file")
   tab.click("Start a blank receipt")
+  tab.click("Clear it")
   tab.add_file("ours.json", "application/json", tab.downloads()[0].body)
   tab.type(css("input[type=file]"), "ours.json")
   expect new_total(tab) == ["5,000 + ?", "4,000–6,000"]

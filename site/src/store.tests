@@ -17,9 +17,17 @@ test "a change can be undone and redone, by the buttons or the keys" {
   expect tab.is_checked("Clip on Drive less")
 }
 
+test "a family's own receipt isn't cleared without a yes" {
+  tab = open_small()
+  tab.click("Start a blank receipt")
+  tab.click("Cancel")
+  expect tab.count(css(".item")) == 4
+}
+
 test "a blank receipt can be taken back from its toast" {
   tab = open_small()
   tab.click("Start a blank receipt")
+  tab.click("Clear it")
   expect subtotal(tab) == ["0", "0–0"] and tab.count(css(".item, .coupon")) == 0
   tab.click("Undo")
   expect subtotal(tab) == ["6,000 + ?", "4,800–7,200"]
@@ -29,6 +37,7 @@ test "a toast's Undo goes once its change is no longer the latest" {
   tab = open_small()
   tab.click("Clip on Drive less")
   tab.click("Start a blank receipt")
+  tab.click("Clear it")
   expect tab.is_visible("Started a blank receipt.")
   tab.press("ctrl+z")
   expect not tab.is_visible("Started a blank receipt.")

@@ -63,6 +63,7 @@ view FirstSteps() {
   <section class="sheet">
     <header><h2>"Begin with the receipt"</h2></header>
     <ol>
+      <li>"Under People, add who lives with you, so that trips can be shared."</li>
       <li>"Add the year's trips, fuel bills, meals and purchases. Rough figures will do."</li>
       <li>"Coupons that suit your lines will be suggested here, or you can write your own."</li>
       <li>"Clip them on, and see what each one adds once the others have been made."</li>

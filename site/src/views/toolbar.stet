@@ -1,7 +1,8 @@
 import icons { Icon }
 import uploads { FileButton }
+import widgets/dialog
 import ../backup
-import ../samples/families { blank_household }
+import ../samples/families { blank_household, sample_household }
 import ../store
 
 pub view Toolbar() {
@@ -24,15 +25,29 @@ pub view Toolbar() {
     >
       <Icon name={icons.folder_open}/>
     </FileButton>
-    <button
-      class="start-over"
-      on.click={store.replace_with(blank_household(), "Started a blank receipt.")}
-    >
-      "Start a blank receipt"
-    </button>
+    <button class="start-over" on.click={start_blank()}>"Start a blank receipt"</button>
   </div>
 }
 
 view Tool(label: Literal, children: view(), ...button) {
   <button class="ghost icon" aria-label={label} data-tip={label} ...>children()</button>
+}
+
+// Undo doesn't outlast a reload, so this asks first if there's any work to lose.
+action start_blank() {
+  skip if running
+
+  if store.home != sample_household() and store.home != blank_household() {
+    detail = "Your lines, coupons and people will go, and the factors will be the samples again."
+    if not await dialog.confirm(
+      "Clear this receipt?",
+      detail: detail,
+      accept: "Clear it",
+      is_destructive: true,
+    ) {
+      return
+    }
+  }
+
+  store.replace_with(blank_household(), "Started a blank receipt.")
 }
