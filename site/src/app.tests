@@ -1,4 +1,7 @@
 import test_tabs { css, open_blank_tab, open_tab, role }
+import ./opening { new_total, open_with }
+import ./rules/fixtures { small_household }
+import ./rules/household { Coupon, Line, Swap }
 
 with test_tabs
 
@@ -16,6 +19,25 @@ test "on a phone, the receipt is a tab of its own, and every tab fits" {
 
   tab.resize(1300, 800)
   expect tab.is_visible("Add a trip") and tab.is_visible("Add a coupon")
+}
+
+test "the largest figures that the forms take are still added up and drawn" {
+  var home = small_household()
+  holiday = Line { ..home.lines["holiday"], amount: 1_000_000, times_a_year: 2000, seats: 99 }
+  home.lines.clear()
+  home.lines["holiday"] = holiday
+  home.factors["plane"].high = 100_000
+  home.factors["plane"].low = 0
+  home.coupons["switch"] = Coupon {
+    name: "More",
+    lines: ["holiday"],
+    percent: 100,
+    swap: Swap { from: :seat_km, to: "plane", ratio: 100 },
+  }
+
+  tab = open_with(home)
+  tab.click("Clip on More")
+  expect new_total(tab) == ["990,000,000,000,000,000", "0–1,980,000,000,000,000,000"]
 }
 
 test "random use never breaks the page" {

@@ -59,13 +59,14 @@ pub fn added_by(activities: [Activity], made: [CouponId], coupon_id: CouponId) -
 pub data Credits { together: Range, each: List<Range> }
 
 pub fn credits(activities: [Activity], made: [CouponId]) -> Credits {
+  proved require are_distinct(made)
   claim result.together == saving(activities, [], made)
   claim result.each.size == made.size
   claim every at, id in made { result.each[at] == added_by(activities, made, id) }
 
   // No saving is claimed twice. This leaves out a swap to something dirtier, since the coupons
   // beside it also take away some of its cost, and that was never on the receipt.
-  claim if are_distinct(made) and activities.all(it => none_is_dirtier(it.rate, it.steps, made)) {
+  claim if activities.all(it => none_is_dirtier(it.rate, it.steps, made)) {
     result.each.sum(credit => credit.twice_middle()) <= result.together.twice_middle()
   }
 

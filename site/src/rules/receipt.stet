@@ -44,6 +44,7 @@ pub fn Receipt.new(home: Household) -> Receipt {
   }
 
   // Each line counts once, whoever shares it.
+  claim every it in result.entries { is_weighed_right(home, it) }
   claim if result.now.range() is some(now) {
     now.low == lines.sum(line => ends_of(home, line).0)
       and now.high == lines.sum(line => ends_of(home, line).1)
@@ -73,11 +74,18 @@ spec fn ends_of(home: Household, line: Line) -> (Int, Int) {
   (parts_per_gram * factor.low.units, parts_per_gram * factor.high.units)
 }
 
+spec fn is_weighed_right(home: Household, entry: Entry) -> Bool {
+  weights = entry.weights else return true
+  (low, high) = ends_of(home, entry.line)
+  weights.now.low == low and weights.now.high == high
+}
+
 // Returns an entry for every line, and an activity for each one that has a factor.
 fn itemize(home: Household, made: [CouponId]) -> (List<Entry>, List<Activity>) {
   spec lines = home.lines.values()
   claim result.0.map(it => it.line) == lines
   claim every it in result.0 { (it.weights is none) == (home.factor_of(it.line) is none) }
+  claim every it in result.0 { is_weighed_right(home, it) }
   claim result.1.size == lines.size - lines.count(line => home.factor_of(line) is none)
   claim result.1.sum(it => it.lowest()) == lines.sum(line => ends_of(home, line).0)
   claim result.1.sum(it => it.highest()) == lines.sum(line => ends_of(home, line).1)

@@ -101,3 +101,26 @@ test "the new total matches a plain model, and no saving is claimed twice" (plan
   expect receipt.credits.overlap() >= 0
   expect receipt.clipped().filter_map(it => it.adds.range()) == receipt.credits.each
 }
+
+test "beside a dirtier swap, the others claim no more than they take off it" (
+  plans: List<Plan>,
+  percent: Percent,
+) {
+  var home = with_plans(plans)
+  home.coupons["truck"] = Coupon {
+    name: "Truck",
+    lines: ["commute"],
+    percent,
+    swap: Swap { from: :km, to: "petrol", ratio: 2 },
+    is_clipped: true,
+  }
+
+  receipt = Receipt(home)
+  claimed = receipt.clipped()
+    .filter(it => it.id != "truck")
+    .filter_map(it => it.adds.range())
+    .sum(it => it.middle())
+
+  // Each percent of the commute that's doubled emits 25 kg more.
+  expect claimed <= receipt.credits.together.middle() + 25 * percent * parts_per_kg
+}
