@@ -6,6 +6,12 @@ with test_tabs
 
 fn discounts(tab: BrowserTab) -> List<Text> { tab.texts(css(".discount .name, .discount .figure")) }
 
+test "a coupon says what it does, and to which lines" {
+  tab = open_small()
+  expect tab.texts(css(".stub")) == ["40% less", "100% swap", "10% less"]
+  expect tab.texts(css(".terms")) == ["Commute", "Commute → Electric car", "Heating and Logs"]
+}
+
 test "clipping one coupon changes what another on the same line is worth" {
   tab = open_small()
   expect tab.texts(css(".coupon .worth strong"))

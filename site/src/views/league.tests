@@ -32,6 +32,10 @@ test "an unknown saving comes last, even after a loss, and is never ruled out" {
   expect tab.texts(css(".place .worth strong"))
     == ["Saves 1,000 kg", "Emits 2,000 kg more", "Saving unknown"]
   expect tab.has_text(css(".verdict"), "though “Insulate” can't be ruled out")
+
+  // The scale runs from −3,000 to 1,200 kg, and the loss is drawn to the left of zero.
+  expect styles(tab, ".place:nth-child(2) .adds .possible") == ["left: 0%", "width: 47.6%"]
+  expect styles(tab, ".place:nth-child(2) .adds .certain") == ["left: 47.6%", "width: 23.8%"]
 }
 
 test "there's no verdict if nothing is known to save anything" {

@@ -1,5 +1,5 @@
 import test_tabs { BrowserTab, css, role }
-import ../opening { open_small, subtotal }
+import ../opening { open_small, styles, subtotal }
 
 with test_tabs
 
@@ -15,6 +15,9 @@ test "each person has their own lines and a part of the shared ones" {
   expect tab.texts(css(".person .now"))
     == ["Now 3.8 t (3.0 to 4.6 t)", "Now 1.3 t + ? (1.0 to 1.6 t)", "Now 900 kg (800–1,000 kg)"]
   expect tab.texts(css(".person .planned strong")) == ["2.8 t", "1.3 t + ?", "900 kg"]
+
+  // Everyone's bar is on Ann's scale, which ends at 4,600 kg.
+  expect styles(tab, ".person:last-child .now .possible") == ["left: 17.3%", "width: 4.3%"]
 }
 
 test "people come and go without changing the household's total" {
