@@ -76,7 +76,7 @@ view EndField(label: Str, unit: Unit, edit kg: KgPerUnit?) {
     {label}
     <span class="input">
       <input aria-label={label} inputmode="decimal" value={edit @kg}/>
-      <span>"kg per {unit.one}"</span>
+      <span>"kg CO₂e per {unit.one}"</span>
     </span>
   </label>
 }

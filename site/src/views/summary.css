@@ -26,7 +26,7 @@ dt, dd { margin: 0; color: inherit; overflow-wrap: anywhere }
 mark { padding-inline: 0.3em; background: #ffe680; color: #4a3a00; font-weight: 700 }
 
 @media (min-height: 36rem) {
-  .summary { position: sticky; top: 0.5rem }
+  .summary { position: sticky; top: 0 }
 }
 
 @media (max-width: 40rem) {
