@@ -45,7 +45,7 @@ These are claims in site/src/rules, and hold for every call that returns.
 ## What's only tested
 
 - Finding a line's factor, which coupons apply to it and in what order, and the size of their shares. The new total is compared with a plain model on generated coupons.
-- The two ends of the new total and of each saving, and the overlap's figure.
+- Which two years are compared to get what a coupon adds, the two ends of the new total and of each saving, and the overlap's figure.
 - Swaps to something dirtier. The other coupons then also save part of that swap's extra emissions, so the overlap can be a plus.
 - The totals of sections and of people, unknown savings, the ranking, the suggestions, and spotting a trip that's entered twice.
 - All that's drawn and rounded, the forms, undo, saving, files, two tabs at once and a phone's layout. The print layout has only been looked at.
