@@ -6,6 +6,7 @@ import extra/undo { History }
 import widgets/toasts
 import ./rules/household { Coupon, CouponId, Factor, FactorId, Household, Line, LineId, PersonId }
 import ./rules/receipt { Receipt }
+import ./rules/trips
 import ./samples/families { sample_household }
 
 var history = History<Household>.new()
@@ -41,9 +42,19 @@ pub fn delete_coupon(id: CouponId) {
   discard("Deleted “{coupon.name}”.", it => it.remove_coupon(id))
 }
 
-pub fn save_line(id: LineId, line: Line) { change(it => it.lines[id] = copy line) }
+// Returns false if it looks like a trip that's there already, other than `differs_from`.
+pub fn save_line(id: LineId, line: Line, differs_from: LineId?) -> Bool {
+  change(it => { _ = trips.save_line(edit it, id, line, differs_from) })
+  @home.lines.get(id) == line
+}
 
-pub fn join_trip(id: LineId, people: [PersonId]) { change(it => it.join(id, people)) }
+pub fn merge_trips(id: LineId, twin: LineId, people: [PersonId]) {
+  if @home.lines.has(id) {
+    discard("The two trips now count once.", it => trips.merge(edit it, id, twin, people))
+  } else {
+    change(it => trips.merge(edit it, id, twin, people))
+  }
+}
 
 pub fn delete_line(id: LineId) {
   line = @home.lines.get(id) else return

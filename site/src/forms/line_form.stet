@@ -4,6 +4,7 @@ import widgets/combobox { Option }
 import ../rules/activities { activity }
 import ../rules/changes { footprint }
 import ../rules/household { Amount, Category, FactorId, Line, LineId, PersonId, Seats, Times, Unit }
+import ../rules/trips { is_settled, twin_of }
 import ../store
 import ../wording { factor_range, kg_range, quantity }
 import ./factor_form { FactorForm }
@@ -21,17 +22,12 @@ pub view LineForm(id: LineId, category: Category, on.close) {
   var seats: Seats? = @original?.seats else 1
   var people = (@original?.people else []).map(person => Text(person))
   var new_factor: FactorId? = none
-  var is_different = false
+  var differs_from: LineId? = none
   var problem: Text? = none
 
   live factor = store.home.factors.get(FactorId(@factor_id))
   live unit = @factor?.unit else @unit_if_unknown
   live draft = read_fields()
-  live twin = if @original is none and @draft is some(line) {
-    store.home.trip_like(line)
-  } else {
-    none
-  }
 
   // It's none while a number is missing.
   fn read_fields() -> Line? {
@@ -51,8 +47,10 @@ pub view LineForm(id: LineId, category: Category, on.close) {
   fn save() {
     line = @draft else return refuse("Fill in each number. A rough guess will do.")
     if line.name.is_empty() { return refuse("Give it a name.") }
-    if @twin is not none and not @is_different { return refuse("Say whether it's the same trip.") }
-    store.save_line(id, line)
+    if not store.save_line(id, line, @differs_from) {
+      return refuse("Say whether it's the same trip.")
+    }
+
     on.close()
   }
 
@@ -107,11 +105,12 @@ pub view LineForm(id: LineId, category: Category, on.close) {
       if store.home.lacks_seats(line) {
         <p class="alert warning">"More people share this than it has seats."</p>
       }
-      if @twin is some(twin) {
+      if twin_of(store.home, id, line) is some(twin) {
         <SameTrip
+          id={id}
+          line={line}
           twin={twin}
-          people={line.people}
-          is_different={edit @is_different}
+          differs_from={edit @differs_from}
           on.join={on.close()}
         />
       }
@@ -171,9 +170,9 @@ view Working(id: LineId, line: Line) {
   </p>
 }
 
-view SameTrip(twin: LineId, people: [PersonId], edit is_different: Bool, on.join) {
+view SameTrip(id: LineId, line: Line, twin: LineId, edit differs_from: LineId?, on.join) {
   fn join() {
-    store.join_trip(twin, people)
+    store.merge_trips(id, twin, line.people)
     on.join()
   }
 
@@ -184,6 +183,15 @@ view SameTrip(twin: LineId, people: [PersonId], edit is_different: Bool, on.join
       "“{other.name}” is on the receipt already. If this is the same trip, it should only count once."
     </span>
     <button type="button" class="small" on.click={join()}>"Share that trip"</button>
-    <label><input type="checkbox" checked={edit @is_different}/>"It's a different trip"</label>
+    if not is_settled(store.home, id, line) {
+      <label>
+        <input
+          type="checkbox"
+          checked={@differs_from == twin}
+          on.change={@differs_from = if checked { twin } else { none }}
+        />
+        "It's a different trip"
+      </label>
+    }
   </div>
 }

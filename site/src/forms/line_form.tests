@@ -1,4 +1,4 @@
-import test_tabs { css, open_tab, role }
+import test_tabs { BrowserTab, css, open_tab, role }
 import ../opening { open_small, pick, subtotal }
 
 with test_tabs
@@ -125,4 +125,65 @@ test "a trip that looks like another is only added once someone says that it's d
   tab.click("It's a different trip")
   tab.click("Save")
   expect tab.count(css(".item")) == 5
+}
+
+// Leaves the form open, on a trip that has been edited into a copy of one of the sample family's.
+fn edit_into_a_copy() -> BrowserTab {
+  tab = open_tab("/")
+  tab.click("Add a trip")
+  tab.type("Name", "Gran")
+  tab.type("Emission factor", "Petrol car")
+  tab.type("Each time", "460")
+  tab.click("Save")
+  tab.click(css(".aisle[data-category=trips] li:last-child .name"))
+  tab.type("Name", "Visiting Grandma")
+  tab.type("Times a year", "6")
+  tab
+}
+
+test "a trip that's edited into a copy of another isn't saved, and sharing leaves just one" {
+  tab = edit_into_a_copy()
+  tab.click("Save")
+  expect tab.is_visible("Say whether it's the same trip.")
+  tab.click("Share that trip")
+  expect subtotal(tab)[0] == "17,060 + ?" and tab.count(css(".item")) == 12
+  tab.click("Undo")
+  expect tab.texts(css(".item .name"))[4] == "Gran"
+}
+
+test "a copy that was called different saves again unasked, and can still be shared" {
+  tab = edit_into_a_copy()
+  tab.click("It's a different trip")
+  tab.click("Save")
+  expect subtotal(tab)[0] == "17,668 + ?"
+  tab.click(css(".aisle[data-category=trips] li:last-child .name"))
+  expect tab.is_visible("Share that trip")
+  pick(tab, "Who shares it", "Ben")
+  tab.click("Save")
+  expect tab.is_visible("Just Ben")
+}
+
+test "saying that a trip differs from one doesn't answer for another" {
+  tab = open_small()
+  tab.click("Add a trip")
+  tab.type("Name", "Holiday")
+  tab.type("Each time", "10")
+  tab.click("It's a different trip")
+  tab.type("Name", "Commute")
+  expect not tab.is_checked("It's a different trip")
+  tab.click("Save")
+  expect tab.is_visible("Say whether it's the same trip.")
+}
+
+test "if two tabs enter one trip at the same time, the second is asked" {
+  tabs = [open_small(), open_tab("/")]
+  for tab in tabs {
+    tab.click("Add a trip")
+    tab.type("Name", "Seaside")
+    tab.type("Each time", "250")
+  }
+
+  for tab in tabs { tab.click("Save") }
+  expect tabs[1].is_visible("Say whether it's the same trip.")
+  expect tabs[0].count(css(".item")) == 5
 }

@@ -1,6 +1,5 @@
 // All that a family has entered. This is what's saved, and every figure is worked out from it.
 import json { Json }
-import unicode
 
 pub type PersonId = distinct Text
 pub type FactorId = distinct Text
@@ -102,20 +101,6 @@ pub fn Household.sharers(self, line: Line) -> List<PersonId> {
 // Naming more people never adds seats, so the page points out when there seem to be too few.
 pub fn Household.lacks_seats(self, line: Line) -> Bool {
   line.unit == :seat_km and line.seats < @sharers(line).size
-}
-
-// Finds a trip that's probably the same journey, as when two people each enter their holiday.
-pub fn Household.trip_like(self, trip: Line) -> LineId? {
-  if trip.category != :trips { return none }
-  for id, line in @lines {
-    if line.category != :trips { continue }
-    has_same_name = unicode.name_key(line.name) == unicode.name_key(trip.name)
-    has_same_route =
-      (line.factor, line.amount, line.times_a_year) == (trip.factor, trip.amount, trip.times_a_year)
-    if has_same_name or has_same_route { return id }
-  }
-
-  none
 }
 
 // Adds people to a line that's already there. As on a line, naming nobody means everyone.

@@ -16,15 +16,6 @@ test "when someone leaves, their lines go to those who are left" {
   expect home.sharers(home.lines["commute"]) == ["bo", "cy"]
 }
 
-test "a trip is recognised by its name or by its route" {
-  home = small_household()
-  holiday = home.lines["holiday"]
-  expect home.trip_like(Line { ..holiday, name: " HOLIDAY", amount: 1900 }) == "holiday"
-  expect home.trip_like(Line { ..holiday, name: "Spain", seats: 1 }) == "holiday"
-  expect home.trip_like(Line { ..holiday, name: "Spain", amount: 900 }) is none
-  expect home.trip_like(home.lines["heating"]) is none
-}
-
 test "joining a trip adds each person once, and never leaves anyone out" {
   var home = small_household()
   home.join("commute", ["ann", "cy"])
