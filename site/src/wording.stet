@@ -22,20 +22,20 @@ pub fn discount(saved: Weight) -> Text {
   "{sign}{kg(saved.abs())}"
 }
 
-pub fn kg_estimate(estimate: Estimate) -> Text { marked(estimate, range => kg(range.middle())) }
+pub fn kg_estimate(estimate: Estimate) -> Text { marked(estimate, range => kg(range.middle)) }
 
 pub fn saving(estimate: Estimate) -> Text {
   if estimate is :unknown { return "Saving unknown" }
   marked(estimate, saved => {
-    weight = kg(saved.middle().abs())
-    if saved.middle() < 0 { "Emits {weight} kg more" } else { "Saves {weight} kg" }
+    weight = kg(saved.middle.abs())
+    if saved.middle < 0 { "Emits {weight} kg more" } else { "Saves {weight} kg" }
   })
 }
 
 // A headline figure, with its unit.
 pub fn headline(estimate: Estimate) -> Text {
   marked(estimate, range => {
-    if is_heavy(range) { "{tonnes(range.middle(), :half_up)} t" } else { "{kg(range.middle())} kg" }
+    if is_heavy(range) { "{tonnes(range.middle, :half_up)} t" } else { "{kg(range.middle)} kg" }
   })
 }
 
@@ -87,7 +87,7 @@ pub fn number<D: Decimal>(value: D) -> Text {
   if places.is_empty() { grouped(whole) } else { "{grouped(whole)}.{places}" }
 }
 
-fn is_heavy(range: Range) -> Bool { range.middle().abs() >= tonne }
+fn is_heavy(range: Range) -> Bool { range.middle.abs() >= tonne }
 
 fn rounded_kg(weight: Weight, rounding: Round) -> Text {
   whole = divide(weight, parts_per_kg, rounding)

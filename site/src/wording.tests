@@ -1,7 +1,7 @@
 import ./rules/fixtures { small_household }
 
 fn grams(count: Int) -> Weight { count * (parts_per_kg / 1000) }
-fn between(low: Int, high: Int) -> Range { Range { low: grams(low), high: grams(high) } }
+fn between(low: Int, high: Int) -> Range { fixtures.grams(low, high) }
 
 expect [0, 1, 499, 500, 1_234_567_400].map(it => kg(grams(it)))
   == ["0", "<1", "<1", "1", "1,234,567"]

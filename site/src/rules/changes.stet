@@ -3,11 +3,23 @@
 // Each coupon takes its share of what the ones before it have left of an activity, so a kilometre
 // or a meal goes to one coupon at most. Savings are never added to each other. Each one is the
 // difference between two whole years.
+//
+// A percentage needs two more decimal places each time that it's taken, so amounts are whole
+// numbers of any size, in units so small that no share has a remainder. Only a finished figure is
+// rounded.
+import big { Integer }
 import ./household { CouponId, Percent }
-import ./pricing { Portion, Rate, price }
-import ./range { Range, Weight }
+import ./pricing { Portion, Rate, Truth, none_is_negative, price, weigh }
+import ./range { Range, Weight, divided, nothing, parts_per_kg }
+import ./truth {
+  fractions, in_its_place, is_saving, is_total, most_steps, per_unit, true_saving, true_weight,
+  true_year, twice_saved,
+}
 
 part proofs/changes
+
+// A quantity is in thousandths and a ratio in hundredths, and a rate is in grams.
+const parts_per_grain = parts_per_kg / (1000 * 100 * 1000)
 
 pub type Thousandths = Int where it >= 0
 
@@ -20,30 +32,59 @@ pub data Step { coupon_id: CouponId, percent: Percent, instead: Replacement? = n
 // A year of one line, with every coupon that could change it, in the order that they'd be applied.
 pub data Activity { rate: Rate, quantity: Thousandths, steps: List<Step> = [] }
 
-pub spec fn Activity.lowest(self) -> Int { @quantity * 100 * @rate.low }
-pub spec fn Activity.highest(self) -> Int { @quantity * 100 * @rate.high }
+pub spec fn Activity.lowest(self) -> Int { @quantity * 100 * parts_per_grain * @rate.low }
+pub spec fn Activity.highest(self) -> Int { @quantity * 100 * parts_per_grain * @rate.high }
 
 // The year's total, once the coupons whose ids are in `made` have been made.
 pub fn footprint(activities: [Activity], made: [CouponId]) -> Range {
+  claim is_total(result, activities, made)
+
   // However many coupons pile up, they can't save more than there was.
-  claim 0 <= result.low <= result.high
-  claim result.twice_middle() == unchanged(activities) - all_saved_by(made, activities, made)
+  claim 0 <= result.low <= result.middle <= result.high
   claim if made.is_empty() {
     result.low == activities.sum(it => it.lowest())
       and result.high == activities.sum(it => it.highest())
+      and 2 * result.middle == result.low + result.high
   }
 
-  price(year_with(activities, made))
+  if not activities.any(it => it.is_touched_by(made)) { return as_entered(activities) }
+
+  scale = scale_for(activities)
+  price(year_with(activities, made, scale)).rounded(scale, :up)
+}
+
+// With no share to take there are no fractions, so this is the quick way.
+fn as_entered(activities: [Activity]) -> Range {
+  claim result.low == activities.sum(it => it.lowest())
+  claim result.high == activities.sum(it => it.highest())
+  claim 2 * result.middle == result.low + result.high
+  claim 0 <= result.low <= result.high
+
+  var total = nothing
+  for activity in activities {
+    half = i128(activity.quantity) * (50 * parts_per_grain)
+    (low, high) = (half * activity.rate.low, half * activity.rate.high)
+    total = total.plus(Range { low: 2 * low, middle: low + high, high: 2 * high })
+  }
+
+  total
+}
+
+fn Activity.is_touched_by(self, ids: [CouponId]) -> Bool {
+  @steps.any(step => ids.has(step.coupon_id))
 }
 
 // What's saved by going from one set of coupons to another. It's negative if emissions go up.
 pub fn saving(activities: [Activity], from: [CouponId], to: [CouponId]) -> Range {
-  claim result.twice_middle()
-    == all_saved_by(to, activities, to) - all_saved_by(from, activities, from)
-  claim result.twice_middle()
-    == footprint(activities, from).twice_middle() - footprint(activities, to).twice_middle()
+  claim is_saving(result, activities, from, to)
 
-  price(year_with(activities, from) + negated(year_with(activities, to)))
+  scale = scale_for(activities)
+  changed = from.filter(id => not to.has(id)) + to.filter(id => not from.has(id))
+
+  // The other activities are the same in both years.
+  touched = activities.filter(it => it.is_touched_by(changed))
+  price(year_with(touched, from, scale) + negated(year_with(touched, to, scale)))
+    .rounded(scale, :down)
 }
 
 // What one coupon saves once all the others in `made` have been made.
@@ -67,25 +108,17 @@ pub fn credits(activities: [Activity], made: [CouponId]) -> Credits {
   // No saving is claimed twice. This leaves out a swap to something dirtier, since the coupons
   // beside it also take away some of its cost, and that was never on the receipt.
   claim if activities.all(it => none_is_dirtier(it.rate, it.steps, made)) {
-    result.each.sum(credit => credit.twice_middle()) <= result.together.twice_middle()
+    result.each.sum(credit => credit.middle) <= result.together.middle
   }
 
-  proof claims_fit_their_shares(activities, made, made)
-  var ranges = List<Range>()
-  for at, id in made {
-    invariant ranges.sum(credit => credit.twice_middle())
-      == made[..at].sum(it => lost_without(it, activities, made))
-
-    ranges.push(added_by(activities, made, id))
+  Credits {
+    together: saving(activities, [], made),
+    each: made.map(id => added_by(activities, made, id)),
   }
-
-  Credits { together: saving(activities, [], made), each: ranges }
 }
 
 // The part of the saving that no coupon can claim, because another would have saved it anyway.
-pub fn Credits.overlap(self) -> Weight {
-  (@together.low + @together.high - @each.sum(credit => credit.low + credit.high)) / 2
-}
+pub fn Credits.overlap(self) -> Weight { @together.middle - @each.sum(credit => credit.middle) }
 
 pub spec fn are_distinct(ids: [CouponId]) -> Bool {
   every later in 0..ids.size {
@@ -104,43 +137,46 @@ pub spec fn Step.gain(self, rate: Rate) -> Int {
   given_up - instead.hundredths * (instead.rate.low + instead.rate.high)
 }
 
-fn year_with(activities: [Activity], made: [CouponId]) -> List<Portion> {
-  claim every portion in result { portion.amount >= 0 }
-  claim result.sum(portion => portion.twice_middle())
-    == unchanged(activities) - all_saved_by(made, activities, made)
-  claim if made.is_empty() {
-    result.sum(it => it.lowest()) == activities.sum(it => it.lowest())
-      and result.sum(it => it.highest()) == activities.sum(it => it.highest())
-  }
+fn scale_for(activities: [Activity]) -> Integer {
+  claim result.value() == fractions(activities)
 
+  var depth = 0
+  for activity in activities { depth = max(depth, activity.steps.size) }
+
+  var scale = Integer.from_int(1)
+  for _ in 0..depth { scale = scale.mul_int(100) }
+  scale
+}
+
+fn year_with(activities: [Activity], made: [CouponId], scale: Integer) -> List<Portion> {
   var portions = List<Portion>()
   for activity in activities {
-    portions += apply(activity.rate, activity.quantity, activity.steps, made)
+    whole = scale.mul_int(parts_per_grain).mul_int(activity.quantity)
+    portions += apply(activity.rate, whole, activity.steps, made)
   }
 
   portions
 }
 
 // What `left` of an activity has turned into after these steps.
-fn apply(rate: Rate, left: Thousandths, steps: [Step], made: [CouponId]) -> List<Portion> {
-  claim every portion in result { portion.amount >= 0 }
-  claim result.sum(portion => portion.twice_middle())
-    == left * 100 * (rate.low + rate.high) - saved_by(made, rate, left, steps, made)
-  claim if made.is_empty() {
-    result.size == 1 and result[0].rate == rate and result[0].amount == left * 100
-  }
-
-  step = steps.first() else return [Portion { rate, amount: i128(left) * 100 }]
+fn apply(rate: Rate, left: Integer, steps: [Step], made: [CouponId]) -> List<Portion> {
+  step = steps.first() else return [Portion { rate, amount: left.mul_int(100) }]
   if not made.has(step.coupon_id) { return apply(rate, left, steps[1..], made) }
 
-  share = left * step.percent / 100
-  rest = apply(rate, left - share, steps[1..], made)
+  share = percent_of(left, step.percent)
+  rest = apply(rate, left.sub(share), steps[1..], made)
   instead = step.instead else return rest
-  rest + [Portion { rate: instead.rate, amount: i128(share) * instead.hundredths }]
+  rest + [Portion { rate: instead.rate, amount: share.mul_int(instead.hundredths) }]
+}
+
+fn percent_of(amount: Integer, percent: Percent) -> Integer {
+  division =
+    amount.mul_int(percent).div_rem_floor(Integer.from_int(100)) else panic("100 isn't zero")
+  division.quotient
 }
 
 fn negated(portions: [Portion]) -> List<Portion> {
-  portions.map(portion => Portion { ..portion, amount: -portion.amount })
+  portions.map(portion => Portion { ..portion, amount: portion.amount.neg() })
 }
 
 fn without(ids: [CouponId], id: CouponId) -> List<CouponId> { ids.filter(other => other != id) }

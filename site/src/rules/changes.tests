@@ -1,5 +1,4 @@
-import ./fixtures { kg }
-import ./range { parts_per_kg }
+import ./fixtures { grams, kg }
 
 const petrol = Rate { factor_id: "petrol", low: 200, high: 300 }
 const electric = Rate { factor_id: "electric", low: 40, high: 60 }
@@ -49,4 +48,22 @@ test "a swap to something dirtier is a negative saving" {
 
 test "a second swap of everything finds nothing left" {
   expect added_by([driving], ["electric"], "truck") == kg(0, 0)
+}
+
+test "a share isn't cut to a thousandth of a unit" {
+  laptop = Activity {
+    rate: Rate { factor_id: "laptop", low: 180_000, high: 400_000 },
+    quantity: 330,
+    steps: [Step { coupon_id: "less", percent: 38 }],
+  }
+
+  expect added_by([laptop], [], "less") == grams(22_572, 50_160)
+  expect footprint([laptop], ["less"]) == grams(36_828, 81_840)
+}
+
+test "forty coupons for 99% off still leave something, and each still adds something" {
+  ids = List.filled_by(40, at => CouponId("{at}"))
+  piled = Activity { ..driving, steps: ids.map(coupon_id => Step { coupon_id, percent: 99 }) }
+  expect footprint([piled], ids) == Range { low: 0, middle: 1, high: 1 }
+  expect added_by([piled], ids, "7") == Range { low: 0, middle: 0, high: 1 }
 }

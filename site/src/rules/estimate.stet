@@ -1,6 +1,6 @@
 // A figure that some lines may be missing from. Every total on the page is one of these, so what's
 // unknown goes wherever the number goes.
-import ./range { Range }
+import ./range { Range, nothing }
 
 pub type Estimate = known(Range) | partly_known(Range) | unknown
 
@@ -14,7 +14,7 @@ pub fn Estimate.sum(parts: [Range?]) -> Estimate {
   claim (result is :known(_)) == parts.all(part => part is not none)
   claim (result is :unknown) == (parts.size > 0 and parts.all(part => part is none))
 
-  var total = Range {}
+  var total = nothing
   for part in parts {
     if part is some(range) { total = total.plus(range) }
   }

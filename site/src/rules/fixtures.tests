@@ -2,9 +2,12 @@
 import ./household { Coupon, CouponId, Factor, FactorId, Household, Line, LineId, PersonId, Swap }
 import ./range { Range, parts_per_kg }
 
-pub fn kg(low: Int, high: Int) -> Range {
-  Range { low: low * parts_per_kg, high: high * parts_per_kg }
+pub fn grams(low: Int, high: Int) -> Range {
+  gram = i128(parts_per_kg / 1000)
+  Range { low: low * gram, middle: (low + high) * gram / 2, high: high * gram }
 }
+
+pub fn kg(low: Int, high: Int) -> Range { grams(1000 * low, 1000 * high) }
 
 pub fn small_household() -> Household {
   var home = Household {

@@ -1,63 +1,74 @@
 // Turns amounts of things into a range of CO₂e.
+import big { Integer }
 import ./household { FactorId }
-import ./range { Range }
+import ./range { ExactRange }
 
 part proofs/pricing
 
 // An emission factor, in grams for each unit. The id tells apart factors that have the same ends.
 pub data Rate { factor_id: FactorId, low: Int, high: Int } where 0 <= low <= high
 
-// Some amount of one thing, in 100,000ths of its unit. In a saving, what's given up is positive and
-// what's taken up instead is negative.
-pub data Portion { rate: Rate, amount: i128 }
+// One way that the factors might really be. Only claims use it.
+pub type Truth = all_low | all_high | given(Map<FactorId, Int>)
 
-pub spec fn Portion.lowest(self) -> Int { @amount * @rate.low }
-pub spec fn Portion.highest(self) -> Int { @amount * @rate.high }
-pub spec fn Portion.twice_middle(self) -> Int { @amount * (@rate.low + @rate.high) }
+pub spec fn Truth.grams(self, rate: Rate) -> Int {
+  claim rate.low <= result <= rate.high
 
-spec fn none_is_negative(portions: [Portion]) -> Bool {
-  every portion in portions { portion.amount >= 0 }
+  match self {
+    :all_low => rate.low
+    :all_high => rate.high
+    :given(values) => max(rate.low, min(values.get(rate.factor_id) else 0, rate.high))
+  }
+}
+
+// Some amount of one thing. In a saving, what's given up is positive and what's taken up instead is
+// negative.
+pub data Portion { rate: Rate, amount: Integer }
+
+pub spec fn weigh(portions: [Portion], truth: Truth) -> Int {
+  portions.sum(portion => portion.amount.value() * truth.grams(portion.rate))
+}
+
+pub spec fn none_is_negative(portions: [Portion]) -> Bool {
+  every portion in portions { portion.amount.value() >= 0 }
 }
 
 // A factor has one true value, though we don't know which. So its amounts are netted before they're
 // priced: 100 km less and then 30 km more is as uncertain as 70 km, and not as 130.
-pub fn price(portions: [Portion]) -> Range {
-  claim result.low <= result.high
-  claim if none_is_negative(portions) {
-    result.low == portions.sum(portion => portion.lowest())
-      and result.high == portions.sum(portion => portion.highest())
+pub fn price(portions: [Portion]) -> ExactRange {
+  claim result.low.value() <= result.high.value()
+  claim every truth: Truth {
+    result.low.value() <= weigh(portions, truth) <= result.high.value()
   }
 
-  claim if none_is_negative(portions) { result.low >= 0 }
-  claim result.twice_middle() == portions.sum(portion => portion.twice_middle())
+  claim result.low.value() + result.high.value()
+    == weigh(portions, :all_low) + weigh(portions, :all_high)
+  claim if none_is_negative(portions) {
+    result.low.value() == weigh(portions, :all_low) and result.low.value() >= 0
+  }
 
-  first = portions.first() else return Range {}
-  same = portions.filter(portion => portion.rate == first.rate)
+  zero = Integer.from_int(0)
+  first = portions.first() else return ExactRange { low: zero, high: zero }
   others = portions.filter(portion => portion.rate != first.rate)
   proof ends_by_factor(portions, first.rate)
-  first.rate.times(same.sum(portion => portion.amount)).plus(price(others))
+  first.rate.times(net_amount(portions, first.rate)).plus(price(others))
 }
 
-fn Rate.times(self, amount: i128) -> Range {
-  if amount >= 0 {
-    Range { low: amount * @low, high: amount * @high }
+fn net_amount(portions: [Portion], rate: Rate) -> Integer {
+  claim result.value() == net(portions, rate)
+
+  var total = Integer.from_int(0)
+  for portion in portions {
+    if portion.rate == rate { total = total.add(portion.amount) }
+  }
+
+  total
+}
+
+fn Rate.times(self, amount: Integer) -> ExactRange {
+  if amount.negative {
+    ExactRange { low: amount.mul_int(@high), high: amount.mul_int(@low) }
   } else {
-    Range { low: amount * @high, high: amount * @low }
+    ExactRange { low: amount.mul_int(@low), high: amount.mul_int(@high) }
   }
-}
-
-// Wherever each factor's true value lies between its ends, the true weight is inside the range.
-pub proof fn range_holds_the_truth(portions: [Portion], true_value: fn(Rate) -> Int) {
-  require every portion in portions {
-    portion.rate.low <= true_value(portion.rate) <= portion.rate.high
-  }
-
-  spec true_weight = portions.sum(portion => portion.amount * true_value(portion.rate))
-  claim price(portions).low <= true_weight <= price(portions).high
-
-  first = portions.first() else return
-  take_out_factor(portions, first.rate, true_value)
-  net = portions.filter(portion => portion.rate == first.rate).sum(portion => portion.amount)
-  product_is_between(net, first.rate.low, true_value(first.rate), first.rate.high)
-  range_holds_the_truth(portions.filter(portion => portion.rate != first.rate), true_value)
 }

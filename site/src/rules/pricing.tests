@@ -2,25 +2,29 @@ const petrol = Rate { factor_id: "petrol", low: 150, high: 250 }
 const electric = Rate { factor_id: "electric", low: 20, high: 100 }
 const twin_of_petrol = Rate { factor_id: "diesel", low: 150, high: 250 }
 
-fn price_of(amounts: [(Rate, Int)]) -> Range {
-  price(amounts.map(((rate, amount)) => Portion { rate, amount }))
+fn price_of(amounts: [(Rate, Int)]) -> ExactRange {
+  price(amounts.map(((rate, amount)) => Portion { rate, amount: Integer.from_int(amount) }))
 }
 
-expect price_of([]) == Range {}
-expect price_of([(petrol, 10), (electric, 1)]) == Range { low: 1520, high: 2600 }
+fn ends(low: Int, high: Int) -> ExactRange {
+  ExactRange { low: Integer.from_int(low), high: Integer.from_int(high) }
+}
+
+expect price_of([]) == ends(0, 0)
+expect price_of([(petrol, 10), (electric, 1)]) == ends(1520, 2600)
 
 test "a swap saves least when the old factor is low and the new one is high" {
-  expect price_of([(petrol, 1), (electric, -1)]) == Range { low: 50, high: 230 }
+  expect price_of([(petrol, 1), (electric, -1)]) == ends(50, 230)
 }
 
 test "a factor cancels itself, but not another that has the same ends" {
-  expect price_of([(petrol, 1), (petrol, -1)]) == Range {}
-  expect price_of([(petrol, 1), (twin_of_petrol, -1)]) == Range { low: -100, high: 100 }
+  expect price_of([(petrol, 1), (petrol, -1)]) == ends(0, 0)
+  expect price_of([(petrol, 1), (twin_of_petrol, -1)]) == ends(-100, 100)
 }
 
 test "a range is no wider than the factors' ends allow" (amounts: List<(Bool, i16)>) {
   portions = amounts.map(((is_petrol, amount)) => {
-    Portion { rate: if is_petrol { petrol } else { electric }, amount }
+    Portion { rate: if is_petrol { petrol } else { electric }, amount: Integer.from_int(amount) }
   })
 
   var weights = List<Int>()
@@ -33,5 +37,5 @@ test "a range is no wider than the factors' ends allow" (amounts: List<(Bool, i1
   }
 
   weights.sort()
-  expect price(portions) == Range { low: weights[0], high: weights[3] }
+  expect price(portions) == ends(weights[0], weights[3])
 }

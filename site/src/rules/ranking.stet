@@ -6,7 +6,7 @@ pub fn ranked(offers: [Offer]) -> List<Offer> {
   claim is_permutation(result, offers)
 
   offers.sorted_by(offer => {
-    if offer.adds.range() is some(saved) { (false, -saved.middle()) } else { (true, i128(0)) }
+    if offer.adds.range() is some(saved) { (false, -saved.middle) } else { (true, i128(0)) }
   })
 }
 
@@ -18,7 +18,7 @@ pub fn verdict(offers: [Offer]) -> Verdict? {
   order = ranked(offers)
   best = try order.first()
   saved = try best.adds.range()
-  if saved.middle() <= 0 { return none }
+  if saved.middle <= 0 { return none }
 
   rival = copy order[1..].first_where(
     offer => not (offer.adds is :known(other) and other.high < saved.low)

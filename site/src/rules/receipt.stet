@@ -51,7 +51,7 @@ pub fn Receipt.new(home: Household) -> Receipt {
   }
 
   claim if result.now.range() is some(now) and result.planned.range() is some(planned) {
-    planned.twice_middle() == now.twice_middle() - result.credits.together.twice_middle()
+    planned.middle == now.middle - result.credits.together.middle
   }
 
   made = home.clipped()

@@ -97,7 +97,7 @@ test "the new total matches a plain model, and no saving is claimed twice" (plan
   expected = 800.0 + used * (2700.0 + 2500.0 * still_petrol + 750.0 * (1.0 - still_petrol))
   receipt = Receipt(home)
   planned = receipt.planned.range() else panic("three lines are known")
-  expect (F64(Int(planned.middle())) / F64(parts_per_kg) - expected).abs() < 0.01
+  expect (F64(Int(planned.middle)) / F64(parts_per_kg) - expected).abs() < 0.01
   expect receipt.credits.overlap() >= 0
   expect receipt.clipped().filter_map(it => it.adds.range()) == receipt.credits.each
 }
@@ -119,8 +119,8 @@ test "beside a dirtier swap, the others claim no more than they take off it" (
   claimed = receipt.clipped()
     .filter(it => it.id != "truck")
     .filter_map(it => it.adds.range())
-    .sum(it => it.middle())
+    .sum(it => it.middle)
 
   // Each percent of the commute that's doubled emits 25 kg more.
-  expect claimed <= receipt.credits.together.middle() + 25 * percent * parts_per_kg
+  expect claimed <= receipt.credits.together.middle + 25 * percent * parts_per_kg
 }

@@ -22,5 +22,5 @@ pub fn split(home: Household, entries: [Entry]) -> List<Share> {
 }
 
 fn one_part(whole: Range, parts: Int) -> Range {
-  Range { low: whole.low / parts, high: whole.high / parts }
+  Range { low: whole.low / parts, middle: whole.middle / parts, high: whole.high / parts }
 }

@@ -20,7 +20,7 @@ pub view RangeBar(weight: Range, scale: Scale, ...span) {
   <span class="bar" aria-hidden="true" ...>
     <Stretch class="certain" from={min(0, weight.high)} to={max(0, weight.low)} scale={scale}/>
     <Stretch class="possible" from={weight.low} to={weight.high} scale={scale}/>
-    <Stretch class="tick" from={weight.middle()} to={weight.middle()} scale={scale}/>
+    <Stretch class="tick" from={weight.middle} to={weight.middle} scale={scale}/>
   </span>
 }
 

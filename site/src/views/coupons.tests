@@ -1,4 +1,4 @@
-import test_tabs { BrowserTab, css }
+import test_tabs { BrowserTab, css, open_tab }
 import ../opening { new_total, open_small, open_with, subtotal }
 import ../rules/fixtures { small_household }
 
@@ -67,4 +67,18 @@ test "a swap to something with no factor takes nothing off" {
   expect discounts(tab) == ["Switch cars", "unknown"]
   expect tab.is_visible("It lacks a factor for Commute, so nothing is taken off there.")
   expect new_total(tab) == subtotal(tab)
+}
+
+test "38% of a third of a laptop is 22.572 to 50.16 kg, which is printed outward" {
+  tab = open_tab("/")
+  tab.click("Start a blank receipt")
+  tab.click("Add a purchase")
+  tab.type("Emission factor", "New laptop")
+  tab.type("Each time", "0.33")
+  tab.click("Save")
+  tab.click("Keep gadgets twice as long")
+  tab.type("How much of them", "38")
+  tab.click("Save")
+  expect tab.texts(css(".discount .ends")) == ["22–51"]
+  expect new_total(tab) == ["59", "36–82"]
 }

@@ -63,7 +63,7 @@ view Item(entry: Entry, scale: Scale) {
     <span class="pair">
       <span class="name">{entry.line.name}<Icon class="pencil" name={icons.pencil}/></span>
       if entry.weights is some(weights) {
-        <span class="figure">{kg(weights.now.middle())}</span>
+        <span class="figure">{kg(weights.now.middle)}</span>
       } else {
         <mark class="figure">"unknown"</mark>
       }
@@ -79,7 +79,7 @@ view Item(entry: Entry, scale: Scale) {
       if weights.planned != weights.now {
         <small class="pair after">
           <span><Icon name={icons.paperclip}/>"with coupons"</span>
-          <span>"{kg(weights.planned.middle())} ({kg_range(weights.planned)})"</span>
+          <span>"{kg(weights.planned.middle)} ({kg_range(weights.planned)})"</span>
         </small>
       }
     }
@@ -107,7 +107,7 @@ view Discounts() {
         <li class="discount">
           <p class="pair">
             <span class="name">{offer.coupon.name}</span>
-            <span class="figure">{marked(offer.adds, saved => discount(saved.middle()))}</span>
+            <span class="figure">{marked(offer.adds, saved => discount(saved.middle))}</span>
           </p>
           if offer.adds.range() is some(saved) {
             <small class="pair">

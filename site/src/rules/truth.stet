@@ -1,0 +1,83 @@
+// What a year really weighs, taking amounts and percentages as exact. The page's figures are proved
+// against these definitions, which never divide until they say how a figure is rounded.
+import ./changes { Activity, Step }
+import ./household { CouponId }
+import ./pricing { Rate, Truth }
+import ./range { Range, divided, parts_per_kg }
+
+// The grams that one unit comes to after these steps, times 100 and another 100 for each step.
+pub spec fn per_unit(rate: Rate, steps: [Step], made: [CouponId], truth: Truth) -> Int {
+  step = steps.first() else return 100 * truth.grams(rate)
+  percent = if made.has(step.coupon_id) { step.percent } else { 0 }
+  (100 - percent) * per_unit(rate, steps[1..], made, truth)
+    + percent * Int(100).power(steps.size - 1) * in_its_place(step, truth)
+}
+
+// The grams that take the place of one unit, times 100.
+pub spec fn in_its_place(step: Step, truth: Truth) -> Int {
+  instead = step.instead else return 0
+  instead.hundredths * truth.grams(instead.rate)
+}
+
+pub spec fn most_steps(activities: [Activity]) -> Int {
+  claim result >= 0 and every it in activities { it.steps.size <= result }
+
+  last = activities.last() else return 0
+  max(most_steps(activities[..activities.size - 1]), last.steps.size)
+}
+
+// A true weight is a whole number of fractions, with this many to a part.
+pub spec fn fractions(activities: [Activity]) -> Int {
+  claim result > 0
+
+  Int(100).power(most_steps(activities))
+}
+
+pub spec fn true_year(activities: [Activity], made: [CouponId], truth: Truth) -> Int {
+  activities.sum(it => true_weight(it, most_steps(activities), made, truth))
+}
+
+// One activity's parts, times 100 to the power of `depth`.
+pub spec fn true_weight(it: Activity, depth: Int, made: [CouponId], truth: Truth) -> Int {
+  units = it.quantity * (parts_per_kg / 100_000_000) * Int(100).power(depth - it.steps.size)
+  units * per_unit(it.rate, it.steps, made, truth)
+}
+
+pub spec fn true_saving(
+  activities: [Activity],
+  from: [CouponId],
+  to: [CouponId],
+  truth: Truth,
+) -> Int {
+  true_year(activities, from, truth) - true_year(activities, to, truth)
+}
+
+// A total holds the true figure, and runs from every factor at its low to every factor at its high.
+pub spec fn is_total(range: Range, activities: [Activity], made: [CouponId]) -> Bool {
+  scale = fractions(activities)
+  (low, high) = (true_year(activities, made, :all_low), true_year(activities, made, :all_high))
+  range.low == divided(low, scale, :down)
+    and range.high == divided(high, scale, :up)
+    and range.middle == divided(low + high, 2 * scale, :up)
+    and every truth: Truth {
+      range.low * scale <= true_year(activities, made, truth) <= range.high * scale
+    }
+}
+
+// A saving holds the true figure, and its middle is the saving with each factor at its own middle.
+pub spec fn is_saving(
+  range: Range,
+  activities: [Activity],
+  from: [CouponId],
+  to: [CouponId],
+) -> Bool {
+  scale = fractions(activities)
+  range.middle == divided(twice_saved(activities, from, to), 2 * scale, :down)
+    and every truth: Truth {
+      range.low * scale <= true_saving(activities, from, to, truth) <= range.high * scale
+    }
+}
+
+pub spec fn twice_saved(activities: [Activity], from: [CouponId], to: [CouponId]) -> Int {
+  true_saving(activities, from, to, :all_low) + true_saving(activities, from, to, :all_high)
+}
