@@ -12,11 +12,12 @@ import ./household { CouponId, Percent }
 import ./pricing { Portion, Rate, Truth, none_is_negative, price, weigh }
 import ./range { Range, Weight, divided, nothing, parts_per_kg }
 import ./truth {
-  fractions, in_its_place, is_saving, is_total, most_steps, per_unit, true_saving, true_weight,
-  true_year, twice_saved,
+  fractions, in_its_place, is_credit, is_saving, is_total, most_steps, per_unit, true_saving,
+  true_weight, true_year, twice_saved,
 }
 
 part proofs/changes
+part proofs/exactness
 
 // A quantity is in thousandths and a ratio in hundredths, and a rate is in grams.
 const parts_per_grain = parts_per_kg / (1000 * 100 * 1000)
@@ -47,8 +48,13 @@ pub fn footprint(activities: [Activity], made: [CouponId]) -> Range {
       and 2 * result.middle == result.low + result.high
   }
 
-  if not activities.any(it => it.is_touched_by(made)) { return as_entered(activities) }
+  if not activities.any(it => it.is_touched_by(made)) {
+    total = as_entered(activities)
+    proof entered_is_total(total, activities, made)
+    return total
+  }
 
+  proof year_is_exact(activities, made)
   scale = scale_for(activities)
   price(year_with(activities, made, scale)).rounded(scale, :up)
 }
@@ -83,12 +89,40 @@ pub fn saving(activities: [Activity], from: [CouponId], to: [CouponId]) -> Range
 
   // The other activities are the same in both years.
   touched = activities.filter(it => it.is_touched_by(changed))
-  price(year_with(touched, from, scale) + negated(year_with(touched, to, scale)))
-    .rounded(scale, :down)
+  portions = difference(year_with(touched, from, scale), year_with(touched, to, scale))
+  prove every truth: Truth {
+    weigh(portions, truth) == true_saving(activities, from, to, truth)
+  } by {
+    year_is_exact(activities, from)
+    year_is_exact(activities, to)
+    untouched_cancel_out(activities, scale.value(), from, to, changed, truth)
+  }
+
+  price(portions).rounded(scale, :down)
+}
+
+// A total's middle is rounded up and a saving's down, so the receipt's sum is still exact.
+pub proof fn middles_add_up(
+  now: Range,
+  saved: Range,
+  planned: Range,
+  activities: [Activity],
+  made: [CouponId],
+) {
+  require is_total(now, activities, []) and is_total(planned, activities, made)
+  require is_saving(saved, activities, [], made)
+  claim planned.middle == now.middle - saved.middle
+
+  scale = fractions(activities)
+  whole = activities.sum(it => it.quantity * 50 * parts_per_grain * (it.rate.low + it.rate.high))
+  middle_is_whole(activities)
+  roundings_cancel(whole, twice_saved(activities, [], made), 2 * scale)
 }
 
 // What one coupon saves once all the others in `made` have been made.
 pub fn added_by(activities: [Activity], made: [CouponId], coupon_id: CouponId) -> Range {
+  claim is_credit(result, activities, made, coupon_id)
+
   if made.has(coupon_id) {
     saving(activities, without(made, coupon_id), made)
   } else {
@@ -101,9 +135,9 @@ pub data Credits { together: Range, each: List<Range> }
 
 pub fn credits(activities: [Activity], made: [CouponId]) -> Credits {
   proved require are_distinct(made)
-  claim result.together == saving(activities, [], made)
+  claim is_saving(result.together, activities, [], made)
   claim result.each.size == made.size
-  claim every at, id in made { result.each[at] == added_by(activities, made, id) }
+  claim every at, id in made { is_credit(result.each[at], activities, made, id) }
 
   // No saving is claimed twice. This leaves out a swap to something dirtier, since the coupons
   // beside it also take away some of its cost, and that was never on the receipt.
@@ -111,10 +145,18 @@ pub fn credits(activities: [Activity], made: [CouponId]) -> Credits {
     result.each.sum(credit => credit.middle) <= result.together.middle
   }
 
-  Credits {
-    together: saving(activities, [], made),
-    each: made.map(id => added_by(activities, made, id)),
+  var ranges = List<Range>()
+  for at, id in made {
+    invariant ranges.sum(credit => credit.middle) * (2 * fractions(activities))
+      <= made[..at].sum(it => lost_without(it, activities, made))
+
+    proof middle_is_by_shares(activities, without(made, id), made)
+    ranges.push(added_by(activities, made, id))
   }
+
+  proof claims_fit_their_shares(activities, made, made)
+  proof middle_is_by_shares(activities, [], made)
+  Credits { together: saving(activities, [], made), each: ranges }
 }
 
 // The part of the saving that no coupon can claim, because another would have saved it anyway.
@@ -149,6 +191,12 @@ fn scale_for(activities: [Activity]) -> Integer {
 }
 
 fn year_with(activities: [Activity], made: [CouponId], scale: Integer) -> List<Portion> {
+  proved require scale.value() > 0
+  claim none_is_negative(result)
+  claim every truth: Truth {
+    weigh(result, truth) == all_applied(activities, scale.value(), made, truth)
+  }
+
   var portions = List<Portion>()
   for activity in activities {
     whole = scale.mul_int(parts_per_grain).mul_int(activity.quantity)
@@ -160,6 +208,12 @@ fn year_with(activities: [Activity], made: [CouponId], scale: Integer) -> List<P
 
 // What `left` of an activity has turned into after these steps.
 fn apply(rate: Rate, left: Integer, steps: [Step], made: [CouponId]) -> List<Portion> {
+  proved require left.value() >= 0
+  claim none_is_negative(result)
+  claim every truth: Truth {
+    weigh(result, truth) == applied(rate, left.value(), steps, made, truth)
+  }
+
   step = steps.first() else return [Portion { rate, amount: left.mul_int(100) }]
   if not made.has(step.coupon_id) { return apply(rate, left, steps[1..], made) }
 
@@ -170,13 +224,21 @@ fn apply(rate: Rate, left: Integer, steps: [Step], made: [CouponId]) -> List<Por
 }
 
 fn percent_of(amount: Integer, percent: Percent) -> Integer {
+  proved require amount.value() >= 0
+  claim result.value() == amount.value() * percent / 100
+  claim 0 <= result.value() <= amount.value()
+
   division =
     amount.mul_int(percent).div_rem_floor(Integer.from_int(100)) else panic("100 isn't zero")
   division.quotient
 }
 
-fn negated(portions: [Portion]) -> List<Portion> {
-  portions.map(portion => Portion { ..portion, amount: portion.amount.neg() })
+fn difference(before: [Portion], after: [Portion]) -> List<Portion> {
+  claim every truth: Truth {
+    weigh(result, truth) == weigh(before, truth) - weigh(after, truth)
+  }
+
+  before + after.map(portion => Portion { ..portion, amount: portion.amount.neg() })
 }
 
 fn without(ids: [CouponId], id: CouponId) -> List<CouponId> { ids.filter(other => other != id) }

@@ -1,15 +1,16 @@
 // Turns amounts of things into a range of CO₂e.
 import big { Integer }
 import ./household { FactorId }
-import ./range { ExactRange }
+import ./range { Direction, ExactRange }
 
 part proofs/pricing
 
 // An emission factor, in grams for each unit. The id tells apart factors that have the same ends.
 pub data Rate { factor_id: FactorId, low: Int, high: Int } where 0 <= low <= high
 
-// One way that the factors might really be. Only claims use it.
-pub type Truth = all_low | all_high | given(Map<FactorId, Int>)
+// One way that the factors might really be. With enough `but`s it gives each its own grams. Only
+// claims use it.
+pub type Truth = all_low | all_high | but(rate: Rate, grams: Int, others: Truth)
 
 pub spec fn Truth.grams(self, rate: Rate) -> Int {
   claim rate.low <= result <= rate.high
@@ -17,7 +18,8 @@ pub spec fn Truth.grams(self, rate: Rate) -> Int {
   match self {
     :all_low => rate.low
     :all_high => rate.high
-    :given(values) => max(rate.low, min(values.get(rate.factor_id) else 0, rate.high))
+    :but(which, value, _) if which == rate and rate.low <= value <= rate.high => value
+    :but(_, _, others) => others.grams(rate)
   }
 }
 
@@ -27,6 +29,15 @@ pub data Portion { rate: Rate, amount: Integer }
 
 pub spec fn weigh(portions: [Portion], truth: Truth) -> Int {
   portions.sum(portion => portion.amount.value() * truth.grams(portion.rate))
+}
+
+// The factors that make these portions weigh least, or most.
+pub spec fn extreme(portions: [Portion], direction: Direction) -> Truth {
+  decreases portions.size
+
+  rate = portions.first()?.rate else return :all_low
+  value = if (net(portions, rate) >= 0) == (direction == :up) { rate.high } else { rate.low }
+  :but(rate, value, extreme(portions.filter(portion => portion.rate != rate), direction))
 }
 
 pub spec fn none_is_negative(portions: [Portion]) -> Bool {
@@ -41,6 +52,8 @@ pub fn price(portions: [Portion]) -> ExactRange {
     result.low.value() <= weigh(portions, truth) <= result.high.value()
   }
 
+  claim result.low.value() == weigh(portions, extreme(portions, :down))
+  claim result.high.value() == weigh(portions, extreme(portions, :up))
   claim result.low.value() + result.high.value()
     == weigh(portions, :all_low) + weigh(portions, :all_high)
   claim if none_is_negative(portions) {
@@ -51,6 +64,8 @@ pub fn price(portions: [Portion]) -> ExactRange {
   first = portions.first() else return ExactRange { low: zero, high: zero }
   others = portions.filter(portion => portion.rate != first.rate)
   proof ends_by_factor(portions, first.rate)
+  proof extreme_by_factor(portions, :down)
+  proof extreme_by_factor(portions, :up)
   first.rate.times(net_amount(portions, first.rate)).plus(price(others))
 }
 

@@ -1,6 +1,6 @@
 // Adds up a household's year.
 import ./activities { activity, can_work_out }
-import ./changes { Activity, Credits, added_by, credits, footprint }
+import ./changes { Activity, Credits, added_by, credits, footprint, middles_add_up }
 import ./estimate { Estimate }
 import ./household { Category, Coupon, CouponId, Household, Line, LineId }
 import ./range { Range, parts_per_kg }
@@ -57,12 +57,14 @@ pub fn Receipt.new(home: Household) -> Receipt {
   made = home.clipped()
   (entries, known) = itemize(home, made)
   unknown_count = entries.size - known.size
+  (now, planned, saved) = (footprint(known, []), footprint(known, made), credits(known, made))
+  proof middles_add_up(now, saved.together, planned, known, made)
   Receipt {
     entries,
     offers: home.coupons.map((id, coupon) => offer(home, known, made, id, coupon)),
-    now: Estimate(footprint(known, []), known.size, unknown_count),
-    planned: Estimate(footprint(known, made), known.size, unknown_count),
-    credits: credits(known, made),
+    now: Estimate(now, known.size, unknown_count),
+    planned: Estimate(planned, known.size, unknown_count),
+    credits: saved,
   }
 }
 

@@ -54,6 +54,8 @@ pub spec fn true_saving(
 
 // A total holds the true figure, and runs from every factor at its low to every factor at its high.
 pub spec fn is_total(range: Range, activities: [Activity], made: [CouponId]) -> Bool {
+  opaque
+
   scale = fractions(activities)
   (low, high) = (true_year(activities, made, :all_low), true_year(activities, made, :all_high))
   range.low == divided(low, scale, :down)
@@ -64,18 +66,41 @@ pub spec fn is_total(range: Range, activities: [Activity], made: [CouponId]) -> 
     }
 }
 
-// A saving holds the true figure, and its middle is the saving with each factor at its own middle.
+// A saving holds the true figure, and runs from the worst case to the best. Its middle is the
+// saving with each factor at its own middle.
 pub spec fn is_saving(
   range: Range,
   activities: [Activity],
   from: [CouponId],
   to: [CouponId],
 ) -> Bool {
+  opaque
+
   scale = fractions(activities)
   range.middle == divided(twice_saved(activities, from, to), 2 * scale, :down)
+    and any worst: Truth {
+      range.low == divided(true_saving(activities, from, to, worst), scale, :down)
+    }
+    and any best: Truth {
+      range.high == divided(true_saving(activities, from, to, best), scale, :up)
+    }
     and every truth: Truth {
       range.low * scale <= true_saving(activities, from, to, truth) <= range.high * scale
     }
+}
+
+// A coupon is credited with the year without it less the year with it, whether or not it's made.
+pub spec fn is_credit(
+  range: Range,
+  activities: [Activity],
+  made: [CouponId],
+  id: CouponId,
+) -> Bool {
+  if made.has(id) {
+    is_saving(range, activities, made.filter(other => other != id), made)
+  } else {
+    is_saving(range, activities, made, made + [id])
+  }
 }
 
 pub spec fn twice_saved(activities: [Activity], from: [CouponId], to: [CouponId]) -> Int {

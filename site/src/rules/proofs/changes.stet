@@ -21,16 +21,42 @@ spec fn saved_by(
 }
 
 spec fn all_saved_by(owners: [CouponId], activities: [Activity], made: [CouponId]) -> Int {
-  activities.sum(it => saved_by(owners, it.rate, it.quantity, it.steps, made))
-}
-
-spec fn unchanged(activities: [Activity]) -> Int {
-  activities.sum(it => it.quantity * 100 * (it.rate.low + it.rate.high))
+  activities.sum(it => saved_by(owners, it.rate, it.whole(fractions(activities)), it.steps, made))
 }
 
 spec fn lost_without(id: CouponId, activities: [Activity], made: [CouponId]) -> Int {
   others = without(made, id)
   all_saved_by(made, activities, made) - all_saved_by(others, activities, others)
+}
+
+proof fn shares_make_the_saving(rate: Rate, left: Int, steps: [Step], made: [CouponId]) {
+  claim applied(rate, left, steps, made, :all_low) + applied(rate, left, steps, made, :all_high)
+    == left * 100 * (rate.low + rate.high) - saved_by(made, rate, left, steps, made)
+
+  step = steps.first() else return
+  shares_make_the_saving(rate, left, steps[1..], made)
+  shares_make_the_saving(rate, left - left * step.percent / 100, steps[1..], made)
+}
+
+proof fn middle_is_by_shares(activities: [Activity], from: [CouponId], to: [CouponId]) {
+  claim twice_saved(activities, from, to)
+    == all_saved_by(to, activities, to) - all_saved_by(from, activities, from)
+
+  scale = fractions(activities)
+  year_is_exact(activities, from)
+  year_is_exact(activities, to)
+  prove every it in activities {
+    whole = it.whole(scale)
+    applied(it.rate, whole, it.steps, from, :all_low)
+        + applied(it.rate, whole, it.steps, from, :all_high)
+        + saved_by(from, it.rate, whole, it.steps, from)
+      == applied(it.rate, whole, it.steps, to, :all_low)
+        + applied(it.rate, whole, it.steps, to, :all_high)
+        + saved_by(to, it.rate, whole, it.steps, to)
+  } by {
+    shares_make_the_saving(it.rate, it.whole(scale), it.steps, from)
+    shares_make_the_saving(it.rate, it.whole(scale), it.steps, to)
+  }
 }
 
 // With more to start from, a step takes no less and leaves no less, even though it rounds.
@@ -75,11 +101,19 @@ proof fn claim_fits_its_share(activities: [Activity], made: [CouponId], id: Coup
 
   others = without(made, id)
   prove every it in activities {
-    saved_by(made, it.rate, it.quantity, it.steps, made)
-        - saved_by(others, it.rate, it.quantity, it.steps, others)
-      <= saved_by([id], it.rate, it.quantity, it.steps, made)
+    saved_by(made, it.rate, it.whole(fractions(activities)), it.steps, made)
+        - saved_by(others, it.rate, it.whole(fractions(activities)), it.steps, others)
+      <= saved_by([id], it.rate, it.whole(fractions(activities)), it.steps, made)
   } by {
-    drop_loses_own_share(id, it.rate, it.quantity, it.quantity, it.steps, made, others)
+    drop_loses_own_share(
+      id,
+      it.rate,
+      it.whole(fractions(activities)),
+      it.whole(fractions(activities)),
+      it.steps,
+      made,
+      others,
+    )
   }
 }
 
@@ -113,10 +147,10 @@ proof fn claims_fit_their_shares(activities: [Activity], made: [CouponId], owner
   claim_fits_its_share(activities, made, first)
   claims_fit_their_shares(activities, made, owners[1..])
   prove every it in activities {
-    saved_by(owners, it.rate, it.quantity, it.steps, made)
-      == saved_by([first], it.rate, it.quantity, it.steps, made)
-        + saved_by(owners[1..], it.rate, it.quantity, it.steps, made)
+    saved_by(owners, it.rate, it.whole(fractions(activities)), it.steps, made)
+      == saved_by([first], it.rate, it.whole(fractions(activities)), it.steps, made)
+        + saved_by(owners[1..], it.rate, it.whole(fractions(activities)), it.steps, made)
   } by {
-    shares_are_separate(owners, it.rate, it.quantity, it.steps, made)
+    shares_are_separate(owners, it.rate, it.whole(fractions(activities)), it.steps, made)
   }
 }

@@ -39,3 +39,20 @@ proof fn product_is_between(amount: Int, low: Int, value: Int, high: Int) {
   claim if amount >= 0 { amount * low <= amount * value <= amount * high }
   claim if amount < 0 { amount * high <= amount * value <= amount * low }
 }
+
+proof fn extreme_by_factor(portions: [Portion], direction: Direction) {
+  require portions.size > 0
+
+  spec rate = portions[0].rate
+  spec amount = net(portions, rate)
+  spec value = if (amount >= 0) == (direction == :up) { rate.high } else { rate.low }
+  spec others = portions.filter(portion => portion.rate != rate)
+  claim weigh(portions, extreme(portions, direction))
+    == amount * value + weigh(others, extreme(others, direction))
+
+  (whole, rest) = (extreme(portions, direction), extreme(others, direction))
+  prove whole == :but(rate, value, rest)
+  take_out_factor(portions, rate, whole)
+  prove every portion in others { whole.grams(portion.rate) == rest.grams(portion.rate) }
+  prove weigh(others, whole) == weigh(others, rest)
+}
