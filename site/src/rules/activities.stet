@@ -5,20 +5,78 @@ import ./pricing { Rate }
 
 // It's none if the line has no factor.
 pub fn activity(home: Household, id: LineId, line: Line) -> Activity? {
+  claim (result is none) == (home.factor_of(line) is none)
+  claim if result is some(found) { is_year_of(found, home, id, line) }
+
   rate = rate_of(try line.factor, try home.factor_of(line))
   Activity { rate, quantity: 10 * line.in_a_year().units, steps: steps_for(home, id, line) }
 }
 
+// An activity has its line's amount and factor, and a step for each of its coupons, in turn.
+pub spec fn is_year_of(it: Activity, home: Household, id: LineId, line: Line) -> Bool {
+  opaque
+
+  line.factor == it.rate.factor_id
+    and is_listed(it.rate, home)
+    and it.quantity == 10 * line.amount.units * line.times_a_year * line.seats
+    and are_steps_of(it.steps, home, id, line)
+    and every at in 1..it.steps.size { may_precede(it.steps[at - 1], it.steps[at]) }
+}
+
+spec fn is_listed(rate: Rate, home: Household) -> Bool {
+  factor = home.factors.get(rate.factor_id) else return false
+  rate.low == factor.low.units and rate.high == factor.high.units
+}
+
+spec fn are_steps_of(steps: [Step], home: Household, id: LineId, line: Line) -> Bool {
+  steps.all(it => follows_its_coupon(it, home)) and every coupon_id, coupon in home.coupons {
+    applies = coupon.lines.has(id) and can_work_out(home, coupon, line)
+    steps.count(it => it.coupon_id == coupon_id) == (if applies { 1 } else { 0 })
+  }
+}
+
+spec fn follows_its_coupon(it: Step, home: Household) -> Bool {
+  coupon = home.coupons.get(it.coupon_id) else return false
+  if it.percent != coupon.percent { return false }
+  swap = coupon.swap else return it.instead is none
+  instead = it.instead else return false
+  instead.rate.factor_id == swap.to
+    and is_listed(instead.rate, home)
+    and instead.hundredths == swap.ratio.units
+}
+
+spec fn may_precede(first: Step, second: Step) -> Bool {
+  a = first.instead else return true
+  b = second.instead else return false
+  if first.percent != second.percent { return first.percent < second.percent }
+  a.hundredths * (a.rate.low + a.rate.high) <= b.hundredths * (b.rate.low + b.rate.high)
+}
+
 // Whether there are factors for both sides of what a coupon does to a line.
 pub fn can_work_out(home: Household, coupon: Coupon, line: Line) -> Bool {
+  claim result
+    == (home.factor_of(line) is not none
+      and if coupon.swap is some(swap) { swap.from == line.unit and home.factors.has(swap.to) })
+
   home.factor_of(line) is not none
     and (coupon.swap is none or replacement(home, coupon, line) is not none)
 }
 
 fn steps_for(home: Household, id: LineId, line: Line) -> List<Step> {
-  var steps = home.coupons.filter_map((coupon_id, coupon) => {
-    if coupon.lines.has(id) { step(home, coupon_id, coupon, line) } else { none }
-  })
+  claim are_steps_of(result, home, id, line)
+  claim every at in 1..result.size { may_precede(result[at - 1], result[at]) }
+
+  var steps = List<Step>()
+  for coupon_id, coupon in home.coupons {
+    invariant every other, it in home.coupons {
+      applies = not _rest.has(other) and it.lines.has(id) and can_work_out(home, it, line)
+      steps.count(found => found.coupon_id == other) == (if applies { 1 } else { 0 })
+    }
+
+    if coupon.lines.has(id) and step(home, coupon_id, coupon, line) is some(found) {
+      steps.push(found)
+    }
+  }
 
   steps.sort_by(turn)
   steps
@@ -27,6 +85,7 @@ fn steps_for(home: Household, id: LineId, line: Line) -> List<Step> {
 fn step(home: Household, coupon_id: CouponId, coupon: Coupon, line: Line) -> Step? {
   // A swap to something unknown is left out, and never priced as a swap to nothing at all.
   claim if result is some(found) { (found.instead is none) == (coupon.swap is none) }
+  claim (result is not none) == can_work_out(home, coupon, line)
 
   if not can_work_out(home, coupon, line) { return none }
   Step { coupon_id, percent: coupon.percent, instead: replacement(home, coupon, line) }

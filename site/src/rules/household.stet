@@ -81,11 +81,18 @@ pub fn Line.in_a_year(self) -> TwoPlaces { @amount * @times_a_year * @seats }
 // It's none if the line never had a factor, or if that has since been deleted. A factor that's in
 // another unit says nothing about the line either.
 pub fn Household.factor_of(self, line: Line) -> Factor? {
+  claim (result is none) == not @factors.any((id, it) => line.factor == id and it.unit == line.unit)
+  claim if result is not none { line.factor is some(id) and result == @factors.get(id) }
+
   factor = try @factors.get(try line.factor)
   if factor.unit == line.unit { factor } else { none }
 }
 
 pub fn Household.clipped(self) -> List<CouponId> {
+  claim every id: CouponId {
+    result.has(id) == (@coupons.get(id) is some(it) and it.is_clipped)
+  }
+
   @coupons.filter((_, coupon) => coupon.is_clipped).keys()
 }
 
