@@ -23,6 +23,17 @@ pub spec fn is_year_of(it: Activity, home: Household, id: LineId, line: Line) ->
     and every at in 1..it.steps.size { may_precede(it.steps[at - 1], it.steps[at]) }
 }
 
+pub proof fn step_is_known(it: Activity, home: Household, id: LineId, line: Line, found: Step) {
+  require is_year_of(it, home, id, line) and it.steps.has(found)
+  claim home.coupons.get(found.coupon_id) is some(coupon)
+    and coupon.lines.has(id)
+    and can_work_out(home, coupon, line)
+
+  prove are_steps_of(it.steps, home, id, line)
+  prove follows_its_coupon(found, home)
+  prove it.steps.count(other => other.coupon_id == found.coupon_id) > 0
+}
+
 spec fn is_listed(rate: Rate, home: Household) -> Bool {
   factor = home.factors.get(rate.factor_id) else return false
   rate.low == factor.low.units and rate.high == factor.high.units

@@ -12,8 +12,8 @@ import ./household { CouponId, Percent }
 import ./pricing { Portion, Rate, Truth, none_is_negative, price, weigh }
 import ./range { Range, Weight, divided, nothing, parts_per_kg }
 import ./truth {
-  fractions, in_its_place, is_credit, is_saving, is_total, most_steps, per_unit, true_saving,
-  true_weight, true_year, twice_saved,
+  credited, fractions, in_its_place, is_credit, is_saving, is_total, most_steps, per_unit,
+  true_saving, true_weight, true_year, twice_saved,
 }
 
 part proofs/changes
@@ -130,6 +130,21 @@ pub fn added_by(activities: [Activity], made: [CouponId], coupon_id: CouponId) -
   }
 }
 
+pub proof fn idle_coupon_adds_nothing(activities: [Activity], made: [CouponId], id: CouponId) {
+  require every it in activities {
+    every step in it.steps { step.coupon_id != id }
+  }
+
+  claim credited(activities, made, id) == 0
+
+  others = made.filter(other => other != id)
+  year_is_exact(activities, others)
+  year_is_exact(activities, made)
+  prove activities.filter(it => it.is_touched_by([id])).is_empty()
+  untouched_cancel_out(activities, fractions(activities), others, made, [id], :all_low)
+  untouched_cancel_out(activities, fractions(activities), others, made, [id], :all_high)
+}
+
 // What some coupons save together, and what each of them adds to the others.
 pub data Credits { together: Range, each: List<Range> }
 
@@ -138,6 +153,7 @@ pub fn credits(activities: [Activity], made: [CouponId]) -> Credits {
   claim is_saving(result.together, activities, [], made)
   claim result.each.size == made.size
   claim every at, id in made { is_credit(result.each[at], activities, made, id) }
+  claim result.each.sum(credit => credit.middle) == made.sum(id => credited(activities, made, id))
 
   // No saving is claimed twice. This leaves out a swap to something dirtier, since the coupons
   // beside it also take away some of its cost, and that was never on the receipt.

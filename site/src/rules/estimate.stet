@@ -28,3 +28,6 @@ pub fn Estimate.range(self) -> Range? {
     :unknown => none
   }
 }
+
+// What it contributes to a sum, which leaves out whatever is unknown.
+pub spec fn Estimate.counted(self) -> Range { @range() else nothing }

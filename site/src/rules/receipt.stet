@@ -1,12 +1,18 @@
 // Adds up a household's year.
-import ./activities { activity, can_work_out }
-import ./changes { Activity, Credits, added_by, credits, footprint, middles_add_up }
+import ./activities { activity, can_work_out, is_year_of, step_is_known }
+import ./changes {
+  Activity, Credits, added_by, credits, footprint, idle_coupon_adds_nothing, middles_add_up,
+  none_is_dirtier,
+}
 import ./estimate { Estimate }
 import ./household { Category, Coupon, CouponId, Household, Line, LineId }
 import ./range { Range, parts_per_kg }
+import ./truth { credited, is_credit, is_saving, is_total }
+
+part proofs/receipt
 
 // A line's weight as things are, and once the clipped coupons have been made.
-pub data Weights { now: Range, planned: Range }
+pub data Weights { activity: Activity, now: Range, planned: Range }
 
 pub data Entry { key id: LineId, line: Line, weights: Weights? }
 
@@ -32,8 +38,11 @@ pub data Receipt {
 pub fn Receipt.new(home: Household) -> Receipt {
   spec lines = home.lines.values()
   spec unknown = lines.count(line => home.factor_of(line) is none)
+  spec year = year_of(result.entries)
+  spec claimed = result.clipped().sum(it => it.adds.counted().middle)
 
   // Every line is listed, and has a weight just if it has a factor.
+  claim result.entries.map(it => it.id) == home.lines.keys()
   claim result.entries.map(it => it.line) == lines
   claim every it in result.entries { (it.weights is none) == (home.factor_of(it.line) is none) }
 
@@ -50,8 +59,27 @@ pub fn Receipt.new(home: Household) -> Receipt {
       and now.high == lines.sum(line => ends_of(home, line).1)
   }
 
+  // Each figure is the true one, for just the coupons that are clipped.
+  claim every it in result.entries { is_planned_right(home, home.clipped(), it) }
+  claim if result.now.range() is some(now) { is_total(now, year, []) }
+  claim if result.planned.range() is some(planned) { is_total(planned, year, home.clipped()) }
+  claim if result.saved().range() is some(saved) { is_saving(saved, year, [], home.clipped()) }
+  claim result.offers.map(it => it.id) == home.coupons.keys()
+  claim result.clipped().map(it => it.id) == home.clipped()
+  claim every it in result.offers {
+    home.coupons.get(it.id) == it.coupon and is_priced_right(home, year, home.clipped(), it)
+  }
+
+  // No saving is claimed twice by the figures that are printed.
+  claim if year.all(it => none_is_dirtier(it.rate, it.steps, home.clipped())) {
+    claimed <= result.credits.together.middle
+  }
+
+  // The receipt's column adds up, and never to less than nothing.
   claim if result.now.range() is some(now) and result.planned.range() is some(planned) {
     planned.middle == now.middle - result.credits.together.middle
+      and planned.middle == now.middle - claimed - result.credits.overlap()
+      and 0 <= planned.low <= planned.middle <= planned.high
   }
 
   made = home.clipped()
@@ -59,14 +87,17 @@ pub fn Receipt.new(home: Household) -> Receipt {
   unknown_count = entries.size - known.size
   (now, planned, saved) = (footprint(known, []), footprint(known, made), credits(known, made))
   proof middles_add_up(now, saved.together, planned, known, made)
+  proof steps_have_lines(home, made, entries)
   Receipt {
     entries,
-    offers: home.coupons.map((id, coupon) => offer(home, known, made, id, coupon)),
+    offers: all_offers(home, known, made),
     now: Estimate(now, known.size, unknown_count),
     planned: Estimate(planned, known.size, unknown_count),
     credits: saved,
   }
 }
+
+spec fn year_of(entries: [Entry]) -> [Activity] { entries.filter_map(it => it.weights?.activity) }
 
 // A line's amount times each end of its factor. Who shares the line doesn't come into it.
 spec fn ends_of(home: Household, line: Line) -> (Int, Int) {
@@ -82,12 +113,38 @@ spec fn is_weighed_right(home: Household, entry: Entry) -> Bool {
   weights.now.low == low and weights.now.high == high
 }
 
+spec fn is_planned_right(home: Household, made: [CouponId], entry: Entry) -> Bool {
+  weights = entry.weights else return true
+  home.lines.get(entry.id) == entry.line
+    and is_year_of(weights.activity, home, entry.id, entry.line)
+    and is_total(weights.now, [weights.activity], [])
+    and is_total(weights.planned, [weights.activity], made)
+}
+
+// A saving is marked as incomplete if any of its lines is unknown, and has no number if all are.
+spec fn is_priced_right(home: Household, year: [Activity], made: [CouponId], it: Offer) -> Bool {
+  opaque
+
+  lines = home.lines_of(it.coupon)
+  unknown = lines.filter(line => not can_work_out(home, it.coupon, line))
+  it.unknown_lines == unknown.map(line => line.name)
+    and (if it.alone.range() is some(alone) { is_credit(alone, year, [], it.id) })
+    and (if it.adds.range() is some(adds) { is_credit(adds, year, made, it.id) })
+    and every saved in [it.alone, it.adds] {
+      (saved is :known(_)) == unknown.is_empty()
+        and (saved is :unknown) == (0 < unknown.size and unknown.size == lines.size)
+    }
+}
+
 // Returns an entry for every line, and an activity for each one that has a factor.
 fn itemize(home: Household, made: [CouponId]) -> (List<Entry>, List<Activity>) {
   spec lines = home.lines.values()
   claim result.0.map(it => it.line) == lines
   claim every it in result.0 { (it.weights is none) == (home.factor_of(it.line) is none) }
   claim every it in result.0 { is_weighed_right(home, it) }
+  claim result.0.map(it => it.id) == home.lines.keys()
+  claim every it in result.0 { is_planned_right(home, made, it) }
+  claim result.1 == year_of(result.0)
   claim result.1.size == lines.size - lines.count(line => home.factor_of(line) is none)
   claim result.1.sum(it => it.lowest()) == lines.sum(line => ends_of(home, line).0)
   claim result.1.sum(it => it.highest()) == lines.sum(line => ends_of(home, line).1)
@@ -95,7 +152,12 @@ fn itemize(home: Household, made: [CouponId]) -> (List<Entry>, List<Activity>) {
   var entries = List<Entry>(), known = List<Activity>()
   for id, line in home.lines {
     if activity(home, id, line) is some(found) {
-      weights = Weights { now: footprint([found], []), planned: footprint([found], made) }
+      weights = Weights {
+        activity: found,
+        now: footprint([found], []),
+        planned: footprint([found], made),
+      }
+
       entries.push(Entry { id, line, weights })
       known.push(found)
     } else {
@@ -106,6 +168,28 @@ fn itemize(home: Household, made: [CouponId]) -> (List<Entry>, List<Activity>) {
   (entries, known)
 }
 
+fn all_offers(home: Household, known: [Activity], made: [CouponId]) -> List<Offer> {
+  proved require made == home.clipped() and every_step_has_a_line(home, known)
+  spec clipped = result.filter(it => it.coupon.is_clipped)
+  claim result.map(it => it.id) == home.coupons.keys()
+  claim clipped.map(it => it.id) == made
+  claim every it in result {
+    home.coupons.get(it.id) == it.coupon and is_priced_right(home, known, made, it)
+  }
+
+  claim clipped.sum(it => it.adds.counted().middle) == made.sum(id => credited(known, made, id))
+
+  offers = home.coupons.map((id, coupon) => offer(home, known, made, id, coupon))
+  proof same_are_clipped(home, offers, offers.size)
+  prove every it in offers {
+    if it.coupon.is_clipped { it.adds.counted().middle == credited(known, made, it.id) }
+  } by {
+    offer_is_its_credit(home, known, made, it)
+  }
+
+  offers
+}
+
 fn offer(
   home: Household,
   known: [Activity],
@@ -113,9 +197,7 @@ fn offer(
   id: CouponId,
   coupon: Coupon,
 ) -> Offer {
-  claim (result.adds is :known(_))
-    == home.lines_of(coupon).all(line => can_work_out(home, coupon, line))
-  claim if result.adds.range() is some(adds) { adds == added_by(known, made, id) }
+  claim result.id == id and result.coupon == coupon and is_priced_right(home, known, made, result)
 
   lines = home.lines_of(coupon)
   unknown_lines = lines.filter(line => not can_work_out(home, coupon, line)).map(line => line.name)
@@ -147,6 +229,10 @@ pub fn Receipt.unknown_entries(self) -> List<Entry> {
 pub fn Receipt.clipped(self) -> List<Offer> { @offers.filter(it => it.coupon.is_clipped) }
 
 pub fn Receipt.saved(self) -> Estimate {
+  claim if result.range() is some(range) { range == @credits.together }
+  claim (result is :known(_)) == @clipped().all(it => it.adds is :known(_))
+  claim (result is :unknown) == (@clipped().size > 0 and @clipped().all(it => it.adds is :unknown))
+
   clipped = @clipped()
   Estimate(
     @credits.together,

@@ -103,6 +103,12 @@ pub spec fn is_credit(
   }
 }
 
+// The single figure for what a coupon that's made adds to the others.
+pub spec fn credited(activities: [Activity], made: [CouponId], id: CouponId) -> Int {
+  others = made.filter(other => other != id)
+  divided(twice_saved(activities, others, made), 2 * fractions(activities), :down)
+}
+
 pub spec fn twice_saved(activities: [Activity], from: [CouponId], to: [CouponId]) -> Int {
   true_saving(activities, from, to, :all_low) + true_saving(activities, from, to, :all_high)
 }

@@ -1,0 +1,50 @@
+// Why a coupon that's printed as unknown has taken nothing off: it has no step on any line.
+part of receipt
+
+spec fn every_step_has_a_line(home: Household, year: [Activity]) -> Bool {
+  every it in year {
+    every step in it.steps { has_a_known_line(home, step.coupon_id) }
+  }
+}
+
+spec fn has_a_known_line(home: Household, id: CouponId) -> Bool {
+  coupon = home.coupons.get(id) else return false
+  any line_id, line in home.lines {
+    coupon.lines.has(line_id) and can_work_out(home, coupon, line)
+  }
+}
+
+proof fn steps_have_lines(home: Household, made: [CouponId], entries: [Entry]) {
+  require every it in entries { is_planned_right(home, made, it) }
+  claim every_step_has_a_line(home, year_of(entries))
+
+  entry = entries.last() else return
+  steps_have_lines(home, made, entries[..entries.size - 1])
+  weights = entry.weights else return
+  prove every step in weights.activity.steps { has_a_known_line(home, step.coupon_id) } by {
+    step_is_known(weights.activity, home, entry.id, entry.line, step)
+  }
+}
+
+proof fn offer_is_its_credit(home: Household, year: [Activity], made: [CouponId], it: Offer) {
+  require every_step_has_a_line(home, year) and is_priced_right(home, year, made, it)
+  require home.coupons.get(it.id) == it.coupon and made.has(it.id)
+  claim it.adds.counted().middle == credited(year, made, it.id)
+
+  if it.adds is :unknown {
+    prove not has_a_known_line(home, it.id)
+    idle_coupon_adds_nothing(year, made, it.id)
+  }
+}
+
+proof fn same_are_clipped(home: Household, offers: [Offer], count: Int) {
+  spec coupons = home.coupons.entry_list()
+
+  require 0 <= count <= offers.size and offers.size == coupons.size
+  require every at, it in offers { it.id == coupons[at].key and it.coupon == coupons[at].value }
+
+  claim offers[..count].filter(it => it.coupon.is_clipped).map(it => it.id)
+    == coupons[..count].filter(it => it.value.is_clipped).map(it => it.key)
+
+  if count > 0 { same_are_clipped(home, offers, count - 1) }
+}
