@@ -1,6 +1,6 @@
 // A figure that some lines may be missing from. Every total on the page is one of these, so what's
 // unknown goes wherever the number goes.
-import ./range { Range, nothing }
+import ./range { Figure, Range, nothing }
 
 pub type Estimate = known(Range) | partly_known(Range) | unknown
 
@@ -13,6 +13,9 @@ pub fn Estimate.new(range: Range, known_parts: Int, unknown_parts: Int) -> Estim
 pub fn Estimate.sum(parts: [Range?]) -> Estimate {
   claim (result is :known(_)) == parts.all(part => part is not none)
   claim (result is :unknown) == (parts.size > 0 and parts.all(part => part is none))
+  claim every figure: Figure {
+    result.counted().at(figure) == parts.sum(part => (part else nothing).at(figure))
+  }
 
   var total = nothing
   for part in parts {

@@ -101,6 +101,9 @@ pub fn Household.lines_of(self, coupon: Coupon) -> List<Line> {
 }
 
 pub fn Household.sharers(self, line: Line) -> List<PersonId> {
+  spec names_nobody = not @people.keys().any(id => line.people.has(id))
+  claim result == @people.keys().filter(id => names_nobody or line.people.has(id))
+
   named = @people.keys().filter(id => line.people.has(id))
   if named.is_empty() { @people.keys() } else { named }
 }

@@ -13,6 +13,16 @@ pub data Range { low: Weight, middle: Weight, high: Weight }
 
 pub const nothing = Range { low: 0, middle: 0, high: 0 }
 
+pub type Figure = low | middle | high
+
+pub spec fn Range.at(self, figure: Figure) -> Int {
+  match figure {
+    :low => @low
+    :middle => @middle
+    :high => @high
+  }
+}
+
 pub fn Range.plus(self, other: Range) -> Range {
   Range { low: @low + other.low, middle: @middle + other.middle, high: @high + other.high }
 }

@@ -6,7 +6,7 @@ import ./changes {
 }
 import ./estimate { Estimate }
 import ./household { Category, Coupon, CouponId, Household, Line, LineId }
-import ./range { Range, parts_per_kg }
+import ./range { Figure, Range, nothing, parts_per_kg }
 import ./truth { credited, is_credit, is_saving, is_total }
 
 part proofs/receipt
@@ -15,6 +15,17 @@ part proofs/receipt
 pub data Weights { activity: Activity, now: Range, planned: Range }
 
 pub data Entry { key id: LineId, line: Line, weights: Weights? }
+
+pub type Year = now | planned
+
+pub fn Entry.weight(self, year: Year) -> Range? {
+  weights = try @weights
+  if year == :now { weights.now } else { weights.planned }
+}
+
+pub spec fn Entry.counted(self, year: Year, figure: Figure) -> Int {
+  (@weight(year) else nothing).at(figure)
+}
 
 pub data Offer {
   key id: CouponId,
@@ -220,6 +231,18 @@ pub fn try_out(take home: Household, id: CouponId, coupon: Coupon) -> Offer {
 
 pub fn Receipt.entries_in(self, category: Category) -> List<Entry> {
   @entries.filter(entry => entry.line.category == category)
+}
+
+pub fn Receipt.total_of(self, category: Category) -> Estimate {
+  spec own = @entries.filter(it => it.line.category == category)
+  claim every figure: Figure {
+    result.counted().at(figure) == own.sum(it => it.counted(:now, figure))
+  }
+
+  claim (result is :known(_)) == own.all(it => it.weights is not none)
+  claim (result is :unknown) == (own.size > 0 and own.all(it => it.weights is none))
+
+  Estimate.sum(@entries_in(category).map(it => it.weight(:now)))
 }
 
 pub fn Receipt.unknown_entries(self) -> List<Entry> {

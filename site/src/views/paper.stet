@@ -40,7 +40,7 @@ view Aisle(category: Category, scale: Scale) {
     <h3 class="pair">
       <span>{category.title}</span>
       if not @entries.is_empty() {
-        <span class="figure">{kg_estimate(Estimate.sum(@entries.map(it => it.weights?.now)))}</span>
+        <span class="figure">{kg_estimate(store.totals.total_of(category))}</span>
       }
     </h3>
     <ul>
