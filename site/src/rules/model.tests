@@ -1,0 +1,204 @@
+// A slow, plain model of the rules in README.md. It shares no arithmetic with the code or with
+// truth.stet, and finds a range by trying every factor at each of its ends.
+import big { Integer }
+import random
+import ./estimate { Estimate }
+import ./household {
+  Coupon, CouponId, Factor, FactorId, Household, Line, LineId, Swap, ThreePlaces, TwoPlaces, Unit,
+}
+import ./range { Range, parts_per_kg }
+import ./receipt { Receipt, try_out }
+
+const most_coupons = 6
+
+// Amounts are counted in units of 10^-40, which is finer than six percentages need.
+fn one_unit() -> Integer { Integer.from_int(10).pow(40) }
+
+fn quotient(a: Integer, b: Integer, rounding: Round) -> Integer {
+  a.div_rounded(b, rounding) else panic("no divisor is zero")
+}
+
+fn hundredths(amount: Integer, count: Int) -> Integer {
+  quotient(amount.mul_int(count), Integer.from_int(100), :floor)
+}
+
+fn is_known(home: Household, line: Line) -> Bool {
+  home.factors.any((id, factor) => line.factor == id and factor.unit == line.unit)
+}
+
+fn is_known_with(home: Household, line: Line, coupon: Coupon) -> Bool {
+  swap = coupon.swap else return is_known(home, line)
+  is_known(home, line) and swap.from == line.unit and home.factors.has(swap.to)
+}
+
+fn turn(home: Household, coupon: Coupon) -> (Int, Int) {
+  swap = coupon.swap else return (0, 0)
+  factor = home.factors[swap.to]
+  (coupon.percent, swap.ratio.units * (factor.low.units + factor.high.units))
+}
+
+// How much of each factor the household uses in a year.
+fn usage(home: Household, made: [CouponId]) -> List<(FactorId, Integer)> {
+  var used = List<(FactorId, Integer)>()
+  for line_id, line in home.lines {
+    if not is_known(home, line) { continue }
+    coupons = home.coupons.filter(
+      (id, it) => made.has(id) and it.lines.has(line_id) and is_known_with(home, line, it)
+    )
+    var left = hundredths(one_unit(), line.amount.units * line.times_a_year * line.seats)
+    for coupon in coupons.values().sorted_by(it => turn(home, it)) {
+      if coupon.swap is some(swap) {
+        used.push((swap.to, hundredths(hundredths(left, coupon.percent), swap.ratio.units)))
+      }
+
+      left = hundredths(left, 100 - coupon.percent)
+    }
+
+    used.push((line.factor else panic("it's known"), left))
+  }
+
+  used
+}
+
+// What one year's usage weighs over another's.
+fn excess(
+  home: Household,
+  year: [(FactorId, Integer)],
+  other: [(FactorId, Integer)],
+  middle: Round,
+) -> Range {
+  var cases: List<Integer> = [Integer.from_int(0)]
+  for id, factor in home.factors {
+    var net = Integer.from_int(0)
+    for (used, amount) in year {
+      if used == id { net = net.add(amount) }
+    }
+
+    for (used, amount) in other {
+      if used == id { net = net.sub(amount) }
+    }
+
+    cases = cases.map(it => it.add(net.mul_int(factor.low.units)))
+      + cases.map(it => it.add(net.mul_int(factor.high.units)))
+  }
+
+  cases.sort_with((a, b) => a.compare(b) < 0)
+  (least, most) = (cases[0], cases[cases.size - 1])
+  Range {
+    low: in_parts(least, :floor),
+    middle: in_parts(hundredths(least.add(most), 50), middle),
+    high: in_parts(most, :ceiling),
+  }
+}
+
+fn in_parts(grams: Integer, rounding: Round) -> i128 {
+  quotient(grams.mul_int(parts_per_kg / 1000), one_unit(), rounding).to_i128() else panic("it fits")
+}
+
+fn marked(range: Range, are_known: [Bool]) -> Estimate {
+  if not are_known.has(false) { return :known(range) }
+  if are_known.has(true) { :partly_known(range) } else { :unknown }
+}
+
+fn total(home: Household, made: [CouponId]) -> Estimate {
+  marked(
+    excess(home, usage(home, made), [], :ceiling),
+    home.lines.map((_, line) => is_known(home, line)),
+  )
+}
+
+fn worth(home: Household, made: [CouponId], id: CouponId) -> Estimate {
+  (coupon, others) = (home.coupons[id], made.filter(it => it != id))
+  lines = home.lines.filter((line_id, _) => coupon.lines.has(line_id))
+  saved = excess(home, usage(home, others), usage(home, others + [id]), :floor)
+  marked(saved, lines.map((_, line) => is_known_with(home, line, coupon)))
+}
+
+// Mostly a small, awkward number, and sometimes one at a limit.
+fn draw(edit rng: random.Rng, least: Int, usual: Int, most: Int) -> Int {
+  match rng.below(10) {
+    0 => least
+    1 => most
+    else => least + rng.below(usual - least)
+  }
+}
+
+fn draw_unit(edit rng: random.Rng) -> Unit {
+  if rng.below(8) == 0 { :km } else { :seat_km }
+}
+
+// Factor 4 has been deleted.
+fn draw_factor(edit rng: random.Rng) -> FactorId { FactorId("{rng.below(5)}") }
+
+fn draw_household(edit rng: random.Rng) -> Household {
+  var home = Household { name: "", people: Map(), factors: Map(), lines: Map(), coupons: Map() }
+  for at in 0..4 {
+    a = ThreePlaces.units(draw(edit rng, 0, 5000, 100_000_000))
+    b = ThreePlaces.units(draw(edit rng, 0, 5000, 100_000_000))
+    home.factors[FactorId("{at}")] = Factor {
+      name: "",
+      category: :trips,
+      unit: :seat_km,
+      low: min(a, b),
+      high: max(a, b),
+    }
+  }
+
+  for at in 0..rng.below(5) {
+    home.lines[LineId("{at}")] = Line {
+      name: "Line {at}",
+      category: :trips,
+      unit: draw_unit(edit rng),
+      factor: draw_factor(edit rng),
+      amount: TwoPlaces.units(draw(edit rng, 1, 5000, 100_000_000)),
+      times_a_year: draw(edit rng, 1, 4, 2000),
+      seats: draw(edit rng, 1, 4, 99),
+    }
+  }
+
+  for at in 0..rng.below(most_coupons + 1) {
+    swap = Swap {
+      from: draw_unit(edit rng),
+      to: draw_factor(edit rng),
+      ratio: TwoPlaces.units(draw(edit rng, 1, 150, 10_000)),
+    }
+
+    home.coupons[CouponId("{at}")] = Coupon {
+      name: "Coupon {at}",
+      // A file may name a line twice, or one that isn't there.
+      lines: List.filled_by(rng.below(5), _ => LineId("{rng.below(3)}")),
+      percent: if rng.below(3) == 0 { 37 } else { draw(edit rng, 1, 100, 100) },
+      swap: if rng.below(3) == 0 { none } else { swap },
+      is_clipped: rng.below(4) > 0,
+    }
+  }
+
+  home
+}
+
+test "every figure on a receipt is the plain model's, at both ends and in the middle" (seed: u32) {
+  var rng = random.new(seed)
+  for _ in 0..10 {
+    home = draw_household(edit rng)
+    made = home.coupons.keys().filter(id => home.coupons[id].is_clipped)
+    receipt = Receipt(home)
+    expect receipt.now == total(home, [])
+    expect receipt.planned == total(home, made)
+    expect receipt.credits.together == excess(home, usage(home, []), usage(home, made), :floor)
+    expect receipt.offers.map(it => it.alone) == home.coupons.map((id, _) => worth(home, [], id))
+    expect receipt.offers.map(it => it.adds) == home.coupons.map((id, _) => worth(home, made, id))
+    for entry in receipt.entries {
+      just_this = Household { ..home, lines: home.lines.filter((id, _) => id == entry.id) }
+      expect entry.weights?.planned == total(just_this, made).range()
+    }
+  }
+}
+
+test "a coupon's preview is what the receipt shows once it's saved" (seed: u32) {
+  var rng = random.new(seed)
+  home = draw_household(edit rng)
+  last = Receipt(home).offers.last() else return
+  var before = copy home
+  if each(true, false) { before.remove_coupon(last.id) } else { before.coupons[last.id].lines = [] }
+  expect try_out(before, last.id, last.coupon) == last
+}
