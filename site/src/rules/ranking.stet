@@ -4,10 +4,18 @@ import ./receipt { Offer }
 // The largest saving comes first. One that's unknown comes last, and not among the zeros.
 pub fn ranked(offers: [Offer]) -> List<Offer> {
   claim is_permutation(result, offers)
+  claim every later in 0..result.size {
+    every earlier in 0..later { saves_no_less(result[earlier], result[later]) }
+  }
 
   offers.sorted_by(offer => {
     if offer.adds.range() is some(saved) { (false, -saved.middle) } else { (true, i128(0)) }
   })
+}
+
+spec fn saves_no_less(offer: Offer, other: Offer) -> Bool {
+  less = other.adds.range() else return true
+  offer.adds.range() is some(more) and more.middle >= less.middle
 }
 
 // A rival is one that may turn out to save more than the best.
@@ -15,6 +23,18 @@ pub data Verdict { best: Offer, rival: Offer? }
 
 // It's none if no coupon is known to save anything.
 pub fn verdict(offers: [Offer]) -> Verdict? {
+  claim (result is none) == offers.all(it => it.adds.counted().middle <= 0)
+  claim if result is some(found) {
+    offers.has(found.best) and offers.all(it => saves_no_less(found.best, it))
+  }
+
+  // The page only says "matters most" outright if no other change could turn out to save as much.
+  claim if result is some(found) and found.rival is none {
+    every it in offers {
+      it == found.best or (it.adds is :known(other) and other.high < found.best.adds.counted().low)
+    }
+  }
+
   order = ranked(offers)
   best = try order.first()
   saved = try best.adds.range()
