@@ -32,3 +32,25 @@ test "amounts and factors" {
 
 expect listed([]) == "" and listed(["Ann"]) == "Ann"
 expect listed(["Ann", "Bo", "Cy"]) == "Ann, Bo and Cy"
+
+// Reads a printed range's ends back, as weights, along with what its last digit is worth.
+fn read_back(printed: Str) -> (Weight, Weight, Weight) {
+  step = if printed.ends_with(" t") { tonne / 10 } else { i128(parts_per_kg) }
+  plain = printed.replace("–", " ").replace("−", "-").replace(",", "").replace(".", "")
+  [low, high] =
+    plain.words().list().filter_map(it => it.to_int()) else panic("a range has two ends")
+  (low * step, high * step, step)
+}
+
+test "a printed range is the narrowest that holds its ends, even one part past a round number" (
+  a: i32,
+  b: i32,
+) {
+  unit = i128(parts_per_kg) * each(1, 100)
+  (low, high) = (min(a, b) * unit + each(-1, 0, 1), (max(a, b) * unit + unit) + each(-1, 0, 1))
+  range = Range { low, middle: (low + high) / 2, high }
+  for printed in [kg_range(range), headline_range(range)] {
+    (from, to, step) = read_back(printed)
+    expect from <= low < from + step and to - step < high <= to
+  }
+}

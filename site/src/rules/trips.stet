@@ -61,6 +61,17 @@ pub fn save_line(edit home: Household, id: LineId, line: Line, differs_from: Lin
 
 // Makes one trip of two. The twin gains these people, and any coupons of the line that goes.
 pub fn merge(edit home: Household, id: LineId, twin: LineId, people: [PersonId]) {
+  spec before = (old home).lines
+  claim every other: LineId {
+    is_copy = other == id and id != twin and before.has(twin)
+    home.lines.has(other) == (before.has(other) and not is_copy)
+  }
+
+  // Only names are added, so what's left weighs what it did.
+  claim every other, line in home.lines {
+    before.get(other) is some(was) and line == Line { ..was, people: line.people }
+  }
+
   if id == twin or not home.lines.has(twin) { return }
   home.join(twin, people)
   for _, edit coupon in home.coupons {
