@@ -28,10 +28,6 @@ pub proof fn step_is_known(it: Activity, home: Household, id: LineId, line: Line
   claim home.coupons.get(found.coupon_id) is some(coupon)
     and coupon.lines.has(id)
     and can_work_out(home, coupon, line)
-
-  prove are_steps_of(it.steps, home, id, line)
-  prove follows_its_coupon(found, home)
-  prove it.steps.count(other => other.coupon_id == found.coupon_id) > 0
 }
 
 spec fn is_listed(rate: Rate, home: Household) -> Bool {

@@ -59,13 +59,6 @@ proof fn middle_is_by_shares(activities: [Activity], from: [CouponId], to: [Coup
   }
 }
 
-// With more to start from, a step takes no less and leaves no less, even though it rounds.
-proof fn shares_grow(left: Int, more: Int, percent: Percent) {
-  require 0 <= left <= more
-  claim 0 <= left * percent / 100 <= more * percent / 100
-  claim 0 <= left - left * percent / 100 <= more - more * percent / 100
-}
-
 // If one coupon is dropped, the others' shares can only grow. So no more is lost than its own.
 proof fn drop_loses_own_share(
   id: CouponId,
@@ -83,13 +76,11 @@ proof fn drop_loses_own_share(
 
   step = steps.first() else return
   (share, larger_share) = (left * step.percent / 100, more * step.percent / 100)
-  shares_grow(left, more, step.percent)
   if not made.has(step.coupon_id) {
     drop_loses_own_share(id, rate, left, more, steps[1..], made, others)
   } else if step.coupon_id == id {
     drop_loses_own_share(id, rate, left - share, more, steps[1..], made, others)
   } else {
-    mul_monotonic(share, larger_share, step.gain(rate))
     drop_loses_own_share(id, rate, left - share, more - larger_share, steps[1..], made, others)
   }
 }

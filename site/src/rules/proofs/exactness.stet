@@ -31,7 +31,8 @@ proof fn no_share_is_cut(
   step = steps.first() else return
   percent = if made.has(step.coupon_id) { step.percent } else { 0 }
   hundredth = units * Int(100).power(steps.size - 1)
-  prove left == 100 * hundredth
+
+  // What's left is a multiple of 100, so this division is exact.
   prove left * percent / 100 == hundredth * percent
   no_share_is_cut(
     rate,

@@ -27,17 +27,10 @@ proof fn ends_by_factor(portions: [Portion], rate: Rate) {
     }
   } by {
     take_out_factor(portions, rate, truth)
-    product_is_between(amount, rate.low, truth.grams(rate), rate.high)
   }
 
   take_out_factor(portions, rate, :all_low)
   take_out_factor(portions, rate, :all_high)
-}
-
-proof fn product_is_between(amount: Int, low: Int, value: Int, high: Int) {
-  require low <= value <= high
-  claim if amount >= 0 { amount * low <= amount * value <= amount * high }
-  claim if amount < 0 { amount * high <= amount * value <= amount * low }
 }
 
 proof fn extreme_by_factor(portions: [Portion], direction: Direction) {
@@ -51,8 +44,6 @@ proof fn extreme_by_factor(portions: [Portion], direction: Direction) {
     == amount * value + weigh(others, extreme(others, direction))
 
   (whole, rest) = (extreme(portions, direction), extreme(others, direction))
-  prove whole == :but(rate, value, rest)
   take_out_factor(portions, rate, whole)
   prove every portion in others { whole.grams(portion.rate) == rest.grams(portion.rate) }
-  prove weigh(others, whole) == weigh(others, rest)
 }

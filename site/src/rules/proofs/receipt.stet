@@ -32,6 +32,7 @@ proof fn offer_is_its_credit(home: Household, year: [Activity], made: [CouponId]
   claim it.adds.counted().middle == credited(year, made, it.id)
 
   if it.adds is :unknown {
+    // None of its lines can be worked out, so it has no step.
     prove not has_a_known_line(home, it.id)
     idle_coupon_adds_nothing(year, made, it.id)
   }

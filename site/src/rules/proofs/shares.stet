@@ -13,10 +13,8 @@ proof fn line_is_shared_out(home: Household, entry: Entry, year: Year, figure: F
   claim is_rounded(shared, entry.counted(year, figure), figure, home.people.size)
 
   (sharers, part) = (home.sharers(entry.line), even_part(home, entry, year, figure))
-  prove 0 < sharers.size <= home.people.size
   prove home.people.keys().count(id => sharers.has(id)) == sharers.size
   each_has_a_part(home.people.keys(), sharers, part)
-  prove shared == sharers.size * part
 }
 
 proof fn each_has_a_part(people: [PersonId], sharers: [PersonId], part: Int) {
@@ -60,10 +58,6 @@ proof fn share_is_its_row(
 ) {
   require is_share(share, home, entries, id, year)
   claim share.counted().at(figure) == entries.sum(entry => cell(home, id, entry, year, figure))
-
-  own = entries.filter(it => home.sharers(it.line).has(id))
-  prove share.counted().at(figure) == own.sum(it => even_part(home, it, year, figure))
-  filter_sum(entries, it => home.sharers(it.line).has(id), it => even_part(home, it, year, figure))
 }
 
 proof fn shares_add_up(home: Household, entries: [Entry], found: [Share]) {
@@ -86,8 +80,6 @@ proof fn shares_add_up(home: Household, entries: [Entry], found: [Share]) {
       share_is_its_row(it.of(year), home, entries, it.id, year, figure)
     }
 
-    prove found.sum(it => it.of(year).counted().at(figure))
-      == table_total(home, entries, year, figure)
     if found.size > 0 { lines_are_shared_out(home, entries, year, figure) }
   }
 }
