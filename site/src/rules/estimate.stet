@@ -26,6 +26,12 @@ pub fn Estimate.sum(parts: [Range?]) -> Estimate {
 }
 
 pub fn Estimate.range(self) -> Range? {
+  claim if result is some(range) {
+    self == :known(range) or self == :partly_known(range)
+  } else {
+    self == :unknown
+  }
+
   match self {
     :known(range) | :partly_known(range) => range
     :unknown => none

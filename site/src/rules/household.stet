@@ -97,6 +97,11 @@ pub fn Household.clipped(self) -> List<CouponId> {
 }
 
 pub fn Household.lines_of(self, coupon: Coupon) -> List<Line> {
+  claim result.size == @lines.keys().count(id => coupon.lines.has(id))
+  claim every id, line in @lines {
+    if coupon.lines.has(id) { result.has(line) }
+  }
+
   @lines.filter((id, _) => coupon.lines.has(id)).values()
 }
 

@@ -24,7 +24,11 @@ pub fn Entry.weight(self, year: Year) -> Range? {
 }
 
 pub spec fn Entry.counted(self, year: Year, figure: Figure) -> Int {
-  (@weight(year) else nothing).at(figure)
+  weights = @weights else return 0
+  match year {
+    :now => weights.now.at(figure)
+    :planned => weights.planned.at(figure)
+  }
 }
 
 pub data Offer {
