@@ -24,35 +24,58 @@ Changes can be undone until you reload, or another tab makes one. The receipt ca
 
 **Two changes never claim the same saving.** Each coupon takes its share of what the others have left of a line, so 50% off and 60% off is 80% off. Using less comes first, then swaps from the smallest share to the largest, and the cleaner of two equal swaps. A coupon is credited with the difference between the year without it and the year with it. What either of two coupons would have saved anyway goes to neither, and is printed once, as the overlap.
 
-**A shared trip counts once.** Naming people only splits a line between them. A flight, a bus or a train is counted by its seats, which you enter, and the page points out a line with more people than seats. If a new trip has the name of an existing one, or its factor, distance and frequency, you have to share that one or say that this is different.
+**A shared trip counts once.** Naming people only splits a line between them. A flight, a bus or a train is counted by its seats, which you enter, and the page points out a line with more people than seats. If you add or edit a trip so that it has the name of another, or its factor, distance and frequency, you have to share that one or say that this is different. Sharing leaves the other trip, with the people and the coupons of both. A trip that's saved again with the same name and route needs no answer, though its form still offers to share. A file is opened as it is, with no questions.
 
 **Unknown is never zero.** A line with no factor is listed as unknown, and each total that leaves it out ends in "+ ?". A total of nothing but unknowns has no number. A swap to a deleted factor takes nothing off.
 
-**Ranges are honest.** A total runs from every factor at its low to every factor at its high, and a saving from its worst case to its best. Ranges are rounded outward, and a single figure is the middle of its range. They cover the factors only, and take your amounts and percentages as exact.
+**Ranges are honest.** A total runs from every factor at its low to every factor at its high, and a saving from its worst case to its best. Ranges are rounded outward, and a single figure is the middle of its range. They cover the factors only, and take your amounts and percentages as exact, however many coupons are on one line.
 
 Swaps don't chain. A heat pump's electricity is priced at the factor that its own coupon names, and a solar coupon on the electricity bill doesn't reach it.
 
 ## What's proved
 
-These are claims in site/src/rules, and hold for every call that returns.
+These are claims in site/src/rules, and hold for every call that returns. They're about the figures that the views are given, which are whole *parts*, at 5,040 to a microgram. A *true* figure is the one that truth.stet defines, with no rounding at all.
 
-- The middles of what the clipped coupons each add never sum to more than the middle of what they save together, provided that none is a swap to something dirtier (`credits`).
-- The new total is never below zero, and its middle is the subtotal's less the saving's (`footprint`, `Receipt.new`).
-- Every line is listed once. Its low and high are its yearly amount times its factor's, and the subtotal's are their sums, whoever shares it (`Receipt.new`).
-- A line has a figure just if a factor was found for it. The subtotal and the new total are marked as incomplete if any line has none, and have no number if every line has none (`Receipt.new`).
-- Wherever each factor lies between its ends, the true weight of a list of amounts is inside the range that it's given, even if some are negative, as in a saving (`range_holds_the_truth`).
+**Lines** (`Receipt.new`, `activity`)
+- Every line is listed once. Its low and high are its yearly amount times its factor's, and the subtotal's are their sums, whoever shares it. A section's total is the sum of its lines (`Receipt.total_of`).
+- A line is changed by just the clipped coupons that name it and have the factors that they need. Each acts once, by its own percentage and swap, in the order given above.
+
+**Ranges** (`Receipt.new`)
+- For any whole number of grams between each factor's ends, the true figure is inside its range. That's so of each line, the subtotal, the new total, what you'd save, and what each coupon adds or would save alone.
+- The ends of those ranges are the true worst and best cases, rounded outward to a part. Each middle is within a part of the true one.
+
+**No saving twice** (`Receipt.new`)
+- What a coupon adds is the year without it less the year with it, with the other clipped coupons made in both.
+- The single figures of the clipped coupons never sum to more than what they save together. This is about middles only, and says nothing while any clipped coupon is a swap to something dirtier.
+- In single figures, the subtotal less the coupons and the overlap is exactly the new total. No end of that is below zero.
+
+**Unknowns** (`Receipt.new`, `Receipt.saved`, `Receipt.total_of`, `split`)
+- A line has a figure just if its factor exists and is in its unit. Each total, share and coupon is marked as incomplete if any of its lines is unknown, and has no number if they all are. What you'd save follows its coupons in the same way.
+
+**People and trips** (`split`, `save_line`, `merge`)
+- A person's share is an even part of each line that they share. If anyone is listed, the shares add up to the lines, at the low, the middle and the high, with coupons or without. Rounding can move that sum by one part for each person and line, and never moves an end inward.
+- `save_line` refuses a trip just if its name or route is new, it looks like another, and it wasn't said to differ from the one that was found. If several look alike, only that one is asked about.
+- Merging two trips removes only the copy, and changes nothing on the other lines but who shares them.
+
+**What matters most** (`ranked`, `verdict`)
+- Coupons are ranked by what they add, with the unknown ones last. One is only said to matter most outright if every other is known, and has a range wholly below its own.
 
 ## What's only tested
 
-- Finding a line's factor, which coupons apply to it and in what order, and the size of their shares. The new total is compared with a plain model on generated coupons.
-- Which two years are compared to get what a coupon adds, the two ends of the new total and of each saving, and the overlap's figure.
-- Swaps to something dirtier. The other coupons then also save part of that swap's extra emissions, so the overlap can be a plus.
-- The totals of sections and of people, unknown savings, the ranking, the suggestions, and spotting a trip that's entered twice.
-- All that's drawn and rounded, the forms, undo, saving, files, two tabs at once and a phone's layout. The print layout has only been looked at.
+- That truth.stet says what the rules above do. Each line's and coupon's range and both totals are compared exactly with a separate plain model, on generated households (rules/model.tests). A coupon's preview is compared with the receipt.
+- No saving twice beside a swap to something dirtier. The other coupons then also save part of that swap's extra emissions, so the overlap can be a plus.
+- That the shares with coupons add up to the new total itself. The proof stops at the sum of the lines, which are each rounded to a part.
+- Which trips look alike or count as unchanged, which of several is offered, the people and coupons that a merge moves, and that the form saves through `save_line`.
+- Rounding parts to the kilograms and tonnes that are printed, and all else that's drawn.
+- The suggestions, the rival that the verdict names, the forms, undo, saving, files, two tabs at once and a phone's layout. The print layout has only been looked at.
+
+## What's checked at run time
+
+The limits on amounts, percentages and factors are checked as a form or a file is read. Overflow isn't proved impossible: it would panic, and never give a wrong figure. The tests try the largest figures that the forms take.
 
 ## The code
 
-In site/src, rules/ has the arithmetic, with no vars or views, and samples/ has the sample data. store.stet holds the saved household, views/ draws it, and forms/ edits it.
+In site/src, rules/ has the arithmetic, with no vars or views, rules/proofs/ has its lemmas, and samples/ has the sample data. store.stet holds the saved household, views/ draws it, and forms/ edits it.
 
 The page uses Stet's look, data table, dialogs, tabs, toasts, tooltips, shortcuts, multi-select, file button, avatars, icons and undo. It leaves out three parts that might seem to fit:
 
