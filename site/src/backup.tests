@@ -1,5 +1,6 @@
 import test_tabs { css }
 import ./opening { new_total, open_small, subtotal }
+import ./samples/families { sample_household }
 
 with test_tabs
 
@@ -21,5 +22,13 @@ test "a file that isn't a receipt changes nothing" {
   tab.add_file("other.json", "application/json", each("", `{}`, "hello").bytes)
   tab.type(css("input[type=file]"), "other.json")
   expect tab.is_visible("That isn't a receipt from this page, so nothing has changed.")
+  expect subtotal(tab) == ["6,000 + ?", "4,800–7,200"]
+}
+
+test "a file doesn't take the place of a family's own receipt without a yes" {
+  tab = open_small()
+  tab.add_file("theirs.json", "application/json", json.encode(sample_household()).bytes)
+  tab.type(css("input[type=file]"), "theirs.json")
+  tab.reload()
   expect subtotal(tab) == ["6,000 + ?", "4,800–7,200"]
 }

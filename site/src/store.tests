@@ -1,4 +1,4 @@
-import test_tabs { css, open_tab }
+import test_tabs { css, open_tab, role }
 import ./opening { new_total, open_small, subtotal }
 
 with test_tabs
@@ -22,6 +22,18 @@ test "a family's own receipt isn't cleared without a yes" {
   tab.click("Start a blank receipt")
   tab.click("Cancel")
   expect tab.count(css(".item")) == 4
+}
+
+test "looking at the sample family doesn't drop the people who have been entered" {
+  tab = open_tab("/")
+  tab.click("Start a blank receipt")
+  tab.click(role(:tab, "People"))
+  tab.type("Someone who lives here", "Di")
+  tab.click("Add person")
+  tab.click(role(:tab, "Coupons"))
+  tab.click("Or look at the sample family")
+  tab.reload()
+  expect tab.texts(css(".paper header p"))[0] == "Di"
 }
 
 test "a blank receipt can be taken back from its toast" {
