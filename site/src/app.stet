@@ -8,6 +8,9 @@ import ./views/bench { Bench }
 import ./views/paper { Paper }
 import ./views/toolbar { Toolbar }
 
+// Nothing takes the place of a family's own work without a yes.
+claim never uses store.replace_with except [store.ask_to_replace]
+
 type Shortcut = undo | redo
 
 view Page() {

@@ -3,11 +3,12 @@
 import page
 import storage
 import extra/undo { History }
+import widgets/dialog
 import widgets/toasts
 import ./rules/household { Coupon, CouponId, Factor, FactorId, Household, Line, LineId, PersonId }
 import ./rules/receipt { Receipt }
 import ./rules/trips
-import ./samples/families { sample_household }
+import ./samples/families { blank_household, sample_household }
 
 var history = History<Household>.new()
 
@@ -19,6 +20,30 @@ pub live totals = Receipt(@home)
 pub live is_unreadable = @saved.is_unreadable
 pub live can_undo = @history.can_undo()
 pub live can_redo = @history.can_redo()
+
+pub data Question { title: Text, detail: Text, accept: Text }
+
+// Undo doesn't outlast a reload, so this asks first if there's any work to lose.
+pub fn ask_to_replace(other: Household, question: Question, notice: Text) {
+  claim before replace_with(_, _) {
+    last has_own_work returned false or last dialog.confirm returned true
+  }
+
+  if has_own_work() {
+    is_sure = await dialog.confirm(
+      question.title,
+      detail: question.detail,
+      accept: question.accept,
+      is_destructive: true,
+    )
+
+    if not is_sure { return }
+  }
+
+  replace_with(other, notice)
+}
+
+fn has_own_work() -> Bool { @home != sample_household() and @home != blank_household() }
 
 pub fn replace_with(other: Household, notice: Text) { discard(notice, it => it = copy other) }
 

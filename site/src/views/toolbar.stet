@@ -1,8 +1,7 @@
 import icons { Icon }
 import uploads { FileButton }
-import widgets/dialog
 import ../backup
-import ../samples/families { blank_household, sample_household }
+import ../samples/families { blank_household }
 import ../store
 
 pub view Toolbar() {
@@ -33,21 +32,14 @@ view Tool(label: Literal, children: view(), ...button) {
   <button class="ghost icon" aria-label={label} data-tip={label} ...>children()</button>
 }
 
-// Undo doesn't outlast a reload, so this asks first if there's any work to lose.
 action start_blank() {
   skip if running
 
-  if store.home != sample_household() and store.home != blank_household() {
-    detail = "Your lines, coupons and people will go, and the factors will be the samples again."
-    if not await dialog.confirm(
-      "Clear this receipt?",
-      detail: detail,
-      accept: "Clear it",
-      is_destructive: true,
-    ) {
-      return
-    }
+  question = store.Question {
+    title: "Clear this receipt?",
+    detail: "Your lines, coupons and people will go, and the factors will be the samples again.",
+    accept: "Clear it",
   }
 
-  store.replace_with(blank_household(), "Started a blank receipt.")
+  await store.ask_to_replace(blank_household(), question, "Started a blank receipt.")
 }
