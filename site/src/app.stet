@@ -9,7 +9,9 @@ import ./views/paper { Paper }
 import ./views/toolbar { Toolbar }
 
 // Nothing takes the place of a family's own work without a yes.
-claim never uses store.replace_with except [store.ask_to_replace]
+claim before store.replace_with(_, _) {
+  store.has_own_work returned false or dialog.confirm returned true
+}
 
 type Shortcut = undo | redo
 

@@ -13,7 +13,13 @@ pub action open_file(file: File) {
   queue if running
 
   if await Files.read_text(file) is some(text) and json.try_decode<Household>(text) is some(home) {
-    store.replace_with(home, "Opened {Files.name(file)}.")
+    question = store.Question {
+      title: "Replace this receipt?",
+      detail: "Your lines, coupons, people and factors will give way to those in {Files.name(file)}.",
+      accept: "Replace it",
+    }
+
+    await store.ask_to_replace(home, question, "Opened {Files.name(file)}.")
   } else {
     toasts.show("That isn't a receipt from this page, so nothing has changed.", kind: :error)
   }

@@ -31,4 +31,7 @@ test "a file doesn't take the place of a family's own receipt without a yes" {
   tab.type(css("input[type=file]"), "theirs.json")
   tab.reload()
   expect subtotal(tab) == ["6,000 + ?", "4,800–7,200"]
+  tab.type(css("input[type=file]"), "theirs.json")
+  tab.click("Replace it")
+  expect subtotal(tab)[0] == "17,060 + ?"
 }

@@ -25,10 +25,6 @@ pub data Question { title: Text, detail: Text, accept: Text }
 
 // Undo doesn't outlast a reload, so this asks first if there's any work to lose.
 pub fn ask_to_replace(other: Household, question: Question, notice: Text) {
-  claim before replace_with(_, _) {
-    last has_own_work returned false or last dialog.confirm returned true
-  }
-
   if has_own_work() {
     is_sure = await dialog.confirm(
       question.title,
@@ -45,7 +41,7 @@ pub fn ask_to_replace(other: Household, question: Question, notice: Text) {
 
 fn has_own_work() -> Bool { @home != sample_household() and @home != blank_household() }
 
-pub fn replace_with(other: Household, notice: Text) { discard(notice, it => it = copy other) }
+fn replace_with(other: Household, notice: Text) { discard(notice, it => it = copy other) }
 
 pub fn rename_household(name: Text) { change(it => it.name = copy name) }
 

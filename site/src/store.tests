@@ -34,6 +34,9 @@ test "looking at the sample family doesn't drop the people who have been entered
   tab.click("Or look at the sample family")
   tab.reload()
   expect tab.texts(css(".paper header p"))[0] == "Di"
+  tab.click("Or look at the sample family")
+  tab.click("Replace it")
+  expect tab.is_visible("The Sample family")
 }
 
 test "a blank receipt can be taken back from its toast" {

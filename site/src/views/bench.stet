@@ -68,11 +68,18 @@ view FirstSteps() {
       <li>"Coupons that suit your lines will be suggested here, or you can write your own."</li>
       <li>"Clip them on, and see what each one adds once the others have been made."</li>
     </ol>
-    <button
-      class="link"
-      on.click={store.replace_with(sample_household(), "This is the sample family.")}
-    >
-      "Or look at the sample family"
-    </button>
+    <button class="link" on.click={show_sample()}>"Or look at the sample family"</button>
   </section>
+}
+
+action show_sample() {
+  skip if running
+
+  question = store.Question {
+    title: "Replace this receipt?",
+    detail: "Your people and factors will give way to the sample family's.",
+    accept: "Replace it",
+  }
+
+  await store.ask_to_replace(sample_household(), question, "This is the sample family.")
 }
