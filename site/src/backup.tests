@@ -35,3 +35,13 @@ test "a file doesn't take the place of a family's own receipt without a yes" {
   tab.click("Replace it")
   expect subtotal(tab)[0] == "17,060 + ?"
 }
+
+test "opening the receipt that's already there offers no Undo of some earlier change" {
+  tab = open_small()
+  tab.click("Clip on Drive less")
+  tab.click("Save to a file")
+  tab.add_file("ours.json", "application/json", tab.downloads()[0].body)
+  tab.type(css("input[type=file]"), "ours.json")
+  tab.click("Replace it")
+  expect tab.is_visible("Opened ours.json.") and not tab.is_visible("Undo")
+}

@@ -1,7 +1,12 @@
-import test_tabs { css, open_tab, role }
+import json
+import test_tabs { BrowserTab, css, open_tab, role }
 import ./opening { new_total, open_small, subtotal }
 
 with test_tabs
+
+fn stored(tab: BrowserTab) -> Household {
+  json.decode<Household>(tab.stored(:local, "household") else panic("a receipt has been saved"))
+}
 
 test "a change can be undone and redone, by the buttons or the keys" {
   tab = open_small()
@@ -65,6 +70,15 @@ test "two tabs keep each other's changes, and neither can undo the other's" {
   second.click("Clip on Switch cars")
   expect new_total(first) == ["3,800 + ?", "3,040–4,560"] and new_total(second) == new_total(first)
   expect first.is_disabled("Undo last change")
+}
+
+test "a tab that slept through another's change doesn't erase it by undoing" {
+  tab = open_small()
+  tab.click("Clip on Drive less")
+  theirs = Household { ..stored(tab), name: "Flat 4" }
+  tab.store(:local, "household", json.encode(theirs), is_heard: false)
+  tab.click("Undo last change")
+  expect stored(tab) == theirs and tab.is_visible("Flat 4")
 }
 
 test "if what was saved can't be read, the page says so" {
