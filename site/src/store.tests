@@ -1,6 +1,6 @@
 import json
 import test_tabs { BrowserTab, css, open_tab, role }
-import ./opening { new_total, open_small, subtotal }
+import ./opening { new_total, open_small, open_with, subtotal }
 
 with test_tabs
 
@@ -96,4 +96,62 @@ test "when the browser's storage is full, changes still show and can be undone" 
   expect new_total(tab) == ["3,800 + ?", "3,040–4,560"]
   tab.click("Undo last change")
   expect new_total(tab) == ["5,000 + ?", "4,000–6,000"]
+}
+
+type Step = rename | start_blank | undo | redo | undo_by_toast | save_elsewhere(is_heard: Bool)
+
+// What should be saved, and what Undo and Redo should bring back.
+data Timeline { now: Household, past: List<Household> = [], future: List<Household> = [] }
+
+fn Timeline.go_on(edit self, next: Household) {
+  if next != @now { self = Timeline { now: next, past: @past + [@now] } }
+}
+
+fn Timeline.go_back(edit self) { @future.push(replace(edit @now, @past.pop() else return)) }
+fn Timeline.go_forward(edit self) { @past.push(replace(edit @now, @future.pop() else return)) }
+
+test "in any run of changes, nothing is lost but by its own Undo or after a yes" (
+  steps: [Step; 8],
+) {
+  set_time_limit(120s)
+  var expected = Timeline { now: blank_household() }
+  var toast_restores: Household? = none
+  tab = open_with(expected.now)
+  tab.click(role(:tab, "People"))
+  for at, step in steps {
+    renamed = Household { ..expected.now, name: "Name {at}" }
+    match step {
+      :rename => {
+        tab.type("Name on the receipt", renamed.name)
+        tab.press("enter")
+        expected.go_on(renamed)
+      }
+      :start_blank => {
+        tab.click("Start a blank receipt")
+        if expected.now != blank_household() { tab.click("Clear it") }
+        toast_restores = expected.now
+        expected.go_on(blank_household())
+      }
+      :undo => {
+        if tab.is_enabled("Undo last change") { tab.click("Undo last change") }
+        expected.go_back()
+      }
+      :redo => {
+        if tab.is_enabled("Redo") { tab.click("Redo") }
+        expected.go_forward()
+      }
+      :undo_by_toast => {
+        if not tab.is_visible("Undo") { continue }
+        tab.click("Undo")
+        expect expected.past.is_empty() or expected.past.last() == toast_restores
+        expected.go_back()
+      }
+      :save_elsewhere(is_heard) => {
+        tab.store(:local, "household", json.encode(renamed), is_heard: is_heard)
+        expected = Timeline { now: renamed }
+      }
+    }
+
+    expect stored(tab) == expected.now
+  }
 }
