@@ -21,6 +21,9 @@ pub live is_unreadable = @saved.is_unreadable
 pub live can_undo = @history.can_undo()
 pub live can_redo = @history.can_redo()
 
+// A tab that was frozen hasn't heard what the others saved meanwhile.
+fn catch_up() { @saved.read_again() }
+
 pub data Question { title: Text, detail: Text, accept: Text }
 
 // Undo doesn't outlast a reload, so this asks first if there's any work to lose.
@@ -39,7 +42,10 @@ pub fn ask_to_replace(other: Household, question: Question, notice: Text) {
   replace_with(other, notice)
 }
 
-fn has_own_work() -> Bool { @home != sample_household() and @home != blank_household() }
+fn has_own_work() -> Bool {
+  catch_up()
+  @home != sample_household() and @home != blank_household()
+}
 
 fn replace_with(other: Household, notice: Text) { discard(notice, it => it = copy other) }
 
@@ -89,7 +95,8 @@ pub fn delete_factor(id: FactorId) {
   discard("Deleted “{factor.name}”.", it => it.remove_factor(id))
 }
 
-fn change(make_change: pure fn(edit Household)) {
+// Returns false if the household is as it was, so that there's nothing to undo.
+fn change(make_change: pure fn(edit Household)) -> ignorable Bool {
   offer_undo.stop()
   before = @saved.change(it => {
     earlier = copy it
@@ -97,13 +104,14 @@ fn change(make_change: pure fn(edit Household)) {
     earlier
   })
 
-  if before != @home { @history.record(before) }
+  if before == @home { return false }
+  @history.record(before)
+  true
 }
 
 // For a change that takes something away, which gets a toast with an Undo button.
 fn discard(notice: Text, make_change: pure fn(edit Household)) {
-  change(make_change)
-  offer_undo(notice)
+  if change(make_change) { offer_undo(notice) } else { toasts.show(notice) }
 }
 
 // Any later change stops this, so the button never undoes something other than what it names.
@@ -114,12 +122,14 @@ action offer_undo(notice: Text) {
 }
 
 pub fn undo() {
+  catch_up()
   var earlier = copy @home
   if @history.undo(edit earlier) { @saved.set(earlier) }
   offer_undo.stop()
 }
 
 pub fn redo() {
+  catch_up()
   var later = copy @home
   if @history.redo(edit later) { @saved.set(later) }
 }
