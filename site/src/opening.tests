@@ -13,6 +13,10 @@ pub fn open_with(home: Household) -> BrowserTab {
 
 pub fn open_small() -> BrowserTab { open_with(small_household()) }
 
+pub fn stored(tab: BrowserTab) -> Household {
+  json.decode<Household>(tab.stored(:local, "household") else panic("a receipt has been saved"))
+}
+
 pub fn new_total(tab: BrowserTab) -> List<Text> {
   tab.texts(css(".new-total .figure, .new-total .ends"))
 }

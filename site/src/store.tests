@@ -1,12 +1,8 @@
 import json
-import test_tabs { BrowserTab, css, open_tab, role }
-import ./opening { new_total, open_small, open_with, subtotal }
+import test_tabs { css, open_tab, role }
+import ./opening { new_total, open_small, open_with, stored, subtotal }
 
 with test_tabs
-
-fn stored(tab: BrowserTab) -> Household {
-  json.decode<Household>(tab.stored(:local, "household") else panic("a receipt has been saved"))
-}
 
 test "a change can be undone and redone, by the buttons or the keys" {
   tab = open_small()

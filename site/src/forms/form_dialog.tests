@@ -1,5 +1,8 @@
-import test_tabs { css, open_tab }
-import ../opening { open_small }
+import json
+import test_tabs { BrowserTab, css, open_tab, role }
+import ../opening { open_small, stored }
+import ../rules/fixtures { small_household }
+import ../rules/household { Household }
 
 with test_tabs
 
@@ -13,4 +16,53 @@ test "a form says when another tab has changed its line, before it saves over th
   expect tab.is_visible("Save anyway") and not tab.is_visible("Save")
   tab.click("Cancel")
   expect tab.texts(css(".item .working"))[0] == "70 km × 200 · Petrol car"
+}
+
+type Thing = line | coupon | factor
+
+fn open_form(tab: BrowserTab, thing: Thing) {
+  match thing {
+    :line => tab.click(css(".item .name", text: "Holiday"))
+    :coupon => tab.click("Edit coupon Drive less")
+    :factor => {
+      tab.click(role(:tab, "Factors"))
+      tab.click("Edit factor Gas")
+    }
+  }
+}
+
+fn with_changed(thing: Thing, is_deleted: Bool) -> Household {
+  var home = small_household()
+  match (thing, is_deleted) {
+    (:line, false) => home.lines["holiday"].amount = 70
+    (:line, true) => home.remove_line("holiday")
+    (:coupon, false) => home.coupons["less"].percent = 70
+    (:coupon, true) => home.remove_coupon("less")
+    (:factor, false) => home.factors["gas"].high = 70
+    (:factor, true) => home.remove_factor("gas")
+  }
+
+  home
+}
+
+test "no form replaces another tab's work unless it's told to, or is held up by any other change" {
+  set_time_limit(180s)
+  (ours, changed) = (each(Thing.all), each(Thing.all))
+  theirs = with_changed(changed, each(false, true))
+  tab = open_small()
+  open_form(tab, ours)
+  tab.store(:local, "household", json.encode(theirs), is_heard: each(false, true))
+  if tab.is_visible("Save") { tab.click("Save") }
+  expect stored(tab) == theirs
+  expect tab.is_visible("Save anyway") == (ours == changed)
+  if ours == changed {
+    tab.click("Save anyway")
+
+    // A coupon that had been deleted is new again, and so is clipped on.
+    var restored = small_household()
+    restored.set_clipped("less", not theirs.coupons.has("less"))
+    expect stored(tab) == restored
+  }
+
+  expect tab.count(css("dialog")) == 0
 }
