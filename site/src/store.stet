@@ -22,7 +22,7 @@ pub live can_undo = @history.can_undo()
 pub live can_redo = @history.can_redo()
 
 // A tab that was frozen hasn't heard what the others saved meanwhile.
-fn catch_up() { @saved.read_again() }
+pub fn catch_up() { @saved.read_again() }
 
 pub data Question { title: Text, detail: Text, accept: Text }
 

@@ -67,6 +67,7 @@ pub view CouponForm(id: CouponId, start: Coupon, on.close) {
   fn refuse(message: Str) { @problem = message }
 
   <FormDialog
+    subject={:coupon(id)}
     title={if @is_new { "Add a coupon" } else { "Edit coupon" }}
     problem={@problem}
     can_delete={not @is_new}

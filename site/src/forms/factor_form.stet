@@ -36,6 +36,7 @@ pub view FactorForm(
   fn refuse(message: Str) { @problem = message }
 
   <FormDialog
+    subject={:factor(id)}
     title={if @original is none { "Add a factor" } else { "Edit factor" }}
     problem={@problem}
     can_delete={@original is not none}

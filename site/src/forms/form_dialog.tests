@@ -13,7 +13,7 @@ test "a form says when another tab has changed its line, before it saves over th
   other.click(css(".item .name", text: "Commute"))
   other.type("Each time", "70")
   other.click("Save")
-  expect tab.is_visible("Save anyway") and not tab.is_visible("Save")
+  expect tab.is_visible("Save anyway") and not tab.is_visible(role(:button, "Save"))
   tab.click("Cancel")
   expect tab.texts(css(".item .working"))[0] == "70 km × 200 · Petrol car"
 }
@@ -52,7 +52,7 @@ test "no form replaces another tab's work unless it's told to, or is held up by 
   tab = open_small()
   open_form(tab, ours)
   tab.store(:local, "household", json.encode(theirs), is_heard: each(false, true))
-  if tab.is_visible("Save") { tab.click("Save") }
+  if tab.is_visible(role(:button, "Save")) { tab.click("Save") }
   expect stored(tab) == theirs
   expect tab.is_visible("Save anyway") == (ours == changed)
   if ours == changed {

@@ -62,6 +62,7 @@ pub view LineForm(id: LineId, category: Category, on.close) {
   }
 
   <FormDialog
+    subject={:line(id)}
     title="{if @original is none { "Add a" } else { "Edit" }} {category.noun}"
     problem={@problem}
     can_delete={@original is not none}
