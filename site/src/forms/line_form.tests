@@ -175,6 +175,29 @@ test "saying that a trip differs from one doesn't answer for another" {
   expect tab.is_visible("Say whether it's the same trip.")
 }
 
+test "a trip that looks like two others is asked about both" {
+  tab = open_small()
+  tab.click("Add a trip")
+  tab.type("Name", "Holiday")
+  tab.type("Emission factor", "Petrol car")
+  tab.type("Each time", "50")
+  tab.type("Times a year", "200")
+  expect tab.has_text(css("dialog .alert"), "“Commute”")
+  expect tab.has_text(css("dialog .alert"), "“Holiday”")
+}
+
+test "a flight that's entered again as a purchase is asked about too" {
+  tab = open_small()
+  tab.click("Add a purchase")
+  tab.type("Name", "Plane tickets")
+  tab.type("Emission factor", "Plane")
+  tab.type("Each time", "2000")
+  tab.type("Seats", "2")
+  tab.click("Save")
+  expect subtotal(tab) == ["6,000 + ?", "4,800–7,200"]
+  expect tab.is_visible("Say whether it's the same trip.")
+}
+
 test "if two tabs enter one trip at the same time, the second is asked" {
   tabs = [open_small(), open_tab("/")]
   for tab in tabs {
