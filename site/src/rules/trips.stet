@@ -9,6 +9,11 @@ fn has_same_route(a: Line, b: Line) -> Bool {
 }
 
 fn look_alike(a: Line, b: Line) -> Bool {
+  // A distance is a journey, whichever section it's entered in.
+  spec are_journeys = [a, b].all(it => it.category == :trips or it.unit is :km | :mile | :seat_km)
+  spec is_one_route = (a.factor, a.amount, a.times_a_year) == (b.factor, b.amount, b.times_a_year)
+  claim if are_journeys and is_one_route { result }
+
   a.category == :trips and b.category == :trips and (has_same_route(a, b) or has_same_name(a, b))
 }
 
@@ -47,8 +52,10 @@ pub fn save_line(edit home: Household, id: LineId, line: Line, differs_from: Lin
   }
 
   // Neither adding nor editing makes a second copy of a trip unasked.
-  claim if result and differs_from is none and not is_settled(old home, id, line) {
-    every other, it in home.lines { other == id or not look_alike(it, line) }
+  claim if result and not is_settled(old home, id, line) {
+    every other, it in home.lines {
+      other == id or other == differs_from or not look_alike(it, line)
+    }
   }
 
   if twin_of(home, id, line) is some(found) and found != differs_from {
