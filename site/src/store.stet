@@ -69,8 +69,8 @@ pub fn delete_coupon(id: CouponId) {
   discard("Deleted “{coupon.name}”.", it => it.remove_coupon(id))
 }
 
-// Returns false if it looks like a trip that's there already, other than `differs_from`.
-pub fn save_line(id: LineId, line: Line, differs_from: LineId?) -> Bool {
+// Returns false if it looks like a trip that's there already, other than those in `differs_from`.
+pub fn save_line(id: LineId, line: Line, differs_from: [LineId]) -> Bool {
   change(it => { _ = trips.save_line(edit it, id, line, differs_from) })
   @home.lines.get(id) == line
 }

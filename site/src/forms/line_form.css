@@ -1,2 +1,7 @@
 .alert { flex-wrap: wrap; align-items: center; margin: 0 }
-.alert > span { flex: 1 1 100% }
+.alert > span, ul { flex: 1 1 100% }
+ul { display: grid; gap: 0.5rem; margin: 0; padding: 0 }
+.twin { display: flex; align-items: center; justify-content: space-between; gap: 0.75rem; margin: 0 }
+.twin > span { overflow-wrap: anywhere }
+.twin > button { flex: none }
+.twin small { display: block }

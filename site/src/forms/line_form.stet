@@ -4,9 +4,9 @@ import widgets/combobox { Option }
 import ../rules/activities { activity }
 import ../rules/changes { footprint }
 import ../rules/household { Amount, Category, FactorId, Line, LineId, PersonId, Seats, Times, Unit }
-import ../rules/trips { is_settled, twin_of }
+import ../rules/trips { is_settled, twins_of }
 import ../store
-import ../wording { factor_range, kg_range, quantity }
+import ../wording { factor_range, kg_range, line_amount, quantity }
 import ./factor_form { FactorForm }
 import ./form_dialog { FormDialog }
 import ./inputs { FactorOptions, Picker }
@@ -22,7 +22,7 @@ pub view LineForm(id: LineId, category: Category, on.close) {
   var seats: Seats? = @original?.seats else 1
   var people = (@original?.people else []).map(person => Text(person))
   var new_factor: FactorId? = none
-  var differs_from: LineId? = none
+  var differs_from: List<LineId> = []
   var problem: Text? = none
 
   live factor = store.home.factors.get(FactorId(@factor_id))
@@ -106,15 +106,7 @@ pub view LineForm(id: LineId, category: Category, on.close) {
       if store.home.lacks_seats(line) {
         <p class="alert warning">"More people share this than it has seats."</p>
       }
-      if twin_of(store.home, id, line) is some(twin) {
-        <SameTrip
-          id={id}
-          line={line}
-          twin={twin}
-          differs_from={edit @differs_from}
-          on.join={on.close()}
-        />
-      }
+      <SameTrip id={id} line={line} differs_from={edit @differs_from} on.join={on.close()}/>
     }
   </FormDialog>
   if @new_factor is some(added) {
@@ -143,7 +135,7 @@ view AmountFields(unit: Unit, edit amount: Amount?, edit seats: Seats?, edit tim
           if unit == :seat_km { "km" } else { {unit.many} }
         </span>
       </span>
-      if unit is :km | :mile | :seat_km { <small>"There and back"</small> }
+      if unit.is_distance() { <small>"There and back"</small> }
     </label>
     if unit == :seat_km {
       <label>
@@ -171,25 +163,40 @@ view Working(id: LineId, line: Line) {
   </p>
 }
 
-view SameTrip(id: LineId, line: Line, twin: LineId, edit differs_from: LineId?, on.join) {
-  fn join() {
+view SameTrip(id: LineId, line: Line, edit differs_from: List<LineId>, on.join) {
+  live twins = twins_of(store.home, id, line)
+
+  fn join(twin: LineId) {
     store.merge_trips(id, twin, line.people)
     on.join()
   }
 
-  other = store.home.lines.get(twin) else return
+  if @twins.is_empty() { return }
 
   <div class="alert warning">
     <span>
-      "“{other.name}” is on the receipt already. If this is the same trip, it should only count once."
+      "This may be on the receipt already. If it's the same trip, it should only count once."
     </span>
-    <button type="button" class="small" on.click={join()}>"Share that trip"</button>
+    <ul>
+      for twin in @twins {
+        other = store.home.lines.get(twin) else continue
+        <li class="twin">
+          <span>
+            "“{other.name}” "
+            <small>
+              "{line_amount(other)} · {store.home.factor_of(other)?.name else "no factor"}"
+            </small>
+          </span>
+          <button type="button" class="small" on.click={join(twin)}>"Share that trip"</button>
+        </li>
+      }
+    </ul>
     if not is_settled(store.home, id, line) {
       <label>
         <input
           type="checkbox"
-          checked={@differs_from == twin}
-          on.change={@differs_from = if checked { twin } else { none }}
+          checked={@twins.all(twin => @differs_from.has(twin))}
+          on.change={@differs_from = if checked { @twins } else { [] }}
         />
         "It's a different trip"
       </label>

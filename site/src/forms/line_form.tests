@@ -182,8 +182,11 @@ test "a trip that looks like two others is asked about both" {
   tab.type("Emission factor", "Petrol car")
   tab.type("Each time", "50")
   tab.type("Times a year", "200")
-  expect tab.has_text(css("dialog .alert"), "“Commute”")
-  expect tab.has_text(css("dialog .alert"), "“Holiday”")
+  expect tab.texts(css(".twin > span"))
+    == ["“Commute” 50 km × 200 · Petrol car", "“Holiday” 2,000 km × 2 seats · Plane"]
+  pick(tab, "Who shares it", "Cy")
+  tab.click(css(".twin:last-child button"))
+  expect tab.texts(css(".sharing")) == ["Just Ann", "Everyone, counted once", "Just Bo"]
 }
 
 test "a flight that's entered again as a purchase is asked about too" {

@@ -29,6 +29,8 @@ pub table Unit | one: Str  | many: Str {
   night        | "night"   | "nights"
 }
 
+pub fn Unit.is_distance(self) -> Bool { self is :km | :mile | :seat_km }
+
 // The limits are far above what a household uses, and keep the arithmetic from overflowing.
 pub type TwoPlaces = Decimal(2)
 pub type ThreePlaces = Decimal(3)

@@ -2,6 +2,8 @@
 import unicode
 import ./household { Household, Line, LineId, PersonId }
 
+fn is_trip(line: Line) -> Bool { line.category == :trips or line.unit.is_distance() }
+
 fn has_same_name(a: Line, b: Line) -> Bool { unicode.name_key(a.name) == unicode.name_key(b.name) }
 
 fn has_same_route(a: Line, b: Line) -> Bool {
@@ -14,54 +16,44 @@ fn look_alike(a: Line, b: Line) -> Bool {
   spec is_one_route = (a.factor, a.amount, a.times_a_year) == (b.factor, b.amount, b.times_a_year)
   claim if are_journeys and is_one_route { result }
 
-  a.category == :trips and b.category == :trips and (has_same_route(a, b) or has_same_name(a, b))
+  is_trip(a) and is_trip(b) and (has_same_route(a, b) or has_same_name(a, b))
 }
 
-// Finds another line that's probably the same journey as `trip`, which is to be saved under `id`.
-pub fn twin_of(home: Household, id: LineId, trip: Line) -> LineId? {
-  claim if result is some(twin) {
-    twin != id and home.lines.get(twin) is some(line) and look_alike(line, trip)
-  } else {
-    every other, line in home.lines { other == id or not look_alike(line, trip) }
+// Finds the other lines that may be the same journey as `trip`, which is to be saved under `id`.
+pub fn twins_of(home: Household, id: LineId, trip: Line) -> List<LineId> {
+  claim every other: LineId {
+    result.has(other)
+      == (other != id and home.lines.get(other) is some(it) and look_alike(it, trip))
   }
 
-  // Unnamed trips take their factor's name, so a route is the better sign.
-  var namesake: LineId? = none
-  for other, line in home.lines {
-    if other == id or not look_alike(line, trip) { continue }
-    if has_same_route(line, trip) { return other }
-    if namesake is none { namesake = other }
-  }
-
-  namesake
+  // Unnamed trips take their factor's name, so a route is the better sign, and comes first.
+  home.lines.keys()
+    .filter(other => other != id and look_alike(home.lines[other], trip))
+    .sorted_by(other => not has_same_route(home.lines[other], trip))
 }
 
 // Whether the line is already saved with this name and route, so that any question has been asked.
 pub fn is_settled(home: Household, id: LineId, line: Line) -> Bool {
   saved = home.lines.get(id) else return false
-  saved.category == line.category and has_same_route(saved, line) and has_same_name(saved, line)
+  is_trip(saved) == is_trip(line) and has_same_route(saved, line) and has_same_name(saved, line)
 }
 
 // Adds or replaces a line. Returns false if it has a twin, and nobody has said that they differ.
-pub fn save_line(edit home: Household, id: LineId, line: Line, differs_from: LineId?) -> Bool {
-  spec twin = twin_of(old home, id, line)
-  claim result == (twin is none or twin == differs_from or is_settled(old home, id, line))
+pub fn save_line(edit home: Household, id: LineId, line: Line, differs_from: [LineId]) -> Bool {
+  spec before = (old home).lines
+  spec is_answered = twins_of(old home, id, line).all(twin => differs_from.has(twin))
+  claim result == (is_answered or is_settled(old home, id, line))
   claim if result { home.lines.get(id) == line } else { identical(home, old home) }
-  claim every other: LineId {
-    other == id or home.lines.get(other) == (old home).lines.get(other)
-  }
+  claim every other: LineId { other == id or home.lines.get(other) == before.get(other) }
 
   // Neither adding nor editing makes a second copy of a trip unasked.
-  claim if result and not is_settled(old home, id, line) {
-    every other, it in home.lines {
-      other == id or other == differs_from or not look_alike(it, line)
-    }
+  claim every other, it in before {
+    was_alike = before.get(id) is some(was) and look_alike(it, was)
+    if result and other != id and look_alike(it, line) { differs_from.has(other) or was_alike }
   }
 
-  if twin_of(home, id, line) is some(found) and found != differs_from {
-    if not is_settled(home, id, line) { return false }
-  }
-
+  is_in_doubt = twins_of(home, id, line).any(twin => not differs_from.has(twin))
+  if is_in_doubt and not is_settled(home, id, line) { return false }
   home.lines[id] = line
   true
 }

@@ -3,29 +3,30 @@ import ./fixtures { small_household }
 test "a trip is recognised by its name or by its route" {
   home = small_household()
   holiday = home.lines["holiday"]
-  expect twin_of(home, "new", Line { ..holiday, name: " HOLIDAY", amount: 1900 }) == "holiday"
-  expect twin_of(home, "new", Line { ..holiday, name: "Spain", seats: 1 }) == "holiday"
-  expect twin_of(home, "new", Line { ..holiday, name: "Spain", amount: 900 }) is none
-  expect twin_of(home, "new", Line { ..holiday, name: "Spain", times_a_year: 2 }) is none
-  expect twin_of(home, "new", Line { ..holiday, name: "Spain", factor: none }) is none
-  expect twin_of(home, "new", home.lines["heating"]) is none
-  expect twin_of(home, "holiday", holiday) is none
+  expect twins_of(home, "new", Line { ..holiday, name: " HOLIDAY", amount: 1900 }) == ["holiday"]
+  expect twins_of(home, "new", Line { ..holiday, name: "Spain", seats: 1 }) == ["holiday"]
+  expect twins_of(home, "new", Line { ..holiday, name: "Spain", amount: 900 }) == []
+  expect twins_of(home, "new", Line { ..holiday, name: "Spain", times_a_year: 2 }) == []
+  expect twins_of(home, "new", Line { ..holiday, name: "Spain", factor: none }) == []
+  expect twins_of(home, "new", home.lines["heating"]) == []
+  expect twins_of(home, "holiday", holiday) == []
 }
 
 test "a trip with the same route is offered before one with the same name" {
   home = small_household()
-  expect twin_of(home, "new", Line { ..home.lines["holiday"], name: "Commute" }) == "holiday"
+  expect twins_of(home, "new", Line { ..home.lines["holiday"], name: "Commute" })
+    == ["holiday", "commute"]
 }
 
 test "a trip that was called different is asked about again if its name or route changes" {
   var home = small_household()
   second = Line { ..home.lines["commute"], amount: 30 }
-  expect not save_line(edit home, "second", second, "holiday")
-  expect save_line(edit home, "second", second, "commute")
-  expect save_line(edit home, "second", Line { ..second, people: ["bo"] }, none)
-  expect not save_line(edit home, "second", home.lines["commute"], none)
-  expect save_line(edit home, "second", Line { ..second, name: "Work", amount: 50 }, "commute")
-  expect not save_line(edit home, "second", home.lines["commute"], none)
+  expect not save_line(edit home, "second", second, ["holiday"])
+  expect save_line(edit home, "second", second, ["commute"])
+  expect save_line(edit home, "second", Line { ..second, people: ["bo"] }, [])
+  expect not save_line(edit home, "second", home.lines["commute"], [])
+  expect save_line(edit home, "second", Line { ..second, name: "Work", amount: 50 }, ["commute"])
+  expect not save_line(edit home, "second", home.lines["commute"], [])
 }
 
 test "merging leaves one trip, with the people and the coupons of both" {
