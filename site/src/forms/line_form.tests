@@ -103,6 +103,17 @@ test "someone who enters a trip that's already there can share it instead" {
   expect subtotal(tab) == ["6,000 + ?", "4,800–7,200"]
 }
 
+test "someone who shares a flight brings their seat with them" {
+  tab = open_small()
+  tab.click("Add a trip")
+  tab.type("Emission factor", "Plane")
+  tab.type("Each time", "2000")
+  pick(tab, "Who shares it", "Cy")
+  tab.click("Share that trip")
+  expect tab.texts(css(".item .working"))[1] == "2,000 km × 3 seats · Plane"
+  expect subtotal(tab) == ["6,400 + ?", "5,000–7,800"]
+}
+
 test "a third person on a flight with two seats is pointed out, and adds nothing unasked" {
   tab = open_small()
   expect not tab.is_visible("More people than seats")
