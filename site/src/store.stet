@@ -75,11 +75,11 @@ pub fn save_line(id: LineId, line: Line, differs_from: [LineId]) -> Bool {
   @home.lines.get(id) == line
 }
 
-pub fn merge_trips(id: LineId, twin: LineId, people: [PersonId]) {
+pub fn merge_trips(id: LineId, twin: LineId, trip: Line) {
   if @home.lines.has(id) {
-    discard("The two trips now count once.", it => trips.merge(edit it, id, twin, people))
+    discard("The two trips now count once.", it => trips.merge(edit it, id, twin, trip))
   } else {
-    change(it => trips.merge(edit it, id, twin, people))
+    change(it => trips.merge(edit it, id, twin, trip))
   }
 }
 

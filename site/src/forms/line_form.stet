@@ -167,7 +167,7 @@ view SameTrip(id: LineId, line: Line, edit differs_from: List<LineId>, on.join) 
   live twins = twins_of(store.home, id, line)
 
   fn join(twin: LineId) {
-    store.merge_trips(id, twin, line.people)
+    store.merge_trips(id, twin, line)
     on.join()
   }
 

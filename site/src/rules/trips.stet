@@ -59,23 +59,46 @@ pub fn save_line(edit home: Household, id: LineId, line: Line, differs_from: [Li
 }
 
 // Makes one trip of two. The twin gains these people, and any coupons of the line that goes.
-pub fn merge(edit home: Household, id: LineId, twin: LineId, people: [PersonId]) {
+pub fn merge(edit home: Household, id: LineId, twin: LineId, trip: Line) {
   spec before = (old home).lines
   claim every other: LineId {
     is_copy = other == id and id != twin and before.has(twin)
     home.lines.has(other) == (before.has(other) and not is_copy)
   }
 
-  // Only names are added, so what's left weighs what it did.
   claim every other, line in home.lines {
-    before.get(other) is some(was) and line == Line { ..was, people: line.people }
+    before.get(other) is some(was)
+      and if other == twin and id != twin {
+        is_both(line, was, trip, old home)
+      } else {
+        line == was
+      }
   }
 
   if id == twin or not home.lines.has(twin) { return }
-  home.join(twin, people)
+  home.join(twin, trip.people)
   for _, edit coupon in home.coupons {
     if coupon.lines.has(id) and not coupon.lines.has(twin) { coupon.lines.push(twin) }
   }
 
   home.remove_line(id)
+}
+
+// Nobody is left off a merged trip or loses their seat, and no seat is made up or counted twice.
+spec fn is_both(merged: Line, twin: Line, trip: Line, home: Household) -> Bool {
+  travellers = home.sharers(merged)
+  has_everyone = every person: PersonId {
+    travellers.has(person) == (home.sharers(twin).has(person) or home.sharers(trip).has(person))
+  }
+
+  if not has_everyone { return false }
+  if twin.unit != :seat_km or trip.unit != :seat_km {
+    return merged == Line { ..twin, people: merged.people }
+  }
+
+  larger = max(twin.seats, trip.seats)
+  were_seated = home.sharers(twin).size <= twin.seats and home.sharers(trip).size <= trip.seats
+  merged == Line { ..twin, people: merged.people, seats: merged.seats }
+    and larger <= merged.seats <= (if were_seated { max(larger, travellers.size) } else { larger })
+    and if were_seated { merged.seats >= min(travellers.size, 99) }
 }

@@ -29,12 +29,16 @@ test "a trip that was called different is asked about again if its name or route
   expect not save_line(edit home, "second", home.lines["commute"], [])
 }
 
+fn commute_of(people: List<PersonId>) -> Line {
+  Line { ..small_household().lines["commute"], people }
+}
+
 test "merging leaves one trip, with the people and the coupons of both" {
   var home = small_household()
   home.lines["second"] = home.lines["commute"]
   home.coupons["less"].lines = ["second"]
   home.coupons["switch"].lines = ["second", "commute"]
-  merge(edit home, "second", "commute", ["cy"])
+  merge(edit home, "second", "commute", commute_of(["cy"]))
 
   var expected = small_household()
   expected.lines["commute"].people = ["ann", "cy"]
@@ -43,6 +47,6 @@ test "merging leaves one trip, with the people and the coupons of both" {
 
 test "a trip isn't lost by merging it with itself, or with one that has gone" {
   var home = small_household()
-  merge(edit home, "commute", LineId(each("commute", "gone")), ["cy"])
+  merge(edit home, "commute", LineId(each("commute", "gone")), commute_of(["cy"]))
   expect home == small_household()
 }
