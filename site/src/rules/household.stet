@@ -38,7 +38,8 @@ pub type Amount = TwoPlaces where 0 < it <= 1_000_000, "Enter a number above 0, 
 pub type Ratio = TwoPlaces where 0 < it <= 100, "Enter a number above 0, up to 100."
 pub type KgPerUnit = ThreePlaces where 0 <= it <= 100_000, "Enter a number from 0 to 100,000."
 pub type Times = Int where 1 <= it <= 2000, "Enter a whole number from 1 to 2,000."
-pub type Seats = Int where 1 <= it <= 99, "Enter a whole number from 1 to 99."
+pub const most_seats = 99
+pub type Seats = Int where 1 <= it <= most_seats, "Enter a whole number from 1 to 99."
 pub type Percent = Int where 1 <= it <= 100, "Enter a whole number from 1 to 100."
 
 pub data Factor { name: Text, category: Category, unit: Unit, low: KgPerUnit, high: KgPerUnit }
@@ -120,16 +121,6 @@ pub fn Household.lacks_seats(self, line: Line) -> Bool {
   line.unit == :seat_km and line.seats < @sharers(line).size
 }
 
-// Adds people to a line that's already there. As on a line, naming nobody means everyone.
-pub fn Household.join(edit self, id: LineId, people: [PersonId]) {
-  edit line = @lines.get(id) else return
-  if people.is_empty() or line.people.is_empty() {
-    line.people.clear()
-  } else {
-    line.people += people.filter(person => not line.people.has(person))
-  }
-}
-
 // The person's lines stay on the receipt, and are split between those who are left.
 pub fn Household.remove_person(edit self, id: PersonId) {
   @people.retain((other, _) => other != id)
@@ -137,6 +128,10 @@ pub fn Household.remove_person(edit self, id: PersonId) {
 }
 
 pub fn Household.remove_line(edit self, id: LineId) {
+  claim every key, was in old @coupons {
+    @coupons.get(key) is some(coupon) and coupon.lines == was.lines.filter(other => other != id)
+  }
+
   @lines.retain((other, _) => other != id)
   for _, edit coupon in @coupons { coupon.lines.retain(other => other != id) }
 }

@@ -16,16 +16,6 @@ test "when someone leaves, their lines go to those who are left" {
   expect home.sharers(home.lines["commute"]) == ["bo", "cy"]
 }
 
-test "joining a trip adds each person once, and never leaves anyone out" {
-  var home = small_household()
-  home.join("commute", ["ann", "cy"])
-  expect home.lines["commute"].people == ["ann", "cy"]
-  home.join("heating", ["cy"])
-  expect home.sharers(home.lines["heating"]) == ["ann", "bo", "cy"]
-  home.join("holiday", [])
-  expect home.sharers(home.lines["holiday"]) == ["ann", "bo", "cy"]
-}
-
 test "a deleted line comes off its coupons" {
   var home = small_household()
   home.remove_line("heating")

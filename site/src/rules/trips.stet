@@ -1,6 +1,6 @@
 // Spots a trip that's entered twice, as when two people each enter their holiday.
 import unicode
-import ./household { Household, Line, LineId, PersonId }
+import ./household { Coupon, CouponId, Household, Line, LineId, PersonId, most_seats }
 
 fn is_trip(line: Line) -> Bool { line.category == :trips or line.unit.is_distance() }
 
@@ -58,7 +58,7 @@ pub fn save_line(edit home: Household, id: LineId, line: Line, differs_from: [Li
   true
 }
 
-// Makes one trip of two. The twin gains these people, and any coupons of the line that goes.
+// Makes one trip of two. The twin gains the people, seats and coupons of the line that goes.
 pub fn merge(edit home: Household, id: LineId, twin: LineId, trip: Line) {
   spec before = (old home).lines
   claim every other: LineId {
@@ -75,13 +75,42 @@ pub fn merge(edit home: Household, id: LineId, twin: LineId, trip: Line) {
       }
   }
 
-  if id == twin or not home.lines.has(twin) { return }
-  home.join(twin, trip.people)
-  for _, edit coupon in home.coupons {
-    if coupon.lines.has(id) and not coupon.lines.has(twin) { coupon.lines.push(twin) }
+  // A coupon on either trip is on the one that's left.
+  claim every key, was in (old home).coupons {
+    is_moved = before.has(twin) and was.lines.has(id)
+    home.coupons.get(key) is some(coupon)
+      and coupon.lines.has(twin) == (was.lines.has(twin) or is_moved)
   }
 
+  if id == twin or not home.lines.has(twin) { return }
+  home.lines[twin] = combined(home, home.lines[twin], trip)
+  extend_coupons(edit home.coupons, id, twin)
   home.remove_line(id)
+}
+
+fn extend_coupons(edit coupons: Map<CouponId, Coupon>, from: LineId, to: LineId) {
+  claim every key, was in old coupons {
+    coupons.get(key) is some(it) and it.lines.has(to) == (was.lines.has(to) or was.lines.has(from))
+  }
+
+  for _, edit coupon in coupons {
+    if coupon.lines.has(from) and not coupon.lines.has(to) { coupon.lines.push(to) }
+  }
+}
+
+fn combined(home: Household, twin: Line, trip: Line) -> Line {
+  claim is_both(result, twin, trip, home)
+
+  // A line that names nobody who still lives here is everyone's.
+  are_named = [twin, trip].all(line => home.people.keys().any(id => line.people.has(id)))
+  newcomers = trip.people.filter(id => not twin.people.has(id))
+  shared = Line { ..twin, people: if are_named { twin.people + newcomers } else { [] } }
+  if twin.unit != :seat_km or trip.unit != :seat_km { return shared }
+
+  // If either had too few seats there's no telling whose they were, so they may be the same ones.
+  larger = max(twin.seats, trip.seats)
+  if home.lacks_seats(twin) or home.lacks_seats(trip) { return Line { ..shared, seats: larger } }
+  Line { ..shared, seats: home.sharers(shared).size.clamp(larger, most_seats) }
 }
 
 // Nobody is left off a merged trip or loses their seat, and no seat is made up or counted twice.

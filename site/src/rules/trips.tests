@@ -33,6 +33,23 @@ fn commute_of(people: List<PersonId>) -> Line {
   Line { ..small_household().lines["commute"], people }
 }
 
+test "joining a trip adds each person once, and never leaves anyone out" {
+  home = small_household()
+  expect combined(home, commute_of(["ann"]), commute_of(["ann", "cy"])).people == ["ann", "cy"]
+  for everyones in [commute_of([]), commute_of(["someone who left"])] {
+    expect home.sharers(combined(home, everyones, commute_of(["cy"]))) == ["ann", "bo", "cy"]
+    expect home.sharers(combined(home, commute_of(["cy"]), everyones)) == ["ann", "bo", "cy"]
+  }
+}
+
+test "a seat that's on both copies of a flight counts once" {
+  home = small_household()
+  holiday = home.lines["holiday"]
+  expect combined(home, holiday, holiday) == holiday
+  expect combined(home, holiday, Line { ..holiday, people: ["bo", "cy"] }).seats == 3
+  expect combined(home, holiday, Line { ..holiday, people: [] }).seats == 2
+}
+
 test "merging leaves one trip, with the people and the coupons of both" {
   var home = small_household()
   home.lines["second"] = home.lines["commute"]
