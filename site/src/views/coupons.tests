@@ -69,6 +69,19 @@ test "a swap to something with no factor takes nothing off" {
   expect new_total(tab) == subtotal(tab)
 }
 
+test "a total with a swap that can't be worked out doesn't pass for complete" {
+  var home = small_household()
+  home.remove_line("logs")
+  home.remove_factor("electric")
+  tab = open_with(home)
+  tab.click("Clip on Switch cars")
+  tab.click("Clip on Drive less")
+  expect subtotal(tab) == ["6,000", "4,800–7,200"]
+  expect new_total(tab) == ["5,000 + ?", "4,000–6,000"]
+  expect discounts(tab) == ["Drive less", "−1,000 + ?", "Switch cars", "unknown"]
+  expect tab.texts(css(".after > span")) == ["with coupons", "1,500 + ? (1,200–1,800)"]
+}
+
 test "38% of a third of a laptop is 22.572 to 50.16 kg, which is printed outward" {
   tab = open_tab("/")
   tab.click("Start a blank receipt")
