@@ -4,10 +4,12 @@ import big { Integer }
 import random
 import ./estimate { Estimate }
 import ./household {
-  Coupon, CouponId, Factor, FactorId, Household, Line, LineId, Swap, ThreePlaces, TwoPlaces, Unit,
+  Coupon, CouponId, Factor, FactorId, Household, Line, LineId, PersonId, Swap, ThreePlaces,
+  TwoPlaces, Unit,
 }
 import ./range { Range, parts_per_kg }
 import ./receipt { Receipt, try_out }
+import ./shares { split }
 
 const most_coupons = 6
 
@@ -130,19 +132,16 @@ fn draw_unit(edit rng: random.Rng) -> Unit {
 // Factor 4 has been deleted.
 fn draw_factor(edit rng: random.Rng) -> FactorId { FactorId("{rng.below(5)}") }
 
+fn draw_ends(edit rng: random.Rng) -> Factor {
+  a = ThreePlaces.units(draw(edit rng, 0, 5000, 100_000_000))
+  b = ThreePlaces.units(draw(edit rng, 0, 5000, 100_000_000))
+  Factor { name: "", category: :trips, unit: :seat_km, low: min(a, b), high: max(a, b) }
+}
+
 fn draw_household(edit rng: random.Rng) -> Household {
   var home = Household { name: "", people: Map(), factors: Map(), lines: Map(), coupons: Map() }
-  for at in 0..4 {
-    a = ThreePlaces.units(draw(edit rng, 0, 5000, 100_000_000))
-    b = ThreePlaces.units(draw(edit rng, 0, 5000, 100_000_000))
-    home.factors[FactorId("{at}")] = Factor {
-      name: "",
-      category: :trips,
-      unit: :seat_km,
-      low: min(a, b),
-      high: max(a, b),
-    }
-  }
+  for id in ["0", "1"] { home.people[PersonId(id)] = "Someone" }
+  for at in 0..4 { home.factors[FactorId("{at}")] = draw_ends(edit rng) }
 
   for at in 0..rng.below(5) {
     home.lines[LineId("{at}")] = Line {
@@ -153,6 +152,7 @@ fn draw_household(edit rng: random.Rng) -> Household {
       amount: TwoPlaces.units(draw(edit rng, 1, 5000, 100_000_000)),
       times_a_year: draw(edit rng, 1, 4, 2000),
       seats: draw(edit rng, 1, 4, 99),
+      people: [PersonId("{rng.below(3)}")],
     }
   }
 
@@ -201,4 +201,36 @@ test "a coupon's preview is what the receipt shows once it's saved" (seed: u32) 
   var before = copy home
   if each(true, false) { before.remove_coupon(last.id) } else { before.coupons[last.id].lines = [] }
   expect try_out(before, last.id, last.coupon) == last
+}
+
+// The same household, once someone has looked up all that was missing.
+fn filled_in(take home: Household, edit rng: random.Rng) -> Household {
+  home.factors["4"] = draw_ends(edit rng)
+  for _, edit line in home.lines { line.unit = :seat_km }
+  for _, edit coupon in home.coupons {
+    if edit coupon.swap is some(swap) { swap.from = :seat_km }
+  }
+
+  home
+}
+
+fn estimates(home: Household) -> List<Estimate> {
+  receipt = Receipt(home)
+  [receipt.now, receipt.planned, receipt.saved(), receipt.total_of(:trips)]
+    + receipt.offers.flat_map(it => [it.alone, it.adds])
+    + split(home, receipt.entries).flat_map(it => [it.now, it.planned])
+}
+
+test "a figure that's shown as complete stays as it is, whatever the unknowns turn out to be" (
+  seed: u32,
+) {
+  var rng = random.new(seed)
+  for _ in 0..5 {
+    home = draw_household(edit rng)
+    found = estimates(filled_in(home, edit rng))
+    expect found.all(it => it is :known(_))
+    for at, shown in estimates(home) {
+      if shown is :known(_) { expect shown == found[at] }
+    }
+  }
 }
