@@ -69,6 +69,23 @@ pub fn can_work_out(home: Household, coupon: Coupon, line: Line) -> Bool {
     and (coupon.swap is none or replacement(home, coupon, line) is not none)
 }
 
+// Whether a clipped coupon does something to this line that can't be worked out. Its figure with
+// coupons then leaves that out.
+pub fn has_unknown_change(home: Household, id: LineId, line: Line) -> Bool {
+  home.coupons.any(
+    (_, it) => it.is_clipped and it.lines.has(id) and not can_work_out(home, it, line)
+  )
+}
+
+// The clipped swaps that can't be worked out for some line, though the line has a factor.
+pub fn unknown_swaps(home: Household) -> List<Coupon> {
+  home.coupons.values().filter(it => {
+    it.is_clipped
+      and home.lines_of(it)
+        .any(line => home.factor_of(line) is not none and not can_work_out(home, it, line))
+  })
+}
+
 fn steps_for(home: Household, id: LineId, line: Line) -> List<Step> {
   claim are_steps_of(result, home, id, line)
   claim every at in 1..result.size { may_precede(result[at - 1], result[at]) }

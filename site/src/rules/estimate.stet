@@ -25,6 +25,13 @@ pub fn Estimate.sum(parts: [Range?]) -> Estimate {
   Estimate(total, parts.count(part => part is not none), parts.count(part => part is none))
 }
 
+pub fn Estimate.incomplete_if(self, has_gap: Bool) -> Estimate {
+  claim result.range() == @range()
+  claim (result is :known(_)) == (self is :known(_) and not has_gap)
+
+  if has_gap and self is :known(range) { :partly_known(range) } else { self }
+}
+
 pub fn Estimate.range(self) -> Range? {
   claim if result is some(range) {
     self == :known(range) or self == :partly_known(range)

@@ -97,8 +97,13 @@ fn in_parts(grams: Integer, rounding: Round) -> i128 {
   quotient(grams.mul_int(parts_per_kg / 1000), one_unit(), rounding).to_i128() else panic("it fits")
 }
 
-fn marked(range: Range, are_known: [Bool]) -> Estimate {
-  if not are_known.has(false) { return :known(range) }
+fn are_changes_known(home: Household, made: [CouponId], lines: Map<LineId, Line>) -> Bool {
+  coupons = made.map(id => home.coupons[id])
+  lines.all((id, line) => coupons.all(it => not it.lines.has(id) or is_known_with(home, line, it)))
+}
+
+fn marked(range: Range, are_known: [Bool], is_rest_known: Bool) -> Estimate {
+  if is_rest_known and not are_known.has(false) { return :known(range) }
   if are_known.has(true) { :partly_known(range) } else { :unknown }
 }
 
@@ -106,6 +111,7 @@ fn total(home: Household, made: [CouponId]) -> Estimate {
   marked(
     excess(home, usage(home, made), [], :ceiling),
     home.lines.map((_, line) => is_known(home, line)),
+    are_changes_known(home, made, home.lines),
   )
 }
 
@@ -113,7 +119,11 @@ fn worth(home: Household, made: [CouponId], id: CouponId) -> Estimate {
   (coupon, others) = (home.coupons[id], made.filter(it => it != id))
   lines = home.lines.filter((line_id, _) => coupon.lines.has(line_id))
   saved = excess(home, usage(home, others), usage(home, others + [id]), :floor)
-  marked(saved, lines.map((_, line) => is_known_with(home, line, coupon)))
+  marked(
+    saved,
+    lines.map((_, line) => is_known_with(home, line, coupon)),
+    are_changes_known(home, others, lines),
+  )
 }
 
 // Mostly a small, awkward number, and sometimes one at a limit.

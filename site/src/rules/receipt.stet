@@ -1,5 +1,5 @@
 // Adds up a household's year.
-import ./activities { activity, can_work_out, is_year_of, step_is_known }
+import ./activities { activity, can_work_out, has_unknown_change, is_year_of, step_is_known }
 import ./changes {
   Activity, Credits, added_by, credits, footprint, idle_coupon_adds_nothing, middles_add_up,
   none_is_dirtier,
@@ -61,10 +61,17 @@ pub fn Receipt.new(home: Household) -> Receipt {
   claim result.entries.map(it => it.line) == lines
   claim every it in result.entries { (it.weights is none) == (home.factor_of(it.line) is none) }
 
-  // A total never passes for complete while a line is unknown, and has no number if they all are.
+  // A total never passes for complete while a line or a change to one is unknown, and has no number
+  // if all the lines are.
+  claim (result.now is :known(_)) == (unknown == 0)
+  claim (result.planned is :known(_))
+    == (unknown == 0 and every id, line in home.lines { not has_unknown_change(home, id, line) })
+  claim if result.planned is :known(_) {
+    result.offers.all(it => not it.coupon.is_clipped or it.adds is :known(_))
+  }
+
   claim every total in [result.now, result.planned] {
-    (total is :known(_)) == (unknown == 0)
-      and (total is :unknown) == (0 < unknown and unknown == lines.size)
+    (total is :unknown) == (0 < unknown and unknown == lines.size)
   }
 
   // Each line counts once, whoever shares it.
@@ -100,14 +107,20 @@ pub fn Receipt.new(home: Household) -> Receipt {
   made = home.clipped()
   (entries, known) = itemize(home, made)
   unknown_count = entries.size - known.size
+  has_gap = home.lines.any((id, line) => has_unknown_change(home, id, line))
   (now, planned, saved) = (footprint(known, []), footprint(known, made), credits(known, made))
   proof middles_add_up(now, saved.together, planned, known, made)
   proof steps_have_lines(home, made, entries)
+  offers = all_offers(home, known, made)
+  prove every it in offers { has_gap or not it.coupon.is_clipped or it.adds is :known(_) } by {
+    unknown_offer_leaves_a_gap(home, known, made, it)
+  }
+
   Receipt {
     entries,
-    offers: all_offers(home, known, made),
+    offers,
     now: Estimate(now, known.size, unknown_count),
-    planned: Estimate(planned, known.size, unknown_count),
+    planned: Estimate(planned, known.size, unknown_count).incomplete_if(has_gap),
     credits: saved,
   }
 }
@@ -137,17 +150,23 @@ spec fn is_planned_right(home: Household, made: [CouponId], entry: Entry) -> Boo
 }
 
 // A saving is marked as incomplete if any of its lines is unknown, and has no number if all are.
+// What it adds is also incomplete if another clipped coupon does something unknown to them.
 spec fn is_priced_right(home: Household, year: [Activity], made: [CouponId], it: Offer) -> Bool {
   opaque
 
   lines = home.lines_of(it.coupon)
   unknown = lines.filter(line => not can_work_out(home, it.coupon, line))
+  are_changes_known = every id, line in home.lines {
+    if it.coupon.lines.has(id) { not has_unknown_change(home, id, line) }
+  }
+
   it.unknown_lines == unknown.map(line => line.name)
     and (if it.alone.range() is some(alone) { is_credit(alone, year, [], it.id) })
     and (if it.adds.range() is some(adds) { is_credit(adds, year, made, it.id) })
+    and (it.alone is :known(_)) == unknown.is_empty()
+    and (it.adds is :known(_)) == (unknown.is_empty() and are_changes_known)
     and every saved in [it.alone, it.adds] {
-      (saved is :known(_)) == unknown.is_empty()
-        and (saved is :unknown) == (0 < unknown.size and unknown.size == lines.size)
+      (saved is :unknown) == (0 < unknown.size and unknown.size == lines.size)
     }
 }
 
@@ -217,11 +236,14 @@ fn offer(
   lines = home.lines_of(coupon)
   unknown_lines = lines.filter(line => not can_work_out(home, coupon, line)).map(line => line.name)
   known_count = lines.size - unknown_lines.size
+  has_gap =
+    home.lines.any((key, line) => coupon.lines.has(key) and has_unknown_change(home, key, line))
   Offer {
     id,
     coupon,
     alone: Estimate(added_by(known, [], id), known_count, unknown_lines.size),
-    adds: Estimate(added_by(known, made, id), known_count, unknown_lines.size),
+    adds: Estimate(added_by(known, made, id), known_count, unknown_lines.size)
+      .incomplete_if(has_gap),
     unknown_lines,
   }
 }

@@ -1,4 +1,5 @@
 // Each person's part of the household's year.
+import ./activities { has_unknown_change }
 import ./estimate { Estimate }
 import ./household { Household, PersonId }
 import ./range { Figure, Range, divided, nothing }
@@ -59,7 +60,8 @@ spec fn is_share(
 
   own = entries.filter(it => home.sharers(it.line).has(id))
   unknown = own.count(it => it.weights is none)
-  (share is :known(_)) == (unknown == 0)
+  has_gap = year == :planned and own.any(it => has_unknown_change(home, it.id, it.line))
+  (share is :known(_)) == (unknown == 0 and not has_gap)
     and (share is :unknown) == (0 < unknown and unknown == own.size)
     and every figure: Figure {
       share.counted().at(figure) == own.sum(it => even_part(home, it, year, figure))
@@ -92,7 +94,16 @@ fn share_of(home: Household, entries: [Entry], id: PersonId, year: Year) -> Esti
     }
   }
 
-  Estimate.sum(parts)
+  has_gap = year == :planned
+    and entries.any(
+      it => home.sharers(it.line).has(id) and has_unknown_change(home, it.id, it.line)
+    )
+  prove has_gap
+    == (year == :planned
+      and entries
+        .filter(it => home.sharers(it.line).has(id))
+        .any(it => has_unknown_change(home, it.id, it.line)))
+  Estimate.sum(parts).incomplete_if(has_gap)
 }
 
 fn one_part(whole: Range, parts: Int) -> Range {

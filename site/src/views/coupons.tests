@@ -80,6 +80,12 @@ test "a total with a swap that can't be worked out doesn't pass for complete" {
   expect new_total(tab) == ["5,000 + ?", "4,000–6,000"]
   expect discounts(tab) == ["Drive less", "−1,000 + ?", "Switch cars", "unknown"]
   expect tab.texts(css(".after > span")) == ["with coupons", "1,500 + ? (1,200–1,800)"]
+  expect tab.texts(css(".unknowns p, .caveat")) == [
+    "The new total could go either way, for lack of a factor for: Switch cars.",
+    "+ ? is 1 swap with no emission factor: unknown, not zero.",
+  ]
+  tab.click("Clip on Switch cars")
+  expect new_total(tab) == ["5,000", "4,000–6,000"] and tab.count(css(".unknowns, .caveat")) == 0
 }
 
 test "38% of a third of a laptop is 22.572 to 50.16 kg, which is printed outward" {

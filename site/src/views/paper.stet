@@ -1,6 +1,7 @@
 // The receipt itself.
 import icons { Icon }
 import ../forms/editor
+import ../rules/activities { has_unknown_change, unknown_swaps }
 import ../rules/estimate { Estimate }
 import ../rules/household { Category }
 import ../rules/receipt { Entry }
@@ -76,10 +77,12 @@ view Item(entry: Entry, scale: Scale) {
     if store.home.lacks_seats(entry.line) { <small><mark>"More people than seats"</mark></small> }
     if entry.weights is some(weights) {
       <RangeBar class="gauge" weight={weights.now} scale={scale}/>
-      if weights.planned != weights.now {
+      has_gap = has_unknown_change(store.home, entry.id, entry.line)
+      planned = Estimate.known(weights.planned).incomplete_if(has_gap)
+      if planned != :known(weights.now) {
         <small class="pair after">
           <span><Icon name={icons.paperclip}/>"with coupons"</span>
-          <span>"{kg(weights.planned.middle)} ({kg_range(weights.planned)})"</span>
+          <span>"{kg_estimate(planned)} ({kg_range(weights.planned)})"</span>
         </small>
       }
     }
@@ -143,11 +146,17 @@ view Total(label: Str, total: Estimate, ...div) {
 
 view Unknowns() {
   live names = store.totals.unknown_entries().map(entry => entry.line.name)
+  live swaps = unknown_swaps(store.home).map(coupon => coupon.name)
 
-  if not @names.is_empty() {
+  if not @names.is_empty() or not @swaps.is_empty() {
     <section class="unknowns">
       <h3><mark>"+ ? Unknown, not zero"</mark></h3>
-      <p>"With no factor, the totals leave out: {listed(@names)}."</p>
+      if not @names.is_empty() {
+        <p>"With no factor, the totals leave out: {listed(@names)}."</p>
+      }
+      if not @swaps.is_empty() {
+        <p>"The new total could go either way, for lack of a factor for: {listed(@swaps)}."</p>
+      }
     </section>
   }
 }

@@ -1,14 +1,15 @@
 // The three headline figures, which stay in sight while coupons are clipped.
+import ../rules/activities { unknown_swaps }
 import ../rules/estimate { Estimate }
 import ../store
-import ../wording { headline, headline_range }
+import ../wording { headline, headline_range, listed }
 import ./bars { RangeBar, Scale }
 
 pub view Summary() {
   live saved = store.totals.saved()
   live scale = Scale([store.totals.now, store.totals.planned, @saved].filter_map(it => it.range()))
   live clipped = store.totals.clipped().size
-  live unknown = store.totals.unknown_entries().size
+  live unknown = unknown_things()
 
   <section class="summary" aria-label="Totals" aria-live="polite">
     <dl>
@@ -21,13 +22,22 @@ pub view Summary() {
       />
       <Headline class="saved" label="You'd save" total={@saved} scale={@scale}/>
     </dl>
-    if @unknown > 0 {
+    if not @unknown.is_empty() {
       <p class="caveat">
         <mark>"+ ?"</mark>
-        " is {@unknown.with_noun("line", "lines")} with no emission factor: unknown, not zero."
+        " is {listed(@unknown)} with no emission factor: unknown, not zero."
       </p>
     }
   </section>
+}
+
+// Such as "2 lines" and "1 swap".
+fn unknown_things() -> List<Text> {
+  (lines, swaps) = (store.totals.unknown_entries().size, unknown_swaps(store.home).size)
+  var things = List<Text>()
+  if lines > 0 { things.push(lines.with_noun("line", "lines")) }
+  if swaps > 0 { things.push(swaps.with_noun("swap", "swaps")) }
+  things
 }
 
 view Headline(label: Str, total: Estimate, scale: Scale, ...div) {

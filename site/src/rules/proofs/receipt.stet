@@ -49,3 +49,16 @@ proof fn same_are_clipped(home: Household, offers: [Offer], count: Int) {
 
   if count > 0 { same_are_clipped(home, offers, count - 1) }
 }
+
+// A clipped coupon that's incomplete has a line that marks the new total as incomplete too.
+proof fn unknown_offer_leaves_a_gap(
+  home: Household,
+  year: [Activity],
+  made: [CouponId],
+  it: Offer,
+) {
+  require home.coupons.get(it.id) == it.coupon and is_priced_right(home, year, made, it)
+  claim if it.coupon.is_clipped and it.adds is not :known(_) {
+    any id, line in home.lines { has_unknown_change(home, id, line) }
+  }
+}
