@@ -38,6 +38,16 @@ test "an unknown saving comes last, even after a loss, and is never ruled out" {
   expect styles(tab, ".place:nth-child(2) .adds .certain") == ["left: 47.6%", "width: 23.8%"]
 }
 
+test "a swap doesn't matter most outright while one of its lines is unknown" {
+  var home = small_household()
+  home.remove_line("logs")
+  home.lines["bike"] = home.lines["commute"]
+  home.lines["bike"].factor = none
+  home.coupons["switch"].lines.push("bike")
+  expect open_with(home).texts(css(".verdict"))
+    == ["“Switch cars” looks like it matters most, though “Drive less” can't be ruled out."]
+}
+
 test "there's no verdict if nothing is known to save anything" {
   var home = small_household()
   if each(true, false) { home.factors.clear() } else { home.lines.clear() }
