@@ -8,6 +8,7 @@ import ./household {
   TwoPlaces, Unit,
 }
 import ./range { Range, parts_per_kg }
+import ./ranking { verdict }
 import ./receipt { Receipt, try_out }
 import ./shares { split }
 
@@ -242,5 +243,19 @@ test "a figure that's shown as complete stays as it is, whatever the unknowns tu
     for at, shown in estimates(home) {
       if shown is :known(_) { expect shown == found[at] }
     }
+  }
+}
+
+test "a change that matters most outright still does, whatever the unknowns turn out to be" (
+  seed: u32,
+) {
+  var rng = random.new(seed)
+  for _ in 0..20 {
+    home = draw_household(edit rng)
+    said = verdict(Receipt(home).offers) else continue
+    if said.rival is not none { continue }
+    offers = Receipt(filled_in(home, edit rng)).offers
+    saved = Map.of(offers, it => (it.id, it.adds.range() else panic("nothing is missing")))
+    expect saved.all((id, it) => id == said.best.id or it.high < saved[said.best.id].low)
   }
 }
