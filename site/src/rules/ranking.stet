@@ -35,13 +35,19 @@ pub fn verdict(offers: [Offer]) -> Verdict? {
     }
   }
 
+  claim if result is some(found) and found.rival is none and offers.size > 1 {
+    found.best.adds is :known(_) or found.best.coupon.swap is none
+  }
+
   order = ranked(offers)
   best = try order.first()
   saved = try best.adds.range()
   if saved.middle <= 0 { return none }
 
+  // Using less of something unknown can only save more, but swapping it may cost.
+  is_low_sure = best.adds is :known(_) or best.coupon.swap is none
   rival = copy order[1..].first_where(
-    offer => not (offer.adds is :known(other) and other.high < saved.low)
+    offer => not (is_low_sure and offer.adds is :known(other) and other.high < saved.low)
   )
   Verdict { best, rival }
 }

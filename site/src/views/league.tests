@@ -48,6 +48,13 @@ test "a swap doesn't matter most outright while one of its lines is unknown" {
     == ["“Switch cars” looks like it matters most, though “Drive less” can't be ruled out."]
 }
 
+test "using less can matter most outright, since an unknown line only adds to it" {
+  var home = small_household()
+  home.remove_coupon("switch")
+  home.coupons["attic"].percent = 60
+  expect open_with(home).texts(css(".verdict")) == ["“Insulate” matters most."]
+}
+
 test "there's no verdict if nothing is known to save anything" {
   var home = small_household()
   if each(true, false) { home.factors.clear() } else { home.lines.clear() }
