@@ -22,6 +22,10 @@ test "a figure says when it's incomplete" {
   expect headline(:unknown) == "unknown"
 }
 
+test "a small loss isn't headlined as nothing" {
+  expect headline(:known(between(-400, -200))) == "−<1 kg"
+}
+
 test "amounts and factors" {
   home = small_household()
   expect home.lines.values().map(line_amount)
