@@ -26,6 +26,12 @@ test "a small loss isn't headlined as nothing" {
   expect headline(:known(between(-400, -200))) == "−<1 kg"
 }
 
+test "a weight keeps its sign and its size, and only nothing prints as 0" (count: i32) {
+  weight = i128(count) * each(1, parts_per_kg / 1000, parts_per_kg / 2)
+  expect (kg(weight) == "0") == (weight == 0)
+  if weight > 0 { expect kg(-weight) == "−{kg(weight)}" }
+}
+
 test "amounts and factors" {
   home = small_household()
   expect home.lines.values().map(line_amount)
