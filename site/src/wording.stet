@@ -8,7 +8,8 @@ const tonne: Weight = 1000 * parts_per_kg
 
 // Whole kilograms, with no unit. Only nothing at all prints as 0.
 pub fn kg(weight: Weight) -> Text {
-  if 0 < weight < parts_per_kg / 2 { "<1" } else { rounded_kg(weight, :half_up) }
+  if 0 < weight.abs() < parts_per_kg / 2 { return "{minus_if(weight < 0)}<1" }
+  rounded_kg(weight, :half_up)
 }
 
 pub fn kg_range(range: Range) -> Text {
