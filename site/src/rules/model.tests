@@ -205,6 +205,26 @@ test "every figure on a receipt is the plain model's, at both ends and in the mi
   }
 }
 
+// What a household's one line would weigh if all of it went to the dirtiest thing that's planned.
+fn at_its_dirtiest(home: Household, made: [CouponId]) -> i128 {
+  var whole = copy home
+  for _, edit coupon in whole.coupons { coupon.percent = 100 }
+  years = [total(whole, [])] + made.map(id => total(whole, [id]))
+  years.filter_map(it => it.range()?.middle).max() else panic("the line is known")
+}
+
+test "no saving on a line is claimed twice, even beside a dirtier swap or a loss" (seed: u32) {
+  var rng = random.new(seed)
+  for _ in 0..10 {
+    home = draw_household(edit rng)
+    one_line = Household { ..home, lines: home.lines.filter((id, _) => id == "0") }
+    receipt = Receipt(one_line)
+    planned = receipt.planned.range() else continue
+    claimed = receipt.clipped().filter_map(it => it.adds.range()).sum(it => max(it.middle, 0))
+    expect claimed <= at_its_dirtiest(one_line, home.clipped()) - planned.middle
+  }
+}
+
 test "a coupon's preview is what the receipt shows once it's saved" (seed: u32) {
   var rng = random.new(seed)
   home = draw_household(edit rng)
