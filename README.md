@@ -9,6 +9,17 @@ It runs in the browser, with no server, and keeps what you enter there. It's wri
     stet prove          # proves the claims
     stet release        # writes the site to site/dist
 
+## Open questions
+
+The spec doesn't settle these. Each says what the page does today.
+
+- **Should the receipt point out look-alike trips?** Only their forms do. So a file with one trip in it twice is counted twice, and both copies say "counted once". To mark just the doubtful ones, the answer "different" would have to be saved.
+- **When two copies of a trip disagree, whose figures are kept?** Sharing keeps those of the trip that's shared, even if only the other had a factor. The line is then unknown. If nobody is named on two one-seat flights, sharing leaves one seat.
+- **Should "matters most" allow for the overlap?** It goes by what each coupon adds. Two clipped coupons that each remove nearly all of a large line add almost nothing, so a far smaller change can win.
+- **Should a coupon be credited with undoing a dirtier swap?** It is. Beside a swap to a truck, driving less saves the truck's kilometres, which can be more than the line weighs today.
+- **Should swaps chain?** They don't. A heat pump's electricity is priced at the factor that its own coupon names, and a solar coupon on the electricity bill doesn't reach it.
+- **Is the browser's ordinary storage enough?** A browser that's killed can lose its last minute of saves. A save that can't be read is set aside at the next change, under the key `household.unread`, and the page has no way to hand it back.
+
 ## Using it
 
 The first visit shows a sample family. Change its receipt, or start a blank one.
@@ -18,23 +29,21 @@ The first visit shows a sample family. Change its receipt, or start a blank one.
 - **People** shows each person's share.
 - **Factors** has the emission factors, which you can edit. They're rough samples of a plausible size, and aren't taken from a published table.
 
-Changes can be undone until you reload, or another tab makes one. The receipt can be printed, or saved to a file and opened elsewhere.
+Changes can be undone until you reload, or another tab makes one. The receipt can be printed, or saved to a file and opened elsewhere. The page asks before a file, the sample or a blank receipt takes the place of your own, and a form warns you if what it edits has changed since it opened. Factors take three decimal places, and amounts two.
 
 ## The rules
 
 **Two changes never claim the same saving.** Each coupon takes its share of what the others have left of a line, so 50% off and 60% off is 80% off. Using less comes first, then swaps from the smallest share to the largest, and the cleaner of two equal swaps. A coupon is credited with the difference between the year without it and the year with it. What either of two coupons would have saved anyway goes to neither, and is printed once, as the overlap.
 
-**A shared trip counts once.** Naming people only splits a line between them. A flight, a bus or a train is counted by its seats, which you enter, and the page points out a line with more people than seats. If you add or edit a trip so that it has the name of another, or its factor, distance and frequency, you have to share that one or say that this is different. Sharing leaves the other trip, with the people and the coupons of both. A trip that's saved again with the same name and route needs no answer, though its form still offers to share. A file is opened as it is, with no questions.
+**A shared trip counts once.** Naming people only splits a line between them. A flight, a bus or a train is counted by its seats, which you enter, and the page points out a line with more people than seats. If you add or edit a trip so that it has the name of another, or its factor, distance and frequency, you're shown every such trip, and have to share one or say that this is different. Any line that's measured by distance is a trip for this, whatever its section. Sharing leaves the other trip, with the people and the coupons of both. It has the larger number of seats, and if everyone had a seat, everyone still has. A trip that's saved again with the same name and route needs no answer, though its form still offers to share.
 
-**Unknown is never zero.** A line with no factor is listed as unknown, and each total that leaves it out ends in "+ ?". A total of nothing but unknowns has no number. A swap to a deleted factor takes nothing off.
+**Unknown is never zero.** A line with no factor is listed as unknown, and each total that leaves it out ends in "+ ?". A total of nothing but unknowns has no number. A swap takes nothing off if its factor has been deleted, or its line is now in another unit. While it's clipped, every total, share and saving that it could move ends in "+ ?" too.
 
 **Ranges are honest.** A total runs from every factor at its low to every factor at its high, and a saving from its worst case to its best. Ranges are rounded outward, and a single figure is the middle of its range. They cover the factors only, and take your amounts and percentages as exact, however many coupons are on one line.
 
-Swaps don't chain. A heat pump's electricity is priced at the factor that its own coupon names, and a solar coupon on the electricity bill doesn't reach it.
-
 ## What's proved
 
-These are claims in site/src/rules, and hold for every call that returns. They're about the figures that the views are given, which are whole *parts*, at 5,040 to a microgram. A *true* figure is the one that truth.stet defines, with no rounding at all.
+Nearly all of these are claims in site/src/rules, and they hold for every call that returns. They're about the figures that the views are given, which are whole *parts*, at 5,040 to a microgram. A *true* figure is the one that truth.stet defines, with no rounding at all.
 
 **Lines** (`Receipt.new`, `activity`)
 - Every line is listed once. Its low and high are its yearly amount times its factor's, and the subtotal's are their sums, whoever shares it. A section's total is the sum of its lines (`Receipt.total_of`).
@@ -51,23 +60,28 @@ These are claims in site/src/rules, and hold for every call that returns. They'r
 
 **Unknowns** (`Receipt.new`, `Receipt.saved`, `Receipt.total_of`, `split`)
 - A line has a figure just if its factor exists and is in its unit. Each total, share and coupon is marked as incomplete if any of its lines is unknown, and has no number if they all are. What you'd save follows its coupons in the same way.
+- The new total, a share with coupons and what a coupon adds are also marked if a clipped coupon can't be worked out for one of their lines. So the new total is only complete if every clipped coupon's saving is.
 
 **People and trips** (`split`, `save_line`, `merge`)
 - A person's share is an even part of each line that they share. If anyone is listed, the shares add up to the lines, at the low, the middle and the high, with coupons or without. Rounding can move that sum by one part for each person and line, and never moves an end inward.
-- `save_line` refuses a trip just if its name or route is new, it looks like another, and it wasn't said to differ from the one that was found. If several look alike, only that one is asked about.
-- Merging two trips removes only the copy, and changes nothing on the other lines but who shares them.
+- `save_line` refuses a trip just if its name or route is new, and it looks like another that it wasn't said to differ from. Two trips with the same factor, distance and frequency always look alike.
+- Merging two trips removes only the copy, and changes no third line. The trip that's left has the people, seats and coupons given above, and is otherwise as it was.
 
 **What matters most** (`ranked`, `verdict`)
-- Coupons are ranked by what they add, with the unknown ones last. One is only said to matter most outright if every other is known, and has a range wholly below its own.
+- Coupons are ranked by what they add, with the unknown ones last. One is only said to matter most outright if every other is known, and has a range wholly below its own. A swap only beats the others outright if its own saving is complete.
+
+**Replacing a receipt** (the one claim in site/src/app.stet)
+- A whole receipt is only replaced after a yes, or after finding that it holds none of the family's own work. Telling whether it does is only tested.
 
 ## What's only tested
 
 - That truth.stet says what the rules above do. Each line's and coupon's range and both totals are compared exactly with a separate plain model, on generated households (rules/model.tests). A coupon's preview is compared with the receipt.
-- No saving twice beside a swap to something dirtier. The other coupons then also save part of that swap's extra emissions, so the overlap can be a plus.
+- That a figure with no "+ ?", or an outright verdict, stays as it is once the unknowns are filled in, on the same households.
+- No saving twice beside a swap to something dirtier. The other coupons then also save part of that swap's extra emissions, so the overlap can be a plus. A line's savings never sum to more than the gap between that line at its dirtiest and as planned.
 - That the shares with coupons add up to the new total itself. The proof stops at the sum of the lines, which are each rounded to a part.
-- Which trips look alike or count as unchanged, which of several is offered, the people and coupons that a merge moves, and that the form saves through `save_line`.
+- Which names look alike, that other trips don't, which trips count as unchanged, and that the form shows every look-alike and saves through `save_line`.
 - Rounding parts to the kilograms and tonnes that are printed, and all else that's drawn.
-- The suggestions, the rival that the verdict names, the forms, undo, saving, files, two tabs at once and a phone's layout. The print layout has only been looked at.
+- The suggestions, the rival that the verdict names, the forms, undo, saving, files, two tabs at once (even if one has slept) and a phone's layout. The print layout has only been looked at.
 
 ## What's checked at run time
 
