@@ -1,3 +1,4 @@
+import json
 import ./fixtures { kg, small_household }
 import ./household { Factor, Percent, PersonId, Swap }
 import ./range { parts_per_kg }
@@ -123,4 +124,26 @@ test "beside a dirtier swap, the others claim no more than they take off it" (
 
   // Each percent of the commute that's doubled emits 25 kg more.
   expect claimed <= receipt.credits.together.middle + 25 * percent * parts_per_kg
+}
+
+const saved_file = [
+  `{"name":"The Lees","people":{"ann":"Ann"},"factors":{`,
+  `"a":{"name":"Petrol car","category":"trips","unit":"km","low":0.200,"high":0.300},`,
+  `"b":{"name":"Electric car","category":"trips","unit":"km","low":0.040,"high":0.060}},`,
+  `"lines":{"c":{"name":"Commute","category":"trips","unit":"km","factor":"a",`,
+  `"amount":50.00,"times_a_year":200,"seats":1,"people":["ann"]}},`,
+  `"coupons":{"d":{"name":"Switch cars","lines":["c"],"percent":100,`,
+  `"swap":{"from":"km","to":"b","ratio":1.00},"is_clipped":true}}}`,
+].join("")
+
+expect Receipt(json.decode<Household>(saved_file)).planned == :known(kg(400, 600))
+
+test "a damaged file is either refused or added up" {
+  for at in 0..saved_file.size {
+    for damage in ["", "0", "9", "-", "e", "b", "999999999999999999999"] {
+      text = "{saved_file[..at]}{damage}{saved_file[at + 1..]}"
+      home = json.try_decode<Household>(text) else continue
+      expect Receipt(home).entries.size == home.lines.size
+    }
+  }
 }
