@@ -1,6 +1,8 @@
 import test_tabs { css }
-import ../opening { open_small, open_with, styles }
+import ../opening { new_total, open_small, open_with, styles }
 import ../rules/fixtures { small_household }
+import ../rules/household { Coupon, Household, Line, Swap }
+import ../samples/families { blank_household }
 
 with test_tabs
 
@@ -59,4 +61,45 @@ test "there's no verdict if nothing is known to save anything" {
   var home = small_household()
   if each(true, false) { home.factors.clear() } else { home.lines.clear() }
   expect open_with(home).count(css(".verdict")) == 0
+}
+
+// The first two coupons each take nearly all of the commute, so neither adds much to the other.
+fn commuters() -> Household {
+  var home = blank_household()
+  home.lines["commute"] = Line {
+    name: "Commute",
+    category: :trips,
+    unit: :km,
+    factor: "petrol_car",
+    amount: 50,
+    times_a_year: 200,
+  }
+
+  home.lines["heating"] = Line {
+    name: "Heating",
+    category: :bills,
+    unit: :kwh,
+    factor: "gas",
+    amount: 14_000,
+  }
+
+  home.coupons["remote"] = Coupon { name: "Work from home", lines: ["commute"], percent: 90 }
+  home.coupons["cycle"] = Coupon {
+    name: "Cycle",
+    lines: ["commute"],
+    percent: 100,
+    swap: Swap { from: :km, to: "bicycle" },
+  }
+
+  home.coupons["attic"] = Coupon { name: "Insulate", lines: ["heating"], percent: 10 }
+  for _, edit coupon in home.coupons { coupon.is_clipped = true }
+  home
+}
+
+test "two coupons that overlap can matter most together, though each adds little" {
+  tab = open_with(commuters())
+  expect tab.texts(css(".verdict")) == ["“Work from home” and “Cycle” matter most together."]
+  expect tab.texts(css(".place .name")) == ["Insulate", "Cycle", "Work from home"]
+  expect tab.texts(css(".discount .figure")) == ["−99", "−209", "−301", "−1,881"]
+  expect new_total(tab)[0] == "2,720"
 }
