@@ -14,7 +14,7 @@ import ./shares { split }
 
 const most_coupons = 6
 
-// Amounts are counted in units of 10^-40, which is finer than six percentages need.
+// Amounts are counted in units of 10^-40, which is finer than eight percentages need.
 fn one_unit() -> Integer { Integer.from_int(10).pow(40) }
 
 fn quotient(a: Integer, b: Integer, rounding: Round) -> Integer {
@@ -127,6 +127,34 @@ fn worth(home: Household, made: [CouponId], id: CouponId) -> Estimate {
   )
 }
 
+// Each coupon starts with a label of its own, and each line gives all of its coupons the least.
+fn sets_in(home: Household) -> List<List<CouponId>> {
+  made = home.coupons.keys().filter(id => home.coupons[id].is_clipped)
+  var labels = Map<CouponId, Int>()
+  for at, id in made { labels[id] = at }
+  for line_id, _ in home.lines {
+    joined = made.filter(id => home.coupons[id].lines.has(line_id)).map(id => labels[id])
+    least = joined.min() else continue
+    for _, edit label in labels {
+      if joined.has(label) { label = least }
+    }
+  }
+
+  List.filled_by(made.size, at => made.filter(id => labels[id] == at)).filter(ids => ids.size > 1)
+}
+
+fn worth_together(home: Household, ids: [CouponId]) -> Estimate {
+  others = home.coupons.keys().filter(id => home.coupons[id].is_clipped and not ids.has(id))
+  var are_known = List<Bool>()
+  for line_id, line in home.lines {
+    for coupon in ids.map(id => home.coupons[id]) {
+      if coupon.lines.has(line_id) { are_known.push(is_known_with(home, line, coupon)) }
+    }
+  }
+
+  marked(excess(home, usage(home, others), usage(home, others + ids), :floor), are_known, true)
+}
+
 // Mostly a small, awkward number, and sometimes one at a limit.
 fn draw(edit rng: random.Rng, least: Int, usual: Int, most: Int) -> Int {
   match rng.below(10) {
@@ -185,6 +213,49 @@ fn draw_household(edit rng: random.Rng) -> Household {
   }
 
   home
+}
+
+// Its lines are of like size, and its coupons mostly have one each. So it often has several sets,
+// and ties.
+fn draw_contest(edit rng: random.Rng) -> Household {
+  var home = Household { name: "", people: Map(), factors: Map(), lines: Map(), coupons: Map() }
+  for at in 0..4 {
+    low = ThreePlaces.units(100 * at)
+    high = low + ThreePlaces.units(50 * rng.below(3))
+    home.factors[FactorId("{at}")] = Factor {
+      name: "",
+      category: :trips,
+      unit: :seat_km,
+      low,
+      high,
+    }
+
+    home.lines[LineId("{at}")] = Line {
+      name: "Line {at}",
+      category: :trips,
+      unit: :seat_km,
+      factor: if rng.below(4) == 0 { draw_factor(edit rng) } else { "2" },
+      amount: 1000,
+      times_a_year: 1 + rng.below(3),
+    }
+  }
+
+  for at in 0..2 + rng.below(7) {
+    swap = Swap { from: :seat_km, to: draw_factor(edit rng) }
+    home.coupons[CouponId("{at}")] = Coupon {
+      name: "Coupon {at}",
+      lines: List.filled_by(if rng.below(4) == 0 { 2 } else { 1 }, _ => LineId("{rng.below(4)}")),
+      percent: [10, 50, 90, 100][rng.below(4)],
+      swap: if rng.below(4) == 0 { swap } else { none },
+      is_clipped: rng.below(6) > 0,
+    }
+  }
+
+  home
+}
+
+fn draw_either(edit rng: random.Rng) -> Household {
+  if rng.below(3) == 0 { draw_household(edit rng) } else { draw_contest(edit rng) }
 }
 
 test "every figure on a receipt is the plain model's, at both ends and in the middle" (seed: u32) {
@@ -277,5 +348,26 @@ test "a change that matters most outright still does, whatever the unknowns turn
     offers = Receipt(filled_in(home, edit rng)).offers
     saved = Map.of(offers, it => (it.id, it.adds.range() else panic("nothing is missing")))
     expect saved.all((id, it) => id == said.best.id or it.high < saved[said.best.id].low)
+  }
+}
+
+test "no verdict, or lack of one, passes over coupons that could save as much together" (
+  seed: u32,
+) {
+  var rng = random.new(seed)
+  for _ in 0..10 {
+    home = draw_either(edit rng)
+    said = verdict(Receipt(home).offers)
+    for ids in sets_in(home) {
+      saved = worth_together(home, ids)
+      if said is some(found) {
+        if found.rival is not none or ids.has(found.best.id) { continue }
+        expect saved is :known(other)
+          and found.best.adds.range() is some(best)
+          and other.high < best.low
+      } else {
+        expect not (saved.range() is some(range) and range.middle > 0)
+      }
+    }
   }
 }
