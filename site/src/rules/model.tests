@@ -276,6 +276,24 @@ test "every figure on a receipt is the plain model's, at both ends and in the mi
   }
 }
 
+test "the sets are the plain model's, and with the other coupons make up the whole saving" (
+  seed: u32,
+) {
+  var rng = random.new(seed)
+  for _ in 0..10 {
+    home = draw_either(edit rng)
+    receipt = Receipt(home)
+    expect receipt.sets.map(it => it.ids) == sets_in(home)
+    expect receipt.sets.map(it => it.saves) == sets_in(home).map(ids => worth_together(home, ids))
+
+    // Each figure has been rounded down, by less than a part.
+    lone = receipt.clipped().filter(it => not receipt.sets.any(set => set.ids.has(it.id)))
+    savings = receipt.sets.map(it => it.saves) + lone.map(it => it.adds)
+    claimed = savings.filter_map(it => it.range()).sum(it => it.middle)
+    expect 0 <= receipt.credits.together.middle - claimed < max(savings.size, 1)
+  }
+}
+
 // What a household's one line would weigh if all of it went to the dirtiest thing that's planned.
 fn at_its_dirtiest(home: Household, made: [CouponId]) -> i128 {
   var whole = copy home

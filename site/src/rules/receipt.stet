@@ -2,11 +2,12 @@
 import ./activities { activity, can_work_out, has_unknown_change, is_year_of, step_is_known }
 import ./changes {
   Activity, Credits, added_by, credits, footprint, idle_coupon_adds_nothing, middles_add_up,
-  none_is_dirtier,
+  none_is_dirtier, saving,
 }
 import ./estimate { Estimate }
 import ./household { Category, Coupon, CouponId, Household, Line, LineId }
 import ./range { Figure, Range, nothing, parts_per_kg }
+import ./sets { sets_among }
 import ./truth { credited, is_credit, is_saving, is_total }
 
 part proofs/receipt
@@ -42,9 +43,13 @@ pub data Offer {
   unknown_lines: List<Text>,
 }
 
+// Clipped coupons that overlap. They save the year without any of them less the year with them all.
+pub data CouponSet { ids: List<CouponId>, saves: Estimate }
+
 pub data Receipt {
   entries: List<Entry>,
   offers: List<Offer>,
+  sets: List<CouponSet>,
   now: Estimate,
   planned: Estimate,
   credits: Credits,
@@ -119,6 +124,7 @@ pub fn Receipt.new(home: Household) -> Receipt {
   Receipt {
     entries,
     offers,
+    sets: sets_among(home, made).map(ids => coupon_set(known, made, offers, ids)),
     now: Estimate(now, known.size, unknown_count),
     planned: Estimate(planned, known.size, unknown_count).incomplete_if(has_gap),
     credits: saved,
@@ -248,6 +254,20 @@ fn offer(
   }
 }
 
+fn coupon_set(known: [Activity], made: [CouponId], offers: [Offer], ids: [CouponId]) -> CouponSet {
+  saved = saving(known, made.filter(id => not ids.has(id)), made)
+  CouponSet { ids, saves: together(saved, offers.filter(it => ids.has(it.id))) }
+}
+
+// What some coupons save together is incomplete if any of them is, and unknown if they all are.
+fn together(saved: Range, offers: [Offer]) -> Estimate {
+  Estimate(
+    saved,
+    offers.count(it => it.adds is not :unknown),
+    offers.count(it => it.adds is not :known(_)),
+  )
+}
+
 // What a coupon would be worth if it were saved under this id.
 pub fn try_out(take home: Household, id: CouponId, coupon: Coupon) -> Offer {
   home.coupons[id] = coupon
@@ -282,10 +302,5 @@ pub fn Receipt.saved(self) -> Estimate {
   claim (result is :known(_)) == @clipped().all(it => it.adds is :known(_))
   claim (result is :unknown) == (@clipped().size > 0 and @clipped().all(it => it.adds is :unknown))
 
-  clipped = @clipped()
-  Estimate(
-    @credits.together,
-    clipped.count(it => it.adds is not :unknown),
-    clipped.count(it => it.adds is not :known(_)),
-  )
+  together(@credits.together, @clipped())
 }
