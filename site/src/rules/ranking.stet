@@ -1,21 +1,34 @@
 // Which change matters most.
-import ./receipt { Offer }
+import ./estimate { Estimate }
+import ./range { Weight }
+import ./receipt { CouponSet, Offer }
 
-// The largest saving comes first. One that's unknown comes last, and not among the zeros.
 pub fn ranked(offers: [Offer]) -> List<Offer> {
   claim is_permutation(result, offers)
   claim every later in 0..result.size {
-    every earlier in 0..later { saves_no_less(result[earlier], result[later]) }
+    every earlier in 0..later { is_no_less(result[earlier].adds, result[later].adds) }
   }
 
-  offers.sorted_by(offer => {
-    if offer.adds.range() is some(saved) { (false, -saved.middle) } else { (true, i128(0)) }
-  })
+  offers.sorted_by(it => place(it.adds))
 }
 
-spec fn saves_no_less(offer: Offer, other: Offer) -> Bool {
-  less = other.adds.range() else return true
-  offer.adds.range() is some(more) and more.middle >= less.middle
+pub fn ranked_sets(sets: [CouponSet]) -> List<CouponSet> {
+  claim is_permutation(result, sets)
+  claim every later in 0..result.size {
+    every earlier in 0..later { is_no_less(result[earlier].saves, result[later].saves) }
+  }
+
+  sets.sorted_by(it => place(it.saves))
+}
+
+// The largest saving comes first. One that's unknown comes last, and not among the zeros.
+fn place(saving: Estimate) -> (Bool, Weight) {
+  if saving.range() is some(saved) { (false, -saved.middle) } else { (true, 0) }
+}
+
+spec fn is_no_less(saving: Estimate, other: Estimate) -> Bool {
+  less = other.range() else return true
+  saving.range() is some(more) and more.middle >= less.middle
 }
 
 // A rival is one that may turn out to save more than the best.
@@ -25,7 +38,7 @@ pub data Verdict { best: Offer, rival: Offer? }
 pub fn verdict(offers: [Offer]) -> Verdict? {
   claim (result is none) == offers.all(it => it.adds.counted().middle <= 0)
   claim if result is some(found) {
-    offers.has(found.best) and offers.all(it => saves_no_less(found.best, it))
+    offers.has(found.best) and offers.all(it => is_no_less(found.best.adds, it.adds))
   }
 
   // The page only says "matters most" outright if no other change could turn out to save as much.

@@ -51,7 +51,7 @@ h3 { padding-right: 1.5rem; font-size: 1.1rem; line-height: 1.2 }
 .terms, .note, .ends { font-size: 0.8rem; line-height: 1.35 }
 .terms, .note:not(.warning), .ends { color: var(--muted-foreground) }
 .terms { margin-block: 0.15rem 0.5rem }
-.worth strong { font-size: 1.05rem }
+.saving strong { font-size: 1.05rem }
 
 footer {
   display: flex;

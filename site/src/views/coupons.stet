@@ -1,6 +1,7 @@
 // The planned changes, drawn as coupons to clip on to the receipt.
 import icons { Icon }
 import ../forms/editor
+import ../rules/estimate { Estimate }
 import ../rules/household { Coupon }
 import ../rules/receipt { Offer }
 import ../samples/ideas { ideas_for }
@@ -63,10 +64,7 @@ view CouponCard(offer: Offer) {
 
 pub view Worth(offer: Offer) {
   <div class="worth">
-    <p>
-      <strong>{saving(offer.adds)}</strong>
-      if offer.adds.range() is some(saved) { <span class="ends">" ({kg_range(saved)})"</span> }
-    </p>
+    <Saving saved={offer.adds}/>
     if saving(offer.alone) != saving(offer.adds) {
       <p class="note">"after your other coupons. {saving(offer.alone)} alone."</p>
     }
@@ -76,6 +74,13 @@ pub view Worth(offer: Offer) {
       </p>
     }
   </div>
+}
+
+pub view Saving(saved: Estimate) {
+  <p class="saving">
+    <strong>{saving(saved)}</strong>
+    if saved.range() is some(range) { <span class="ends">" ({kg_range(range)})"</span> }
+  </p>
 }
 
 fn terms(coupon: Coupon) -> Text {

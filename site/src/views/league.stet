@@ -1,9 +1,11 @@
 // The coupons in order of what they'd save.
-import ../rules/ranking { ranked, verdict }
-import ../rules/receipt { Offer }
+import ../rules/household { Coupon, CouponId }
+import ../rules/ranking { ranked, ranked_sets, verdict }
+import ../rules/receipt { CouponSet, Offer }
 import ../store
+import ../wording { listed }
 import ./bars { RangeBar, Scale }
-import ./coupons { Worth }
+import ./coupons { Saving, Worth }
 
 pub view Verdict() {
   found = verdict(store.totals.offers) else return
@@ -20,8 +22,9 @@ pub view Verdict() {
 
 pub view League() {
   live offers = ranked(store.totals.offers)
-  live scale =
-    Scale(@offers.filter_map(it => it.alone.range()) + @offers.filter_map(it => it.adds.range()))
+  live sets = ranked_sets(store.totals.sets)
+  live savings = @offers.flat_map(it => [it.alone, it.adds]) + @sets.map(it => it.saves)
+  live scale = Scale(@savings.filter_map(it => it.range()))
 
   <section class="sheet">
     <header>
@@ -33,6 +36,17 @@ pub view League() {
     <ol>
       for offer in @offers { <Place offer={offer} scale={@scale}/> }
     </ol>
+    if not @sets.is_empty() {
+      <header class="sets">
+        <h3>"Coupons that overlap"</h3>
+        <p>
+          "Clipped coupons that share a line are a set. Its saving takes in what each of them adds above, and their overlap."
+        </p>
+      </header>
+      <ol>
+        for set in @sets key set.ids[0] { <SetPlace set={set} scale={@scale}/> }
+      </ol>
+    }
   </section>
 }
 
@@ -51,3 +65,18 @@ view Place(offer: Offer, scale: Scale) {
     <Worth offer={offer}/>
   </li>
 }
+
+view SetPlace(set: CouponSet, scale: Scale) {
+  live coupons = coupons_of(set.ids)
+  live category = @coupons.flat_map(it => store.home.lines_of(it)).first()?.category
+
+  <li class="set" data-category={@category}>
+    <div>
+      <p class="title"><span class="name">{listed(@coupons.map(it => it.name))}</span></p>
+      if set.saves.range() is some(saves) { <RangeBar class="adds" weight={saves} scale={scale}/> }
+    </div>
+    <Saving saved={set.saves}/>
+  </li>
+}
+
+fn coupons_of(ids: [CouponId]) -> List<Coupon> { ids.filter_map(id => store.home.coupons.get(id)) }

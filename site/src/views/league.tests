@@ -1,7 +1,7 @@
-import test_tabs { css }
+import test_tabs { BrowserTab, css, open_tab }
 import ../opening { new_total, open_small, open_with, styles }
 import ../rules/fixtures { small_household }
-import ../rules/household { Coupon, Household, Line, Swap }
+import ../rules/household { Coupon, Household, Line, Percent, Swap }
 import ../samples/families { blank_household }
 
 with test_tabs
@@ -102,4 +102,61 @@ test "two coupons that overlap can matter most together, though each adds little
   expect tab.texts(css(".place .name")) == ["Insulate", "Cycle", "Work from home"]
   expect tab.texts(css(".discount .figure")) == ["−99", "−209", "−301", "−1,881"]
   expect new_total(tab)[0] == "2,720"
+}
+
+fn sets(tab: BrowserTab) -> List<Text> { tab.texts(css(".set .name, .set .saving")) }
+
+test "a set is listed with its saving for as long as its coupons are clipped" {
+  tab = open_with(commuters())
+  expect sets(tab) == ["Work from home and Cycle", "Saves 2,189 kg (1,680–2,698)"]
+  expect tab.is_visible("Coupons that overlap")
+
+  // The scale ends at the set's 2,698 kg, which is past any one coupon's.
+  expect styles(tab, ".set .tick") == ["left: 81.1%", "width: 0%"]
+
+  tab.click("Clip on Work from home")
+  expect sets(tab) == [] and not tab.is_visible("Coupons that overlap")
+  expect tab.texts(css(".verdict")) == ["“Cycle” matters most."]
+  expect tab.texts(css(".place .worth strong"))[0] == "Saves 2,090 kg"
+}
+
+test "the sample family's set holds the top coupon, which keeps the verdict" {
+  tab = open_tab("/")
+  expect sets(tab)
+    == ["Work from home twice a week and Switch to an electric car", "Saves 2,533 kg (1,417–3,649)"]
+  expect tab.texts(css(".verdict")) == [
+    "“Switch to an electric car” looks like it matters most, though “Fit a heat pump” can't be ruled out.",
+  ]
+}
+
+// The new coupon makes a second set with "Insulate".
+fn with_thermostat(percent: Percent) -> Household {
+  var home = commuters()
+  home.coupons["cooler"] = Coupon { ..home.coupons["attic"], name: "Turn it down", percent }
+  home
+}
+
+test "the largest set comes first, and an unknown one last, even after a loss" {
+  var home = with_thermostat(80)
+  expect sets(open_with(home)) == [
+    "Insulate and Turn it down", "Saves 2,468 kg (2,181–2,756)",
+    "Work from home and Cycle", "Saves 2,189 kg (1,680–2,698)",
+  ]
+
+  home.remove_factor("petrol_car")
+  home.coupons["cooler"].swap = Swap { from: :kwh, to: "gas", ratio: 2 }
+  expect sets(open_with(home)) == [
+    "Insulate and Turn it down", "Emits 1,866 kg more (−2,084 to −1,649)",
+    "Work from home and Cycle", "Saving unknown",
+  ]
+}
+
+test "equal sets go in the coupons' order" {
+  var home = with_thermostat(100)
+  home.lines["heating"] = home.lines["commute"]
+  home.coupons["cycle"].swap = none
+  expect sets(open_with(home)) == [
+    "Work from home and Cycle", "Saves 2,200 kg (1,700–2,700)",
+    "Insulate and Turn it down", "Saves 2,200 kg (1,700–2,700)",
+  ]
 }
