@@ -15,7 +15,6 @@ The spec doesn't settle these. Each says what the page does today.
 
 - **Should the receipt point out look-alike trips?** Only their forms do. So a file with one trip in it twice is counted twice, and both copies say "counted once". To mark just the doubtful ones, the answer "different" would have to be saved.
 - **When two copies of a trip disagree, whose figures are kept?** Sharing keeps those of the trip that's shared, even if only the other had a factor. The line is then unknown. If nobody is named on two one-seat flights, sharing leaves one seat.
-- **Should "matters most" allow for the overlap?** It goes by what each coupon adds. Two clipped coupons that each remove nearly all of a large line add almost nothing, so a far smaller change can win.
 - **Should a coupon be credited with undoing a dirtier swap?** It is. Beside a swap to a truck, driving less saves the truck's kilometres, which can be more than the line weighs today.
 - **Should swaps chain?** They don't. A heat pump's electricity is priced at the factor that its own coupon names, and a solar coupon on the electricity bill doesn't reach it.
 - **Is the browser's ordinary storage enough?** A browser that's killed can lose its last minute of saves. A save that can't be read is set aside at the next change, under the key `household.unread`, and the page has no way to hand it back.
@@ -34,6 +33,12 @@ Changes can be undone until you reload, or another tab makes one. The receipt ca
 ## The rules
 
 **Two changes never claim the same saving.** Each coupon takes its share of what the others have left of a line, so 50% off and 60% off is 80% off. Using less comes first, then swaps from the smallest share to the largest, and the cleaner of two equal swaps. A coupon is credited with the difference between the year without it and the year with it. What either of two coupons would have saved anyway goes to neither, and is printed once, as the overlap.
+
+**Coupons that overlap are also weighed together.** Two or more clipped coupons that share a line, directly or through other clipped coupons, are a *set*, even if that line is unknown. A set saves the year without any of its coupons less the year with them all. That ends in "+ ?" if any of its coupons is incomplete, and has no number if none has one. Before rounding, the sets and the clipped coupons in no set add up to what you'd save, in single figures. Sets are listed after the coupons, largest first and unknown ones last. Equal sets go by which has the earlier coupon.
+
+**What matters most** is the *top coupon*, which is the one that adds most, clipped or not. The largest set takes its place if that set saves something and no coupon adds anything. It also does if it doesn't hold the top coupon, and its single figure is above both zero and that coupon's. If nothing saves anything, there's no verdict.
+
+**Nothing matters most outright while something apart from it could save as much.** The winner's rivals are the coupons and sets that have no coupon in common with it. It beats one outright if that one's saving is complete, and wholly below its own range. A swap or a set whose own saving is incomplete beats nothing outright. The verdict names the largest rival that isn't beaten, and a coupon before an equal set.
 
 **A shared trip counts once.** Naming people only splits a line between them. A flight, a bus or a train is counted by its seats, which you enter, and the page points out a line with more people than seats. If you add or edit a trip so that it has the name of another, or its factor, distance and frequency, you're shown every such trip, and have to share one or say that this is different. Any line that's measured by distance is a trip for this, whatever its section. Sharing leaves the other trip, with the people and the coupons of both. It has the larger number of seats, and if everyone had a seat, everyone still has. A trip that's saved again with the same name and route needs no answer, though its form still offers to share.
 

@@ -8,7 +8,7 @@ import ./household {
   TwoPlaces, Unit,
 }
 import ./range { Range, parts_per_kg }
-import ./ranking { verdict }
+import ./ranking { Verdict, verdict }
 import ./receipt { Receipt, try_out }
 import ./shares { split }
 
@@ -355,18 +355,33 @@ test "a figure that's shown as complete stays as it is, whatever the unknowns tu
   }
 }
 
+fn verdict_on(home: Household) -> Verdict? {
+  receipt = Receipt(home)
+  verdict(receipt.offers, receipt.sets)
+}
+
 test "a change that matters most outright still does, whatever the unknowns turn out to be" (
   seed: u32,
 ) {
   var rng = random.new(seed)
   for _ in 0..20 {
-    home = draw_household(edit rng)
-    said = verdict(Receipt(home).offers) else continue
-    if said.rival is not none { continue }
-    offers = Receipt(filled_in(home, edit rng)).offers
-    saved = Map.of(offers, it => (it.id, it.adds.range() else panic("nothing is missing")))
-    expect saved.all((id, it) => id == said.best.id or it.high < saved[said.best.id].low)
+    for home in [draw_household(edit rng), draw_contest(edit rng)] {
+      said = verdict_on(home) else continue
+      if said.rival is not none { continue }
+      receipt = Receipt(filled_in(home, edit rng))
+      var saved = Map.of(receipt.sets, it => (it.ids, it.saves))
+      for offer in receipt.offers { saved[[offer.id]] = offer.adds }
+      for ids, it in saved {
+        if are_apart(ids, said.best.ids) { expect is_wholly_below(it, saved[said.best.ids]) }
+      }
+    }
   }
+}
+
+fn are_apart(ids: [CouponId], others: [CouponId]) -> Bool { not ids.any(id => others.has(id)) }
+
+fn is_wholly_below(saving: Estimate, other: Estimate) -> Bool {
+  saving is :known(less) and other.range() is some(more) and less.high < more.low
 }
 
 test "no verdict, or lack of one, passes over coupons that could save as much together" (
@@ -375,17 +390,53 @@ test "no verdict, or lack of one, passes over coupons that could save as much to
   var rng = random.new(seed)
   for _ in 0..10 {
     home = draw_either(edit rng)
-    said = verdict(Receipt(home).offers)
+    said = verdict_on(home)
     for ids in sets_in(home) {
       saved = worth_together(home, ids)
       if said is some(found) {
-        if found.rival is not none or ids.has(found.best.id) { continue }
-        expect saved is :known(other)
-          and found.best.adds.range() is some(best)
-          and other.high < best.low
+        if found.rival is none and are_apart(ids, found.best.ids) {
+          expect is_wholly_below(saved, found.best.saves)
+        }
       } else {
         expect not (saved.range() is some(range) and range.middle > 0)
       }
     }
+  }
+}
+
+data Entrant { ids: List<CouponId>, saves: Estimate }
+
+fn Entrant.middle(self) -> i128 { @saves.range()?.middle else i128.min_value() }
+
+fn first_largest(entrants: [Entrant]) -> Entrant? {
+  copy entrants.first_where(it => entrants.all(other => other.middle() <= it.middle()))
+}
+
+// The winner's coupons, and then its rival's if it has one.
+fn named_in_verdict(home: Household) -> List<List<CouponId>> {
+  coupons =
+    home.coupons.map((id, _) => Entrant { ids: [id], saves: worth(home, home.clipped(), id) })
+  sets = sets_in(home).map(ids => Entrant { ids, saves: worth_together(home, ids) })
+  top = first_largest(coupons) else return []
+  var winner = top
+  if first_largest(sets) is some(set) and set.middle() > 0 {
+    if are_apart(set.ids, top.ids) and set.middle() > top.middle() { winner = set }
+    if coupons.all(it => it.middle() <= 0) { winner = set }
+  }
+
+  if winner.middle() <= 0 { return [] }
+  is_sure = winner.saves is :known(_) or (winner.ids is [id] and home.coupons[id].swap is none)
+  rivals = (coupons + sets)
+    .filter(it => are_apart(it.ids, winner.ids))
+    .filter(it => not (is_sure and is_wholly_below(it.saves, winner.saves)))
+  if first_largest(rivals) is some(rival) { [winner.ids, rival.ids] } else { [winner.ids] }
+}
+
+test "the verdict names the plain model's winner and rival" (seed: u32) {
+  var rng = random.new(seed)
+  for _ in 0..10 {
+    home = draw_either(edit rng)
+    said = verdict_on(home)
+    expect [said?.best, said?.rival].filter_map(it => it?.ids) == named_in_verdict(home)
   }
 }

@@ -1,5 +1,6 @@
 // Which change matters most.
 import ./estimate { Estimate }
+import ./household { CouponId }
 import ./range { Weight }
 import ./receipt { CouponSet, Offer }
 
@@ -31,36 +32,73 @@ spec fn is_no_less(saving: Estimate, other: Estimate) -> Bool {
   saving.range() is some(more) and more.middle >= less.middle
 }
 
+// One coupon and what it adds, or a set and what it saves.
+pub data Contender { ids: List<CouponId>, saves: Estimate, is_low_sure: Bool }
+
+// Using less of something unknown can only save more, but swapping it may cost.
+fn of_coupon(offer: Offer) -> Contender {
+  is_low_sure = offer.adds is :known(_) or offer.coupon.swap is none
+  Contender { ids: [offer.id], saves: offer.adds, is_low_sure }
+}
+
+fn of_set(set: CouponSet) -> Contender {
+  Contender { ids: set.ids, saves: set.saves, is_low_sure: set.saves is :known(_) }
+}
+
+fn Contender.is_apart_from(self, other: Contender) -> Bool { @ids.all(id => not other.ids.has(id)) }
+
+fn Contender.beats_outright(self, other: Contender) -> Bool {
+  @is_low_sure and @saves.range() is some(own) and other.saves is :known(less) and less.high < own.low
+}
+
 // A rival is one that may turn out to save more than the best.
-pub data Verdict { best: Offer, rival: Offer? }
+pub data Verdict { best: Contender, rival: Contender? }
 
-// It's none if no coupon is known to save anything.
-pub fn verdict(offers: [Offer]) -> Verdict? {
-  claim (result is none) == offers.all(it => it.adds.counted().middle <= 0)
-  claim if result is some(found) {
-    offers.has(found.best) and offers.all(it => is_no_less(found.best.adds, it.adds))
-  }
+// It's none if no coupon or set is known to save anything.
+pub fn verdict(offers: [Offer], sets: [CouponSet]) -> Verdict? {
+  spec is_idle = offers.all(it => it.adds.counted().middle <= 0)
+  claim (result is none)
+    == (offers.is_empty() or (is_idle and sets.all(it => it.saves.counted().middle <= 0)))
+  claim if result is some(found) { offers.all(it => is_no_less(found.best.saves, it.adds)) }
 
-  // The page only says "matters most" outright if no other change could turn out to save as much.
-  claim if result is some(found) and found.rival is none {
-    every it in offers {
-      it == found.best or (it.adds is :known(other) and other.high < found.best.adds.counted().low)
+  // The largest set takes the verdict from the top coupon in just these two ways.
+  claim if result is some(found) and ranked(offers).first() is some(top) {
+    if ranked_sets(sets).first() is some(largest)
+      and largest.saves.counted().middle > 0
+      and (is_idle or (not largest.ids.has(top.id) and largest.saves.counted().middle > top.adds.counted().middle)) {
+      found.best.ids == largest.ids and found.best.saves == largest.saves
+    } else {
+      found.best.ids == [top.id] and found.best.saves == top.adds
     }
   }
 
-  claim if result is some(found) and found.rival is none and offers.size > 1 {
-    found.best.adds is :known(_) or found.best.coupon.swap is none
+  // The page only says "matters most" outright if nothing apart could turn out to save as much.
+  claim if result is some(found) and found.rival is none {
+    offers.all(it => found.best.ids.has(it.id) or is_ruled_out(it.adds, found.best, offers))
+      and sets.all(it => it.ids.any(id => found.best.ids.has(id)) or is_ruled_out(it.saves, found.best, offers))
   }
 
-  order = ranked(offers)
-  best = try order.first()
-  saved = try best.adds.range()
-  if saved.middle <= 0 { return none }
-
-  // Using less of something unknown can only save more, but swapping it may cost.
-  is_low_sure = best.adds is :known(_) or best.coupon.swap is none
-  rival = copy order[1..].first_where(
-    offer => not (is_low_sure and offer.adds is :known(other) and other.high < saved.low)
-  )
+  best = try leader(offers, sets)
+  field = (offers.map(of_coupon) + sets.map(of_set)).sorted_by(it => place(it.saves))
+  rival = copy field.first_where(it => it.is_apart_from(best) and not best.beats_outright(it))
   Verdict { best, rival }
 }
+
+// It's wholly below the best, whose own saving is complete unless that's one coupon to use less.
+spec fn is_ruled_out(saving: Estimate, best: Contender, offers: [Offer]) -> Bool {
+  saving is :known(other)
+    and other.high < best.saves.counted().low
+    and (best.saves is :known(_) or offers.any(it => best.ids == [it.id] and it.coupon.swap is none))
+}
+
+fn leader(offers: [Offer], sets: [CouponSet]) -> Contender? {
+  top = of_coupon(try ranked(offers).first())
+  if ranked_sets(sets).first() is some(largest) and gain(largest.saves) > gain(top.saves) {
+    if gain(top.saves) == 0 or top.is_apart_from(of_set(largest)) { return of_set(largest) }
+  }
+
+  if gain(top.saves) > 0 { top } else { none }
+}
+
+// The single figure of what's known to be saved, which is nothing for a loss.
+fn gain(saving: Estimate) -> Weight { max(saving.range()?.middle else 0, 0) }

@@ -8,17 +8,25 @@ import ./bars { RangeBar, Scale }
 import ./coupons { Saving, Worth }
 
 pub view Verdict() {
-  found = verdict(store.totals.offers) else return
+  found = verdict(store.totals.offers, store.totals.sets) else return
+  is_set = found.best.ids.size > 1
 
   <p class="verdict">
-    <strong>"“{found.best.coupon.name}”"</strong>
+    <strong>{quoted(found.best.ids)}</strong>
     if found.rival is some(rival) {
-      " looks like it matters most, though “{rival.coupon.name}” can't be ruled out."
+      if is_set { " look like they matter most together" } else { " looks like it matters most" }
+      ", though {quoted(rival.ids)}"
+      if rival.ids.size > 1 { " together" }
+      " can't be ruled out."
+    } else if is_set {
+      " matter most together."
     } else {
       " matters most."
     }
   </p>
 }
+
+fn quoted(ids: [CouponId]) -> Text { listed(coupons_of(ids).map(it => "“{it.name}”")) }
 
 pub view League() {
   live offers = ranked(store.totals.offers)

@@ -160,3 +160,50 @@ test "equal sets go in the coupons' order" {
     "Insulate and Turn it down", "Saves 2,200 kg (1,700–2,700)",
   ]
 }
+
+fn verdict_on(home: Household) -> List<Text> { open_with(home).texts(css(".verdict")) }
+
+test "a set and a coupon whose ranges meet are each other's rivals" {
+  var home = commuters()
+  home.coupons["attic"].percent = 60
+  expect open_with(home).texts(css(".verdict, .place:first-child .saving")) == [
+    "“Work from home” and “Cycle” look like they matter most together, though “Insulate” can't be ruled out.",
+    "Saves 1,806 kg (1,596–2,016)",
+  ]
+
+  home.coupons["attic"].percent = 80
+  expect open_with(home).texts(css(".verdict, .place:first-child .saving")) == [
+    "“Insulate” looks like it matters most, though “Work from home” and “Cycle” together can't be ruled out.",
+    "Saves 2,408 kg (2,128–2,688)",
+  ]
+}
+
+test "a set matters most even if none of its coupons adds anything" {
+  var home = commuters()
+  home.remove_coupon("attic")
+  home.coupons["remote"].percent = 100
+  home.coupons["cycle"].swap = none
+  tab = open_with(home)
+  expect tab.texts(css(".place .worth strong")) == ["Saves 0 kg", "Saves 0 kg"]
+  expect sets(tab) == ["Work from home and Cycle", "Saves 2,200 kg (1,700–2,700)"]
+  expect tab.texts(css(".verdict")) == ["“Work from home” and “Cycle” matter most together."]
+}
+
+test "a set whose saving is incomplete beats nothing outright, even if it only uses less" {
+  var home = commuters()
+  home.lines["errands"] = Line { name: "Errands", category: :trips, unit: :km, amount: 1000 }
+  home.coupons["cycle"].lines.push("errands")
+  hedged = "“Work from home” and “Cycle” look like they matter most together, though “Insulate” can't be ruled out."
+  expect sets(open_with(home)) == ["Work from home and Cycle", "Saves 2,189 kg + ? (1,680–2,698)"]
+  expect verdict_on(home) == [hedged]
+  home.coupons["cycle"].swap = none
+  expect verdict_on(home) == [hedged]
+}
+
+test "only the largest set can take the verdict, but a smaller one is still a rival" {
+  var home = with_thermostat(60)
+  home.coupons["attic"].percent = 80
+  expect verdict_on(home) == [
+    "“Insulate” looks like it matters most, though “Work from home” and “Cycle” together can't be ruled out.",
+  ]
+}
