@@ -114,6 +114,25 @@ test "someone who shares a flight brings their seat with them" {
   expect subtotal(tab) == ["6,400 + ?", "5,000–7,800"]
 }
 
+test "sharing a trip that has no factor keeps the copy's" {
+  tab = open_tab("/")
+  tab.click("Add a trip")
+  tab.type("Name", "Seaside")
+  tab.type("Each time", "250")
+  pick(tab, "Who shares it", "Ana")
+  tab.click("Save")
+  tab.click("Add a trip")
+  tab.type("Name", "Seaside")
+  tab.type("Emission factor", "Petrol car")
+  tab.type("Each time", "300")
+  tab.type("Times a year", "5")
+  pick(tab, "Who shares it", "Ben")
+  tab.click("Share that trip")
+  expect subtotal(tab)[0] == "17,390 + ?"
+  expect tab.texts(css(".item")).filter(it => it.contains("Seaside"))
+    == ["Seaside 330 300 km × 5 · Petrol car 255–405 Ana and Ben, counted once"]
+}
+
 test "a third person on a flight with two seats is pointed out, and adds nothing unasked" {
   tab = open_small()
   expect not tab.is_visible("More people than seats")
