@@ -75,6 +75,12 @@ pub fn merge(edit home: Household, id: LineId, twin: LineId, trip: Line) {
       }
   }
 
+  // The trip that's left has a figure if either had one.
+  claim if id != twin and before.get(twin) is some(was) and home.lines.get(twin) is some(left) {
+    (home.factor_of(left) is none)
+      == ((old home).factor_of(was) is none and (old home).factor_of(trip) is none)
+  }
+
   // A coupon on either trip is on the one that's left.
   claim every key, was in (old home).coupons {
     is_moved = before.has(twin) and was.lines.has(id)
