@@ -14,7 +14,6 @@ It runs in the browser, with no server, and keeps what you enter there. It's wri
 The spec doesn't settle these. Each says what the page does today.
 
 - **Should the receipt point out look-alike trips?** Only their forms do. So a file with one trip in it twice is counted twice, and both copies say "counted once". To mark just the doubtful ones, the answer "different" would have to be saved.
-- **When two copies of a trip disagree, whose figures are kept?** Sharing keeps those of the trip that's shared, even if only the other had a factor. The line is then unknown. If nobody is named on two one-seat flights, sharing leaves one seat.
 - **Should a coupon be credited with undoing a dirtier swap?** It is. Beside a swap to a truck, driving less saves the truck's kilometres, which can be more than the line weighs today.
 - **Should swaps chain?** They don't. A heat pump's electricity is priced at the factor that its own coupon names, and a solar coupon on the electricity bill doesn't reach it.
 - **Is the browser's ordinary storage enough?** A browser that's killed can lose its last minute of saves. A save that can't be read is set aside at the next change, under the key `household.unread`, and the page has no way to hand it back.
@@ -40,7 +39,9 @@ Changes can be undone until you reload, or another tab makes one. The receipt ca
 
 **Nothing matters most outright while something apart from it could save as much.** The winner's rivals are the coupons and sets that have no coupon in common with it. It beats one outright if that one's saving is complete, and wholly below its own range. A swap or a set whose own saving is incomplete beats nothing outright. The verdict names the largest rival that isn't beaten, and a coupon before an equal set.
 
-**A shared trip counts once.** Naming people only splits a line between them. A flight, a bus or a train is counted by its seats, which you enter, and the page points out a line with more people than seats. If you add or edit a trip so that it has the name of another, or its factor, distance and frequency, you're shown every such trip, and have to share one or say that this is different. Any line that's measured by distance is a trip for this, whatever its section. Sharing leaves the other trip, with the people and the coupons of both. It has the larger number of seats, and if everyone had a seat, everyone still has. A trip that's saved again with the same name and route needs no answer, though its form still offers to share.
+**A shared trip counts once.** Naming people only splits a line between them. A flight, a bus or a train is counted by its seats, which you enter, and the page points out a line with more people than seats. If you add or edit a trip so that it has the name of another, or its factor, distance and frequency, you're shown every such trip, and have to share one or say that this is different. Any line that's measured by distance is a trip for this, whatever its section. A trip that's saved again with the same name and route needs no answer, though its form still offers to share.
+
+**Sharing leaves the other trip,** with the people and the coupons of both, and never an unknown line if either had a figure. If only the copy has one, the trip that's left keeps its name and section, and takes the copy's factor, unit, distance, times a year and seats. But whenever both go by seats, it has the larger number, and if everyone had a seat, everyone still has. Two one-seat flights that name nobody leave one seat.
 
 **Unknown is never zero.** A line with no factor is listed as unknown, and each total that leaves it out ends in "+ ?". A total of nothing but unknowns has no number. A swap takes nothing off if its factor has been deleted, or its line is now in another unit. While it's clipped, every total, share and saving that it could move ends in "+ ?" too.
 

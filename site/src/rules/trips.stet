@@ -58,7 +58,8 @@ pub fn save_line(edit home: Household, id: LineId, line: Line, differs_from: [Li
   true
 }
 
-// Makes one trip of two. The twin gains the people, seats and coupons of the line that goes.
+// Makes one trip of two. The twin gains the people, seats and coupons of the line that goes, and
+// its route too if only that has a figure.
 pub fn merge(edit home: Household, id: LineId, twin: LineId, trip: Line) {
   spec before = (old home).lines
   claim every other: LineId {
@@ -110,7 +111,14 @@ fn combined(home: Household, twin: Line, trip: Line) -> Line {
   // A line that names nobody who still lives here is everyone's.
   are_named = [twin, trip].all(line => home.people.keys().any(id => line.people.has(id)))
   newcomers = trip.people.filter(id => not twin.people.has(id))
-  shared = Line { ..twin, people: if are_named { twin.people + newcomers } else { [] } }
+  has_only_figure = home.factor_of(trip) is not none and home.factor_of(twin) is none
+  kept = if has_only_figure {
+    Line { ..trip, name: twin.name, category: twin.category }
+  } else {
+    twin
+  }
+
+  shared = Line { ..kept, people: if are_named { twin.people + newcomers } else { [] } }
   if twin.unit != :seat_km or trip.unit != :seat_km { return shared }
 
   // If either had too few seats there's no telling whose they were, so they may be the same ones.
@@ -127,13 +135,29 @@ spec fn is_both(merged: Line, twin: Line, trip: Line, home: Household) -> Bool {
   }
 
   if not has_everyone { return false }
-  if twin.unit != :seat_km or trip.unit != :seat_km {
-    return merged == Line { ..twin, people: merged.people }
+
+  // The route is the twin's, unless that would lose the only figure.
+  source = if home.factor_of(twin) is none and home.factor_of(trip) is not none {
+    trip
+  } else {
+    twin
   }
+
+  expected = Line {
+    ..twin,
+    factor: source.factor,
+    unit: source.unit,
+    amount: source.amount,
+    times_a_year: source.times_a_year,
+    people: merged.people,
+    seats: merged.seats,
+  }
+
+  if merged != expected { return false }
+  if twin.unit != :seat_km or trip.unit != :seat_km { return merged.seats == source.seats }
 
   larger = max(twin.seats, trip.seats)
   were_seated = home.sharers(twin).size <= twin.seats and home.sharers(trip).size <= trip.seats
-  merged == Line { ..twin, people: merged.people, seats: merged.seats }
-    and larger <= merged.seats <= (if were_seated { max(larger, travellers.size) } else { larger })
+  larger <= merged.seats <= (if were_seated { max(larger, travellers.size) } else { larger })
     and if were_seated { merged.seats >= min(travellers.size, 99) }
 }

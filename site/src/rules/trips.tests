@@ -50,6 +50,39 @@ test "a seat that's on both copies of a flight counts once" {
   expect combined(home, holiday, Line { ..holiday, people: [] }).seats == 2
 }
 
+test "two one-seat flights that name nobody leave one seat" {
+  home = small_household()
+  flight = Line { ..home.lines["holiday"], seats: 1, people: [] }
+  expect combined(home, flight, flight) == flight
+}
+
+test "an unknown trip takes the copy's route and seats, and keeps its own name and section" {
+  home = small_household()
+  (drive, flight) = (commute_of(["ann", "bo"]), home.lines["holiday"])
+  unknown = Line {
+    ..drive,
+    category: :purchases,
+    factor: household.FactorId(each("deleted", "gas")),
+  }
+
+  expect combined(home, unknown, flight) == Line { ..flight, name: "Commute", category: :purchases }
+  expect combined(home, Line { ..flight, factor: none }, drive) == Line { ..drive, name: "Holiday" }
+}
+
+test "an unknown flight takes the copy's route, and everyone keeps their seat" {
+  home = small_household()
+  holiday = home.lines["holiday"]
+  own = Line { ..holiday, amount: 900, seats: 1, people: ["cy"] }
+  expect combined(home, Line { ..holiday, factor: none }, own)
+    == Line { ..own, seats: 3, people: ["ann", "bo", "cy"] }
+}
+
+test "if neither trip has a figure, the twin stays as it is" {
+  home = small_household()
+  twin = Line { ..commute_of(["ann", "bo"]), factor: none }
+  expect combined(home, twin, Line { ..home.lines["holiday"], factor: "deleted" }) == twin
+}
+
 test "merging leaves one trip, with the people and the coupons of both" {
   var home = small_household()
   home.lines["second"] = home.lines["commute"]
