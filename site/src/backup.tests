@@ -1,5 +1,6 @@
 import test_tabs { css }
-import ./opening { new_total, open_small, subtotal }
+import ./opening { new_total, open_small, stored, subtotal }
+import ./rules/fixtures { small_household }
 import ./samples/families { sample_household }
 
 with test_tabs
@@ -23,6 +24,30 @@ test "a file that isn't a receipt changes nothing" {
   tab.type(css("input[type=file]"), "other.json")
   expect tab.is_visible("That isn't a receipt from this page, so nothing has changed.")
   expect subtotal(tab) == ["6,000 + ?", "4,800–7,200"]
+}
+
+test "a file with too many decimal places in any of its numbers is refused with the limit" {
+  tab = open_small()
+  for (number, reason) in [
+    (`"low":0.040`, "factors.electric.low must have at most 3 digits after the point"),
+    (`"high":0.250`, "factors.gas.high must have at most 3 digits after the point"),
+    (`"amount":50.00`, "lines.commute.amount must have at most 2 digits after the point"),
+    (`"ratio":1.00`, "coupons.switch.swap.ratio must have at most 2 digits after the point"),
+    (`"times_a_year":200`, "lines.commute.times_a_year must be a whole number"),
+    (`"seats":2`, "lines.holiday.seats must be a whole number"),
+    (`"percent":40`, "coupons.less.percent must be a whole number"),
+  ] {
+    longer = if number.has('.') { "{number}5" } else { "{number}.5" }
+    tab.add_file(
+      "ours.json",
+      "application/json",
+      json.encode(small_household()).replace(number, longer).bytes,
+    )
+    tab.type(css("input[type=file]"), "ours.json")
+    expect tab.is_visible("In that file, {reason}. Nothing has changed.")
+  }
+
+  expect stored(tab) == small_household()
 }
 
 test "a file doesn't take the place of a family's own receipt without a yes" {

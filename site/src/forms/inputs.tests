@@ -34,3 +34,41 @@ test "a number with too many decimal places is refused with the limit" {
   expect refusal(open_form(:coupon), "Each km becomes", "0.285")
     == ["Use at most 2 decimal places."]
 }
+
+// Tabs through the form, so a field that's added later is found too.
+fn number_fields(tab: BrowserTab) -> List<Text> {
+  var labels = Set<Text>()
+  for _ in 0..20 {
+    tab.press("tab")
+    focused = css("form input[inputmode]:focus")
+    if tab.count(focused) > 0 { labels.add(tab.name_of(focused)) }
+  }
+
+  expect 0 < labels.size and labels.size == tab.count(css("form input[inputmode]"))
+  labels.keys()
+}
+
+test "every number field says just how many decimal places it takes" {
+  set_time_limit(120s)
+  tab = open_form(each(Form.all))
+  for field in number_fields(tab) {
+    var places = 0, typed = "1.1"
+    loop {
+      tab.type(field, typed)
+      if tab.count(css("input:invalid")) > 0 { break }
+      places += 1
+      typed += "1"
+    }
+
+    limit = if places == 0 {
+      "Use a whole number, with no decimal places."
+    } else {
+      "Use at most {places} decimal places."
+    }
+
+    expect refusal(tab, field, typed) == [limit]
+    expect tab.is_focused(field)
+    tab.type(field, "1")
+    expect tab.count(css("form [role=alert]")) == 0
+  }
+}
