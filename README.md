@@ -27,7 +27,9 @@ The first visit shows a sample family. Change its receipt, or start a blank one.
 - **People** shows each person's share.
 - **Factors** has the emission factors, which you can edit. They're rough samples of a plausible size, and aren't taken from a published table.
 
-Changes can be undone until you reload, or another tab makes one. The receipt can be printed, or saved to a file and opened elsewhere. The page asks before a file, the sample or a blank receipt takes the place of your own, and a form warns you if what it edits has changed since it opened. Factors take three decimal places, and amounts two.
+Changes can be undone until you reload, or another tab makes one. The receipt can be printed, or saved to a file and opened elsewhere. The page asks before a file, the sample or a blank receipt takes the place of your own, and a form warns you if what it edits has changed since it opened.
+
+Factors take three decimal places, amounts and ratios two, and seats, times a year and percentages none. A number with more is refused, in a form or a file, with words that give its limit.
 
 ## The rules
 

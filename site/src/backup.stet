@@ -5,6 +5,8 @@ import widgets/toasts
 import ./rules/household { Household }
 import ./store
 
+const not_a_receipt = "That isn't a receipt from this page, so nothing has changed."
+
 pub fn download() {
   Files.download(File([json.encode(store.home)], "carbon-receipt.json"))
 }
@@ -12,15 +14,26 @@ pub fn download() {
 pub action open_file(file: File) {
   queue if running
 
-  if await Files.read_text(file) is some(text) and json.try_decode<Household>(text) is some(home) {
-    question = store.Question {
-      title: "Replace this receipt?",
-      detail: "Your lines, coupons, people and factors will give way to those in {Files.name(file)}.",
-      accept: "Replace it",
-    }
+  text = await Files.read_text(file) else return refuse(not_a_receipt)
+  home = json.decode<Household>(text) catch error { return refuse(explained(error)) }
+  question = store.Question {
+    title: "Replace this receipt?",
+    detail: "Your lines, coupons, people and factors will give way to those in {Files.name(file)}.",
+    accept: "Replace it",
+  }
 
-    await store.ask_to_replace(home, question, "Opened {Files.name(file)}.")
+  await store.ask_to_replace(home, question, "Opened {Files.name(file)}.")
+}
+
+fn refuse(message: Str) { toasts.show(message, kind: :error) }
+
+// Only its words tell an error about decimal places from the others.
+fn explained(error: json.Error) -> Text {
+  reason = "{error.reason}"
+  is_about_places = reason.ends_with("after the point") or reason == "must be a whole number"
+  if is_about_places {
+    "In that file, {error.path} {reason}. Nothing has changed."
   } else {
-    toasts.show("That isn't a receipt from this page, so nothing has changed.", kind: :error)
+    not_a_receipt
   }
 }

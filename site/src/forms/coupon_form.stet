@@ -1,6 +1,8 @@
 import unicode
 import widgets/combobox { Option }
-import ../rules/household { Coupon, CouponId, FactorId, LineId, Percent, Ratio, Swap, Unit }
+import ../rules/household {
+  Coupon, CouponId, FactorId, LineId, Percent, Ratio, Swap, TwoPlaces, Unit,
+}
 import ../rules/receipt { try_out }
 import ../store
 import ../views/coupons { Worth }
@@ -107,7 +109,12 @@ view RatioField(from: Unit, to: Unit, edit ratio: Ratio?) {
   <label>
     "Each {from.one} becomes"
     <span class="input">
-      <input aria-label="Each {from.one} becomes" inputmode="decimal" value={edit @ratio}/>
+      <input
+        aria-label="Each {from.one} becomes"
+        inputmode="decimal"
+        data-places={TwoPlaces.places}
+        value={edit @ratio}
+      />
       <span>{to.many}</span>
     </span>
     <small>{ratio_hint(from, to)}</small>

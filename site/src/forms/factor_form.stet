@@ -1,5 +1,5 @@
 import unicode
-import ../rules/household { Category, Factor, FactorId, KgPerUnit, Unit }
+import ../rules/household { Category, Factor, FactorId, KgPerUnit, ThreePlaces, Unit }
 import ../store
 import ../wording { listed }
 import ./form_dialog { FormDialog }
@@ -76,7 +76,12 @@ view EndField(label: Str, unit: Unit, edit kg: KgPerUnit?) {
   <label>
     {label}
     <span class="input">
-      <input aria-label={label} inputmode="decimal" value={edit @kg}/>
+      <input
+        aria-label={label}
+        inputmode="decimal"
+        data-places={ThreePlaces.places}
+        value={edit @kg}
+      />
       <span>"kg CO₂e per {unit.one}"</span>
     </span>
   </label>

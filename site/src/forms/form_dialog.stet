@@ -1,6 +1,8 @@
+import browser
 import widgets/dialog { AlertDialog }
 import ../rules/household { CouponId, FactorId, Household, LineId }
 import ../store
+import ./inputs { places_problem }
 
 // What a form edits.
 pub type Subject = line(LineId) | coupon(CouponId) | factor(FactorId)
@@ -25,6 +27,7 @@ pub view FormDialog(
   on.close,
 ) {
   var opened_with = store.home
+  var field_problem: Text? = none
   live is_outdated = subject.differs(@opened_with, store.home)
 
   fn save() {
@@ -38,11 +41,24 @@ pub view FormDialog(
     on.close()
   }
 
+  // A refused field stops the form before `on.submit`, with an event that doesn't bubble.
+  fn explain_refusals(form: HTMLElement) {
+    form.on_invalid(event => {
+      field = event.target?.as<HTMLInputElement>() else return
+      message = places_problem(field) else return
+      event.prevent_default()
+      if @field_problem is none { @field_problem = message }
+      if @field_problem == message { field.focus() }
+    }, capture: true)
+  }
+
   <AlertDialog class="form-dialog" aria-label={title} on.close={on.close()}>
-    <form on.submit={save()}>
+    <form on.mount={explain_refusals(element)} on.input={@field_problem = none} on.submit={save()}>
       <h2>{title}</h2>
       children()
-      if problem is some(message) { <p class="alert danger" role="alert">{message}</p> }
+      if (@field_problem else problem) is some(message) {
+        <p class="alert danger" role="alert">{message}</p>
+      }
       if @is_outdated {
         <p class="alert warning" role="alert">
           "This has been changed or deleted since you opened it. Saving puts your version in its place."

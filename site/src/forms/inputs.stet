@@ -1,4 +1,5 @@
 // Fields that more than one form has.
+import browser
 import text_search
 import widgets/combobox { MultiSelect, Option }
 import ../rules/household { Category, FactorId }
@@ -30,4 +31,30 @@ pub view FactorOptions(first: Category) {
       for id in factors.keys() { <option value={Text(id)}>{factors[id].name}</option> }
     </optgroup>
   }
+}
+
+// This is all that Stet says of text that doesn't read as a number of its field's type.
+const no_reason = "This isn't valid."
+
+// Words for a field that was refused for having more decimal places than its `data-places`.
+pub fn places_problem(field: HTMLInputElement) -> Text? {
+  allowed = try field.get_attribute("data-places")?.to_int()
+  label = try field.get_attribute("aria-label")
+  if field.validation_message != no_reason or places_in(field.value) <= allowed { return none }
+  if allowed == 0 {
+    return "“{label}” takes a whole number, with no decimal places."
+  }
+
+  "“{label}” takes at most {allowed} decimal places."
+}
+
+// A reader's decimal mark may be a point or a comma, but not one that groups thousands.
+fn places_in(typed: Str) -> Int {
+  for mark in [".", ","] {
+    (whole, some(fraction)) = typed.trim().cut_text(mark) else continue
+    is_grouped = mark == "," and fraction.size == 3 and whole.to_int() is some(1..=999)
+    if fraction.bytes.all(it => it.is_digit()) and not is_grouped { return fraction.size }
+  }
+
+  0
 }

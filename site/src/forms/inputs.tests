@@ -29,10 +29,11 @@ fn refusal(tab: BrowserTab, field: Str, typed: Str) -> List<Text> {
 }
 
 test "a number with too many decimal places is refused with the limit" {
-  expect refusal(open_form(:factor), "Low", "0.18293") == ["Use at most 3 decimal places."]
-  expect refusal(open_form(:line), "Each time", "12.345") == ["Use at most 2 decimal places."]
+  expect refusal(open_form(:factor), "Low", "0.18293") == ["“Low” takes at most 3 decimal places."]
+  expect refusal(open_form(:line), "Each time", "12.345")
+    == ["“Each time” takes at most 2 decimal places."]
   expect refusal(open_form(:coupon), "Each km becomes", "0.285")
-    == ["Use at most 2 decimal places."]
+    == ["“Each km becomes” takes at most 2 decimal places."]
 }
 
 // Tabs through the form, so a field that's added later is found too.
@@ -61,9 +62,9 @@ test "every number field says just how many decimal places it takes" {
     }
 
     limit = if places == 0 {
-      "Use a whole number, with no decimal places."
+      "“{field}” takes a whole number, with no decimal places."
     } else {
-      "Use at most {places} decimal places."
+      "“{field}” takes at most {places} decimal places."
     }
 
     expect refusal(tab, field, typed) == [limit]
@@ -72,3 +73,27 @@ test "every number field says just how many decimal places it takes" {
     expect tab.count(css("form [role=alert]")) == 0
   }
 }
+
+test "a factor that's too exact at both ends is mended from the first, and then saved" {
+  tab = open_form(:factor)
+  tab.type("Low", "0.18293")
+  expect refusal(tab, "High", "0.21297") == ["“Low” takes at most 3 decimal places."]
+  expect refusal(tab, "Low", "0.183") == ["“High” takes at most 3 decimal places."]
+  tab.type("High", "0.213")
+  tab.press("enter")
+  expect stored(tab).factors["gas"].low == 0.183 and stored(tab).factors["gas"].high == 0.213
+}
+
+test "a number that's refused for another reason isn't blamed on its decimal places" {
+  tab = open_form(:line)
+  for typed in ["lots", "-1.5", "1,000,001", "1.5 miles"] {
+    expect refusal(tab, "Each time", typed) == []
+  }
+
+  expect refusal(tab, "Times a year", "2,500") == []
+}
+
+expect ["12", "12.", " 12.340 ", "1,000.5", "1.000,5555", ".285"].map(it => places_in(it))
+  == [0, 0, 3, 1, 4, 3]
+
+expect ["0,285", "2,500", "1,000,001", "1.000.001"].map(it => places_in(it)) == [3, 0, 0, 0]

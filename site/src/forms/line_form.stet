@@ -3,7 +3,9 @@ import unicode
 import widgets/combobox { Option }
 import ../rules/activities { activity }
 import ../rules/changes { footprint }
-import ../rules/household { Amount, Category, FactorId, Line, LineId, PersonId, Seats, Times, Unit }
+import ../rules/household {
+  Amount, Category, FactorId, Line, LineId, PersonId, Seats, Times, TwoPlaces, Unit,
+}
 import ../rules/trips { is_settled, twins_of }
 import ../store
 import ../wording { factor_range, kg_range, line_amount, quantity }
@@ -130,7 +132,12 @@ view AmountFields(unit: Unit, edit amount: Amount?, edit seats: Seats?, edit tim
     <label>
       "Each time"
       <span class="input">
-        <input aria-label="Each time" inputmode="decimal" value={edit @amount}/>
+        <input
+          aria-label="Each time"
+          inputmode="decimal"
+          data-places={TwoPlaces.places}
+          value={edit @amount}
+        />
         <span>
           if unit == :seat_km { "km" } else { {unit.many} }
         </span>
@@ -140,13 +147,13 @@ view AmountFields(unit: Unit, edit amount: Amount?, edit seats: Seats?, edit tim
     if unit == :seat_km {
       <label>
         "Seats"
-        <input aria-label="Seats" inputmode="numeric" value={edit @seats}/>
+        <input aria-label="Seats" inputmode="numeric" data-places="0" value={edit @seats}/>
         <small>"One for each traveller"</small>
       </label>
     }
     <label>
       "Times a year"
-      <input aria-label="Times a year" inputmode="numeric" value={edit @times}/>
+      <input aria-label="Times a year" inputmode="numeric" data-places="0" value={edit @times}/>
       <small>"Monthly is 12, weekly 52"</small>
     </label>
   </div>
