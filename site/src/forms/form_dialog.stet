@@ -46,9 +46,10 @@ pub view FormDialog(
     form.on_invalid(event => {
       field = event.target?.as<HTMLInputElement>() else return
       message = places_problem(field) else return
-      event.prevent_default()
       if @field_problem is none { @field_problem = message }
-      if @field_problem == message { field.focus() }
+
+      // On a phone, the browser's bubble at the field may be all that's in sight.
+      field.set_custom_validity(message)
     }, capture: true)
   }
 

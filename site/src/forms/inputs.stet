@@ -40,12 +40,14 @@ const no_reason = "This isn't valid."
 pub fn places_problem(field: HTMLInputElement) -> Text? {
   allowed = try field.get_attribute("data-places")?.to_int()
   label = try field.get_attribute("aria-label")
-  if field.validation_message != no_reason or places_in(field.value) <= allowed { return none }
-  if allowed == 0 {
-    return "“{label}” takes a whole number, with no decimal places."
+  problem = if allowed == 0 {
+    "“{label}” takes a whole number, with no decimal places."
+  } else {
+    "“{label}” takes at most {allowed} decimal places."
   }
 
-  "“{label}” takes at most {allowed} decimal places."
+  has_other_reason = field.validation_message != no_reason and field.validation_message != problem
+  if has_other_reason or places_in(field.value) <= allowed { none } else { problem }
 }
 
 // A reader's decimal mark may be a point or a comma, but not one that groups thousands.

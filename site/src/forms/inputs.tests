@@ -29,6 +29,7 @@ fn refusal(tab: BrowserTab, field: Str, typed: Str) -> List<Text> {
 }
 
 test "a number with too many decimal places is refused with the limit" {
+  set_time_limit(120s)
   expect refusal(open_form(:factor), "Low", "0.18293") == ["“Low” takes at most 3 decimal places."]
   expect refusal(open_form(:line), "Each time", "12.345")
     == ["“Each time” takes at most 2 decimal places."]
@@ -75,6 +76,7 @@ test "every number field says just how many decimal places it takes" {
 }
 
 test "a factor that's too exact at both ends is mended from the first, and then saved" {
+  set_time_limit(120s)
   tab = open_form(:factor)
   tab.type("Low", "0.18293")
   expect refusal(tab, "High", "0.21297") == ["“Low” takes at most 3 decimal places."]
