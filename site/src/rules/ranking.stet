@@ -48,7 +48,10 @@ fn of_set(set: CouponSet) -> Contender {
 fn Contender.is_apart_from(self, other: Contender) -> Bool { @ids.all(id => not other.ids.has(id)) }
 
 fn Contender.beats_outright(self, other: Contender) -> Bool {
-  @is_low_sure and @saves.range() is some(own) and other.saves is :known(less) and less.high < own.low
+  @is_low_sure
+    and @saves.range() is some(own)
+    and other.saves is :known(less)
+    and less.high < own.low
 }
 
 // A rival is one that may turn out to save more than the best.
@@ -64,8 +67,10 @@ pub fn verdict(offers: [Offer], sets: [CouponSet]) -> Verdict? {
   // The largest set takes the verdict from the top coupon in just these two ways.
   claim if result is some(found) and ranked(offers).first() is some(top) {
     if ranked_sets(sets).first() is some(largest)
-      and largest.saves.counted().middle > 0
-      and (is_idle or (not largest.ids.has(top.id) and largest.saves.counted().middle > top.adds.counted().middle)) {
+        and largest.saves.counted().middle > 0
+        and (is_idle
+          or (not largest.ids.has(top.id)
+            and largest.saves.counted().middle > top.adds.counted().middle)) {
       found.best.ids == largest.ids and found.best.saves == largest.saves
     } else {
       found.best.ids == [top.id] and found.best.saves == top.adds
@@ -75,7 +80,9 @@ pub fn verdict(offers: [Offer], sets: [CouponSet]) -> Verdict? {
   // The page only says "matters most" outright if nothing apart could turn out to save as much.
   claim if result is some(found) and found.rival is none {
     offers.all(it => found.best.ids.has(it.id) or is_ruled_out(it.adds, found.best, offers))
-      and sets.all(it => it.ids.any(id => found.best.ids.has(id)) or is_ruled_out(it.saves, found.best, offers))
+      and sets.all(
+        it => it.ids.any(id => found.best.ids.has(id)) or is_ruled_out(it.saves, found.best, offers)
+      )
   }
 
   best = try leader(offers, sets)
@@ -88,7 +95,8 @@ pub fn verdict(offers: [Offer], sets: [CouponSet]) -> Verdict? {
 spec fn is_ruled_out(saving: Estimate, best: Contender, offers: [Offer]) -> Bool {
   saving is :known(other)
     and other.high < best.saves.counted().low
-    and (best.saves is :known(_) or offers.any(it => best.ids == [it.id] and it.coupon.swap is none))
+    and (best.saves is :known(_)
+      or offers.any(it => best.ids == [it.id] and it.coupon.swap is none))
 }
 
 fn leader(offers: [Offer], sets: [CouponSet]) -> Contender? {
