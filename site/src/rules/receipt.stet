@@ -1,13 +1,13 @@
 // Adds up a household's year.
 import ./activities { activity, can_work_out, has_unknown_change, is_year_of, step_is_known }
 import ./changes {
-  Activity, Credits, added_by, credits, footprint, idle_coupon_adds_nothing, middles_add_up,
-  none_is_dirtier, saving,
+  Activity, Credits, added_by, are_distinct, credits, footprint, idle_coupon_adds_nothing,
+  middles_add_up, none_is_dirtier, saving,
 }
 import ./estimate { Estimate }
 import ./household { Category, Coupon, CouponId, Household, Line, LineId }
 import ./range { Figure, Range, nothing, parts_per_kg }
-import ./sets { sets_among }
+import ./sets { add_up, are_the_sets, sets_add_up, sets_among, steps_share_a_line }
 import ./truth { credited, is_credit, is_saving, is_total }
 
 part proofs/receipt
@@ -102,6 +102,11 @@ pub fn Receipt.new(home: Household) -> Receipt {
     claimed <= result.credits.together.middle
   }
 
+  // Nor is one claimed twice by the sets, even beside a dirtier swap.
+  claim are_the_sets(result.sets.map(it => it.ids), home, home.clipped())
+  claim every it in result.sets { is_set_priced_right(year, home.clipped(), result.offers, it) }
+  claim add_up(result.sets.map(it => it.ids), year, home.clipped())
+
   // The receipt's column adds up, and never to less than nothing.
   claim if result.now.range() is some(now) and result.planned.range() is some(planned) {
     planned.middle == now.middle - result.credits.together.middle
@@ -116,6 +121,7 @@ pub fn Receipt.new(home: Household) -> Receipt {
   (now, planned, saved) = (footprint(known, []), footprint(known, made), credits(known, made))
   proof middles_add_up(now, saved.together, planned, known, made)
   proof steps_have_lines(home, made, entries)
+  proof steps_share_their_lines(home, made, entries)
   offers = all_offers(home, known, made)
   prove every it in offers { has_gap or not it.coupon.is_clipped or it.adds is :known(_) } by {
     unknown_offer_leaves_a_gap(home, known, made, it)
@@ -124,7 +130,7 @@ pub fn Receipt.new(home: Household) -> Receipt {
   Receipt {
     entries,
     offers,
-    sets: sets_among(home, made).map(ids => coupon_set(known, made, offers, ids)),
+    sets: all_sets(home, known, made, offers),
     now: Estimate(now, known.size, unknown_count),
     planned: Estimate(planned, known.size, unknown_count).incomplete_if(has_gap),
     credits: saved,
@@ -174,6 +180,22 @@ spec fn is_priced_right(home: Household, year: [Activity], made: [CouponId], it:
     and every saved in [it.alone, it.adds] {
       (saved is :unknown) == (0 < unknown.size and unknown.size == lines.size)
     }
+}
+
+spec fn is_set_priced_right(
+  year: [Activity],
+  made: [CouponId],
+  offers: [Offer],
+  set: CouponSet,
+) -> Bool {
+  opaque
+
+  own = offers.filter(it => set.ids.has(it.id))
+  (if set.saves.range() is some(saves) {
+    is_saving(saves, year, made.filter(id => not set.ids.has(id)), made)
+  })
+    and (set.saves is :known(_)) == own.all(it => it.adds is :known(_))
+    and (set.saves is :unknown) == (own.size > 0 and own.all(it => it.adds is :unknown))
 }
 
 // Returns an entry for every line, and an activity for each one that has a factor.
@@ -254,7 +276,27 @@ fn offer(
   }
 }
 
+fn all_sets(
+  home: Household,
+  known: [Activity],
+  made: [CouponId],
+  offers: [Offer],
+) -> List<CouponSet> {
+  proved require are_distinct(made) and known.all(it => steps_share_a_line(home, it))
+  claim are_the_sets(result.map(it => it.ids), home, made)
+  claim every it in result { is_set_priced_right(known, made, offers, it) }
+  claim add_up(result.map(it => it.ids), known, made)
+
+  found = sets_among(home, made)
+  proof sets_add_up(found, home, known, made)
+  priced = found.map(ids => coupon_set(known, made, offers, ids))
+  prove priced.map(it => it.ids) == found
+  priced
+}
+
 fn coupon_set(known: [Activity], made: [CouponId], offers: [Offer], ids: [CouponId]) -> CouponSet {
+  claim result.ids == ids and is_set_priced_right(known, made, offers, result)
+
   saved = saving(known, made.filter(id => not ids.has(id)), made)
   CouponSet { ids, saves: together(saved, offers.filter(it => ids.has(it.id))) }
 }

@@ -62,3 +62,20 @@ proof fn unknown_offer_leaves_a_gap(
     any id, line in home.lines { has_unknown_change(home, id, line) }
   }
 }
+
+// The coupons that change an activity all name its line.
+proof fn steps_share_their_lines(home: Household, made: [CouponId], entries: [Entry]) {
+  require every it in entries { is_planned_right(home, made, it) }
+  claim year_of(entries).all(it => steps_share_a_line(home, it))
+
+  entry = entries.last() else return
+  steps_share_their_lines(home, made, entries[..entries.size - 1])
+  weights = entry.weights else return
+  prove every step in weights.activity.steps {
+    home.coupons.get(step.coupon_id) is some(coupon) and coupon.lines.has(entry.id)
+  } by {
+    step_is_known(weights.activity, home, entry.id, entry.line, step)
+  }
+
+  prove steps_share_a_line(home, weights.activity)
+}
