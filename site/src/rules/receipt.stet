@@ -289,9 +289,7 @@ fn all_sets(
 
   found = sets_among(home, made)
   proof sets_add_up(found, home, known, made)
-  priced = found.map(ids => coupon_set(known, made, offers, ids))
-  prove priced.map(it => it.ids) == found
-  priced
+  found.map(ids => coupon_set(known, made, offers, ids))
 }
 
 fn coupon_set(known: [Activity], made: [CouponId], offers: [Offer], ids: [CouponId]) -> CouponSet {

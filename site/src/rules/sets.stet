@@ -106,7 +106,6 @@ pub proof fn sets_add_up(
   claim add_up(sets, year, made)
 
   lone = made.filter(id => not sets.any(ids => ids.has(id)))
-  prove are_distinct(lone)
   prove every truth: Truth {
     sets.sum(ids => saved_by(ids, year, made, truth))
         + lone.sum(id => saved_by([id], year, made, truth))

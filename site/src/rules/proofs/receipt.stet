@@ -76,6 +76,4 @@ proof fn steps_share_their_lines(home: Household, made: [CouponId], entries: [En
   } by {
     step_is_known(weights.activity, home, entry.id, entry.line, step)
   }
-
-  prove steps_share_a_line(home, weights.activity)
 }

@@ -13,12 +13,6 @@ proof fn rest_is_closed(
     and whole.all(id => made.has(id))
   require every id: CouponId { rest.has(id) == (whole.has(id) and not taken.has(id)) }
   claim is_closed(rest, home, made)
-
-  prove every id in rest {
-    every other in taken {
-      not share_a_line(home, other, id) and not share_a_line(home, id, other)
-    }
-  }
 }
 
 proof fn closed_among_fewer(home: Household, made: [CouponId], fewer: [CouponId]) {
@@ -89,8 +83,6 @@ proof fn lone_savings_add(
     earlier = lone[..lone.size - 1]
     lone_savings_add(earlier, home, year, made, truth)
     savings_add([last], earlier, lone, home, year, made, truth)
-  } else {
-    prove made.filter(id => not lone.has(id)) == made
   }
 }
 
