@@ -9,15 +9,6 @@ It runs in the browser, with no server, and keeps what you enter there. It's wri
     stet prove          # proves the claims
     stet release        # writes the site to site/dist
 
-## Open questions
-
-The spec doesn't settle these. Each says what the page does today.
-
-- **Should the receipt point out look-alike trips?** Only their forms do. So a file with one trip in it twice is counted twice, and both copies say "counted once". To mark just the doubtful ones, the answer "different" would have to be saved.
-- **Should a coupon be credited with undoing a dirtier swap?** It is. Beside a swap to a truck, driving less saves the truck's kilometres, which can be more than the line weighs today.
-- **Should swaps chain?** They don't. A heat pump's electricity is priced at the factor that its own coupon names, and a solar coupon on the electricity bill doesn't reach it.
-- **Is the browser's ordinary storage enough?** A browser that's killed can lose its last minute of saves. A save that can't be read is set aside at the next change, under the key `household.unread`, and the page has no way to hand it back.
-
 ## Using it
 
 The first visit shows a sample family. Change its receipt, or start a blank one.
@@ -33,7 +24,7 @@ Factors take three decimal places, amounts and ratios two, and seats, times a ye
 
 ## The rules
 
-**Two changes never claim the same saving.** Each coupon takes its share of what the others have left of a line, so 50% off and 60% off is 80% off. Using less comes first, then swaps from the smallest share to the largest, and the cleaner of two equal swaps. A coupon is credited with the difference between the year without it and the year with it. What either of two coupons would have saved anyway goes to neither, and is printed once, as the overlap.
+**Two changes never claim the same saving.** Each coupon takes its share of what the others have left of a line, so 50% off and 60% off is 80% off. Using less comes first, then swaps from the smallest share to the largest, and the cleaner of two equal swaps. A coupon is credited with the difference between the year without it and the year with it. What either of two coupons would have saved anyway goes to neither, and is printed once, as the overlap. Beside a swap to something dirtier, a coupon is also credited with undoing that swap. So beside a swap to a truck, driving less saves the truck's kilometres, which can be more than the line weighs today.
 
 **Coupons that overlap are also weighed together.** Two or more clipped coupons that share a line, directly or through other clipped coupons, are a *set*, even if that line is unknown. A set saves the year without any of its coupons less the year with them all. That ends in "+ ?" if any of its coupons is incomplete, and has no number if none has one. Before rounding, the sets and the clipped coupons in no set add up to what you'd save, in single figures. Sets are listed after the coupons, largest first and unknown ones last. Equal sets go by which has the earlier coupon.
 
@@ -48,6 +39,12 @@ Factors take three decimal places, amounts and ratios two, and seats, times a ye
 **Unknown is never zero.** A line with no factor is listed as unknown, and each total that leaves it out ends in "+ ?". A total of nothing but unknowns has no number. A swap takes nothing off if its factor has been deleted, or its line is now in another unit. While it's clipped, every total, share and saving that it could move ends in "+ ?" too.
 
 **Ranges are honest.** A total runs from every factor at its low to every factor at its high, and a saving from its worst case to its best. Ranges are rounded outward, and a single figure is the middle of its range. They cover the factors only, and take your amounts and percentages as exact, however many coupons are on one line.
+
+## Limits
+
+- **A file is taken as it stands.** Only the forms ask about look-alikes, so a file with one trip in it twice counts it twice.
+- **Swaps don't chain,** for now. A heat pump's electricity is priced at the factor that its own coupon names, and a solar coupon on the electricity bill doesn't reach it.
+- **The receipt is in the browser's ordinary storage, and saving to a file is the backup.** A browser that's killed can lose its last minute of saves. A save that can't be read is set aside at the next change, under the key `household.unread`, and the page has no way to hand it back.
 
 ## What's proved
 
@@ -66,6 +63,11 @@ Nearly all of these are claims in site/src/rules, and they hold for every call t
 - The single figures of the clipped coupons never sum to more than what they save together. This is about middles only, and says nothing while any clipped coupon is a swap to something dirtier.
 - In single figures, the subtotal less the coupons and the overlap is exactly the new total. No end of that is below zero.
 
+**Sets** (`Receipt.new`)
+- Each set has just the clipped coupons that shared lines join, and at least two. No coupon is in two sets, and a clipped one that's in none shares no line with another.
+- A set's range is that of the year without its coupons less the year with them, as tight as a coupon's. It's complete just if all of its coupons are, and has no number just if none of them has.
+- The true savings of the sets and of the clipped coupons in no set add up exactly to the family's, whatever the factors are within their ranges, even beside a dirtier swap.
+
 **Unknowns** (`Receipt.new`, `Receipt.saved`, `Receipt.total_of`, `split`)
 - A line has a figure just if its factor exists and is in its unit. Each total, share and coupon is marked as incomplete if any of its lines is unknown, and has no number if they all are. What you'd save follows its coupons in the same way.
 - The new total, a share with coupons and what a coupon adds are also marked if a clipped coupon can't be worked out for one of their lines. So the new total is only complete if every clipped coupon's saving is.
@@ -73,23 +75,26 @@ Nearly all of these are claims in site/src/rules, and they hold for every call t
 **People and trips** (`split`, `save_line`, `merge`)
 - A person's share is an even part of each line that they share. If anyone is listed, the shares add up to the lines, at the low, the middle and the high, with coupons or without. Rounding can move that sum by one part for each person and line, and never moves an end inward.
 - `save_line` refuses a trip just if its name or route is new, and it looks like another that it wasn't said to differ from. Two trips with the same factor, distance and frequency always look alike.
-- Merging two trips removes only the copy, and changes no third line. The trip that's left has the people, seats and coupons given above, and is otherwise as it was.
+- Merging two trips removes only the copy, and changes no third line. The trip that's left has the people, route, seats and coupons given above, and is otherwise as it was. It has a figure just if either trip had one.
 
-**What matters most** (`ranked`, `verdict`)
-- Coupons are ranked by what they add, with the unknown ones last. One is only said to matter most outright if every other is known, and has a range wholly below its own. A swap only beats the others outright if its own saving is complete.
+**What matters most** (`ranked`, `ranked_sets`, `verdict`)
+- Coupons are ranked by what they add, and sets by what they save, with the unknown ones last. The verdict goes to the top coupon or the largest set as given above, and there's none just if nothing is known to save anything.
+- Something is only said to matter most outright if every coupon and set apart from it is complete, and has a range wholly below its own. A swap or a set only beats the others outright if its own saving is complete.
 
 **Replacing a receipt** (the one claim in site/src/app.stet)
 - A whole receipt is only replaced after a yes, or after finding that it holds none of the family's own work. Telling whether it does is only tested.
 
 ## What's only tested
 
-- That truth.stet says what the rules above do. Each line's and coupon's range and both totals are compared exactly with a separate plain model, on generated households (rules/model.tests). A coupon's preview is compared with the receipt.
+- That truth.stet says what the rules above do. Each line's, coupon's and set's range and both totals are compared exactly with a separate plain model, on generated households (rules/model.tests). A coupon's preview is compared with the receipt.
 - That a figure with no "+ ?", or an outright verdict, stays as it is once the unknowns are filled in, on the same households.
 - No saving twice beside a swap to something dirtier. The other coupons then also save part of that swap's extra emissions, so the overlap can be a plus. A line's savings never sum to more than the gap between that line at its dirtiest and as planned.
 - That the shares with coupons add up to the new total itself. The proof stops at the sum of the lines, which are each rounded to a part.
 - Which names look alike, that other trips don't, which trips count as unchanged, and that the form shows every look-alike and saves through `save_line`.
 - Rounding parts to the kilograms and tonnes that are printed, and all else that's drawn.
-- The suggestions, the rival that the verdict names, the forms, undo, saving, files, two tabs at once (even if one has slept) and a phone's layout. The print layout has only been looked at.
+- The order of equal sets, which rival the verdict names, and that it names none needlessly.
+- The words for too many decimal places. The page tells those refusals from the others by Stet's own wording, so the tests would fail if that changed.
+- The suggestions, the forms, undo, saving, files, two tabs at once (even if one has slept) and a phone's layout. The print layout has only been looked at.
 
 ## What's checked at run time
 
