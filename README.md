@@ -40,8 +40,19 @@ Factors take three decimal places, amounts and ratios two, and seats, times a ye
 
 **Ranges are honest.** A total runs from every factor at its low to every factor at its high, and a saving from its worst case to its best. Ranges are rounded outward, and a single figure is the middle of its range. They cover the factors only, and take your amounts and percentages as exact, however many coupons are on one line.
 
+**An unknown price is never free.** A coupon's price is what it costs up front, a whole number from 0 to 1,000,000 in no named currency. 0 is free, and blank is unknown. Suggested coupons start with none. The clipped coupons' total price ends in "+ ?" if any of them has no price, and has no number if none has one.
+
+**Two alternatives are never counted together.** Alternatives form a *choice* of two or more coupons, and a coupon is in one choice at most. Clipping one, or saving a clipped one into the choice, unclips the others in the same undo step. If saving an unclipped one joins several that are clipped, the earliest stays clipped. A file with two clipped in a choice is refused. What a coupon adds is worked out with its alternatives left out of both years, so they can't give it a "+ ?" either.
+
+**A coupon's form lists its alternatives.** Naming a coupon from another choice brings in the whole of that choice. Any that are taken off the list are parted from it, and stay a choice among themselves if there are two. So do those that a deleted coupon leaves.
+
+**The best plan saves most within the budget.** A *plan* is any group of priced coupons, at most one from each choice, whose prices add up to no more than the budget. What's clipped makes no difference. Plans are compared by their single figures, with no rounding, and an incomplete saving counts for its known part. Ties go to the cheaper plan, then to fewer coupons, then to the one with the earliest coupon that the other lacks. The page names each coupon that has no price, or is within the budget and has an incomplete saving alone. "Clip this plan" clips just the plan's coupons, in one undo step.
+
 ## Limits
 
+- **Running costs aren't counted.** A price is only what a change costs up front.
+- **The carbon of making a car or a heat pump isn't counted** in what its coupon saves.
+- **Plans are compared for up to 16 coupons** that have a price within the budget. With more, the page says so, and gives no plan.
 - **A file is taken as it stands.** Only the forms ask about look-alikes, so a file with one trip in it twice counts it twice.
 - **Swaps don't chain,** for now. A heat pump's electricity is priced at the factor that its own coupon names, and a solar coupon on the electricity bill doesn't reach it.
 - **The receipt is in the browser's ordinary storage, and saving to a file is the backup.** A browser that's killed can lose its last minute of saves. A save that can't be read is set aside at the next change, under the key `household.unread`, and the page has no way to hand it back.
