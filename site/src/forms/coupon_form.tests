@@ -13,7 +13,7 @@ test "a new coupon shows what it would add, and is clipped on when it's saved" {
   pick(tab, "Lines it changes", "Holiday")
   tab.type("How much of them", "50")
   expect tab.texts(css(".preview p"))
-    == ["Saves 1,150 kg (800–1,500)", "after your other coupons. Saves 1,650 kg alone."]
+    == ["Saves 1,150 kg (800–1,500)", "That's with your other coupons. Saves 1,650 kg alone."]
   tab.click("Save")
   expect new_total(tab) == ["3,850 + ?", "3,200–4,500"]
 }

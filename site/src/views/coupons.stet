@@ -66,7 +66,7 @@ pub view Worth(offer: Offer) {
   <div class="worth">
     <Saving saved={offer.adds}/>
     if saving(offer.alone) != saving(offer.adds) {
-      <p class="note">"after your other coupons. {saving(offer.alone)} alone."</p>
+      <p class="note">"That's with your other coupons. {saving(offer.alone)} alone."</p>
     }
     if not offer.unknown_lines.is_empty() {
       <p class="note warning">

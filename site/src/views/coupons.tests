@@ -20,7 +20,7 @@ test "clipping one coupon changes what another on the same line is worth" {
 
   tab.click("Clip on Switch cars")
   expect tab.texts(css(".coupon:first-child .worth p"))
-    == ["Saves 200 kg (160–240)", "after your other coupons. Saves 1,000 kg alone."]
+    == ["Saves 200 kg (160–240)", "That's with your other coupons. Saves 1,000 kg alone."]
   expect discounts(tab) == ["Switch cars", "−2,000"]
   expect new_total(tab) == ["4,000 + ?", "3,200–4,800"]
 }
