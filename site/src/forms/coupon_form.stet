@@ -1,3 +1,4 @@
+import browser
 import unicode
 import widgets/combobox { Option }
 import ../rules/household {
@@ -7,7 +8,7 @@ import ../rules/receipt { try_out }
 import ../store
 import ../views/coupons { Worth }
 import ./form_dialog { FormDialog }
-import ./inputs { FactorOptions, Picker }
+import ./inputs { FactorOptions, Picker, drop_trailing_zeros }
 
 table Mistake | message: Str {
   no_lines    | "Choose at least one line for it to change."
@@ -114,6 +115,7 @@ view RatioField(from: Unit, to: Unit, edit ratio: Ratio?) {
         inputmode="decimal"
         data-places={TwoPlaces.places}
         value={edit @ratio}
+        on.mount={await drop_trailing_zeros(element)}
       />
       <span>{to.many}</span>
     </span>

@@ -1,8 +1,10 @@
+import browser
 import unicode
 import ../rules/household { Category, Factor, FactorId, KgPerUnit, ThreePlaces, Unit }
 import ../store
 import ../wording { listed }
 import ./form_dialog { FormDialog }
+import ./inputs { drop_trailing_zeros }
 
 // Edits the factor that has this id, or else adds it, starting from the suggestions.
 pub view FactorForm(
@@ -81,6 +83,7 @@ view EndField(label: Str, unit: Unit, edit kg: KgPerUnit?) {
         inputmode="decimal"
         data-places={ThreePlaces.places}
         value={edit @kg}
+        on.mount={await drop_trailing_zeros(element)}
       />
       <span>"kg CO₂e per {unit.one}"</span>
     </span>

@@ -33,6 +33,12 @@ pub view FactorOptions(first: Category) {
   }
 }
 
+// Stet fills a field with all of its Decimal's places, as in 2200.00, just after it appears.
+pub fn drop_trailing_zeros(field: HTMLInputElement) {
+  await next_draw()
+  field.value = field.value.without_trailing_zeros()
+}
+
 // This is all that Stet says of text that doesn't read as a number of its field's type.
 const no_reason = "This isn't valid."
 

@@ -21,6 +21,18 @@ fn open_form(form: Form) -> BrowserTab {
   tab
 }
 
+test "a number reopens with no zeros after its last decimal place, and is saved as it was" {
+  (form, field, shown) = each(
+    (Form.line, "Each time", "2000"),
+    (Form.coupon, "Each km becomes", "1"),
+    (Form.factor, "High", "0.25"),
+  )
+  tab = open_form(form)
+  expect tab.value(field) == shown
+  tab.click("Save")
+  expect tab.count(css("dialog")) == 0 and stored(tab) == small_household()
+}
+
 fn refusal(tab: BrowserTab, field: Str, typed: Str) -> List<Text> {
   tab.type(field, typed)
   tab.click("Save")

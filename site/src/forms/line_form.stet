@@ -1,3 +1,4 @@
+import browser
 import page
 import unicode
 import widgets/combobox { Option }
@@ -11,7 +12,7 @@ import ../store
 import ../wording { factor_range, kg_range, line_amount, quantity }
 import ./factor_form { FactorForm }
 import ./form_dialog { FormDialog }
-import ./inputs { FactorOptions, Picker }
+import ./inputs { FactorOptions, Picker, drop_trailing_zeros }
 
 // Edits the line that has this id, or else adds it.
 pub view LineForm(id: LineId, category: Category, on.close) {
@@ -137,6 +138,7 @@ view AmountFields(unit: Unit, edit amount: Amount?, edit seats: Seats?, edit tim
           inputmode="decimal"
           data-places={TwoPlaces.places}
           value={edit @amount}
+          on.mount={await drop_trailing_zeros(element)}
         />
         <span>
           if unit == :seat_km { "km" } else { {unit.many} }
