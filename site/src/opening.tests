@@ -37,3 +37,9 @@ pub fn pick(tab: BrowserTab, field: Str, option: Str) {
   tab.click(role(:option, option))
   tab.press("tab")
 }
+
+pub fn set_price(tab: BrowserTab, name: Str, typed: Str) {
+  tab.click("Edit coupon {name}")
+  tab.type("Price", typed)
+  tab.click("Save")
+}

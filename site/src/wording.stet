@@ -1,7 +1,8 @@
 // How figures are printed. A middle is rounded to the nearest, and a range is rounded outward, so
 // that rounding never makes anything look more certain than it is.
+import ./rules/cost { Cost }
 import ./rules/estimate { Estimate }
-import ./rules/household { Factor, Line, TwoPlaces, Unit }
+import ./rules/household { Factor, Line, Price, TwoPlaces, Unit }
 import ./rules/range { Range, Weight, parts_per_kg }
 
 const tonne: Weight = 1000 * parts_per_kg
@@ -50,6 +51,19 @@ pub fn marked(estimate: Estimate, print: fn(Range) -> Text) -> Text {
   match estimate {
     :known(range) => print(range)
     :partly_known(range) => "{print(range)} + ?"
+    :unknown => "unknown"
+  }
+}
+
+pub fn price_tag(price: Price?) -> Text {
+  known = price else return "Price unknown"
+  if known == 0 { "Free" } else { "Costs {known.with_commas()}" }
+}
+
+pub fn money(cost: Cost) -> Text {
+  match cost {
+    :known(total) => total.with_commas()
+    :partly_known(total) => "{total.with_commas()} + ?"
     :unknown => "unknown"
   }
 }

@@ -2,7 +2,7 @@ import browser
 import unicode
 import widgets/combobox { Option }
 import ../rules/household {
-  Coupon, CouponId, FactorId, LineId, Percent, Ratio, Swap, TwoPlaces, Unit,
+  Coupon, CouponId, FactorId, LineId, Percent, Price, Ratio, Swap, TwoPlaces, Unit,
 }
 import ../rules/receipt { try_out }
 import ../store
@@ -26,6 +26,7 @@ pub view CouponForm(id: CouponId, start: Coupon, on.close) {
   var swap_to = start.swap.map(swap => Text(swap.to)) else ""
   var ratio: Ratio? = start.swap?.ratio
   var ratio_units = (start.swap?.from, store.home.factors.get(FactorId(@swap_to))?.unit)
+  var price: Price? = start.price
   var problem: Text? = none
 
   live lines = store.home.lines.filter((line, _) => @line_ids.has(Text(line)))
@@ -51,6 +52,7 @@ pub view CouponForm(id: CouponId, start: Coupon, on.close) {
       percent: @percent,
       swap: if @swap_to.is_empty() { none } else { read_swap() },
       is_clipped: store.home.coupons.get(id)?.is_clipped else true,
+      price: @price,
     }
   }
 
@@ -100,6 +102,17 @@ pub view CouponForm(id: CouponId, start: Coupon, on.close) {
       </select>
     </label>
     if @units is (some(from), some(to)) { <RatioField from={from} to={to} ratio={edit @ratio}/> }
+    <label>
+      "Price"
+      <input
+        aria-label="Price"
+        inputmode="numeric"
+        data-places="0"
+        placeholder="Unknown"
+        value={edit @price}
+      />
+      <small>"What it costs up front. Enter 0 if it's free."</small>
+    </label>
     if @draft is some(coupon) {
       <div class="preview"><Worth offer={try_out(store.home, id, coupon)}/></div>
     }

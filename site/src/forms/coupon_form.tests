@@ -1,5 +1,5 @@
-import test_tabs { css }
-import ../opening { new_total, open_small, open_with, pick }
+import test_tabs { css, open_tab }
+import ../opening { new_total, open_small, open_with, pick, set_price, stored }
 import ../rules/fixtures { small_household }
 
 with test_tabs
@@ -65,4 +65,29 @@ test "deleting a coupon gives its overlap back to the other" {
   tab.click("Edit coupon Switch cars")
   tab.click("Delete")
   expect tab.texts(css(".discount .figure")) == ["−1,000"]
+}
+
+test "a card shows a price, that it's free, or that its price is unknown" {
+  tab = open_small()
+  set_price(tab, "Drive less", "0")
+  set_price(tab, "Switch cars", "1,000,000")
+  tab.reload()
+  tab.click("Edit coupon Drive less")
+  tab.click("Save")
+  expect tab.texts(css(".coupon .price")) == ["Free", "Costs 1,000,000", "Price unknown"]
+}
+
+test "a price that breaks its limits isn't saved" {
+  tab = open_small()
+  set_price(tab, "Drive less", each("-1", "1000001", "2.5", "lots"))
+  expect tab.is_visible("Price") and stored(tab) == small_household()
+}
+
+test "a suggested coupon starts with no price, even one that the sample family had priced" {
+  tab = open_tab("/")
+  tab.click("Edit coupon Go by train")
+  expect tab.value("Price") == "400"
+  tab.click("Delete")
+  tab.click("Go by train")
+  expect tab.value("Price") == ""
 }

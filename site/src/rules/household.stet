@@ -41,6 +41,7 @@ pub type Times = Int where 1 <= it <= 2000, "Enter a whole number from 1 to 2,00
 pub const most_seats = 99
 pub type Seats = Int where 1 <= it <= most_seats, "Enter a whole number from 1 to 99."
 pub type Percent = Int where 1 <= it <= 100, "Enter a whole number from 1 to 100."
+pub type Price = Int where 0 <= it <= 1_000_000, "Enter a whole number from 0 to 1,000,000."
 
 pub data Factor { name: Text, category: Category, unit: Unit, low: KgPerUnit, high: KgPerUnit }
   where low <= high
@@ -67,6 +68,8 @@ pub data Coupon {
   percent: Percent,
   swap: Swap? = none,
   is_clipped: Bool = false,
+  // What it costs up front. It's none if that's unknown, which isn't the same as free.
+  price: Price? = none,
 }
 
 pub data Household {

@@ -4,6 +4,7 @@ import ./changes {
   Activity, Credits, added_by, are_distinct, credits, footprint, idle_coupon_adds_nothing,
   middles_add_up, none_is_dirtier, saving,
 }
+import ./cost { Cost }
 import ./estimate { Estimate }
 import ./household { Category, Coupon, CouponId, Household, Line, LineId }
 import ./range { Figure, Range, nothing, parts_per_kg }
@@ -336,6 +337,8 @@ pub fn Receipt.unknown_entries(self) -> List<Entry> {
 }
 
 pub fn Receipt.clipped(self) -> List<Offer> { @offers.filter(it => it.coupon.is_clipped) }
+
+pub fn Receipt.cost(self) -> Cost { Cost(@clipped().map(it => it.coupon)) }
 
 pub fn Receipt.saved(self) -> Estimate {
   claim if result.range() is some(range) { range == @credits.together }

@@ -1,6 +1,6 @@
 // The two households that someone can start from.
 import ../rules/household {
-  Amount, Coupon, CouponId, Household, Line, LineId, PersonId, Seats, Times,
+  Amount, Coupon, CouponId, Household, Line, LineId, PersonId, Price, Seats, Times,
 }
 import ./factors { Sample, sample_factors }
 import ./ideas { Idea }
@@ -53,10 +53,14 @@ fn sample_coupons(home: Household) -> Map<CouponId, Coupon> {
     lines: ["commute"],
     percent: 40,
     is_clipped: true,
+    price: 0,
   }
 
-  for idea in [Idea.electric_car, :attic, :heat_pump, :beans, :train] {
-    coupons[idea.id()] = Coupon { ..idea.coupon(home), is_clipped: idea is :electric_car | :attic }
+  prices: List<(Idea, Price)> =
+    [(:electric_car, 25_000), (:attic, 1500), (:heat_pump, 10_000), (:beans, 0), (:train, 400)]
+  for (idea, price) in prices {
+    is_clipped = idea is :electric_car | :attic
+    coupons[idea.id()] = Coupon { ..idea.coupon(home), is_clipped, price }
   }
 
   coupons

@@ -62,6 +62,8 @@ footer {
 }
 
 .clip { flex: 1; margin: 0; padding-block: 0.4rem; font-weight: 600; cursor: pointer }
+.price { padding-inline: 0.25rem; color: var(--ink); font-size: 0.8rem; font-weight: 700; white-space: nowrap }
+.price.unknown { color: var(--muted-foreground); font-weight: 400 }
 
 .fastener {
   position: absolute;

@@ -6,7 +6,7 @@ import ../rules/household { Coupon }
 import ../rules/receipt { Offer }
 import ../samples/ideas { ideas_for }
 import ../store
-import ../wording { kg_range, listed, saving }
+import ../wording { kg_range, listed, price_tag, saving }
 
 pub view CouponBook() {
   <ul class="book" tabindex="-1">
@@ -47,6 +47,7 @@ view CouponCard(offer: Offer) {
           />
           "Clip on"
         </label>
+        <p class="price" class.unknown={@coupon.price is none}>{price_tag(@coupon.price)}</p>
         <button
           class="ghost small"
           aria-label="Edit coupon {@coupon.name}"

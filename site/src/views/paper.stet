@@ -6,7 +6,7 @@ import ../rules/estimate { Estimate }
 import ../rules/household { Category }
 import ../rules/receipt { Entry }
 import ../store
-import ../wording { discount, kg, kg_estimate, kg_range, listed, marked }
+import ../wording { discount, kg, kg_estimate, kg_range, listed, marked, money }
 import ./bars { RangeBar, Scale }
 
 pub view Paper() {
@@ -131,6 +131,23 @@ view Discounts() {
     </ul>
   </section>
   <section><Total class="new-total" label="New total" total={store.totals.planned}/></section>
+  <TotalPrice/>
+}
+
+view TotalPrice() {
+  live unpriced = store.totals.clipped().filter(it => it.coupon.price is none)
+
+  <section class="total total-price">
+    <p class="pair">
+      <span>"Price of coupons"</span><span class="figure">{money(store.totals.cost())}</span>
+    </p>
+    <small>"What they cost up front, in money."</small>
+    if not @unpriced.is_empty() {
+      <small class="unpriced">
+        <mark>"Unknown, not free:"</mark>" {listed(@unpriced.map(it => it.coupon.name))}."
+      </small>
+    }
+  </section>
 }
 
 view Total(label: Str, total: Estimate, ...div) {

@@ -1,5 +1,5 @@
-import test_tabs { css }
-import ../opening { open_small, open_with, styles, subtotal }
+import test_tabs { css, open_tab }
+import ../opening { new_total, open_small, open_with, set_price, styles, subtotal }
 import ../rules/fixtures { small_household }
 
 with test_tabs
@@ -39,4 +39,19 @@ test "a line's bar is hatched from its low to its high, on the scale of the larg
   expect styles(tab, "{holiday} .certain") == ["left: 0%", "width: 13.3%"]
   expect styles(tab, "{holiday} .possible") == ["left: 13.3%", "width: 26.6%"]
   expect styles(tab, "{holiday} .tick") == ["left: 26.6%", "width: 0%"]
+}
+
+test "the clipped coupons' total price never takes an unknown one as free" {
+  tab = open_tab("/")
+  total = css(".total-price .figure, .unpriced")
+  expect tab.texts(total) == ["26,500"] and new_total(tab) == ["14,076 + ?", "9,016–19,135"]
+  set_price(tab, "Fit a heat pump", "")
+  expect tab.texts(total) == ["26,500"]
+  tab.click("Clip on Fit a heat pump")
+  expect tab.texts(total) == ["26,500 + ?", "Unknown, not free: Fit a heat pump."]
+  tab.click("Clip on Switch to an electric car")
+  tab.click("Clip on Insulate the attic")
+  expect tab.texts(total)[0] == "0 + ?"
+  tab.click("Clip on Work from home twice a week")
+  expect tab.texts(total)[0] == "unknown"
 }
