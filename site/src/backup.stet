@@ -27,9 +27,10 @@ pub action open_file(file: File) {
 
 fn refuse(message: Str) { toasts.show(message, kind: :error) }
 
-// Only its words tell an error about decimal places from the others.
+// Only its words tell an error about a choice, or about decimal places, from the others.
 fn explained(error: json.Error) -> Text {
   reason = "{error.reason}"
+  if reason.ends_with("both clipped") { return "In that file, {reason}. Nothing has changed." }
   is_about_places = reason.ends_with("after the point") or reason == "must be a whole number"
   if is_about_places {
     "In that file, {error.path} {reason}. Nothing has changed."

@@ -70,3 +70,15 @@ test "opening the receipt that's already there offers no Undo of some earlier ch
   tab.click("Replace it")
   expect tab.is_visible("Opened ours.json.") and not tab.is_visible("Undo")
 }
+
+test "a file with two alternatives clipped is refused, with the reason" {
+  tab = open_small()
+  text =
+    json.encode(small_household()).replace(`"is_clipped":false`, `"is_clipped":true,"choice":7`)
+  tab.add_file("ours.json", "application/json", text.bytes)
+  tab.type(css("input[type=file]"), "ours.json")
+  expect tab.is_visible(
+    "In that file, two coupons that are alternatives are both clipped. Nothing has changed."
+  )
+  expect stored(tab) == small_household()
+}

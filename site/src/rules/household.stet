@@ -70,6 +70,8 @@ pub data Coupon {
   is_clipped: Bool = false,
   // What it costs up front. It's none if that's unknown, which isn't the same as free.
   price: Price? = none,
+  // Coupons with the same number are alternatives. A number that no other coupon has means nothing.
+  choice: Int? = none,
 }
 
 pub data Household {
@@ -78,6 +80,14 @@ pub data Household {
   factors: Map<FactorId, Factor>,
   lines: Map<LineId, Line>,
   coupons: Map<CouponId, Coupon>,
+} where has_no_clash(coupons), "two coupons that are alternatives are both clipped"
+
+fn has_no_clash(coupons: Map<CouponId, Coupon>) -> Bool {
+  coupons.all((id, coupon) => {
+    not coupon.is_clipped
+      or coupon.choice is none
+      or coupons.all((other, it) => not it.is_clipped or it.choice != coupon.choice or other == id)
+  })
 }
 
 pub Household is Json
@@ -147,6 +157,53 @@ pub fn Household.remove_coupon(edit self, id: CouponId) {
   @coupons.retain((other, _) => other != id)
 }
 
+pub fn Household.are_alternatives(self, a: CouponId, b: CouponId) -> Bool {
+  a != b and @coupons.get(a)?.choice is some(choice) and @coupons.get(b)?.choice == choice
+}
+
+pub fn Household.alternatives(self, id: CouponId) -> List<CouponId> {
+  if @coupons.get(id)?.choice is none { return [] }
+  @coupons.keys().filter(other => @are_alternatives(id, other))
+}
+
+// Clipping a coupon unclips its alternatives.
 pub fn Household.set_clipped(edit self, id: CouponId, is_clipped: Bool) {
-  if edit @coupons.get(id) is some(coupon) { coupon.is_clipped = is_clipped }
+  others = @alternatives(id)
+  for key, edit coupon in @coupons {
+    if key == id { coupon.is_clipped = is_clipped }
+    if is_clipped and others.has(key) { coupon.is_clipped = false }
+  }
+}
+
+// The alternatives that a coupon gets by naming these. One from another choice brings the rest.
+pub fn Household.joined_by(self, id: CouponId, named: [CouponId]) -> List<CouponId> {
+  newcomers = named.filter(it => it != id and not @are_alternatives(id, it))
+  @coupons.keys().filter(
+    other => other != id and (named.has(other) or newcomers.any(it => @are_alternatives(it, other)))
+  )
+}
+
+// Adds or replaces a coupon. Its choice goes by the alternatives that are named.
+pub fn Household.save_coupon(edit self, id: CouponId, coupon: Coupon, named: [CouponId]) {
+  others = @joined_by(id, named)
+  choice = if others == @alternatives(id) { @coupons.get(id)?.choice } else { @unused_choice() }
+  kept: CouponId? = if coupon.is_clipped {
+    id
+  } else {
+    others.first_where(it => @coupons[it].is_clipped)
+  }
+
+  @coupons[id] = coupon
+  for key, edit member in @coupons {
+    if key == id or others.has(key) {
+      member.choice = choice
+      member.is_clipped = kept == key
+    }
+  }
+}
+
+fn Household.unused_choice(self) -> Int {
+  var number = 1
+  while @coupons.any((_, it) => it.choice == number) { number += 1 }
+  number
 }

@@ -30,3 +30,70 @@ test "a household reads back from JSON, unless it breaks a limit" {
   expect json.try_decode<Household>(text.replace(`"percent":40`, `"percent":140`)) is none
   expect json.try_decode<Household>(`{}`) is none
 }
+
+fn five_coupons(clipped: [CouponId]) -> Household {
+  var home = Household { ..small_household(), coupons: Map() }
+  for name in ["a", "b", "c", "d", "e"] {
+    is_clipped = clipped.has(CouponId(name))
+    home.coupons[CouponId(name)] = Coupon { name, lines: ["commute"], percent: 10, is_clipped }
+  }
+
+  home
+}
+
+fn join(edit home: Household, id: CouponId, named: [CouponId]) {
+  home.save_coupon(id, copy home.coupons[id], named)
+}
+
+// Each coupon's alternatives, as letters.
+fn choices(home: Household) -> List<Text> {
+  home.coupons.map((id, _) => home.alternatives(id).map(it => Text(it)).join(""))
+}
+
+test "naming a coupon joins the whole of its choice, and leaving one off parts it" {
+  var home = five_coupons([])
+  join(edit home, "a", ["b"])
+  join(edit home, "c", ["d"])
+  expect choices(home) == ["b", "a", "d", "c", ""]
+  join(edit home, "e", ["a", "d", "gone"])
+  expect choices(home) == ["bcde", "acde", "abde", "abce", "abcd"]
+  join(edit home, "a", ["c", "e"])
+  expect choices(home) == ["ce", "d", "ae", "b", "ac"]
+  join(edit home, "a", ["b"])
+  expect choices(home) == ["bd", "ad", "e", "ab", "c"]
+  join(edit home, "c", [])
+  expect choices(home) == ["bd", "ad", "", "ab", ""]
+}
+
+test "deleting a coupon leaves the rest as a choice, if two remain" {
+  var home = five_coupons([])
+  join(edit home, "a", ["b", "c"])
+  home.remove_coupon("a")
+  expect choices(home) == ["c", "b", "", ""]
+  home.remove_coupon("c")
+  expect choices(home) == ["", "", ""]
+}
+
+test "clipping a coupon, or saving a clipped one into a choice, unclips the others" {
+  var home = five_coupons(["a", "b", "c", "e"])
+  join(edit home, "c", ["a", "b"])
+  expect home.clipped() == ["c", "e"]
+  home.set_clipped("a", true)
+  home.set_clipped("b", false)
+  expect home.clipped() == ["a", "e"]
+}
+
+test "if an unclipped coupon joins several that are clipped, the earliest stays clipped" {
+  var home = five_coupons(["b", "c", "d", "e"])
+  join(edit home, "a", ["d", "c", "b"])
+  expect home.clipped() == ["b", "e"]
+}
+
+test "saving a coupon with the alternatives that it had changes nothing" {
+  var home = five_coupons(["b"])
+  join(edit home, "a", ["b", "c"])
+  before = copy home
+  join(edit home, "c", ["b", "a"])
+  join(edit home, "d", [])
+  expect home == before
+}
