@@ -43,3 +43,19 @@ pub fn set_price(tab: BrowserTab, name: Str, typed: Str) {
   tab.type("Price", typed)
   tab.click("Save")
 }
+
+// For the sample family.
+pub fn add_hybrid(tab: BrowserTab) {
+  tab.click("Add a coupon")
+  tab.type("Name", "Hybrid")
+  for trip in ["Ana's commute", "School run", "Visiting Grandma"] {
+    pick(tab, "Lines it changes", trip)
+  }
+
+  tab.type("How much of them", "100")
+  tab.type("Swap that for", "Hybrid car")
+  tab.type("Price", "15000")
+  pick(tab, "Its alternatives", "Switch to an electric car")
+  expect tab.texts(css(".preview .saving")) == ["Saves 759 kg (−109 to 1,628)"]
+  tab.click("Save")
+}

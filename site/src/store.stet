@@ -62,7 +62,7 @@ pub fn delete_person(id: PersonId) {
 
 pub fn set_clipped(id: CouponId, is_clipped: Bool) { change(it => it.set_clipped(id, is_clipped)) }
 
-pub fn save_coupon(id: CouponId, coupon: Coupon) { change(it => it.coupons[id] = copy coupon) }
+pub fn save_coupon(id: CouponId, coupon: Coupon, alternatives: [CouponId]) { change(it => it.save_coupon(id, coupon, alternatives)) }
 
 pub fn delete_coupon(id: CouponId) {
   coupon = @home.coupons.get(id) else return

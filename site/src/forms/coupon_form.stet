@@ -7,6 +7,7 @@ import ../rules/household {
 import ../rules/receipt { try_out }
 import ../store
 import ../views/coupons { Worth }
+import ../wording { listed }
 import ./form_dialog { FormDialog }
 import ./inputs { FactorOptions, Picker, drop_trailing_zeros }
 
@@ -27,11 +28,13 @@ pub view CouponForm(id: CouponId, start: Coupon, on.close) {
   var ratio: Ratio? = start.swap?.ratio
   var ratio_units = (start.swap?.from, store.home.factors.get(FactorId(@swap_to))?.unit)
   var price: Price? = start.price
+  var alternative_ids = store.home.alternatives(id).map(other => Text(other))
   var problem: Text? = none
 
   live lines = store.home.lines.filter((line, _) => @line_ids.has(Text(line)))
   live replacement = store.home.factors.get(FactorId(@swap_to))
   live units = (@lines.values().first()?.unit, @replacement?.unit)
+  live alternatives = @alternative_ids.map(other => CouponId(other))
   live draft: Coupon? = read_fields() catch _ { none }
 
   // A ratio that was given for one pair of units means nothing for another.
@@ -53,6 +56,8 @@ pub view CouponForm(id: CouponId, start: Coupon, on.close) {
       swap: if @swap_to.is_empty() { none } else { read_swap() },
       is_clipped: store.home.coupons.get(id)?.is_clipped else true,
       price: @price,
+      // Saving works this out from its alternatives.
+      choice: none,
     }
   }
 
@@ -65,7 +70,7 @@ pub view CouponForm(id: CouponId, start: Coupon, on.close) {
   fn save() {
     coupon = read_fields() catch mistake { return refuse(mistake.message) }
     if coupon.name.is_empty() { return refuse("Give it a name.") }
-    store.save_coupon(id, coupon)
+    store.save_coupon(id, coupon, @alternatives)
     on.close()
   }
 
@@ -113,10 +118,29 @@ pub view CouponForm(id: CouponId, start: Coupon, on.close) {
       />
       <small>"What it costs up front. Enter 0 if it's free."</small>
     </label>
+    <AlternativesField id={id} chosen={edit @alternative_ids}/>
     if @draft is some(coupon) {
-      <div class="preview"><Worth offer={try_out(store.home, id, coupon)}/></div>
+      <div class="preview"><Worth offer={try_out(store.home, id, coupon, @alternatives)}/></div>
     }
   </FormDialog>
+}
+
+view AlternativesField(id: CouponId, edit chosen: List<Text>) {
+  live others = store.home.coupons.filter((other, _) => other != id)
+  live named = @chosen.map(other => CouponId(other))
+  live brought = store.home.joined_by(id, @named).filter(other => not @named.has(other))
+
+  if @others.is_empty() { return }
+
+  <Picker
+    label="Its alternatives"
+    placeholder="Coupons that you'd do instead, if any"
+    options={@others.map((other, coupon) => Option { value: Text(other), label: coupon.name })}
+    chosen={edit @chosen}
+  />
+  if not @brought.is_empty() {
+    <p class="muted">"That choice also has {listed(store.home.coupon_names(@brought))}."</p>
+  }
 }
 
 view RatioField(from: Unit, to: Unit, edit ratio: Ratio?) {

@@ -1,5 +1,6 @@
+import json
 import test_tabs { css, open_tab }
-import ../opening { new_total, open_small, open_with, pick, set_price, stored }
+import ../opening { add_hybrid, new_total, open_small, open_with, pick, set_price, stored }
 import ../rules/fixtures { small_household }
 
 with test_tabs
@@ -90,4 +91,55 @@ test "a suggested coupon starts with no price, even one that the sample family h
   tab.click("Delete")
   tab.click("Go by train")
   expect tab.value("Price") == ""
+}
+
+test "two cars are compared as alternatives, and clipping one unclips the other in one step" {
+  tab = open_tab("/")
+  add_hybrid(tab)
+  cars = css(".coupon:nth-child(2) .saving, .coupon:last-child .saving")
+  savings: List<Text> = ["Saves 1,681 kg (759–2,604)", "Saves 759 kg (−109 to 1,628)"]
+  expect stored(tab).coupon_names(stored(tab).clipped())
+    == ["Work from home twice a week", "Insulate the attic", "Hybrid"]
+  expect tab.texts(cars) == savings and new_total(tab)[0] == "14,998 + ?"
+  expect tab.texts(css(".alternatives"))
+    == ["Either/or with Hybrid", "Either/or with Switch to an electric car"]
+  expect tab.texts(css(".place .saving"))[0] == savings[0]
+  expect tab.texts(css(".verdict strong")) == ["“Switch to an electric car”"]
+
+  tab.click("Clip on Switch to an electric car")
+  expect not tab.is_checked("Clip on Hybrid")
+  expect tab.texts(cars) == savings and new_total(tab)[0] == "14,076 + ?"
+  tab.click("Undo last change")
+  expect tab.is_checked("Clip on Hybrid") and new_total(tab)[0] == "14,998 + ?"
+  tab.click("Undo last change")
+  expect tab.count(css(".alternatives")) == 0 and new_total(tab)[0] == "14,076 + ?"
+}
+
+test "a coupon joins the whole of a choice, and can be parted from it again" {
+  var home = small_household()
+  home.save_coupon("less", copy home.coupons["less"], ["switch"])
+  tab = open_with(home)
+  tab.click("Edit coupon Insulate")
+  pick(tab, "Its alternatives", "Drive less")
+  expect tab.is_visible("That choice also has Switch cars.")
+  tab.click("Save")
+  expect tab.texts(css(".alternatives"))[2] == "Either/or with Drive less and Switch cars"
+
+  tab.click("Edit coupon Drive less")
+  for _ in 0..2 { tab.press_in("Its alternatives", "backspace") }
+  tab.click("Save")
+  expect tab.texts(css(".alternatives"))
+    == ["Either/or with Insulate", "Either/or with Switch cars"]
+}
+
+test "a form says when another tab has added to its choice, before it parts them" {
+  var home = small_household()
+  home.coupons["less"].choice = 1
+  home.coupons["switch"].choice = 1
+  tab = open_with(home)
+  tab.click("Edit coupon Drive less")
+  home.coupons["attic"].choice = 1
+  tab.store(:local, "household", json.encode(home), is_heard: false)
+  tab.click("Save")
+  expect tab.is_visible("Save anyway") and stored(tab) == home
 }

@@ -11,6 +11,7 @@ fn Subject.differs(self, before: Household, after: Household) -> Bool {
   match self {
     :line(id) => before.lines.get(id) != after.lines.get(id)
     :coupon(id) => before.coupons.get(id) != after.coupons.get(id)
+      or before.alternatives(id) != after.alternatives(id)
     :factor(id) => before.factors.get(id) != after.factors.get(id)
   }
 }

@@ -77,6 +77,16 @@ pub fn has_unknown_change(home: Household, id: LineId, line: Line) -> Bool {
   )
 }
 
+// The same, but for a year in which the alternatives to the coupon `own` are left out.
+pub fn has_unknown_change_beside(home: Household, own: CouponId, id: LineId, line: Line) -> Bool {
+  home.coupons.any((other, it) => {
+    it.is_clipped
+      and it.lines.has(id)
+      and not can_work_out(home, it, line)
+      and not home.are_alternatives(own, other)
+  })
+}
+
 // The clipped swaps that can't be worked out for some line, though the line has a factor.
 pub fn unknown_swaps(home: Household) -> List<Coupon> {
   home.coupons.values().filter(it => {

@@ -112,6 +112,10 @@ pub fn Household.clipped(self) -> List<CouponId> {
   @coupons.filter((_, coupon) => coupon.is_clipped).keys()
 }
 
+pub fn Household.coupon_names(self, ids: [CouponId]) -> List<Text> {
+  ids.filter_map(id => @coupons.get(id)?.name)
+}
+
 pub fn Household.lines_of(self, coupon: Coupon) -> List<Line> {
   claim result.size == @lines.keys().count(id => coupon.lines.has(id))
   claim every id, line in @lines {

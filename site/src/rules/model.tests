@@ -9,7 +9,7 @@ import ./household {
 }
 import ./range { Range, parts_per_kg }
 import ./ranking { Verdict, verdict }
-import ./receipt { Receipt, try_out }
+import ./receipt { Offer, Receipt, try_out }
 import ./shares { split }
 
 const most_coupons = 6
@@ -116,8 +116,11 @@ fn total(home: Household, made: [CouponId]) -> Estimate {
   )
 }
 
+fn is_one_choice(a: Coupon, b: Coupon) -> Bool { a.choice is not none and a.choice == b.choice }
+
 fn worth(home: Household, made: [CouponId], id: CouponId) -> Estimate {
-  (coupon, others) = (home.coupons[id], made.filter(it => it != id))
+  coupon = home.coupons[id]
+  others = made.filter(it => it != id and not is_one_choice(home.coupons[it], coupon))
   lines = home.lines.filter((line_id, _) => coupon.lines.has(line_id))
   saved = excess(home, usage(home, others), usage(home, others + [id]), :floor)
   marked(
@@ -177,6 +180,20 @@ fn draw_ends(edit rng: random.Rng) -> Factor {
   Factor { name: "", category: :trips, unit: :seat_km, low: min(a, b), high: max(a, b) }
 }
 
+// Puts some of the coupons in choices, in half of all households.
+fn with_choices(take home: Household, edit rng: random.Rng) -> Household {
+  if rng.below(2) == 0 { return home }
+  for id in home.coupons.keys() {
+    choice = rng.below(4)
+    if choice > 1 { continue }
+    is_taken = home.coupons.any((_, it) => it.is_clipped and it.choice == choice)
+    if is_taken { home.coupons[id].is_clipped = false }
+    home.coupons[id].choice = choice
+  }
+
+  home
+}
+
 fn draw_household(edit rng: random.Rng) -> Household {
   var home = Household { name: "", people: Map(), factors: Map(), lines: Map(), coupons: Map() }
   for id in ["0", "1"] { home.people[PersonId(id)] = "Someone" }
@@ -212,7 +229,7 @@ fn draw_household(edit rng: random.Rng) -> Household {
     }
   }
 
-  home
+  with_choices(home, edit rng)
 }
 
 // Its lines are of like size, and its coupons mostly have one each. So it often has several sets,
@@ -251,7 +268,7 @@ fn draw_contest(edit rng: random.Rng) -> Household {
     }
   }
 
-  home
+  with_choices(home, edit rng)
 }
 
 fn draw_either(edit rng: random.Rng) -> Household {
@@ -320,7 +337,21 @@ test "a coupon's preview is what the receipt shows once it's saved" (seed: u32) 
   last = Receipt(home).offers.last() else return
   var before = copy home
   if each(true, false) { before.remove_coupon(last.id) } else { before.coupons[last.id].lines = [] }
-  expect try_out(before, last.id, last.coupon) == last
+
+  // A choice may be given a new number.
+  preview = try_out(before, last.id, last.coupon, home.alternatives(last.id))
+  expect Offer { ..preview, coupon: last.coupon } == last
+  expect Coupon { ..preview.coupon, choice: last.coupon.choice } == last.coupon
+}
+
+test "a coupon adds just what it would if its alternatives had never been entered" (seed: u32) {
+  var rng = random.new(seed)
+  home = draw_either(edit rng)
+  for offer in Receipt(home).offers {
+    var fewer = copy home
+    for other in home.alternatives(offer.id) { fewer.remove_coupon(other) }
+    expect Receipt(fewer).offers.has(offer)
+  }
 }
 
 // The same household, once someone has looked up all that was missing.

@@ -1,5 +1,5 @@
 // Adds up a household's year.
-import ./activities { activity, can_work_out, has_unknown_change, is_year_of, step_is_known }
+import ./activities { activity, can_work_out, has_unknown_change, has_unknown_change_beside, is_year_of, step_is_known }
 import ./changes {
   Activity, Credits, added_by, are_distinct, credits, footprint, idle_coupon_adds_nothing,
   middles_add_up, none_is_dirtier, saving,
@@ -39,6 +39,7 @@ pub data Offer {
   // What it would save if it were the only change.
   alone: Estimate,
   // What it saves, or would if it were clipped, once the other clipped coupons have been made.
+  // Its alternatives are left out.
   adds: Estimate,
   // The names of its lines that it can't be worked out for.
   unknown_lines: List<Text>,
@@ -164,18 +165,20 @@ spec fn is_planned_right(home: Household, made: [CouponId], entry: Entry) -> Boo
 
 // A saving is marked as incomplete if any of its lines is unknown, and has no number if all are.
 // What it adds is also incomplete if another clipped coupon does something unknown to them.
+// Its alternatives are in neither of the years that it's credited with.
 spec fn is_priced_right(home: Household, year: [Activity], made: [CouponId], it: Offer) -> Bool {
   opaque
 
   lines = home.lines_of(it.coupon)
   unknown = lines.filter(line => not can_work_out(home, it.coupon, line))
   are_changes_known = every id, line in home.lines {
-    if it.coupon.lines.has(id) { not has_unknown_change(home, id, line) }
+    if it.coupon.lines.has(id) { not has_unknown_change_beside(home, it.id, id, line) }
   }
 
+  beside = made.filter(other => not home.are_alternatives(it.id, other))
   it.unknown_lines == unknown.map(line => line.name)
     and (if it.alone.range() is some(alone) { is_credit(alone, year, [], it.id) })
-    and (if it.adds.range() is some(adds) { is_credit(adds, year, made, it.id) })
+    and (if it.adds.range() is some(adds) { is_credit(adds, year, beside, it.id) })
     and (it.alone is :known(_)) == unknown.is_empty()
     and (it.adds is :known(_)) == (unknown.is_empty() and are_changes_known)
     and every saved in [it.alone, it.adds] {
@@ -266,12 +269,14 @@ fn offer(
   unknown_lines = lines.filter(line => not can_work_out(home, coupon, line)).map(line => line.name)
   known_count = lines.size - unknown_lines.size
   has_gap =
-    home.lines.any((key, line) => coupon.lines.has(key) and has_unknown_change(home, key, line))
+    home.lines.any((key, line) => coupon.lines.has(key) and has_unknown_change_beside(home, id, key, line))
+  alternatives = home.alternatives(id)
+  beside = made.filter(other => not alternatives.has(other))
   Offer {
     id,
     coupon,
     alone: Estimate(added_by(known, [], id), known_count, unknown_lines.size),
-    adds: Estimate(added_by(known, made, id), known_count, unknown_lines.size)
+    adds: Estimate(added_by(known, beside, id), known_count, unknown_lines.size)
       .incomplete_if(has_gap),
     unknown_lines,
   }
@@ -309,9 +314,9 @@ fn together(saved: Range, offers: [Offer]) -> Estimate {
   )
 }
 
-// What a coupon would be worth if it were saved under this id.
-pub fn try_out(take home: Household, id: CouponId, coupon: Coupon) -> Offer {
-  home.coupons[id] = coupon
+// What a coupon would be worth if it were saved under this id, with these alternatives named.
+pub fn try_out(take home: Household, id: CouponId, coupon: Coupon, named: [CouponId]) -> Offer {
+  home.save_coupon(id, coupon, named)
   made = home.clipped()
   offer(home, itemize(home, made).1, made, id, coupon)
 }

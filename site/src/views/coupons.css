@@ -52,6 +52,8 @@ h3 { padding-right: 1.5rem; font-size: 1.1rem; line-height: 1.2 }
 .terms, .note:not(.warning), .ends { color: var(--muted-foreground) }
 .terms { margin-block: 0.15rem 0.5rem }
 .saving strong { font-size: 1.05rem }
+.alternatives { margin-top: 0.4rem }
+.alternatives strong { color: var(--ink) }
 
 footer {
   display: flex;

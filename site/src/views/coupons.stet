@@ -27,6 +27,7 @@ pub view CouponBook() {
 view CouponCard(offer: Offer) {
   live coupon = offer.coupon
   live category = store.home.lines_of(@coupon).first()?.category
+  live alternatives = store.home.coupon_names(store.home.alternatives(offer.id))
 
   <li class="coupon" class.clipped={@coupon.is_clipped} data-category={@category}>
     <p class="stub">
@@ -37,6 +38,9 @@ view CouponCard(offer: Offer) {
       <h3>{@coupon.name}</h3>
       <p class="terms">{terms(@coupon)}</p>
       <Worth offer={offer}/>
+      if not @alternatives.is_empty() {
+        <p class="note alternatives"><strong>"Either/or"</strong>" with {listed(@alternatives)}"</p>
+      }
       <footer>
         <label class="clip">
           <input
