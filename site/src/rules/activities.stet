@@ -12,6 +12,11 @@ pub fn activity(home: Household, id: LineId, line: Line) -> Activity? {
   Activity { rate, quantity: 10 * line.in_a_year().units, steps: steps_for(home, id, line) }
 }
 
+// An activity for each line that has a factor.
+pub fn known_year(home: Household) -> List<Activity> {
+  home.lines.entry_list().filter_map(it => activity(home, it.key, it.value))
+}
+
 // An activity has its line's amount and factor, and a step for each of its coupons, in turn.
 pub spec fn is_year_of(it: Activity, home: Household, id: LineId, line: Line) -> Bool {
   opaque

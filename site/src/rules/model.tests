@@ -4,9 +4,10 @@ import big { Integer }
 import random
 import ./estimate { Estimate }
 import ./household {
-  Coupon, CouponId, Factor, FactorId, Household, Line, LineId, PersonId, Swap, ThreePlaces,
+  Coupon, CouponId, Factor, FactorId, Household, Line, LineId, PersonId, Price, Swap, ThreePlaces,
   TwoPlaces, Unit,
 }
+import ./plans { best_plan }
 import ./range { Range, parts_per_kg }
 import ./ranking { Verdict, verdict }
 import ./receipt { Offer, Receipt, try_out }
@@ -469,5 +470,53 @@ test "the verdict names the plain model's winner and rival" (seed: u32) {
     home = draw_either(edit rng)
     said = verdict_on(home)
     expect [said?.best, said?.rival].filter_map(it => it?.ids) == named_in_verdict(home)
+  }
+}
+
+// Few prices are drawn, so that plans often tie.
+fn with_prices(take home: Household, edit rng: random.Rng) -> Household {
+  for _, edit coupon in home.coupons {
+    if rng.below(6) > 0 {
+      coupon.price = [0, 0, 100, 200, 300, 1_000_000][rng.below(6)]
+    }
+  }
+
+  home
+}
+
+fn draw_budget(edit rng: random.Rng) -> Price { [0, 199, 200, 300, 500, 1_000_000][rng.below(6)] }
+
+// Twice a year's single figure, unrounded.
+fn doubled_weight(home: Household, made: [CouponId]) -> Integer {
+  var weight = Integer.from_int(0)
+  for (id, amount) in usage(home, made) {
+    weight = weight.add(amount.mul_int(home.factors[id].low.units + home.factors[id].high.units))
+  }
+
+  weight
+}
+
+fn best_of_all(home: Household, budget: Int) -> List<CouponId> {
+  var plans: List<(List<CouponId>, Int)> = [([], 0)]
+  for id, coupon in home.coupons {
+    price = coupon.price else continue
+    for (ids, spent) in copy plans {
+      has_alternative = ids.any(it => is_one_choice(home.coupons[it], coupon))
+      if spent + price <= budget and not has_alternative { plans.push((ids + [id], spent + price)) }
+    }
+  }
+
+  plans.sort_by(((ids, spent)) => (spent, ids.size, home.coupons.map((id, _) => not ids.has(id))))
+  var weighed = plans.map(((ids, _)) => (copy ids, doubled_weight(home, ids)))
+  weighed.sort_with((a, b) => a.1.compare(b.1) < 0)
+  weighed[0].0
+}
+
+test "the best plan is the first of all plans, once the plain model has sorted them" (seed: u32) {
+  var rng = random.new(seed)
+  for _ in 0..10 {
+    home = with_prices(draw_either(edit rng), edit rng)
+    budget = draw_budget(edit rng)
+    expect best_plan(home, budget) == best_of_all(home, budget)
   }
 }
