@@ -5,7 +5,9 @@ import storage
 import extra/undo { History }
 import widgets/dialog
 import widgets/toasts
-import ./rules/household { Coupon, CouponId, Factor, FactorId, Household, Line, LineId, PersonId }
+import ./rules/household {
+  Coupon, CouponId, Factor, FactorId, Household, Line, LineId, PersonId, Price,
+}
 import ./rules/receipt { Receipt }
 import ./rules/trips
 import ./samples/families { blank_household, sample_household }
@@ -62,7 +64,13 @@ pub fn delete_person(id: PersonId) {
 
 pub fn set_clipped(id: CouponId, is_clipped: Bool) { change(it => it.set_clipped(id, is_clipped)) }
 
-pub fn save_coupon(id: CouponId, coupon: Coupon, alternatives: [CouponId]) { change(it => it.save_coupon(id, coupon, alternatives)) }
+pub fn clip_only(ids: [CouponId]) { change(it => it.clip_only(ids)) }
+
+pub fn set_budget(budget: Price?) { change(it => it.budget = budget) }
+
+pub fn save_coupon(id: CouponId, coupon: Coupon, alternatives: [CouponId]) {
+  change(it => it.save_coupon(id, coupon, alternatives))
+}
 
 pub fn delete_coupon(id: CouponId) {
   coupon = @home.coupons.get(id) else return

@@ -116,7 +116,7 @@ pub view CouponForm(id: CouponId, start: Coupon, on.close) {
         placeholder="Unknown"
         value={edit @price}
       />
-      <small>"What it costs up front. Enter 0 if it's free."</small>
+      <small>"What it costs up front, at most 1,000,000. Enter 0 if it's free."</small>
     </label>
     <AlternativesField id={id} chosen={edit @alternative_ids}/>
     if @draft is some(coupon) {

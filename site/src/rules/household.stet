@@ -80,6 +80,7 @@ pub data Household {
   factors: Map<FactorId, Factor>,
   lines: Map<LineId, Line>,
   coupons: Map<CouponId, Coupon>,
+  budget: Price? = none,
 } where has_no_clash(coupons), "two coupons that are alternatives are both clipped"
 
 fn has_no_clash(coupons: Map<CouponId, Coupon>) -> Bool {
@@ -177,6 +178,15 @@ pub fn Household.set_clipped(edit self, id: CouponId, is_clipped: Bool) {
     if key == id { coupon.is_clipped = is_clipped }
     if is_clipped and others.has(key) { coupon.is_clipped = false }
   }
+}
+
+pub fn Household.clip_only(edit self, ids: [CouponId]) {
+  for id, edit coupon in @coupons { coupon.is_clipped = ids.has(id) }
+}
+
+pub fn Household.with_only(take self, ids: [CouponId]) -> Household {
+  @clip_only(ids)
+  self
 }
 
 // The alternatives that a coupon gets by naming these. One from another choice brings the rest.

@@ -1,5 +1,7 @@
 // Adds up a household's year.
-import ./activities { activity, can_work_out, has_unknown_change, has_unknown_change_beside, is_year_of, step_is_known }
+import ./activities {
+  activity, can_work_out, has_unknown_change, has_unknown_change_beside, is_year_of, step_is_known,
+}
 import ./changes {
   Activity, Credits, added_by, are_distinct, credits, footprint, idle_coupon_adds_nothing,
   middles_add_up, none_is_dirtier, saving,
@@ -268,8 +270,9 @@ fn offer(
   lines = home.lines_of(coupon)
   unknown_lines = lines.filter(line => not can_work_out(home, coupon, line)).map(line => line.name)
   known_count = lines.size - unknown_lines.size
-  has_gap =
-    home.lines.any((key, line) => coupon.lines.has(key) and has_unknown_change_beside(home, id, key, line))
+  has_gap = home.lines.any(
+    (key, line) => coupon.lines.has(key) and has_unknown_change_beside(home, id, key, line)
+  )
   alternatives = home.alternatives(id)
   beside = made.filter(other => not alternatives.has(other))
   Offer {

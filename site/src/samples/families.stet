@@ -56,8 +56,9 @@ fn sample_coupons(home: Household) -> Map<CouponId, Coupon> {
     price: 0,
   }
 
-  prices: List<(Idea, Price)> =
-    [(:electric_car, 25_000), (:attic, 1500), (:heat_pump, 10_000), (:beans, 0), (:train, 400)]
+  prices: List<(Idea, Price)> = [
+    (:electric_car, 25_000), (:attic, 1500), (:heat_pump, 10_000), (:beans, 0), (:train, 400),
+  ]
   for (idea, price) in prices {
     is_clipped = idea is :electric_car | :attic
     coupons[idea.id()] = Coupon { ..idea.coupon(home), is_clipped, price }

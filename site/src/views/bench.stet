@@ -2,6 +2,7 @@
 import widgets/tabs { Panel, Tabs }
 import ../samples/families { sample_household }
 import ../store
+import ./best_plan { BestPlan }
 import ./coupons { CouponBook }
 import ./factor_table { FactorTable }
 import ./league { League, Verdict }
@@ -50,6 +51,7 @@ pub view Bench() {
         :coupons => {
           <Verdict/>
           <CouponBook/>
+          <BestPlan/>
           if store.totals.offers.size > 1 { <League/> }
         }
         :people => <People/>

@@ -57,13 +57,14 @@ h3 { padding-right: 1.5rem; font-size: 1.1rem; line-height: 1.2 }
 
 footer {
   display: flex;
+  flex-wrap: wrap;
   align-items: center;
   justify-content: space-between;
   margin-top: auto;
   padding-top: 0.25rem;
 }
 
-.clip { flex: 1; margin: 0; padding-block: 0.4rem; font-weight: 600; cursor: pointer }
+.clip { flex: 1; margin: 0; padding-block: 0.4rem; font-weight: 600; white-space: nowrap; cursor: pointer }
 .price { padding-inline: 0.25rem; color: var(--ink); font-size: 0.8rem; font-weight: 700; white-space: nowrap }
 .price.unknown { color: var(--muted-foreground); font-weight: 400 }
 
