@@ -138,6 +138,12 @@ const saved_file = [
 
 expect Receipt(json.decode<Household>(saved_file)).planned == :known(kg(400, 600))
 
+test "a file from before there were prices has none, and no choice or budget" {
+  home = json.decode<Household>(saved_file)
+  expect home.coupons["d"].price is none and home.coupons["d"].choice is none
+  expect home.budget is none and Receipt(home).cost() == :unknown
+}
+
 test "a damaged file is either refused or added up" {
   for at in 0..saved_file.size {
     for damage in ["", "0", "9", "-", "e", "b", "999999999999999999999"] {

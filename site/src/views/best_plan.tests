@@ -1,8 +1,8 @@
 import json
-import test_tabs { BrowserTab, becomes_true, css, open_tab, wait }
+import test_tabs { BrowserTab, becomes_true, css, open_tab, role }
 import ../opening { add_hybrid, new_total, open_with, pick, set_price, stored }
-import ../samples/families { sample_household }
-import ../rules/household { Household }
+import ../samples/families { blank_household, sample_household }
+import ../rules/household { Coupon, CouponId, Household, Line, Swap }
 
 with test_tabs
 
@@ -132,4 +132,116 @@ test "a tab that slept through another's change doesn't clip a plan that's out o
   tab.click("Clip this plan")
   expect tab.is_visible("Another tab has changed the receipt, so look at the plan again.")
   expect stored(tab) == home and plan(tab) == [remote, attic, beans, train]
+}
+
+fn commute_and_heating() -> Household {
+  var home = blank_household()
+  home.lines["commute"] = Line {
+    name: "Commute",
+    category: :trips,
+    unit: :km,
+    factor: "petrol_car",
+    amount: 50,
+    times_a_year: 200,
+  }
+
+  home.lines["heating"] = Line {
+    name: "Heating",
+    category: :bills,
+    unit: :kwh,
+    factor: "gas",
+    amount: 14_000,
+  }
+
+  home
+}
+
+test "a plan's coupons are worked out together, so it can beat the two that save most alone" {
+  var home = commute_and_heating()
+  swap = Swap { from: :km, to: "bicycle" }
+  home.coupons["a"] = Coupon { name: "Work from home", lines: ["commute"], percent: 90, price: 100 }
+  home.coupons["b"] = Coupon { name: "Cycle", lines: ["commute"], percent: 100, swap, price: 900 }
+  home.coupons["c"] = Coupon { name: "Insulate", lines: ["heating"], percent: 10, price: 900 }
+  tab = open_with(home)
+  expect plan_for(tab, "99") == []
+  expect tab.texts(css(".plan .answer")) == ["No plan within this budget saves anything."]
+  expect plan_for(tab, "1000") == ["Work from home", "Insulate"]
+  expect figures(tab) == ["1,000", "2,281 kg", "1,796–2,766"]
+  expect plan_for(tab, "2000").size == 3 and figures(tab)[1] == "2,490 kg"
+  tab.click("Edit coupon Cycle")
+  pick(tab, "Its alternatives", "Work from home")
+  tab.click("Save")
+  expect plan(tab) == ["Cycle", "Insulate"] and figures(tab) == ["1,800", "2,391 kg", "1,766–3,016"]
+}
+
+test "ties go to the cheaper plan, then to fewer coupons, and then to the earlier one" {
+  var home = commute_and_heating()
+  home.coupons["a"] = Coupon {
+    name: "Work from home",
+    lines: ["commute"],
+    percent: 100,
+    price: 100,
+  }
+
+  home.coupons["b"] = Coupon { name: "Cycle", lines: ["commute"], percent: 100, price: 50 }
+  tab = open_with(home)
+  expect plan_for(tab, "1000") == ["Cycle"] and figures(tab)[1] == "2,200 kg"
+  set_price(tab, "Work from home", "0")
+  set_price(tab, "Cycle", "0")
+  expect plan(tab) == ["Work from home"]
+
+  // Another tab opens a file that differs only in its order.
+  free = stored(tab)
+  turned = Household {
+    ..free,
+    coupons: Map.of(free.coupons.keys().reversed(), id => (id, free.coupons[id])),
+  }
+
+  tab.store(:local, "household", json.encode(turned))
+  expect plan(tab) == ["Cycle"]
+}
+
+test "16 priced coupons are compared, and the page declines if more are within the budget" {
+  set_time_limit(120s)
+  var home = commute_and_heating()
+  home.remove_line("commute")
+  for percent in 1..=16 {
+    name = "{percent}%"
+    home.coupons[CouponId(name)] = Coupon {
+      name,
+      lines: ["heating"],
+      percent,
+      price: 100 * percent,
+    }
+  }
+
+  tab = open_with(home)
+  expect plan_for(tab, "5000") == ["5%", "14%", "15%", "16%"]
+  expect figures(tab) == ["5,000", "1,254 kg", "1,108–1,400"]
+  tab.click(pump)
+  tab.type("Price", "5001")
+  tab.click("Save")
+  expect plan(tab) == ["5%", "14%", "15%", "16%"]
+  expect plan_for(tab, "5001") == []
+  expect tab.has_text(css(".plan .answer"), "More than 16 coupons are within this budget")
+}
+
+test "the longest search ends, and its answer fits a phone" {
+  set_time_limit(120s)
+  var home = Household { ..sample_household(), coupons: Map(), budget: 1_000_000 }
+  for at in 0..16 {
+    name = "{at}".pad_end(60, 'W')
+    home.coupons[CouponId(name)] = Coupon {
+      name,
+      lines: home.lines.keys(),
+      percent: 37 - at,
+      price: 62_500,
+    }
+  }
+
+  tab = open_with(home)
+  tab.resize(320, 640)
+  tab.click(role(:tab, "Coupons"))
+  expect plan(tab).size == 16 and figures(tab)[0] == "1,000,000"
+  expect not tab.overflows_horizontally(css("html"))
 }
