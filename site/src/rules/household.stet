@@ -110,6 +110,8 @@ pub fn Household.clipped(self) -> List<CouponId> {
     result.has(id) == (@coupons.get(id) is some(it) and it.is_clipped)
   }
 
+  claim @are_compatible(result)
+
   @coupons.filter((_, coupon) => coupon.is_clipped).keys()
 }
 
@@ -166,31 +168,67 @@ pub fn Household.are_alternatives(self, a: CouponId, b: CouponId) -> Bool {
   a != b and @coupons.get(a)?.choice is some(choice) and @coupons.get(b)?.choice == choice
 }
 
+// No two of them are from one choice.
+pub spec fn Household.are_compatible(self, ids: [CouponId]) -> Bool {
+  every a in ids {
+    every b in ids { not @are_alternatives(a, b) }
+  }
+}
+
 pub fn Household.alternatives(self, id: CouponId) -> List<CouponId> {
+  claim every other: CouponId { result.has(other) == @are_alternatives(id, other) }
+
   if @coupons.get(id)?.choice is none { return [] }
   @coupons.keys().filter(other => @are_alternatives(id, other))
 }
 
 // Clipping a coupon unclips its alternatives.
 pub fn Household.set_clipped(edit self, id: CouponId, is_clipped: Bool) {
+  claim @coupons.keys() == (old @coupons).keys()
+  claim every key, was in old @coupons {
+    is_displaced = is_clipped and (old self).are_alternatives(id, key)
+    is_on = if key == id { is_clipped } else { was.is_clipped and not is_displaced }
+    @coupons.get(key) == Coupon { ..was, is_clipped: is_on }
+  }
+
   others = @alternatives(id)
   for key, edit coupon in @coupons {
-    if key == id { coupon.is_clipped = is_clipped }
-    if is_clipped and others.has(key) { coupon.is_clipped = false }
+    stays_on = coupon.is_clipped and not (is_clipped and others.has(key))
+    coupon.is_clipped = if key == id { is_clipped } else { stays_on }
   }
 }
 
 pub fn Household.clip_only(edit self, ids: [CouponId]) {
+  claim @is_with_only(old self, ids)
+
   for id, edit coupon in @coupons { coupon.is_clipped = ids.has(id) }
 }
 
 pub fn Household.with_only(take self, ids: [CouponId]) -> Household {
+  claim result.is_with_only(old self, ids)
+
   @clip_only(ids)
   self
 }
 
+// Just these coupons are clipped, and the figures' other inputs are as they were.
+pub spec fn Household.is_with_only(self, before: Household, ids: [CouponId]) -> Bool {
+  identical(@lines, before.lines)
+    and identical(@factors, before.factors)
+    and @coupons.keys() == before.coupons.keys()
+    and every id, was in before.coupons {
+      @coupons.get(id) == Coupon { ..was, is_clipped: ids.has(id) }
+    }
+}
+
 // The alternatives that a coupon gets by naming these. One from another choice brings the rest.
 pub fn Household.joined_by(self, id: CouponId, named: [CouponId]) -> List<CouponId> {
+  claim every other: CouponId {
+    is_brought =
+      named.any(it => it != id and not @are_alternatives(id, it) and @are_alternatives(it, other))
+    result.has(other) == (other != id and @coupons.has(other) and (named.has(other) or is_brought))
+  }
+
   newcomers = named.filter(it => it != id and not @are_alternatives(id, it))
   @coupons.keys().filter(
     other => other != id and (named.has(other) or newcomers.any(it => @are_alternatives(it, other)))
@@ -199,24 +237,55 @@ pub fn Household.joined_by(self, id: CouponId, named: [CouponId]) -> List<Coupon
 
 // Adds or replaces a coupon. Its choice goes by the alternatives that are named.
 pub fn Household.save_coupon(edit self, id: CouponId, coupon: Coupon, named: [CouponId]) {
+  spec joined = (old self).joined_by(id, named)
+  spec earliest = joined.first_where(it => (old @coupons).get(it)?.is_clipped == true)
+  claim @coupons.get(id) is some(saved) and saved == Coupon { ..coupon, choice: saved.choice }
+  claim every other: CouponId { @are_alternatives(id, other) == joined.has(other) }
+  claim every key, was in old @coupons {
+    stays_on = not coupon.is_clipped and earliest == key
+    key == id
+      or (@coupons.get(key) is some(now)
+        and now
+          == (if joined.has(key) {
+            Coupon { ..was, choice: now.choice, is_clipped: stays_on }
+          } else {
+            was
+          }))
+  }
+
   others = @joined_by(id, named)
   choice = if others == @alternatives(id) { @coupons.get(id)?.choice } else { @unused_choice() }
+  prove every other in others { choice is not none and other != id and @coupons.has(other) }
   kept: CouponId? = if coupon.is_clipped {
     id
   } else {
-    others.first_where(it => @coupons[it].is_clipped)
+    others.first_where(it => @coupons.get(it)?.is_clipped == true)
   }
 
   @coupons[id] = coupon
-  for key, edit member in @coupons {
-    if key == id or others.has(key) {
-      member.choice = choice
-      member.is_clipped = kept == key
-    }
+  put_in_choice(edit @coupons, others + [id], choice, kept)
+}
+
+fn put_in_choice(
+  edit coupons: Map<CouponId, Coupon>,
+  ids: [CouponId],
+  choice: Int?,
+  clipped: CouponId?,
+) {
+  claim coupons.keys() == (old coupons).keys()
+  claim every id, was in old coupons {
+    coupons.get(id)
+      == (if ids.has(id) { Coupon { ..was, choice, is_clipped: clipped == id } } else { was })
+  }
+
+  for id, edit coupon in coupons {
+    if ids.has(id) { (coupon.choice, coupon.is_clipped) = (choice, clipped == id) }
   }
 }
 
 fn Household.unused_choice(self) -> Int {
+  claim every _, it in @coupons { it.choice != result }
+
   var number = 1
   while @coupons.any((_, it) => it.choice == number) { number += 1 }
   number

@@ -97,3 +97,26 @@ test "saving a coupon with the alternatives that it had changes nothing" {
   join(edit home, "d", [])
   expect home == before
 }
+
+type Letter = a | b | c | d | e
+type Edit = clip(Letter, Bool) | save(Letter, Bool, List<Letter>) | delete(Letter)
+
+fn Letter.id(self) -> CouponId { CouponId(@name) }
+
+test "no run of edits clips two alternatives" (edits: List<Edit>) {
+  var home = five_coupons(["a", "b", "c"])
+  for step in edits {
+    match step {
+      :clip(letter, is_clipped) => home.set_clipped(letter.id(), is_clipped)
+      :save(letter, is_clipped, named) => {
+        coupon = Coupon { name: letter.name, lines: [], percent: 10, is_clipped }
+        home.save_coupon(letter.id(), coupon, named.map(it => it.id()))
+      }
+      :delete(letter) => home.remove_coupon(letter.id())
+    }
+
+    expect home.clipped()
+      .flat_map(id => home.alternatives(id))
+      .all(id => not home.clipped().has(id))
+  }
+}

@@ -28,8 +28,11 @@ proof fn steps_have_lines(home: Household, made: [CouponId], entries: [Entry]) {
 
 proof fn offer_is_its_credit(home: Household, year: [Activity], made: [CouponId], it: Offer) {
   require every_step_has_a_line(home, year) and is_priced_right(home, year, made, it)
-  require home.coupons.get(it.id) == it.coupon and made.has(it.id)
+  require home.coupons.get(it.id) == it.coupon and made.has(it.id) and home.are_compatible(made)
   claim it.adds.counted().middle == credited(year, made, it.id)
+
+  // None of a clipped coupon's alternatives is clipped, so there are none to leave out.
+  prove made.filter(other => not home.are_alternatives(it.id, other)) == made
 
   if it.adds is :unknown {
     // None of its lines can be worked out, so it has no step.
