@@ -14,6 +14,10 @@ pub fn activity(home: Household, id: LineId, line: Line) -> Activity? {
 
 // An activity for each line that has a factor.
 pub fn known_year(home: Household) -> List<Activity> {
+  claim every it in result {
+    every id: CouponId { it.steps.count(found => found.coupon_id == id) <= 1 }
+  }
+
   home.lines.entry_list().filter_map(it => activity(home, it.key, it.value))
 }
 
