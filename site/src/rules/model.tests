@@ -7,7 +7,7 @@ import ./household {
   Coupon, CouponId, Factor, FactorId, Household, Line, LineId, PersonId, Price, Swap, ThreePlaces,
   TwoPlaces, Unit,
 }
-import ./plans { best_plan }
+import ./plans { advise, best_plan }
 import ./range { Range, parts_per_kg }
 import ./ranking { Verdict, verdict }
 import ./receipt { Offer, Receipt, try_out }
@@ -519,4 +519,36 @@ test "the best plan is the first of all plans, once the plain model has sorted t
     budget = draw_budget(edit rng)
     expect best_plan(home, budget) == best_of_all(home, budget)
   }
+}
+
+test "no way of clipping saves more for the money than the plan, whose figures are as shown" (
+  seed: u32,
+) {
+  var rng = random.new(seed)
+  var home = with_prices(draw_either(edit rng), edit rng)
+  budget = draw_budget(edit rng)
+  advice = advise(home, budget) else panic("there are few coupons")
+  spent = advice.ids.sum(id => Int(home.coupons[id].price else panic("it's priced")))
+  expect advice.cost == :known(spent) and spent <= budget
+  expect advice.planned == total(home, advice.ids)
+  expect advice.saved == worth_together(home.with_only([]), advice.ids)
+  expect advice.incomplete
+    == home.coupons
+      .filter(
+        (id, it) => it.price is some(price)
+          and price <= budget
+          and worth(home, [], id) is not :known(_)
+      )
+      .keys()
+
+  most = advice.saved.range()?.middle else panic("a plan's coupons are known to save")
+  for id in home.coupons.keys() {
+    home.set_clipped(id, rng.below(3) == 0)
+    receipt = Receipt(home)
+    if receipt.cost() is :known(cost) and cost <= budget {
+      expect receipt.credits.together.middle <= most
+    }
+  }
+
+  expect advise(home, budget) == advice
 }

@@ -86,6 +86,19 @@ pub data Advice {
 
 // It's none if there are too many plans to try.
 pub fn advise(home: Household, budget: Price) -> Advice? {
+  claim result?.ids == best_plan(home, budget)
+
+  // Its figures are the receipt's, once just its coupons have been clipped.
+  claim if result is some(it) {
+    clipped = home.with_only(it.ids)
+    shown = Receipt(clipped)
+    (it.cost, it.saved, it.planned) == (shown.cost(), shown.saved(), shown.planned)
+  }
+
+  claim if result is some(it) {
+    every id, coupon in home.coupons { it.unpriced.has(id) == (coupon.price is none) }
+  }
+
   ids = try best_plan(home, budget)
   receipt = Receipt(home.with_only(ids))
   candidates = affordable(home, budget)

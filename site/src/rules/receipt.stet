@@ -1,6 +1,7 @@
 // Adds up a household's year.
 import ./activities {
-  activity, can_work_out, has_unknown_change, has_unknown_change_beside, is_year_of, step_is_known,
+  activity, can_work_out, has_unknown_change, has_unknown_change_beside, is_year_of, known_year,
+  step_is_known,
 }
 import ./changes {
   Activity, Credits, added_by, are_distinct, credits, footprint, idle_coupon_adds_nothing,
@@ -91,6 +92,7 @@ pub fn Receipt.new(home: Household) -> Receipt {
   }
 
   // Each figure is the true one, for just the coupons that are clipped.
+  claim year == known_year(home)
   claim every it in result.entries { is_planned_right(home, home.clipped(), it) }
   claim if result.now.range() is some(now) { is_total(now, year, []) }
   claim if result.planned.range() is some(planned) { is_total(planned, year, home.clipped()) }
@@ -213,6 +215,7 @@ fn itemize(home: Household, made: [CouponId]) -> (List<Entry>, List<Activity>) {
   claim result.0.map(it => it.id) == home.lines.keys()
   claim every it in result.0 { is_planned_right(home, made, it) }
   claim result.1 == year_of(result.0)
+  claim result.1 == known_year(home)
   claim result.1.size == lines.size - lines.count(line => home.factor_of(line) is none)
   claim result.1.sum(it => it.lowest()) == lines.sum(line => ends_of(home, line).0)
   claim result.1.sum(it => it.highest()) == lines.sum(line => ends_of(home, line).1)

@@ -149,8 +149,8 @@ fn take_coupon(
   (times_hundreds(added, depth - 1), left)
 }
 
-fn times_hundreds(amount: Integer, count: Size) -> Integer {
-  claim result.value() == amount.value() * Int(100).power(count)
+fn times_hundreds(take amount: Integer, count: Size) -> Integer {
+  claim result.value() == (old amount).value() * Int(100).power(count)
 
   if count == 0 { amount } else { times_hundreds(amount, count - 1).mul_int(100) }
 }
