@@ -2,6 +2,7 @@
 // truth.stet, and finds a range by trying every factor at each of its ends.
 import big { Integer }
 import random
+import ./activities { known_year }
 import ./estimate { Estimate }
 import ./household {
   Coupon, CouponId, Factor, FactorId, Household, Line, LineId, PersonId, Price, Swap, ThreePlaces,
@@ -551,4 +552,10 @@ test "no way of clipping saves more for the money than the plan, whose figures a
   }
 
   expect advise(home, budget) == advice
+}
+
+test "the year that plans are compared on is the same whatever is clipped" (seed: u32) {
+  var rng = random.new(seed)
+  home = draw_either(edit rng)
+  expect known_year(home) == known_year(home.with_only([]))
 }
