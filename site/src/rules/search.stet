@@ -88,10 +88,7 @@ fn search(
     withstands(result, plan, home, lines, candidates, money, depth)
   }
 
-  first = candidates.first() else {
-    proof nothing_saves_nothing(lines, depth)
-    return Found { ids: [], price: 0, saved: Integer.from_int(0) }
-  }
+  first = candidates.first() else return Found { ids: [], price: 0, saved: Integer.from_int(0) }
 
   without = search(home, lines, candidates[1..], money, depth)
   proof skipping_is_covered(without, home, lines, candidates, money, depth)
@@ -134,11 +131,6 @@ fn take_coupon(
   var added = Integer.from_int(0), left = List<List<Cut>>()
   for at, cuts in lines {
     invariant added.value() == lines[..at].sum(it => share(it, id))
-    invariant left.size == at and every done in 0..at {
-      is_after(left[done], lines[done], id, share(lines[done], id), others)
-    }
-
-    invariant left.all(it => has_each_once(it))
 
     own = share_of(cuts, id)
     added = added.add(own)

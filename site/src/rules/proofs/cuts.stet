@@ -17,10 +17,6 @@ spec fn saved_by(lines: [List<Cut>], plan: [CouponId], depth: Int) -> Int {
   lines.sum(cuts => saved_on(cuts, plan, depth))
 }
 
-proof fn nothing_saves_nothing(lines: [List<Cut>], depth: Int) {
-  claim saved_by(lines, [], depth) == 0
-}
-
 spec fn has_each_once(cuts: [Cut]) -> Bool {
   every id: CouponId { cuts.count(it => it.id == id) <= 1 }
 }
@@ -176,10 +172,6 @@ proof fn taking_splits_the_saving(
     }
   } by {
     taking_splits_a_line(left[at], cuts, id, others, plan, rest, depth)
-    prove saved_by(lines, plan, depth)
-      == saved_by(lines[..at], plan, depth) + saved_on(cuts, plan, depth)
-    prove saved_by(left, rest, depth - 1)
-      == saved_by(left[..at], rest, depth - 1) + saved_on(left[at], rest, depth - 1)
   }
 }
 
@@ -226,7 +218,6 @@ proof fn cuts_follow_steps(
   prove Int(100).power(steps.size) == 100 * Int(100).power(steps.size - 1)
   if plan.has(step.coupon_id) {
     cuts_follow_steps(cuts[1..], rate, quantity, steps[1..], plan, depth - 1)
-    prove Int(100).power(depth) == 100 * Int(100).power(depth - 1)
   } else {
     cuts_follow_steps(cuts[1..], rate, quantity, steps[1..], plan, depth)
   }
@@ -247,9 +238,6 @@ proof fn line_is_true(cuts: [Cut], it: Activity, steps: Int, plan: [CouponId], d
 
   unit_saving_is_true(it.rate, it.steps, [])
   unit_saving_is_true(it.rate, it.steps, plan)
-  prove line_saving(it, steps, plan)
-    == it.quantity * (parts_per_kg / 100_000_000) * Int(100).power(steps - it.steps.size)
-      * unit_saving(it.rate, it.steps, plan)
   cuts_follow_steps(cuts, it.rate, it.quantity, it.steps, plan, depth)
   power_of_sum(100, steps - it.steps.size, it.steps.size)
 }

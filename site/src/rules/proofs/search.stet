@@ -49,8 +49,6 @@ proof fn skipping_is_covered(
   claim is_sound(it, home, lines, candidates, money, depth) and not it.ids.has(candidates[0])
   claim every plan: List<CouponId> {
     plan.has(candidates[0]) or withstands(it, plan, home, lines, candidates, money, depth)
-  } by {
-    prove withstands(it, plan, home, lines, candidates[1..], money, depth)
   }
 }
 
