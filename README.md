@@ -1,6 +1,6 @@
 # Household Carbon Receipt
 
-A year of a family's carbon, rung up as a till receipt with a low and a high figure for every line. Planned changes are coupons. Clip some on, and the page gives the new total, what each one adds once the others have been made, and which matters most.
+A year of a family's carbon, rung up as a till receipt with a low and a high figure for every line. Planned changes are coupons. Clip some on, and the page gives the new total, what each one adds once the others have been made, and which matters most. Give them prices and enter a budget, and it finds the best plan that you can afford.
 
 It runs in the browser, with no server, and keeps what you enter there. It's written in Stet, whose pages are experimental, and has only been tried in Chromium.
 
@@ -14,13 +14,14 @@ It runs in the browser, with no server, and keeps what you enter there. It's wri
 The first visit shows a sample family. Change its receipt, or start a blank one.
 
 - **The receipt** takes trips, fuel bills, meals and purchases. Choose a line to edit it.
-- **Coupons** use less of some lines, or swap a share of them for something else. The page suggests some that suit your lines.
+- **Coupons** use less of some lines, or swap a share of them for something else. The page suggests some that suit your lines. A coupon's form also takes its price and its alternatives.
+- **The best plan** is below the coupons. Its budget is saved with the receipt.
 - **People** shows each person's share.
 - **Factors** has the emission factors, which you can edit. They're rough samples of a plausible size, and aren't taken from a published table.
 
 Changes can be undone until you reload, or another tab makes one. The receipt can be printed, or saved to a file and opened elsewhere. The page asks before a file, the sample or a blank receipt takes the place of your own, and a form warns you if what it edits has changed since it opened.
 
-Factors take three decimal places, amounts and ratios two, and seats, times a year and percentages none. A number with more is refused, in a form or a file, with words that give its limit.
+Factors take three decimal places, amounts and ratios two, and seats, times a year, percentages, prices and the budget none. A number with more is refused, in a form or a file, with words that give its limit. Saves and files from before there were prices open with no prices, choices or budget.
 
 ## The rules
 
@@ -46,7 +47,7 @@ Factors take three decimal places, amounts and ratios two, and seats, times a ye
 
 **A coupon's form lists its alternatives.** Naming a coupon from another choice brings in the whole of that choice. Any that are taken off the list are parted from it, and stay a choice among themselves if there are two. So do those that a deleted coupon leaves.
 
-**The best plan saves most within the budget.** A *plan* is any group of priced coupons, at most one from each choice, whose prices add up to no more than the budget. What's clipped makes no difference. Plans are compared by their single figures, with no rounding, and an incomplete saving counts for its known part. Ties go to the cheaper plan, then to fewer coupons, then to the one with the earliest coupon that the other lacks. The page names each coupon that has no price, or is within the budget and has an incomplete saving alone. "Clip this plan" clips just the plan's coupons, in one undo step.
+**The best plan saves most within the budget.** A *plan* is any group of priced coupons, at most one from each choice, whose prices add up to no more than the budget. What's clipped makes no difference. Plans are compared by their single figures, with no rounding, and an incomplete saving counts for its known part. Ties go to the cheaper plan, then to fewer coupons, then to the one with the earliest coupon that the other lacks. The page names each coupon that has no price, or is within the budget and has an incomplete saving alone. "Clip this plan" clips just the plan's coupons, in one undo step. It clips nothing if it finds that another tab has changed the receipt since the plan was worked out, other than by clipping.
 
 ## Limits
 
@@ -70,7 +71,7 @@ Nearly all of these are claims in site/src/rules, and they hold for every call t
 - The ends of those ranges are the true worst and best cases, rounded outward to a part. Each middle is within a part of the true one.
 
 **No saving twice** (`Receipt.new`)
-- What a coupon adds is the year without it less the year with it, with the other clipped coupons made in both.
+- What a coupon adds is the year without it less the year with it, with the other clipped coupons made in both, except for its alternatives.
 - The single figures of the clipped coupons never sum to more than what they save together. This is about middles only, and says nothing while any clipped coupon is a swap to something dirtier.
 - In single figures, the subtotal less the coupons and the overlap is exactly the new total. No end of that is below zero.
 
@@ -81,7 +82,7 @@ Nearly all of these are claims in site/src/rules, and they hold for every call t
 
 **Unknowns** (`Receipt.new`, `Receipt.saved`, `Receipt.total_of`, `split`)
 - A line has a figure just if its factor exists and is in its unit. Each total, share and coupon is marked as incomplete if any of its lines is unknown, and has no number if they all are. What you'd save follows its coupons in the same way.
-- The new total, a share with coupons and what a coupon adds are also marked if a clipped coupon can't be worked out for one of their lines. So the new total is only complete if every clipped coupon's saving is.
+- The new total, a share with coupons and what a coupon adds are also marked if a clipped coupon can't be worked out for one of their lines, unless it's an alternative to that coupon. So the new total is only complete if every clipped coupon's saving is.
 
 **People and trips** (`split`, `save_line`, `merge`)
 - A person's share is an even part of each line that they share. If anyone is listed, the shares add up to the lines, at the low, the middle and the high, with coupons or without. Rounding can move that sum by one part for each person and line, and never moves an end inward.
@@ -92,6 +93,20 @@ Nearly all of these are claims in site/src/rules, and they hold for every call t
 - Coupons are ranked by what they add, and sets by what they save, with the unknown ones last. The verdict goes to the top coupon or the largest set as given above, and there's none just if nothing is known to save anything.
 - Something is only said to matter most outright if every coupon and set apart from it is complete, and has a range wholly below its own. A swap or a set only beats the others outright if its own saving is complete.
 
+**Prices** (`Cost.new`)
+- A total price is the sum of the prices that are known. It's complete just if every coupon in it has a price, and has no number just if none has. That it's given the clipped coupons is only tested.
+
+**Choices** (`Household.clipped`, `set_clipped`, `save_coupon`, `joined_by`)
+- No two clipped coupons are alternatives. That rests on a check that's made at run time, whenever coupons are read or changed.
+- Clipping a coupon unclips its alternatives, and changes no other coupon.
+- A saved coupon's alternatives are just those that it names, and the rest of any other choice that they're in. If it's clipped they're all unclipped, and otherwise the earliest that was clipped stays so. No other coupon is changed.
+
+**The best plan** (`best_plan`, `advise`, `Household.clip_only`)
+- Its coupons all have prices, which add up to no more than the budget, and no two of them are alternatives.
+- No plan's true single figure saves more, and none wins a tie with it. There's no answer just if more than 16 coupons have a price within the budget.
+- Its price, saving and new total are those of the receipt on which just its coupons are clipped. Every coupon with no price is named.
+- Plans are compared on the year that the receipt is worked out from. That clipping doesn't change that year is only tested.
+
 **Replacing a receipt** (the one claim in site/src/app.stet)
 - A whole receipt is only replaced after a yes, or after finding that it holds none of the family's own work. Telling whether it does is only tested.
 
@@ -101,6 +116,8 @@ Nearly all of these are claims in site/src/rules, and they hold for every call t
 - That a figure with no "+ ?", or an outright verdict, stays as it is once the unknowns are filled in, on the same households.
 - No saving twice beside a swap to something dirtier. The other coupons then also save part of that swap's extra emissions, so the overlap can be a plus. A line's savings never sum to more than the gap between that line at its dirtiest and as planned.
 - That the shares with coupons add up to the new total itself. The proof stops at the sum of the lines, which are each rounded to a part.
+- The best plan is also compared with the plain model's, which sorts every plan. That covers which coupons are named for an incomplete saving.
+- That no run of clipping, saving and deleting trips the check on choices, that clipping starts no new search, and that a plan that's out of date is neither shown nor clipped.
 - Which names look alike, that other trips don't, which trips count as unchanged, and that the form shows every look-alike and saves through `save_line`.
 - Rounding parts to the kilograms and tonnes that are printed, and all else that's drawn.
 - The order of equal sets, which rival the verdict names, and that it names none needlessly.
@@ -109,14 +126,14 @@ Nearly all of these are claims in site/src/rules, and they hold for every call t
 
 ## What's checked at run time
 
-The limits on amounts, percentages and factors are checked as a form or a file is read. Overflow isn't proved impossible: it would panic, and never give a wrong figure. The tests try the largest figures that the forms take.
+The limits on amounts, percentages, factors, prices and the budget are checked as a form or a file is read. Two clipped alternatives make a file or a save unreadable, and a change that led to them would panic, and not be saved. Overflow isn't proved impossible: it would panic, and never give a wrong figure. The tests try the largest figures that the forms take.
 
 ## The code
 
-In site/src, rules/ has the arithmetic, with no vars or views, rules/proofs/ has its lemmas, and samples/ has the sample data. store.stet holds the saved household, views/ draws it, and forms/ edits it.
+In site/src, rules/ has the arithmetic, with no vars or views, rules/proofs/ has its lemmas, and samples/ has the sample data. store.stet holds the saved household, views/ draws it, and forms/ edits it. planner.stet runs the search for the best plan in a worker. That takes about a second at worst for the sample's lines, when each of 16 coupons is on all of them.
 
 The page uses Stet's look, data table, dialogs, tabs, toasts, tooltips, shortcuts, multi-select, file button, avatars, icons and undo. It leaves out three parts that might seem to fit:
 
 - extra/sortable, since the order in which coupons are clipped makes no difference.
 - widgets/menus, since the toolbar's few buttons fit even on a phone.
-- extra/data_table for the receipt and the ranking, which are a printed slip and a chart, each in a fixed order. The factors do use it.
+- extra/data_table for the receipt, the ranking and the best plan, which are a printed slip, a chart and a short list, each in a fixed order. The factors do use it.
