@@ -58,7 +58,7 @@ fn number_fields(tab: BrowserTab) -> List<Text> {
     if tab.count(focused) > 0 { labels.add(tab.name_of(focused)) }
   }
 
-  expect 0 < labels.size and labels.size == tab.count(css("form input[inputmode]"))
+  expect 0 < labels.size and labels.size == tab.count(css("dialog input[inputmode]"))
   labels.keys()
 }
 
