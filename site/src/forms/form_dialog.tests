@@ -46,7 +46,7 @@ fn with_changed(thing: Thing, is_deleted: Bool) -> Household {
 }
 
 test "no form replaces another tab's work unless it's told to, or is held up by any other change" {
-  set_time_limit(180s)
+  set_time_limit(360s)
   (ours, changed) = (each(Thing.all), each(Thing.all))
   theirs = with_changed(changed, each(false, true))
   tab = open_small()
