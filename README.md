@@ -33,7 +33,11 @@ Factors take three decimal places, amounts and ratios two, and seats, times a ye
 
 **Nothing matters most outright while something apart from it could save as much.** The winner's rivals are the coupons and sets that have no coupon in common with it. It beats one outright if that one's saving is complete, and wholly below its own range. A swap or a set whose own saving is incomplete beats nothing outright. The verdict names the largest rival that isn't beaten, and a coupon before an equal set.
 
-**A shared trip counts once.** Naming people only splits a line between them. A flight, a bus or a train is counted by its seats, which you enter, and the page points out a line with more people than seats. If you add or edit a trip so that it has the name of another, or its factor, distance and frequency, you're shown every such trip, and have to share one or say that this is different. Any line that's measured by distance is a trip for this, whatever its section. A trip that's saved again with the same name and route needs no answer, though its form still offers to share.
+**A mile is never counted as a km.** A line whose factor is per km or seat-km takes its distance in km or in miles, of exactly 1.609344 km, and has the same figures either way. Each line has its own choice, and a new one starts in km. The distance is kept, shown and held to its limits as it was typed, and changing its unit keeps the number. A line in miles stays in miles when it's given a factor per km or seat-km, even in place of one per mile, and when it loses that factor. A line with a factor per mile is always in miles.
+
+**Factors and swap ratios stay per km or seat-km,** so one coupon can cover lines in miles and lines in km. A line with a factor per mile can't be in one swap with those. An unknown line in miles can be swapped with either kind, and by itself is swapped per km, unless that's for a factor per mile.
+
+**A shared trip counts once.** Naming people only splits a line between them. A flight, a bus or a train is counted by its seats, which you enter, and the page points out a line with more people than seats. If you add or edit a trip so that it has the name of another, or its factor, distance and frequency, you're shown every such trip, and have to share one or say that this is different. Distances are compared exactly, so 625 miles is the same as 1,005.84 km, and 25 miles is neither 25 km nor 40 km. Any line that's measured by distance is a trip for this, whatever its section. A trip that's saved again with the same name and route needs no answer, though its form still offers to share.
 
 **Sharing leaves the other trip,** with the people and the coupons of both, and never an unknown line if either had a figure. If only the copy has one, the trip that's left keeps its name and section, and takes the copy's factor, unit, distance, times a year and seats. But whenever both go by seats, it has the larger number, and if everyone had a seat, everyone still has. Two one-seat flights that name nobody leave one seat.
 
