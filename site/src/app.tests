@@ -1,7 +1,7 @@
 import test_tabs { css, open_blank_tab, open_tab, role }
-import ./opening { new_total, open_with }
+import ./opening { new_total, open_with, styles }
 import ./rules/fixtures { small_household }
-import ./rules/household { Coupon, Line, Swap }
+import ./rules/household { Coupon, Line, LineId, Swap }
 
 with test_tabs
 
@@ -38,6 +38,26 @@ test "the largest figures that the forms take are still added up and drawn" {
   tab = open_with(home)
   tab.click("Clip on More")
   expect new_total(tab) == ["990,000,000,000,000,000", "0–1,980,000,000,000,000,000"]
+}
+
+test "a coupon on 200 of the largest lines is still drawn" {
+  set_time_limit(120s)
+  var home = small_household()
+  holiday = Line { ..home.lines["holiday"], amount: 1_000_000, times_a_year: 2000, seats: 99 }
+  home.lines = Map.of(List.filled_by(200, at => at), at => (LineId("{at}"), holiday))
+  home.factors["plane"].high = 100_000
+  home.factors["plane"].low = 0
+  home.coupons["switch"] = Coupon {
+    name: "More",
+    lines: home.lines.keys(),
+    percent: 100,
+    swap: Swap { from: :seat_km, to: "plane", ratio: 100 },
+    is_clipped: true,
+  }
+
+  tab = open_with(home)
+  expect new_total(tab) == ["198,000,000,000,000,000,000", "0–396,000,000,000,000,000,000"]
+  expect styles(tab, ".place:last-child .adds .possible") == ["left: 0%", "width: 100%"]
 }
 
 test "random use never breaks the page" {

@@ -9,7 +9,8 @@ pub fn activity(home: Household, id: LineId, line: Line) -> Activity? {
   claim if result is some(found) { is_year_of(found, home, id, line) }
 
   rate = rate_of(try line.factor, try home.factor_of(line))
-  Activity { rate, quantity: 10 * line.in_a_year().units, steps: steps_for(home, id, line) }
+  quantity = line.ticks_each_time() * line.times_a_year * line.seats
+  Activity { rate, quantity, steps: steps_for(home, id, line) }
 }
 
 // An activity for each line that has a factor.
@@ -27,7 +28,7 @@ pub spec fn is_year_of(it: Activity, home: Household, id: LineId, line: Line) ->
 
   line.factor == it.rate.factor_id
     and is_listed(it.rate, home)
-    and it.quantity == 10 * line.amount.units * line.times_a_year * line.seats
+    and it.quantity == 15_625 * line.amount.units * line.times_a_year * line.seats
     and are_steps_of(it.steps, home, id, line)
     and every at in 1..it.steps.size { may_precede(it.steps[at - 1], it.steps[at]) }
 }

@@ -8,7 +8,7 @@
 // numbers of any size, in units so small that no share has a remainder. Only a finished figure is
 // rounded.
 import big { Integer }
-import ./household { CouponId, Percent }
+import ./household { CouponId, Percent, Ticks, ticks_per_unit }
 import ./pricing { Portion, Rate, Truth, none_is_negative, price, weigh }
 import ./range { Range, Weight, divided, nothing, parts_per_kg }
 import ./truth {
@@ -19,10 +19,8 @@ import ./truth {
 part proofs/changes
 part proofs/exactness
 
-// A quantity is in thousandths and a ratio in hundredths, and a rate is in grams.
-const parts_per_grain = parts_per_kg / (1000 * 100 * 1000)
-
-pub type Thousandths = Int where it >= 0
+// A quantity is in ticks and a ratio in hundredths, and a rate is in grams.
+const parts_per_grain = parts_per_kg / (ticks_per_unit * 100 * 1000)
 
 // What a swap uses instead: `hundredths` of a unit for each unit that's given up.
 pub data Replacement { rate: Rate, hundredths: Int } where hundredths >= 0
@@ -31,7 +29,7 @@ pub data Replacement { rate: Rate, hundredths: Int } where hundredths >= 0
 pub data Step { coupon_id: CouponId, percent: Percent, instead: Replacement? = none }
 
 // A year of one line, with every coupon that could change it, in the order that they'd be applied.
-pub data Activity { rate: Rate, quantity: Thousandths, steps: List<Step> = [] }
+pub data Activity { rate: Rate, quantity: Ticks, steps: List<Step> = [] }
 
 pub spec fn Activity.lowest(self) -> Int { @quantity * 100 * parts_per_grain * @rate.low }
 pub spec fn Activity.highest(self) -> Int { @quantity * 100 * parts_per_grain * @rate.high }
@@ -188,7 +186,7 @@ pub spec fn none_is_dirtier(rate: Rate, steps: [Step], made: [CouponId]) -> Bool
   every step in steps { not made.has(step.coupon_id) or step.gain(rate) >= 0 }
 }
 
-// Twice the middle of what a step saves on each thousandth of a unit that it takes.
+// Twice the middle of what a step saves on each tick that it takes.
 pub spec fn Step.gain(self, rate: Rate) -> Int {
   given_up = 100 * (rate.low + rate.high)
   instead = @instead else return given_up

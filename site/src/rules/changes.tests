@@ -7,7 +7,7 @@ const truck = Rate { factor_id: "truck", low: 400, high: 600 }
 // 10,000 km, which is 2,000 to 3,000 kg.
 const driving = Activity {
   rate: petrol,
-  quantity: 10_000_000,
+  quantity: 10_000 * ticks_per_unit,
   steps: [
     Step { coupon_id: "half", percent: 50 },
     Step { coupon_id: "most", percent: 60 },
@@ -53,7 +53,7 @@ test "a second swap of everything finds nothing left" {
 test "a share isn't cut to a thousandth of a unit" {
   laptop = Activity {
     rate: Rate { factor_id: "laptop", low: 180_000, high: 400_000 },
-    quantity: 330,
+    quantity: 33 * ticks_per_unit / 100,
     steps: [Step { coupon_id: "less", percent: 38 }],
   }
 

@@ -43,6 +43,10 @@ pub type Seats = Int where 1 <= it <= most_seats, "Enter a whole number from 1 t
 pub type Percent = Int where 1 <= it <= 100, "Enter a whole number from 1 to 100."
 pub type Price = Int where 0 <= it <= 1_000_000, "Enter a whole number from 0 to 1,000,000."
 
+// Amounts are worked out in ticks, which are so small that 0.01 miles is a whole number of a km's.
+pub type Ticks = Int where it >= 0
+pub const ticks_per_unit = 1_562_500
+
 pub data Factor { name: Text, category: Category, unit: Unit, low: KgPerUnit, high: KgPerUnit }
   where low <= high
 
@@ -94,6 +98,8 @@ fn has_no_clash(coupons: Map<CouponId, Coupon>) -> Bool {
 pub Household is Json
 
 pub fn Line.in_a_year(self) -> TwoPlaces { @amount * @times_a_year * @seats }
+
+pub fn Line.ticks_each_time(self) -> Ticks { @amount.units * (ticks_per_unit / 100) }
 
 // It's none if the line never had a factor, or if that has since been deleted. A factor that's in
 // another unit says nothing about the line either.

@@ -5,8 +5,8 @@ import big { Integer }
 pub type Weight = i128
 
 // A line with one coupon comes to whole micrograms. At 5,040 parts to each, that can be halved and
-// then split between up to ten people with nothing left over.
-pub const parts_per_kg = 5040 * 1_000_000_000
+// then split between up to ten people with nothing left over. Miles need parts 125 times smaller.
+pub const parts_per_kg = 125 * 5040 * 1_000_000_000
 
 // Where the page prints a single figure, it's the middle.
 pub data Range { low: Weight, middle: Weight, high: Weight }

@@ -8,8 +8,7 @@ import ./changes { Activity, Step, are_distinct }
 import ./household { CouponId, Household, Percent }
 import ./plans { is_earlier, is_no_worse, is_plan, price_of }
 import ./pricing { Rate, Truth }
-import ./range { parts_per_kg }
-import ./truth { fractions, most_steps, per_unit, true_weight, twice_saved }
+import ./truth { fractions, most_steps, parts_per_tick, per_unit, true_weight, twice_saved }
 
 part proofs/cuts
 part proofs/search

@@ -5,6 +5,9 @@ import ./household { CouponId }
 import ./pricing { Rate, Truth }
 import ./range { Range, divided, parts_per_kg }
 
+// What a tick weighs, at a hundredth of a gram for each unit.
+pub const parts_per_tick = parts_per_kg / 1000 / 100 / 1_562_500
+
 // The grams that one unit comes to after these steps, times 100 and another 100 for each step.
 pub spec fn per_unit(rate: Rate, steps: [Step], made: [CouponId], truth: Truth) -> Int {
   step = steps.first() else return 100 * truth.grams(rate)
@@ -39,7 +42,7 @@ pub spec fn true_year(activities: [Activity], made: [CouponId], truth: Truth) ->
 
 // One activity's parts, times 100 to the power of `depth`.
 pub spec fn true_weight(it: Activity, depth: Int, made: [CouponId], truth: Truth) -> Int {
-  units = it.quantity * (parts_per_kg / 100_000_000) * Int(100).power(depth - it.steps.size)
+  units = it.quantity * parts_per_tick * Int(100).power(depth - it.steps.size)
   units * per_unit(it.rate, it.steps, made, truth)
 }
 

@@ -12,7 +12,13 @@ pub fn Scale.new(ranges: [Range]) -> Scale {
   scale
 }
 
-fn Scale.percent(self, length: Weight) -> F64 { F64(Int(length * 1000 / (@to - @from))) / 10.0 }
+fn Scale.percent(self, length: Weight) -> F64 {
+  span = @to - @from
+
+  // A length that's too large to multiply has a span that's large enough to divide.
+  thousandths = length.checked_mul(1000).map(it => it / span) else length / (span / 1000)
+  F64(Int(thousandths)) / 10.0
+}
 
 // The bar is solid as far as it's certain, and hatched across its range, with a tick at the middle.
 // The same figures are always printed beside it, so screen readers skip it.

@@ -234,7 +234,7 @@ proof fn line_is_true(cuts: [Cut], it: Activity, steps: Int, plan: [CouponId], d
   require are_cuts_of(cuts, it.rate, it.quantity, it.steps) and it.steps.size <= steps
   require cuts.count(cut => plan.has(cut.id)) <= depth
   claim line_saving(it, steps, plan) * Int(100).power(depth)
-    == saved_on(cuts, plan, depth) * (parts_per_kg / 100_000_000) * Int(100).power(steps)
+    == saved_on(cuts, plan, depth) * parts_per_tick * Int(100).power(steps)
 
   unit_saving_is_true(it.rate, it.steps, [])
   unit_saving_is_true(it.rate, it.steps, plan)
@@ -258,7 +258,7 @@ proof fn year_is_true(
   require are_lines_of(lines, year) and year.all(it => it.steps.size <= steps)
   require plan.all(id => candidates.has(id))
   claim year.sum(it => line_saving(it, steps, plan)) * Int(100).power(candidates.size)
-    == saved_by(lines, plan, candidates.size) * (parts_per_kg / 100_000_000) * Int(100).power(steps)
+    == saved_by(lines, plan, candidates.size) * parts_per_tick * Int(100).power(steps)
 
   it = year.last() else return
   (at, depth) = (year.size - 1, candidates.size)
@@ -289,7 +289,6 @@ proof fn cuts_rank_truly(
   year_is_true(year, lines, most_steps(year), candidates, b)
   prove twice_saved(year, [], a) == year.sum(it => line_saving(it, most_steps(year), a))
   prove twice_saved(year, [], b) == year.sum(it => line_saving(it, most_steps(year), b))
-  prove true_lead * Int(100).power(candidates.size)
-    == lead * (parts_per_kg / 100_000_000) * fractions(year)
+  prove true_lead * Int(100).power(candidates.size) == lead * parts_per_tick * fractions(year)
   prove Int(100).power(candidates.size) > 0
 }
