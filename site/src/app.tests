@@ -1,6 +1,6 @@
 import test_tabs { css, open_blank_tab, open_tab, role }
 import ./opening { new_total, open_with, styles }
-import ./rules/fixtures { small_household }
+import ./rules/fixtures { in_miles, small_household }
 import ./rules/household { Coupon, Line, LineId, Swap }
 
 with test_tabs
@@ -25,7 +25,8 @@ test "the largest figures that the forms take are still added up and drawn" {
   var home = small_household()
   holiday = Line { ..home.lines["holiday"], amount: 1_000_000, times_a_year: 2000, seats: 99 }
   home.lines.clear()
-  home.lines["holiday"] = holiday
+  is_in_miles = each(false, true)
+  home.lines["holiday"] = if is_in_miles { in_miles(holiday) } else { holiday }
   home.factors["plane"].high = 100_000
   home.factors["plane"].low = 0
   home.coupons["switch"] = Coupon {
@@ -37,7 +38,11 @@ test "the largest figures that the forms take are still added up and drawn" {
 
   tab = open_with(home)
   tab.click("Clip on More")
-  expect new_total(tab) == ["990,000,000,000,000,000", "0–1,980,000,000,000,000,000"]
+  if is_in_miles {
+    expect new_total(tab) == ["1,593,250,560,000,000,000", "0–3,186,501,120,000,000,000"]
+  } else {
+    expect new_total(tab) == ["990,000,000,000,000,000", "0–1,980,000,000,000,000,000"]
+  }
 }
 
 test "a coupon on 200 of the largest lines is still drawn" {

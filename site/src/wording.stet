@@ -74,8 +74,9 @@ pub fn quantity(amount: TwoPlaces, unit: Unit) -> Text {
 
 // Such as "1,500 km × 4 seats × 2 a year".
 pub fn line_amount(line: Line) -> Text {
-  each_time = if line.unit == :seat_km {
-    "{quantity(line.amount, :km)} × {line.seats.with_noun("seat", "seats")}"
+  each_time = if line.counted_unit() == :seat_km {
+    distance = quantity(line.amount, if line.unit == :mile { :mile } else { :km })
+    "{distance} × {line.seats.with_noun("seat", "seats")}"
   } else {
     quantity(line.amount * line.seats, line.unit)
   }

@@ -64,3 +64,11 @@ test "a printed range is the narrowest that holds its ends, even one part past a
     expect from <= low < from + step and to - step < high <= to
   }
 }
+
+test "a distance is given as it was entered" {
+  home = small_household()
+  drive = Line { ..home.lines["commute"], unit: :mile, converted_to: :km }
+  flight = Line { ..home.lines["holiday"], unit: :mile, converted_to: :seat_km }
+  expect [drive, flight, Line { ..flight, amount: 1 }].map(line_amount)
+    == ["50 miles × 200", "2,000 miles × 2 seats", "1 mile × 2 seats"]
+}

@@ -1,6 +1,6 @@
 // Looks up a household's factors and coupons, to give changes.stet the plain numbers that it needs.
 import ./changes { Activity, Replacement, Step }
-import ./household { Coupon, CouponId, Factor, FactorId, Household, Line, LineId }
+import ./household { Coupon, CouponId, Factor, FactorId, Household, Line, LineId, ticks_per_unit }
 import ./pricing { Rate }
 
 // It's none if the line has no factor.
@@ -28,7 +28,7 @@ pub spec fn is_year_of(it: Activity, home: Household, id: LineId, line: Line) ->
 
   line.factor == it.rate.factor_id
     and is_listed(it.rate, home)
-    and it.quantity == 15_625 * line.amount.units * line.times_a_year * line.seats
+    and it.quantity * (100_000_000 / ticks_per_unit) == line.exact_year()
     and are_steps_of(it.steps, home, id, line)
     and every at in 1..it.steps.size { may_precede(it.steps[at - 1], it.steps[at]) }
 }
@@ -73,7 +73,9 @@ spec fn may_precede(first: Step, second: Step) -> Bool {
 pub fn can_work_out(home: Household, coupon: Coupon, line: Line) -> Bool {
   claim result
     == (home.factor_of(line) is not none
-      and if coupon.swap is some(swap) { swap.from == line.unit and home.factors.has(swap.to) })
+      and if coupon.swap is some(swap) {
+        swap.from == line.counted_unit() and home.factors.has(swap.to)
+      })
 
   home.factor_of(line) is not none
     and (coupon.swap is none or replacement(home, coupon, line) is not none)
@@ -145,7 +147,7 @@ fn turn(it: Step) -> (Bool, Int, Int) {
 
 fn replacement(home: Household, coupon: Coupon, line: Line) -> Replacement? {
   swap = try coupon.swap
-  if swap.from != line.unit { return none }
+  if swap.from != line.counted_unit() { return none }
   Replacement {
     rate: rate_of(swap.to, try home.factors.get(swap.to)),
     hundredths: swap.ratio.units,

@@ -9,6 +9,9 @@ pub fn grams(low: Int, high: Int) -> Range {
 
 pub fn kg(low: Int, high: Int) -> Range { grams(1000 * low, 1000 * high) }
 
+// A line in km or seat-km, with the same number in miles.
+pub fn in_miles(line: Line) -> Line { Line { ..line, unit: :mile, converted_to: line.unit } }
+
 pub fn small_household() -> Household {
   var home = Household {
     name: "The Lees",

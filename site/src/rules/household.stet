@@ -46,6 +46,7 @@ pub type Price = Int where 0 <= it <= 1_000_000, "Enter a whole number from 0 to
 // Amounts are worked out in ticks, which are so small that 0.01 miles is a whole number of a km's.
 pub type Ticks = Int where it >= 0
 pub const ticks_per_unit = 1_562_500
+const ticks_per_mile = ticks_per_unit * 1_609_344 / 1_000_000
 
 pub data Factor { name: Text, category: Category, unit: Unit, low: KgPerUnit, high: KgPerUnit }
   where low <= high
@@ -60,7 +61,10 @@ pub data Line {
   seats: Seats = 1,
   // This only says who the line is split between. If it names nobody, that's everyone.
   people: List<PersonId> = [],
-}
+  // What its miles are turned into, for a factor per km or seat-km. `unit` still says miles, so an
+  // older page that drops this field lists the line as unknown, and doesn't take its miles for km.
+  converted_to: Unit? = none,
+} where converted_to is none or (unit == :mile and converted_to is some(:km | :seat_km))
 
 // Each `from` unit that's given up becomes `ratio` units of the factor `to`.
 pub data Swap { from: Unit, to: FactorId, ratio: Ratio = 1 }
@@ -99,16 +103,30 @@ pub Household is Json
 
 pub fn Line.in_a_year(self) -> TwoPlaces { @amount * @times_a_year * @seats }
 
-pub fn Line.ticks_each_time(self) -> Ticks { @amount.units * (ticks_per_unit / 100) }
+// The unit that its factor and its swaps have to be in.
+pub fn Line.counted_unit(self) -> Unit { @converted_to else @unit }
+
+// Its amount in the counted unit.
+pub fn Line.ticks_each_time(self) -> Ticks {
+  ticks = if @converted_to is none { ticks_per_unit } else { ticks_per_mile }
+  @amount.units * (ticks / 100)
+}
+
+// A year of it, in hundred-millionths of the counted unit.
+pub spec fn Line.exact_year(self) -> Int {
+  millionths = if @unit == :mile and @counted_unit() != :mile { 1_609_344 } else { 1_000_000 }
+  @amount.units * millionths * @times_a_year * @seats
+}
 
 // It's none if the line never had a factor, or if that has since been deleted. A factor that's in
 // another unit says nothing about the line either.
 pub fn Household.factor_of(self, line: Line) -> Factor? {
-  claim (result is none) == not @factors.any((id, it) => line.factor == id and it.unit == line.unit)
+  claim (result is none)
+    == not @factors.any((id, it) => line.factor == id and it.unit == line.counted_unit())
   claim if result is not none { line.factor is some(id) and result == @factors.get(id) }
 
   factor = try @factors.get(try line.factor)
-  if factor.unit == line.unit { factor } else { none }
+  if factor.unit == line.counted_unit() { factor } else { none }
 }
 
 pub fn Household.clipped(self) -> List<CouponId> {
@@ -144,7 +162,7 @@ pub fn Household.sharers(self, line: Line) -> List<PersonId> {
 
 // Naming more people never adds seats, so the page points out when there seem to be too few.
 pub fn Household.lacks_seats(self, line: Line) -> Bool {
-  line.unit == :seat_km and line.seats < @sharers(line).size
+  line.counted_unit() == :seat_km and line.seats < @sharers(line).size
 }
 
 // The person's lines stay on the receipt, and are split between those who are left.

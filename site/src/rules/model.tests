@@ -4,6 +4,7 @@ import big { Integer }
 import random
 import ./activities { known_year }
 import ./estimate { Estimate }
+import ./fixtures { in_miles }
 import ./household {
   Coupon, CouponId, Factor, FactorId, Household, Line, LineId, PersonId, Price, Swap, ThreePlaces,
   TwoPlaces, Unit,
@@ -27,13 +28,17 @@ fn hundredths(amount: Integer, count: Int) -> Integer {
   quotient(amount.mul_int(count), Integer.from_int(100), :floor)
 }
 
+fn priced_in(line: Line) -> Unit {
+  if line.converted_to is some(unit) { unit } else { line.unit }
+}
+
 fn is_known(home: Household, line: Line) -> Bool {
-  home.factors.any((id, factor) => line.factor == id and factor.unit == line.unit)
+  home.factors.any((id, factor) => line.factor == id and factor.unit == priced_in(line))
 }
 
 fn is_known_with(home: Household, line: Line, coupon: Coupon) -> Bool {
   swap = coupon.swap else return is_known(home, line)
-  is_known(home, line) and swap.from == line.unit and home.factors.has(swap.to)
+  is_known(home, line) and swap.from == priced_in(line) and home.factors.has(swap.to)
 }
 
 fn turn(home: Household, coupon: Coupon) -> (Int, Int) {
@@ -51,6 +56,10 @@ fn usage(home: Household, made: [CouponId]) -> List<(FactorId, Integer)> {
       (id, it) => made.has(id) and it.lines.has(line_id) and is_known_with(home, line, it)
     )
     var left = hundredths(one_unit(), line.amount.units * line.times_a_year * line.seats)
+    if line.unit == :mile and priced_in(line) != :mile {
+      left = quotient(left.mul_int(1_609_344), Integer.from_int(1_000_000), :floor)
+    }
+
     for coupon in coupons.values().sorted_by(it => turn(home, it)) {
       if coupon.swap is some(swap) {
         used.push((swap.to, hundredths(hundredths(left, coupon.percent), swap.ratio.units)))
@@ -212,6 +221,10 @@ fn draw_household(edit rng: random.Rng) -> Household {
       seats: draw(edit rng, 1, 4, 99),
       people: [PersonId("{rng.below(3)}")],
     }
+
+    if rng.below(3) == 0 {
+      home.lines[LineId("{at}")] = in_miles(home.lines[LineId("{at}")])
+    }
   }
 
   for at in 0..rng.below(most_coupons + 1) {
@@ -359,7 +372,10 @@ test "a coupon adds just what it would if its alternatives had never been entere
 // The same household, once someone has looked up all that was missing.
 fn filled_in(take home: Household, edit rng: random.Rng) -> Household {
   home.factors["4"] = draw_ends(edit rng)
-  for _, edit line in home.lines { line.unit = :seat_km }
+  for _, edit line in home.lines {
+    if line.unit == :mile { line.converted_to = :seat_km } else { line.unit = :seat_km }
+  }
+
   for _, edit coupon in home.coupons {
     if edit coupon.swap is some(swap) { swap.from = :seat_km }
   }
@@ -386,6 +402,29 @@ test "a figure that's shown as complete stays as it is, whatever the unknowns tu
       if shown is :known(_) { expect shown == found[at] }
     }
   }
+}
+
+test "a distance gives the same figures and the same plan, in miles or in km" (seed: u32) {
+  var rng = random.new(seed)
+  var metric = with_prices(draw_household(edit rng), edit rng)
+  var mixed = copy metric
+  for id, edit line in metric.lines {
+    // 156.25 miles is 251.46 km, and only its multiples can be typed in both.
+    count = draw(edit rng, 1, 20, 3976)
+    line = Line {
+      ..line,
+      unit: priced_in(line),
+      converted_to: none,
+      amount: TwoPlaces.units(25_146 * count),
+    }
+
+    miles = in_miles(Line { ..line, amount: TwoPlaces.units(15_625 * count) })
+    mixed.lines[id] = if rng.below(3) == 0 { line } else { miles }
+  }
+
+  budget = draw_budget(edit rng)
+  expect estimates(mixed) == estimates(metric) and Receipt(mixed).sets == Receipt(metric).sets
+  expect advise(mixed, budget) == advise(metric, budget)
 }
 
 fn verdict_on(home: Household) -> Verdict? {

@@ -148,8 +148,7 @@ spec fn year_of(entries: [Entry]) -> [Activity] { entries.filter_map(it => it.we
 // A line's amount times each end of its factor. Who shares the line doesn't come into it.
 spec fn ends_of(home: Household, line: Line) -> (Int, Int) {
   factor = home.factor_of(line) else return (0, 0)
-  hundredths = line.amount.units * line.times_a_year * line.seats
-  parts_per_gram = hundredths * (parts_per_kg / 1000 / 100)
+  parts_per_gram = line.exact_year() * (parts_per_kg / 1000 / 100_000_000)
   (parts_per_gram * factor.low.units, parts_per_gram * factor.high.units)
 }
 

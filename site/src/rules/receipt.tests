@@ -1,5 +1,5 @@
 import json
-import ./fixtures { kg, small_household }
+import ./fixtures { grams, in_miles, kg, small_household }
 import ./household { Factor, Percent, PersonId, Swap }
 import ./range { parts_per_kg }
 
@@ -142,6 +142,21 @@ test "a file from before there were prices has none, and no choice or budget" {
   home = json.decode<Household>(saved_file)
   expect home.coupons["d"].price is none and home.coupons["d"].choice is none
   expect home.budget is none and Receipt(home).cost() == :unknown
+}
+
+test "a mile is 1.609344 km, and a page from before miles finds no factor for it" {
+  var home = json.decode<Household>(saved_file)
+  home.lines["c"] = in_miles(Line { ..home.lines["c"], amount: 25 })
+  file = json.encode(home)
+  expect Receipt(json.decode<Household>(file)).now == :known(grams(1_609_344, 2_414_016))
+  expect Receipt(json.decode<Household>(file.replace(`,"converted_to":"km"`, ""))).now == :unknown
+}
+
+test "a file is refused if it converts anything but miles, or to anything but km or seat-km" {
+  for (unit, to, is_read) in [("mile", "km", true), ("km", "km", false), ("mile", "kwh", false)] {
+    file = saved_file.replace(`"km","factor"`, "\"{unit}\",\"converted_to\":\"{to}\",\"factor\"")
+    expect (json.try_decode<Household>(file) is not none) == is_read
+  }
 }
 
 test "a damaged file is either refused or added up" {
