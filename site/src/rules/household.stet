@@ -46,7 +46,7 @@ pub type Price = Int where 0 <= it <= 1_000_000, "Enter a whole number from 0 to
 // Amounts are worked out in ticks, which are so small that 0.01 miles is a whole number of a km's.
 pub type Ticks = Int where it >= 0
 pub const ticks_per_unit = 1_562_500
-const ticks_per_mile = ticks_per_unit * 1_609_344 / 1_000_000
+pub const ticks_per_mile = ticks_per_unit * 1_609_344 / 1_000_000
 
 pub data Factor { name: Text, category: Category, unit: Unit, low: KgPerUnit, high: KgPerUnit }
   where low <= high

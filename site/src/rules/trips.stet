@@ -1,22 +1,40 @@
 // Spots a trip that's entered twice, as when two people each enter their holiday.
 import unicode
-import ./household { Coupon, CouponId, Household, Line, LineId, PersonId, most_seats }
+import ./household {
+  Coupon, CouponId, Household, Line, LineId, PersonId, most_seats, ticks_per_mile, ticks_per_unit,
+}
 
 fn is_trip(line: Line) -> Bool { line.category == :trips or line.unit.is_distance() }
 
 fn has_same_name(a: Line, b: Line) -> Bool { unicode.name_key(a.name) == unicode.name_key(b.name) }
 
+// Miles are turned into km here even if the line has no factor yet.
+fn length(trip: Line) -> Int {
+  trip.amount.units * (if trip.unit == :mile { ticks_per_mile } else { ticks_per_unit })
+}
+
 fn has_same_route(a: Line, b: Line) -> Bool {
-  a.factor == b.factor and a.amount == b.amount and a.times_a_year == b.times_a_year
+  a.factor == b.factor and length(a) == length(b) and a.times_a_year == b.times_a_year
 }
 
 fn look_alike(a: Line, b: Line) -> Bool {
   // A distance is a journey, whichever section it's entered in.
   spec are_journeys = [a, b].all(it => it.category == :trips or it.unit is :km | :mile | :seat_km)
-  spec is_one_route = (a.factor, a.amount, a.times_a_year) == (b.factor, b.amount, b.times_a_year)
+  spec is_one_route = (a.factor, a.times_a_year) == (b.factor, b.times_a_year) and is_as_far(a, b)
   claim if are_journeys and is_one_route { result }
 
+  // Otherwise it takes a name, so 25 miles isn't mistaken for 25 km.
+  claim if result and not is_one_route { has_same_name(a, b) }
+
   is_trip(a) and is_trip(b) and (has_same_route(a, b) or has_same_name(a, b))
+}
+
+spec fn is_as_far(a: Line, b: Line) -> Bool {
+  match (a.unit == :mile, b.unit == :mile) {
+    (true, false) => a.amount.units * 1_609_344 == b.amount.units * 1_000_000
+    (false, true) => a.amount.units * 1_000_000 == b.amount.units * 1_609_344
+    else => a.amount == b.amount
+  }
 }
 
 // Finds the other lines that may be the same journey as `trip`, which is to be saved under `id`.
@@ -119,7 +137,7 @@ fn combined(home: Household, twin: Line, trip: Line) -> Line {
   }
 
   shared = Line { ..kept, people: if are_named { twin.people + newcomers } else { [] } }
-  if twin.unit != :seat_km or trip.unit != :seat_km { return shared }
+  if twin.counted_unit() != :seat_km or trip.counted_unit() != :seat_km { return shared }
 
   // If either had too few seats there's no telling whose they were, so they may be the same ones.
   larger = max(twin.seats, trip.seats)
@@ -147,6 +165,7 @@ spec fn is_both(merged: Line, twin: Line, trip: Line, home: Household) -> Bool {
     ..twin,
     factor: source.factor,
     unit: source.unit,
+    converted_to: source.converted_to,
     amount: source.amount,
     times_a_year: source.times_a_year,
     people: merged.people,
@@ -154,7 +173,9 @@ spec fn is_both(merged: Line, twin: Line, trip: Line, home: Household) -> Bool {
   }
 
   if merged != expected { return false }
-  if twin.unit != :seat_km or trip.unit != :seat_km { return merged.seats == source.seats }
+  if twin.counted_unit() != :seat_km or trip.counted_unit() != :seat_km {
+    return merged.seats == source.seats
+  }
 
   larger = max(twin.seats, trip.seats)
   were_seated = home.sharers(twin).size <= twin.seats and home.sharers(trip).size <= trip.seats

@@ -1,4 +1,4 @@
-import ./fixtures { small_household }
+import ./fixtures { in_miles, small_household }
 
 test "a trip is recognised by its name or by its route" {
   home = small_household()
@@ -99,4 +99,39 @@ test "a trip isn't lost by merging it with itself, or with one that has gone" {
   var home = small_household()
   merge(edit home, "commute", LineId(each("commute", "gone")), commute_of(["cy"]))
   expect home == small_household()
+}
+
+test "a route is recognised by its true distance, with a factor or without" {
+  var home = small_household()
+  home.lines["commute"].amount = 1005.84
+  drive = Line { ..home.lines["commute"], name: "Work" }
+  var miles = in_miles(drive)
+  if each(false, true) {
+    home.lines["commute"].factor = none
+    miles = Line { ..drive, unit: :mile, factor: none }
+  }
+
+  expect twins_of(home, "new", miles) == []
+  expect twins_of(home, "new", Line { ..miles, amount: 625 }) == ["commute"]
+  expect twins_of(home, "new", Line { ..miles, amount: 625.01 }) == []
+}
+
+test "a trip is asked about again if only its unit changes" {
+  var home = small_household()
+  second = Line { ..home.lines["commute"], amount: 30 }
+  expect save_line(edit home, "second", second, ["commute"])
+  expect not save_line(edit home, "second", in_miles(second), [])
+}
+
+test "a shared trip's number keeps its unit, and seats join across miles and km" {
+  home = small_household()
+  holiday = home.lines["holiday"]
+  own = Line { ..holiday, amount: 1250, seats: 1, people: ["cy"] }
+  shared = Line { ..holiday, seats: 3, people: ["ann", "bo", "cy"] }
+  expect combined(home, holiday, in_miles(own)) == shared
+  expect combined(home, in_miles(holiday), own) == in_miles(shared)
+
+  taken = Line { ..shared, amount: 1250 }
+  expect combined(home, Line { ..holiday, factor: none }, in_miles(own)) == in_miles(taken)
+  expect combined(home, in_miles(Line { ..holiday, factor: none }), own) == taken
 }
