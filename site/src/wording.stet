@@ -84,6 +84,13 @@ pub fn line_amount(line: Line) -> Text {
   if line.times_a_year == 1 { each_time } else { "{each_time} × {line.times_a_year.with_commas()}" }
 }
 
+// Such as "12,000 seat-km", or "5,000 seat-miles".
+pub fn yearly_amount(line: Line) -> Text {
+  amount = line.in_a_year()
+  if line.converted_to != :seat_km { return quantity(amount, line.unit) }
+  "{number(amount)} {if amount == 1 { "seat-mile" } else { "seat-miles" }}"
+}
+
 pub fn factor_range(factor: Factor) -> Text {
   "{number(factor.low)}–{number(factor.high)} kg per {factor.unit.one}"
 }

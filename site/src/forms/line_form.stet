@@ -9,7 +9,7 @@ import ../rules/household {
 }
 import ../rules/trips { is_settled, twins_of }
 import ../store
-import ../wording { factor_range, kg_range, line_amount, quantity }
+import ../wording { factor_range, kg_range, line_amount, yearly_amount }
 import ./factor_form { FactorForm }
 import ./form_dialog { FormDialog }
 import ./inputs { FactorOptions, Picker, drop_trailing_zeros }
@@ -19,7 +19,8 @@ pub view LineForm(id: LineId, category: Category, on.close) {
   var original = store.home.lines.get(id)
   var name = @original?.name else ""
   var factor_id = chosen_factor(@original) else ""
-  var unit_if_unknown = @original?.unit else category.usual_unit
+  var unit_if_unknown = @original?.counted_unit() else category.usual_unit
+  var is_in_miles = @original?.unit == :mile
   var amount: Amount? = @original?.amount
   var times: Times? = @original?.times_a_year else 1
   var seats: Seats? = @original?.seats else 1
@@ -30,6 +31,8 @@ pub view LineForm(id: LineId, category: Category, on.close) {
 
   live factor = store.home.factors.get(FactorId(@factor_id))
   live unit = @factor?.unit else @unit_if_unknown
+  live is_converted = @is_in_miles and @unit is :km | :seat_km
+  live measured_in: Unit = if @is_converted and @unit == :km { :mile } else { @unit }
   live draft = read_fields()
 
   // It's none while a number is missing.
@@ -38,7 +41,8 @@ pub view LineForm(id: LineId, category: Category, on.close) {
     Line {
       name: if typed_name.is_empty() { @factor?.name else "" } else { typed_name },
       category,
-      unit: @unit,
+      unit: if @is_converted { :mile } else { @unit },
+      converted_to: if @is_converted { @unit } else { none },
       factor: @factor.map(_ => FactorId(@factor_id)),
       amount: try @amount,
       times_a_year: try @times,
@@ -59,8 +63,24 @@ pub view LineForm(id: LineId, category: Category, on.close) {
 
   fn refuse(message: Str) { @problem = message }
 
+  // The choice outlasts the factor, which another tab may delete at any time.
+  fn choose_miles(is_chosen: Bool) {
+    @is_in_miles = is_chosen
+    @unit_if_unknown = @unit
+  }
+
+  fn choose_factor(chosen: Str) {
+    @factor_id = chosen
+    if @unit == :mile or @is_converted { choose_miles(true) }
+  }
+
+  fn choose_unit(chosen: Unit) {
+    @unit_if_unknown = chosen
+    if chosen is :km | :mile { @is_in_miles = chosen == :mile }
+  }
+
   fn close_factor_form(added: FactorId) {
-    if store.home.factors.has(added) { @factor_id = Text(added) }
+    if store.home.factors.has(added) { choose_factor(Text(added)) }
     @new_factor = none
   }
 
@@ -79,7 +99,7 @@ pub view LineForm(id: LineId, category: Category, on.close) {
         "Emission factor"
         <select
           value={if @factor is none { "" } else { @factor_id }}
-          on.change={@factor_id = value}
+          on.change={choose_factor(value)}
         >
           <option value="">"None yet, so list it as unknown"</option>
           <FactorOptions first={category}/>
@@ -90,12 +110,21 @@ pub view LineForm(id: LineId, category: Category, on.close) {
     if @factor is none {
       <label>
         "Measured in"
-        <select value={edit @unit_if_unknown}>
+        <select value={@measured_in} on.change={choose_unit(value)}>
           for choice in Unit.all { <option value={choice.name}>{choice.many}</option> }
         </select>
       </label>
     }
-    <AmountFields unit={@unit} amount={edit @amount} seats={edit @seats} times={edit @times}/>
+    <AmountFields unit={@unit} amount={edit @amount} seats={edit @seats} times={edit @times}>
+      if @unit == :seat_km or @factor?.unit == :km {
+        <DistanceUnit
+          unit={if @is_in_miles { :mile } else { :km }}
+          on.choose={choose_miles(value == :mile)}
+        />
+      } else {
+        <span>{@measured_in.many}</span>
+      }
+    </AmountFields>
     if not store.home.people.is_empty() {
       <Picker
         label="Who shares it"
@@ -117,7 +146,7 @@ pub view LineForm(id: LineId, category: Category, on.close) {
       id={added}
       suggested_name={@name}
       suggested_category={category}
-      suggested_unit={@unit}
+      suggested_unit={@factor?.unit else @measured_in}
       on.close={close_factor_form(added)}
     />
   }
@@ -128,7 +157,25 @@ fn chosen_factor(original: Line?) -> Text? {
   if store.home.factor_of(line) is none { none } else { Text(try line.factor) }
 }
 
-view AmountFields(unit: Unit, edit amount: Amount?, edit seats: Seats?, edit times: Times?) {
+view DistanceUnit(unit: Unit, on.choose: Unit) {
+  <select
+    class="distance-unit"
+    aria-label="Unit of distance"
+    value={unit}
+    on.change={on.choose(value)}
+  >
+    for choice in [Unit.km, Unit.mile] { <option value={choice.name}>{choice.many}</option> }
+  </select>
+}
+
+// Its children go beside the amount, and give that one's unit.
+view AmountFields(
+  unit: Unit,
+  edit amount: Amount?,
+  edit seats: Seats?,
+  edit times: Times?,
+  children: view(),
+) {
   <div class="field-row">
     <label>
       "Each time"
@@ -140,9 +187,7 @@ view AmountFields(unit: Unit, edit amount: Amount?, edit seats: Seats?, edit tim
           value={edit @amount}
           on.mount={await drop_trailing_zeros(element)}
         />
-        <span>
-          if unit == :seat_km { "km" } else { {unit.many} }
-        </span>
+        children()
       </span>
       if unit.is_distance() { <small>"There and back"</small> }
     </label>
@@ -163,8 +208,9 @@ view AmountFields(unit: Unit, edit amount: Amount?, edit seats: Seats?, edit tim
 
 view Working(id: LineId, line: Line) {
   <p class="preview">
-    {quantity(line.in_a_year(), line.unit)}
+    {yearly_amount(line)}
     if store.home.factor_of(line) is some(factor) and activity(store.home, id, line) is some(year) {
+      if line.converted_to is not none { " × 1.609344 km per mile" }
       " × {factor_range(factor)} " <strong>"{kg_range(footprint([year], []))} kg a year"</strong>
     } else {
       " × no factor " <strong>"Unknown"</strong>
