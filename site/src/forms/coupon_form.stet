@@ -14,6 +14,7 @@ import ./inputs { FactorOptions, Picker, drop_trailing_zeros }
 table Mistake | message: Str {
   no_lines    | "Choose at least one line for it to change."
   mixed_units | "To be swapped together, lines have to be measured in the same unit."
+  mixed_rates | "To be swapped together, lines need factors that are per the same unit."
   no_factor   | "Its factor has been deleted, so choose another."
   no_ratio    | "Say how much of the new thing it takes."
 }
@@ -33,7 +34,7 @@ pub view CouponForm(id: CouponId, start: Coupon, on.close) {
 
   live lines = store.home.lines.filter((line, _) => @line_ids.has(Text(line)))
   live replacement = store.home.factors.get(FactorId(@swap_to))
-  live units = (@lines.values().first()?.unit, @replacement?.unit)
+  live units = (swap_unit(), @replacement?.unit)
   live alternatives = @alternative_ids.map(other => CouponId(other))
   live draft: Coupon? = read_fields() catch _ { none }
 
@@ -46,6 +47,15 @@ pub view CouponForm(id: CouponId, start: Coupon, on.close) {
     @ratio_units = @units
     @ratio = if from == to { 1 } else { none }
   }
+
+  // Only unknown lines in miles leave any choice.
+  fn swap_unit() -> Unit? {
+    first = try @lines.values().first()
+    preferred: List<Unit?> = [start.swap?.from, @replacement?.unit, :km]
+    preferred.filter_map(it => it).first_where(unit => suits_all(unit)) else first.counted_unit()
+  }
+
+  fn suits_all(unit: Unit) -> Bool { @lines.all((_, line) => store.home.suits_swap(line, unit)) }
 
   fn read_fields() -> Coupon {
     if @lines.is_empty() { fail Mistake.no_lines }
@@ -63,7 +73,11 @@ pub view CouponForm(id: CouponId, start: Coupon, on.close) {
 
   fn read_swap() -> Swap {
     (some(from), some(_)) = @units else fail Mistake.no_factor
-    if @lines.any((_, line) => line.unit != from) { fail Mistake.mixed_units }
+    if not suits_all(from) {
+      are_all_miles = @lines.all((_, line) => line.unit == :mile)
+      fail if are_all_miles { Mistake.mixed_rates } else { Mistake.mixed_units }
+    }
+
     Swap { from, to: FactorId(@swap_to), ratio: @ratio else fail Mistake.no_ratio }
   }
 

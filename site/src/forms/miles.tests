@@ -1,7 +1,7 @@
 // Distances in miles, from the line's form to the receipt.
-import test_tabs { BrowserTab, css, open_tab, role }
-import ../opening { open_with, stored }
-import ../rules/household { Factor, Household }
+import test_tabs { BrowserTab, becomes_true, css, open_tab, role }
+import ../opening { new_total, open_with, pick, stored, subtotal }
+import ../rules/household { Factor, Household, Line }
 import ../samples/families { blank_household }
 
 with test_tabs
@@ -89,7 +89,7 @@ test "the next line starts in km again" {
   expect tab.value(unit_field) == "km"
 }
 
-test "a flight in miles counts its seats" {
+test "a flight in miles counts its seats, and is suggested the train" {
   tab = open_with(blank_household())
   enter_miles(tab, "Holiday", "Short flight", "1,250")
   tab.type("Seats", "4")
@@ -97,6 +97,85 @@ test "a flight in miles counts its seats" {
     == ["5,000 seat-miles × 1.609344 km per mile × 0.13–0.28 kg per seat-km 1,046–2,254 kg a year"]
   tab.click("Save")
   expect lines(tab) == ["1,650", "1,250 miles × 4 seats · Short flight", "1,046–2,254"]
+  tab.click("Go by train")
+  expect tab.value("Each seat-km becomes") == "1"
+  tab.click("Save")
+  expect tab.texts(css(".coupon .saving")) == ["Saves 1,368 kg (563–2,173)"]
+  expect new_total(tab) == ["282", "80–483"]
+}
+
+test "one coupon covers trips in miles and in km, and the best plan counts both" {
+  tab = open_tab("/")
+  open_line(tab, "Visiting Grandma")
+  tab.type("Each time", "625")
+  tab.type(unit_field, "miles")
+  tab.click("Save")
+  expect lines(tab)[6..9] == ["1,328", "625 miles × 6 · Petrol car", "1,025–1,630"]
+  expect subtotal(tab)[0] == "17,781 + ?"
+  before = stored(tab)
+  tab.click("Edit coupon Switch to an electric car")
+  expect tab.value("Each km becomes") == "1"
+  tab.click("Save")
+  expect tab.count(css("dialog")) == 0 and stored(tab) == before
+  expect tab.texts(css(".terms"))[1]
+    == "Ana's commute, School run and Visiting Grandma → Electric car"
+  expect tab.texts(css(".coupon .saving"))[1] == "Saves 2,189 kg (988–3,390)"
+  expect new_total(tab)[0] == "14,288 + ?"
+
+  tab.type("Budget", "26,500")
+  tab.click("Find the best plan")
+  expect becomes_true(60s, () => not tab.is_visible("Comparing plans…"))
+  expect tab.texts(css(".plan .name")) == [
+    "Work from home twice a week",
+    "Switch to an electric car",
+    "Beans for half the beef",
+    "Go by train",
+  ]
+  expect tab.texts(css(".plan .figure, .plan .ends"))[..3] == ["25,400", "5,433 kg", "2,678–8,187"]
+}
+
+// Leaves the form open, on a swap of some of four lines, which each have the number 1,000.
+fn start_swap(names: [Str], to: Str) -> BrowserTab {
+  var home = with_own_factor()
+  unknown = Line { name: "Unknown", category: :trips, unit: :mile, amount: 1000 }
+  home.lines["a"] = unknown
+  home.lines["b"] = Line { ..unknown, name: "Per mile", factor: "own" }
+  home.lines["c"] = Line { ..unknown, name: "Miles", factor: "petrol_car", converted_to: :km }
+  home.lines["d"] = Line { ..unknown, name: "Metric", factor: "petrol_car", unit: :km }
+  tab = open_with(home)
+  tab.click("Add a coupon")
+  tab.type("Name", "Swap")
+  for name in names { pick(tab, "Lines it changes", name) }
+  tab.type("How much of them", "100")
+  tab.type("Swap that for", to)
+  tab
+}
+
+test "a swap on an unknown line in miles is per km, and works once that has a factor" {
+  set_time_limit(120s)
+  (names, saved) = each(("Unknown", "241 kg (112–371)"), ("Unknown Metric", "396 kg (182–611)"))
+  tab = start_swap(names.words().list(), "Electric car")
+  expect tab.value("Each km becomes") == "1"
+  tab.click("Save")
+  open_line(tab, "Unknown")
+  tab.type("Emission factor", "Diesel car")
+  tab.click("Save")
+  expect tab.texts(css(".coupon .saving")) == ["Saves {saved}"]
+}
+
+test "a swap is still per mile if that's what its factors are" {
+  set_time_limit(120s)
+  expect start_swap(["Unknown"], "Our van").value("Each mile becomes") == "1"
+  tab = start_swap(["Unknown", "Per mile"], "Electric car")
+  tab.type("Each mile becomes", "2")
+  tab.click("Save")
+  expect tab.texts(css(".coupon .saving")) == ["Saves 220 kg + ? (100–340)"]
+}
+
+test "one ratio can't serve a factor per mile and a factor per km" {
+  tab = start_swap(["Per mile", "Miles"], "Electric car")
+  tab.click("Save")
+  expect tab.is_visible("To be swapped together, lines need factors that are per the same unit.")
 }
 
 test "an unknown line in miles stays in miles with a factor per km, and without it again" {

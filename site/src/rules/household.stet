@@ -129,6 +129,13 @@ pub fn Household.factor_of(self, line: Line) -> Factor? {
   if factor.unit == line.counted_unit() { factor } else { none }
 }
 
+// Whether a swap from this unit may cover the line. An unknown one in miles may yet get a factor
+// per km, or one per mile.
+pub fn Household.suits_swap(self, line: Line, from: Unit) -> Bool {
+  is_undecided = line.unit == :mile and line.converted_to != :seat_km and @factor_of(line) is none
+  if is_undecided { from is :km | :mile } else { from == line.counted_unit() }
+}
+
 pub fn Household.clipped(self) -> List<CouponId> {
   claim every id: CouponId {
     result.has(id) == (@coupons.get(id) is some(it) and it.is_clipped)
