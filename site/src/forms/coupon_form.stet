@@ -99,7 +99,9 @@ pub view CouponForm(id: CouponId, start: Coupon, on.close) {
     on.delete={store.delete_coupon(id)}
     on.close={on.close()}
   >
-    <label>"Name" <input maxlength="60" placeholder="Drive less" value={edit @name}/></label>
+    <label>
+      "Name" <input autofocus maxlength="60" placeholder="Drive less" value={edit @name}/>
+    </label>
     <Picker
       label="Lines it changes"
       placeholder="Choose from your receipt"

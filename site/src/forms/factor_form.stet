@@ -46,7 +46,7 @@ pub view FactorForm(
     on.delete={store.delete_factor(id)}
     on.close={on.close()}
   >
-    <label>"Factor's name" <input maxlength="60" value={edit @name}/></label>
+    <label>"Factor's name" <input autofocus maxlength="60" value={edit @name}/></label>
     // Lines and swaps are entered in a factor's unit, so that can't change under them.
     if @original is none {
       <div class="field-row">

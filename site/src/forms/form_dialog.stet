@@ -57,7 +57,7 @@ pub view FormDialog(
   <AlertDialog class="form-dialog" aria-label={title} on.close={on.close()}>
     <form on.mount={explain_refusals(element)} on.input={@field_problem = none} on.submit={save()}>
       <h2>{title}</h2>
-      children()
+      <div class="fields">children()</div>
       if (@field_problem else problem) is some(message) {
         <p class="alert danger" role="alert">{message}</p>
       }

@@ -66,3 +66,41 @@ test "no form replaces another tab's work unless it's told to, or is held up by 
 
   expect tab.count(css("dialog")) == 0
 }
+
+test "a form's buttons, and its reason for not saving, are in view without scrolling" {
+  set_time_limit(120s)
+  (width, height) = each((1280, 800), (360, 640), (740, 360))
+  tab = open_tab("/")
+  tab.resize(width, height)
+  tab.click(role(:tab, "Coupons"))
+  tab.click("Edit coupon Switch to an electric car")
+  expect tab.is_focused("Name")
+  for label in ["Delete", "Cancel", "Save"] { expect is_in_view(tab, role(:button, label)) }
+  tab.type("Name", "")
+  tab.press("enter")
+  expect is_in_view(tab, css("form [role=alert]")) and is_in_view(tab, role(:button, "Save"))
+
+  // The last field can be reached, and isn't under them.
+  tab.focus("Its alternatives")
+  field = tab.bounding_box("Its alternatives")
+  expect is_in_view(tab, "Its alternatives")
+  expect field.y + field.height <= tab.bounding_box(css("form [role=alert]")).y
+}
+
+test "a refusal over a look-alike trip brings its question into view" {
+  set_time_limit(120s)
+  tab = open_small()
+  tab.resize(360, 640)
+  tab.click("Add a trip")
+  tab.type("Name", "Holiday")
+  tab.type("Each time", "10")
+  tab.click("Save")
+  question = tab.bounding_box(css("#different-trip"))
+  expect question.y + question.height <= tab.bounding_box(css("form [role=alert]")).y
+  expect is_in_view(tab, css("#different-trip"))
+}
+
+fn is_in_view(tab: BrowserTab, target: Str) -> Bool {
+  (dialog, it) = (tab.bounding_box(css("dialog")), tab.bounding_box(target))
+  dialog.y <= it.y and it.y + it.height <= dialog.y + dialog.height
+}

@@ -55,6 +55,8 @@ pub view LineForm(id: LineId, category: Category, on.close) {
     line = @draft else return refuse("Fill in each number. A rough guess will do.")
     if line.name.is_empty() { return refuse("Give it a name.") }
     if not store.save_line(id, line, @differs_from) {
+      // The question may have been scrolled out of view.
+      Window.focus("different-trip")
       return refuse("Say whether it's the same trip.")
     }
 
@@ -93,7 +95,9 @@ pub view LineForm(id: LineId, category: Category, on.close) {
     on.delete={store.delete_line(id)}
     on.close={on.close()}
   >
-    <label>"Name" <input maxlength="60" placeholder={@factor?.name} value={edit @name}/></label>
+    <label>
+      "Name" <input autofocus maxlength="60" placeholder={@factor?.name} value={edit @name}/>
+    </label>
     <div class="field-row">
       <label>
         "Emission factor"
@@ -249,6 +253,7 @@ view SameTrip(id: LineId, line: Line, edit differs_from: List<LineId>, on.join) 
     if not is_settled(store.home, id, line) {
       <label>
         <input
+          id="different-trip"
           type="checkbox"
           checked={@twins.all(twin => @differs_from.has(twin))}
           on.change={@differs_from = if checked { @twins } else { [] }}
