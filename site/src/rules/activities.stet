@@ -8,9 +8,33 @@ pub fn activity(home: Household, id: LineId, line: Line) -> Activity? {
   claim (result is none) == (home.factor_of(line) is none)
   claim if result is some(found) { is_year_of(found, home, id, line) }
 
+  // Miles are never counted as that many km, and a factor per mile takes them as they are.
+  claim if result is some(found) and line.unit == :mile and home.factor_of(line) is some(factor) {
+    as_typed = line.amount.units * line.times_a_year * line.seats * ticks_per_unit
+    if factor.unit == :mile {
+      100 * found.quantity == as_typed
+    } else {
+      100 * found.quantity > as_typed
+    }
+  }
+
   rate = rate_of(try line.factor, try home.factor_of(line))
   quantity = line.ticks_each_time() * line.times_a_year * line.seats
   Activity { rate, quantity, steps: steps_for(home, id, line) }
+}
+
+// One distance has the same factor, yearly amount and coupons, in miles or in km.
+pub proof fn miles_count_as_km(home: Household, id: LineId, metric: Line, miles: Line) {
+  require metric.unit is :km | :seat_km
+  require miles == Line { ..metric, unit: :mile, converted_to: metric.unit, amount: miles.amount }
+  require miles.amount.units * 1_609_344 == metric.amount.units * 1_000_000
+
+  spec a = activity(home, id, metric)
+  spec b = activity(home, id, miles)
+  claim a?.rate == b?.rate and a?.quantity == b?.quantity
+  claim every coupon: Coupon {
+    can_work_out(home, coupon, metric) == can_work_out(home, coupon, miles)
+  }
 }
 
 // An activity for each line that has a factor.
