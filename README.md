@@ -13,7 +13,7 @@ It runs in the browser, with no server, and keeps what you enter there. It's wri
 
 The first visit shows a sample family. Change its receipt, or start a blank one.
 
-- **The receipt** takes trips, fuel bills, meals and purchases. Choose a line to edit it.
+- **The receipt** takes trips, fuel bills, meals and purchases. Choose a line to edit it. A distance can be in km or miles, by the menu beside its number.
 - **Coupons** use less of some lines, or swap a share of them for something else. The page suggests some that suit your lines. A coupon's form also takes its price and its alternatives.
 - **The best plan** is below the coupons. Its budget is saved with the receipt.
 - **People** shows each person's share.
@@ -21,7 +21,7 @@ The first visit shows a sample family. Change its receipt, or start a blank one.
 
 Changes can be undone until you reload, or another tab makes one. The receipt can be printed, or saved to a file and opened elsewhere. The page asks before a file, the sample or a blank receipt takes the place of your own, and a form warns you if what it edits has changed since it opened.
 
-Factors take three decimal places, amounts and ratios two, and seats, times a year, percentages, prices and the budget none. A number with more is refused, in a form or a file, with words that give its limit. Saves and files from before there were prices open with no prices, choices or budget.
+Factors take three decimal places, amounts and ratios two, and seats, times a year, percentages, prices and the budget none. A number with more is refused, in a form or a file, with words that give its limit. Saves and files from before there were prices open with no prices, choices or budget. A copy of the page from before there were miles lists a line in miles as unknown, unless its factor is per mile.
 
 ## The rules
 
@@ -41,7 +41,7 @@ Factors take three decimal places, amounts and ratios two, and seats, times a ye
 
 **Sharing leaves the other trip,** with the people and the coupons of both, and never an unknown line if either had a figure. If only the copy has one, the trip that's left keeps its name and section, and takes the copy's factor, unit, distance, times a year and seats. But whenever both go by seats, it has the larger number, and if everyone had a seat, everyone still has. Two one-seat flights that name nobody leave one seat.
 
-**Unknown is never zero.** A line with no factor is listed as unknown, and each total that leaves it out ends in "+ ?". A total of nothing but unknowns has no number. A swap takes nothing off if its factor has been deleted, or its line is now in another unit. While it's clipped, every total, share and saving that it could move ends in "+ ?" too.
+**Unknown is never zero.** A line with no factor is listed as unknown, and each total that leaves it out ends in "+ ?". A total of nothing but unknowns has no number. A swap takes nothing off if its factor has been deleted, or its line's factor is now per another unit. While it's clipped, every total, share and saving that it could move ends in "+ ?" too.
 
 **Ranges are honest.** A total runs from every factor at its low to every factor at its high, and a saving from its worst case to its best. Ranges are rounded outward, and a single figure is the middle of its range. They cover the factors only, and take your amounts and percentages as exact, however many coupons are on one line.
 
@@ -64,10 +64,12 @@ Factors take three decimal places, amounts and ratios two, and seats, times a ye
 
 ## What's proved
 
-Nearly all of these are claims in site/src/rules, and they hold for every call that returns. They're about the figures that the views are given, which are whole *parts*, at 5,040 to a microgram. A *true* figure is the one that truth.stet defines, with no rounding at all.
+Nearly all of these are claims in site/src/rules, and they hold for every call that returns. They're about the figures that the views are given, which are whole *parts*, at 630,000 to a microgram. A *true* figure is the one that truth.stet defines, with no rounding at all.
 
 **Lines** (`Receipt.new`, `activity`)
 - Every line is listed once. Its low and high are its yearly amount times its factor's, and the subtotal's are their sums, whoever shares it. A section's total is the sum of its lines (`Receipt.total_of`).
+- With a factor per km or seat-km, that amount has exactly 1.609344 km to each mile, so miles are never counted as that many km. With a factor per mile, it's as typed.
+- One distance has the same factor and yearly amount in miles as in km, and the same coupons can be worked out for it (`miles_count_as_km`).
 - A line is changed by just the clipped coupons that name it and have the factors that they need. Each acts once, by its own percentage and swap, in the order given above.
 
 **Ranges** (`Receipt.new`)
@@ -85,12 +87,12 @@ Nearly all of these are claims in site/src/rules, and they hold for every call t
 - The true savings of the sets and of the clipped coupons in no set add up exactly to the family's, whatever the factors are within their ranges, even beside a dirtier swap.
 
 **Unknowns** (`Receipt.new`, `Receipt.saved`, `Receipt.total_of`, `split`)
-- A line has a figure just if its factor exists and is in its unit. Each total, share and coupon is marked as incomplete if any of its lines is unknown, and has no number if they all are. What you'd save follows its coupons in the same way.
+- A line has a figure just if its factor exists and is in its unit, or the one that its miles are converted to. Each total, share and coupon is marked as incomplete if any of its lines is unknown, and has no number if they all are. What you'd save follows its coupons in the same way.
 - The new total, a share with coupons and what a coupon adds are also marked if a clipped coupon can't be worked out for one of their lines, unless it's an alternative to that coupon. So the new total is only complete if every clipped coupon's saving is.
 
 **People and trips** (`split`, `save_line`, `merge`)
 - A person's share is an even part of each line that they share. If anyone is listed, the shares add up to the lines, at the low, the middle and the high, with coupons or without. Rounding can move that sum by one part for each person and line, and never moves an end inward.
-- `save_line` refuses a trip just if its name or route is new, and it looks like another that it wasn't said to differ from. Two trips with the same factor, distance and frequency always look alike.
+- `save_line` refuses a trip just if its name or route is new, and it looks like another that it wasn't said to differ from. Two trips with the same factor, distance and frequency always look alike, in miles or km, and others only do by their names.
 - Merging two trips removes only the copy, and changes no third line. The trip that's left has the people, route, seats and coupons given above, and is otherwise as it was. It has a figure just if either trip had one.
 
 **What matters most** (`ranked`, `ranked_sets`, `verdict`)
@@ -117,20 +119,22 @@ Nearly all of these are claims in site/src/rules, and they hold for every call t
 ## What's only tested
 
 - That truth.stet says what the rules above do. Each line's, coupon's and set's range and both totals are compared exactly with a separate plain model, on generated households (rules/model.tests). A coupon's preview is compared with the receipt.
+- That whole receipts, shares and best plans are identical in miles and in km, on generated households.
+- That the form saves miles as miles, through any run of changes to the factor and the unit (forms/miles.tests), and which lines it lets one swap cover.
 - That a figure with no "+ ?", or an outright verdict, stays as it is once the unknowns are filled in, on the same households.
 - No saving twice beside a swap to something dirtier. The other coupons then also save part of that swap's extra emissions, so the overlap can be a plus. A line's savings never sum to more than the gap between that line at its dirtiest and as planned.
 - That the shares with coupons add up to the new total itself. The proof stops at the sum of the lines, which are each rounded to a part.
 - The best plan is also compared with the plain model's, which sorts every plan. That covers which coupons are named for an incomplete saving.
 - That no run of clipping, saving and deleting trips the check on choices, that clipping starts no new search, and that a plan that's out of date is neither shown nor clipped.
-- Which names look alike, that other trips don't, which trips count as unchanged, and that the form shows every look-alike and saves through `save_line`.
+- Which names look alike, which trips count as unchanged, and that the form shows every look-alike and saves through `save_line`.
 - Rounding parts to the kilograms and tonnes that are printed, and all else that's drawn.
 - The order of equal sets, which rival the verdict names, and that it names none needlessly.
 - The words for too many decimal places. The page tells those refusals from the others by Stet's own wording, so the tests would fail if that changed.
-- The suggestions, the forms, undo, saving, files, two tabs at once (even if one has slept) and a phone's layout. The print layout has only been looked at.
+- The suggestions, the forms, undo, saving, files, two tabs at once (even if one has slept), a phone's layout, and that a form's buttons stay in view. The print layout has only been looked at.
 
 ## What's checked at run time
 
-The limits on amounts, percentages, factors, prices and the budget are checked as a form or a file is read. Two clipped alternatives make a file or a save unreadable, and a change that led to them would panic, and not be saved. Overflow isn't proved impossible: it would panic, and never give a wrong figure. The tests try the largest figures that the forms take.
+The limits on amounts, percentages, factors, prices and the budget are checked as a form or a file is read. So is that only miles are converted, and only to km or seat-km. Two clipped alternatives make a file or a save unreadable, and a change that led to them would panic, and not be saved. Overflow isn't proved impossible: it would panic, and never give a wrong figure. The tests try the largest figures that the forms take.
 
 ## The code
 
