@@ -64,11 +64,13 @@ Factors take three decimal places, amounts and ratios two, and seats, times a ye
 
 ## What's proved
 
-Nearly all of these are claims in site/src/rules, and they hold for every call that returns. They're about the figures that the views are given, which are whole *parts*, at 630,000 to a microgram. A *true* figure is the one that truth.stet defines, with no rounding at all.
+The proofs start from the lines, factors and coupons as they're saved, and stop at the figures that the page is given to draw. That a form saves what you entered, such as a distance's unit or a swap's ratio, is only tested. So is what's printed.
+
+Nearly all of them are claims in site/src/rules, and they hold for every call that returns. Figures are kept in whole *parts*, at 630,000 to a microgram. A *true* figure is the one that truth.stet defines, with no rounding at all.
 
 **Lines** (`Receipt.new`, `activity`)
 - Every line is listed once. Its low and high are its yearly amount times its factor's, and the subtotal's are their sums, whoever shares it. A section's total is the sum of its lines (`Receipt.total_of`).
-- With a factor per km or seat-km, that amount has exactly 1.609344 km to each mile, so miles are never counted as that many km. With a factor per mile, it's as typed.
+- A line that's saved in miles is never counted as that many km. With a factor per km or seat-km, each mile is exactly 1.609344 km. With a factor per mile, it isn't converted.
 - One distance has the same factor and yearly amount in miles as in km, and the same coupons can be worked out for it (`miles_count_as_km`).
 - A line is changed by just the clipped coupons that name it and have the factors that they need. Each acts once, by its own percentage and swap, in the order given above.
 
@@ -79,7 +81,8 @@ Nearly all of these are claims in site/src/rules, and they hold for every call t
 **No saving twice** (`Receipt.new`)
 - What a coupon adds is the year without it less the year with it, with the other clipped coupons made in both, except for its alternatives.
 - The single figures of the clipped coupons never sum to more than what they save together. This is about middles only, and says nothing while any clipped coupon is a swap to something dirtier.
-- In single figures, the subtotal less the coupons and the overlap is exactly the new total. No end of that is below zero.
+- In single figures, the subtotal less the coupons and the overlap is exactly the new total. The overlap is whatever is left over, so this doesn't say that it's zero when no coupons share a line.
+- The new total is never below zero, even at its low end.
 
 **Sets** (`Receipt.new`)
 - Each set has just the clipped coupons that shared lines join, and at least two. No coupon is in two sets, and a clipped one that's in none shares no line with another.
@@ -87,12 +90,14 @@ Nearly all of these are claims in site/src/rules, and they hold for every call t
 - The true savings of the sets and of the clipped coupons in no set add up exactly to the family's, whatever the factors are within their ranges, even beside a dirtier swap.
 
 **Unknowns** (`Receipt.new`, `Receipt.saved`, `Receipt.total_of`, `split`)
-- A line has a figure just if its factor exists and is in its unit, or the one that its miles are converted to. Each total, share and coupon is marked as incomplete if any of its lines is unknown, and has no number if they all are. What you'd save follows its coupons in the same way.
-- The new total, a share with coupons and what a coupon adds are also marked if a clipped coupon can't be worked out for one of their lines, unless it's an alternative to that coupon. So the new total is only complete if every clipped coupon's saving is.
+- A line has a figure just if its factor exists and is in the line's unit, after any conversion of miles.
+- Each total, share and coupon is marked as incomplete if any of its lines is unknown, and has no number if they all are. What you'd save follows its coupons in the same way.
+- The new total and a share with coupons are also marked if a clipped coupon can't be worked out for one of their lines. The new total is only complete if every clipped coupon's saving is.
+- What a coupon adds is marked if that coupon can't be worked out for one of its lines. It's also marked if another clipped coupon there can't be, unless the two are alternatives, but finding that other coupon is only tested.
 
 **People and trips** (`split`, `save_line`, `merge`)
 - A person's share is an even part of each line that they share. If anyone is listed, the shares add up to the lines, at the low, the middle and the high, with coupons or without. Rounding can move that sum by one part for each person and line, and never moves an end inward.
-- `save_line` refuses a trip just if its name or route is new, and it looks like another that it wasn't said to differ from. Two trips with the same factor, distance and frequency always look alike, in miles or km, and others only do by their names.
+- A trip is refused just if its name or route is new, it looks like another, and you haven't said that they differ. Two trips with the same factor, the same frequency and exactly the same distance always look alike, in miles or km. Others only do by their names.
 - Merging two trips removes only the copy, and changes no third line. The trip that's left has the people, route, seats and coupons given above, and is otherwise as it was. It has a figure just if either trip had one.
 
 **What matters most** (`ranked`, `ranked_sets`, `verdict`)
@@ -103,18 +108,18 @@ Nearly all of these are claims in site/src/rules, and they hold for every call t
 - A total price is the sum of the prices that are known. It's complete just if every coupon in it has a price, and has no number just if none has. That it's given the clipped coupons is only tested.
 
 **Choices** (`Household.clipped`, `set_clipped`, `save_coupon`, `joined_by`)
-- No two clipped coupons are alternatives. That rests on a check that's made at run time, whenever coupons are read or changed.
+- No two clipped coupons are alternatives. This one is checked on every call that reads or changes coupons, and that the check always passes is only tested.
 - Clipping a coupon unclips its alternatives, and changes no other coupon.
 - A saved coupon's alternatives are just those that it names, and the rest of any other choice that they're in. If it's clipped they're all unclipped, and otherwise the earliest that was clipped stays so. No other coupon is changed.
 
 **The best plan** (`best_plan`, `advise`, `Household.clip_only`)
 - Its coupons all have prices, which add up to no more than the budget, and no two of them are alternatives.
-- No plan's true single figure saves more, and none wins a tie with it. There's no answer just if more than 16 coupons have a price within the budget.
+- No other plan saves more, going by the true single figure of what's known, and none wins a tie with it. There's no answer just if more than 16 coupons have a price within the budget.
 - Its price, saving and new total are those of the receipt on which just its coupons are clipped. Every coupon with no price is named.
-- Plans are compared on the year that the receipt is worked out from. That clipping doesn't change that year is only tested.
+- Plans are compared on the same amounts, factors and coupons as the receipt uses. That it makes no difference which coupons are clipped at the time is only tested.
 
 **Replacing a receipt** (the one claim in site/src/app.stet)
-- A whole receipt is only replaced after a yes, or after finding that it holds none of the family's own work. Telling whether it does is only tested.
+- The step that replaces a receipt (`replace_with`) only runs after a yes, or after finding that the receipt holds none of the family's own work. Telling whether it does is only tested, and so is that a file, the sample and a blank receipt all go through that step. Undo and redo don't ask.
 
 ## What's only tested
 
