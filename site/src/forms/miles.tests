@@ -6,12 +6,11 @@ import ../samples/families { blank_household }
 
 with test_tabs
 
-const unit_field = "Unit of distance"
-const no_factor = "None yet, so list it as unknown"
+pub const unit_field = "Unit of distance"
+pub const no_factor = "None yet, so list it as unknown"
 
-// It has no lines, and a factor of its own that's per mile.
-fn with_own_factor() -> Household {
-  var home = blank_household()
+// Adds a factor that's per mile.
+pub fn with_own_factor(take home: Household = blank_household()) -> Household {
   home.factors["own"] = Factor {
     name: "Our van",
     category: :trips,
@@ -33,10 +32,10 @@ fn enter_miles(tab: BrowserTab, name: Str, factor: Str, miles: Str) {
   tab.type(unit_field, "miles")
 }
 
-fn open_line(tab: BrowserTab, name: Str) { tab.click(css(".item .name", text: name)) }
+pub fn open_line(tab: BrowserTab, name: Str) { tab.click(css(".item .name", text: name)) }
 
 // Each line's figure, working and range.
-fn lines(tab: BrowserTab) -> List<Text> { tab.texts(css(".item .figure, .working, .item .ends")) }
+pub fn lines(tab: BrowserTab) -> List<Text> { tab.texts(css(".item .figure, .working, .item .ends")) }
 
 fn with_commute() -> BrowserTab {
   tab = open_with(blank_household())
