@@ -1,6 +1,7 @@
 // What a line's number means, as its form goes from one factor or unit to another.
 import test_tabs { BrowserTab, css, open_tab, role }
 import ../opening { open_with, stored }
+import ../rules/household { Unit }
 import ../samples/families { blank_household, sample_household }
 import ./miles { lines, no_factor, open_line, unit_field, with_own_factor }
 
@@ -105,4 +106,140 @@ test "litres stay litres when their factor is taken off, or another tab deletes 
   expect tab.value("Each time") == "500"
   tab.click("Save")
   expect lines(tab) == ["unknown", "500 litres · no factor"]
+}
+
+table Rate | title: Str    | per: Unit? {
+  unknown  | no_factor     | none
+  car      | "Petrol car"  | :km
+  train    | "Train"       | :seat_km
+  van      | "Our van"     | :mile
+  gas      | "Natural gas" | :kwh
+}
+
+table Measure | unit: Unit {
+  km          | :km
+  miles       | :mile
+  seat_km     | :seat_km
+  kwh         | :kwh
+}
+
+type Step =
+  | choose_factor(Rate)
+  | measure_in(Measure)
+  | switch_distance
+  | type_another
+  | reopen
+  | look_at_factor(Rate)
+  | look_at_measure(Measure)
+  | look_at_distance
+
+// What the family has told the form, by the rules in README.md. Looking tells it nothing.
+data Told {
+  rate: Rate,
+  number: Int,
+  // A number of seat-km is in km.
+  unit: Unit,
+  is_by_seat: Bool,
+  // What seat-km under "Measured in" would give.
+  seat_distance: Unit,
+}
+
+fn Told.fits(self) -> Bool {
+  match @rate {
+    :unknown => true
+    :car | :train => @unit is :km | :mile
+    :van => @unit == :mile
+    :gas => @unit == :kwh
+  }
+}
+
+fn Told.type_or_save(edit self, shown: Unit) {
+  @unit = shown
+  @seat_distance = if shown == :mile { :mile } else { :km }
+  if @rate != :unknown { @is_by_seat = @rate == :train }
+}
+
+// The unit that's beside the number's field.
+fn shown_unit(tab: BrowserTab) -> Unit {
+  if tab.is_visible(unit_field) {
+    return if tab.value(unit_field) == "km" { :km } else { :mile }
+  }
+
+  shown = tab.texts(css("form .input > span"))
+  Unit.all.first_where(it => shown == [it.many]) else panic("a number has a unit")
+}
+
+fn switch_distance(tab: BrowserTab) {
+  tab.type(unit_field, if tab.value(unit_field) == "km" { "miles" } else { "km" })
+}
+
+fn take_step(tab: BrowserTab, edit told: Told, step: Step) {
+  match step {
+    :choose_factor(rate) => {
+      tab.type("Emission factor", rate.title)
+      told.rate = rate
+    }
+    :measure_in(measure) => {
+      if told.rate != :unknown { take_step(tab, edit told, :choose_factor(:unknown)) }
+      tab.type("Measured in", measure.unit.many)
+      told.is_by_seat = measure == :seat_km
+      told.unit = if told.is_by_seat { told.seat_distance } else { measure.unit }
+    }
+    :switch_distance => if tab.is_visible(unit_field) {
+      switch_distance(tab)
+      if told.fits() {
+        told.unit = if told.unit == :km { :mile } else { :km }
+      }
+
+      if told.is_by_seat { told.seat_distance = told.unit }
+    }
+    :type_another => {
+      told.number += 1
+      told.type_or_save(shown_unit(tab))
+      tab.type("Each time", "{told.number}")
+    }
+    :reopen => save_and_reopen(tab, edit told)
+    :look_at_factor(rate) => choose(tab, "Emission factor", [rate.title, told.rate.title])
+    :look_at_measure(measure) => if told.rate == :unknown {
+      chosen = if told.is_by_seat { Unit.seat_km } else { told.unit }
+      choose(tab, "Measured in", [measure.unit.many, chosen.many])
+    }
+    :look_at_distance => if tab.is_visible(unit_field) {
+      for _ in 0..2 { switch_distance(tab) }
+    }
+  }
+}
+
+fn save_and_reopen(tab: BrowserTab, edit told: Told) {
+  if not told.fits() { return expect_refusal(tab, "{told.number} {told.unit.many}") }
+  tab.click("Save")
+  told.type_or_save(told.unit)
+  line = stored(tab).lines.values()[0]
+  expect line.amount.units == 100 * told.number
+  expect (if line.unit == :seat_km { :km } else { line.unit }) == told.unit
+  expect (line.counted_unit() == :seat_km) == told.is_by_seat
+  expect stored(tab).factor_of(line)?.unit == told.rate.per
+  open_line(tab, "Trip")
+}
+
+test "in any run of choices, a number is only shown or saved in the unit that it was given" (
+  first: Rate,
+  is_in_miles: Bool,
+  steps: [Step; 8],
+) {
+  set_time_limit(120s)
+  tab = open_with(with_own_factor())
+  tab.click("Add a trip")
+  tab.type("Name", "Trip")
+  tab.type("Emission factor", first.title)
+  if is_in_miles and tab.is_visible(unit_field) { switch_distance(tab) }
+  var told = Told { rate: first, number: 1, unit: :km, is_by_seat: false, seat_distance: :km }
+  take_step(tab, edit told, :type_another)
+  for step in steps {
+    take_step(tab, edit told, step)
+    expect tab.value("Each time") == (if told.fits() { "{told.number}" } else { "" })
+    if told.fits() { expect shown_unit(tab) == told.unit }
+  }
+
+  save_and_reopen(tab, edit told)
 }

@@ -263,41 +263,3 @@ test "an unknown line in miles stays in miles with a new factor, per mile or per
   tab.click("Save")
   expect lines(tab) == [figure, "1,000 miles · Van", range]
 }
-
-type Step = car | train | own | gas | unknown | km | miles | seat_km | reopen
-
-test "in any run of choices, a distance only changes its unit when it's told to" (
-  steps: [Step; 8],
-) {
-  set_time_limit(120s)
-  tab = open_with(with_own_factor())
-  enter_miles(tab, "Trip", "Petrol car", "1000")
-  var factor = "Petrol car", is_in_miles = true
-  for step in steps {
-    match step {
-      :car => factor = "Petrol car"
-      :train => factor = "Train"
-      :own => (factor, is_in_miles) = ("Our van", true)
-      :gas => factor = "Natural gas"
-      :unknown => factor = no_factor
-      :seat_km => if factor == no_factor { tab.type("Measured in", "seat-km") }
-      :km | :miles => {
-        if factor is "Our van" | "Natural gas" { continue }
-        tab.type(if tab.is_visible(unit_field) { unit_field } else { "Measured in" }, step.name)
-        is_in_miles = step == :miles
-      }
-      :reopen => {
-        if factor == "Natural gas" { continue }
-        tab.click("Save")
-        expect lines(tab)[1].starts_with(if is_in_miles { "1,000 miles" } else { "1,000 km" })
-        open_line(tab, "Trip")
-      }
-    }
-
-    if step is :car | :train | :own | :gas | :unknown { tab.type("Emission factor", factor) }
-  }
-
-  tab.type("Emission factor", "Petrol car")
-  tab.click("Save")
-  expect lines(tab)[0] == (if is_in_miles { "354" } else { "220" })
-}
