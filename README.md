@@ -35,6 +35,8 @@ Factors take three decimal places, amounts and ratios two, and seats, times a ye
 
 **A mile is never counted as a km.** A line whose factor is per km or seat-km takes its distance in km or in miles, of exactly 1.609344 km, and has the same figures either way. Each line has its own choice, and a new one starts in km. The distance is kept, shown and held to its limits as it was typed, and changing its unit keeps the number. A line in miles stays in miles when it's given a factor per km or seat-km, even in place of one per mile, and when it loses that factor. A line with a factor per mile is always in miles.
 
+**A number belongs to the unit that it was typed or saved in.** Picking a unit under "Measured in" or "Unit of distance" keeps the number, and picking a factor never changes what it means. Km and miles both fit a factor per km or seat-km, and any other factor only takes its own unit. While the factor doesn't fit, the amount is blank, the form says what it was, and it can't be saved until another is typed. A factor that fits, or none, brings back the number that was typed or saved last. Seat-km under "Measured in" gives km, unless the number was typed or saved in miles. But a line that's already measured in seat-km comes back to whichever "Unit of distance" it had, since looking at a choice and going back never changes what's saved.
+
 **Factors and swap ratios stay per km or seat-km,** so one coupon can cover lines in miles and lines in km. A line with a factor per mile can't be in one swap with those. An unknown line in miles can be swapped with either kind, and by itself is swapped per km, unless that's for a factor per mile.
 
 **A shared trip counts once.** Naming people only splits a line between them. A flight, a bus or a train is counted by its seats, which you enter, and the page points out a line with more people than seats. If you add or edit a trip so that it has the name of another, or its factor, distance and frequency, you're shown every such trip, and have to share one or say that this is different. Distances are compared exactly, so 625 miles is the same as 1,005.84 km, and 25 miles is neither 25 km nor 40 km. Any line that's measured by distance is a trip for this, whatever its section. A trip that's saved again with the same name and route needs no answer, though its form still offers to share.

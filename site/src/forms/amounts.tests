@@ -108,6 +108,32 @@ test "litres stay litres when their factor is taken off, or another tab deletes 
   expect lines(tab) == ["unknown", "500 litres · no factor"]
 }
 
+test "seats that were typed are kept when their factor is taken off" {
+  tab = open_with(sample_household())
+  open_line(tab, "Visiting Grandma")
+  (unit, working) = each(("km", "460 km"), ("miles", "460 miles"))
+  tab.type(unit_field, unit)
+  tab.type("Emission factor", "Train")
+  tab.type("Seats", "4")
+  tab.type("Emission factor", no_factor)
+  tab.click("Save")
+  expect lines(tab)[7] == "{working} × 4 seats × 6 · no factor"
+}
+
+test "a number that's held back outlasts a unit of distance, and text that isn't a number" {
+  set_time_limit(120s)
+  tab = open_with(sample_household())
+  open_line(tab, "Heating and hot water")
+  tab.type("Emission factor", "Train")
+  tab.type(unit_field, "miles")
+  tab.type("Seats", "2")
+  expect_refusal(tab, "14,000 kWh")
+  tab.type("Each time", "lots")
+  tab.type("Emission factor", "Natural gas")
+  tab.click("Save")
+  expect tab.count(css("dialog")) == 0 and stored(tab) == sample_household()
+}
+
 table Rate | title: Str    | per: Unit? {
   unknown  | no_factor     | none
   car      | "Petrol car"  | :km

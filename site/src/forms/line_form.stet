@@ -4,12 +4,13 @@ import unicode
 import widgets/combobox { Option }
 import ../rules/activities { activity }
 import ../rules/changes { footprint }
+import ../rules/given_amount { GivenAmount }
 import ../rules/household {
   Amount, Category, FactorId, Line, LineId, PersonId, Seats, Times, TwoPlaces, Unit,
 }
 import ../rules/trips { is_settled, twins_of }
 import ../store
-import ../wording { factor_range, kg_range, line_amount, yearly_amount }
+import ../wording { factor_range, kg_range, line_amount, quantity, yearly_amount }
 import ./factor_form { FactorForm }
 import ./form_dialog { FormDialog }
 import ./inputs { FactorOptions, Picker, drop_trailing_zeros }
@@ -19,9 +20,8 @@ pub view LineForm(id: LineId, category: Category, on.close) {
   var original = store.home.lines.get(id)
   var name = @original?.name else ""
   var factor_id = chosen_factor(@original) else ""
-  var unit_if_unknown = @original?.counted_unit() else category.usual_unit
-  var is_in_miles = @original?.unit == :mile
-  var amount: Amount? = @original?.amount
+  var given =
+    @original.map(line => GivenAmount.saved_in(line)) else GivenAmount.blank(category.usual_unit)
   var times: Times? = @original?.times_a_year else 1
   var seats: Seats? = @original?.seats else 1
   var people = (@original?.people else []).map(person => Text(person))
@@ -30,21 +30,21 @@ pub view LineForm(id: LineId, category: Category, on.close) {
   var problem: Text? = none
 
   live factor = store.home.factors.get(FactorId(@factor_id))
-  live unit = @factor?.unit else @unit_if_unknown
-  live is_converted = @is_in_miles and @unit is :km | :seat_km
-  live measured_in: Unit = if @is_converted and @unit == :km { :mile } else { @unit }
+  live per = @factor?.unit
+  live unit = @per else @given.measured_in
   live draft = read_fields()
 
   // It's none while a number is missing.
   fn read_fields() -> Line? {
+    each_time = try @given.each_time(@per)
     typed_name = unicode.trim(@name)
     Line {
       name: if typed_name.is_empty() { @factor?.name else "" } else { typed_name },
       category,
-      unit: if @is_converted { :mile } else { @unit },
-      converted_to: if @is_converted { @unit } else { none },
+      unit: each_time.unit,
+      converted_to: each_time.converted_to,
       factor: @factor.map(_ => FactorId(@factor_id)),
-      amount: try @amount,
+      amount: each_time.amount,
       times_a_year: try @times,
       seats: if @unit == :seat_km { try @seats } else { 1 },
       people: @people.map(person => PersonId(person)),
@@ -65,24 +65,8 @@ pub view LineForm(id: LineId, category: Category, on.close) {
 
   fn refuse(message: Str) { @problem = message }
 
-  // The choice outlasts the factor, which another tab may delete at any time.
-  fn choose_miles(is_chosen: Bool) {
-    @is_in_miles = is_chosen
-    @unit_if_unknown = @unit
-  }
-
-  fn choose_factor(chosen: Str) {
-    @factor_id = chosen
-    if @unit == :mile or @is_converted { choose_miles(true) }
-  }
-
-  fn choose_unit(chosen: Unit) {
-    @unit_if_unknown = chosen
-    if chosen is :km | :mile { @is_in_miles = chosen == :mile }
-  }
-
   fn close_factor_form(added: FactorId) {
-    if store.home.factors.has(added) { choose_factor(Text(added)) }
+    if store.home.factors.has(added) { @factor_id = Text(added) }
     @new_factor = none
   }
 
@@ -103,7 +87,7 @@ pub view LineForm(id: LineId, category: Category, on.close) {
         "Emission factor"
         <select
           value={if @factor is none { "" } else { @factor_id }}
-          on.change={choose_factor(value)}
+          on.change={@factor_id = value}
         >
           <option value="">"None yet, so list it as unknown"</option>
           <FactorOptions first={category}/>
@@ -114,21 +98,12 @@ pub view LineForm(id: LineId, category: Category, on.close) {
     if @factor is none {
       <label>
         "Measured in"
-        <select value={@measured_in} on.change={choose_unit(value)}>
+        <select value={@given.measured_in} on.change={@given.measure_in(value)}>
           for choice in Unit.all { <option value={choice.name}>{choice.many}</option> }
         </select>
       </label>
     }
-    <AmountFields unit={@unit} amount={edit @amount} seats={edit @seats} times={edit @times}>
-      if @unit == :seat_km or @factor?.unit == :km {
-        <DistanceUnit
-          unit={if @is_in_miles { :mile } else { :km }}
-          on.choose={choose_miles(value == :mile)}
-        />
-      } else {
-        <span>{@measured_in.many}</span>
-      }
-    </AmountFields>
+    <AmountFields per={@per} given={edit @given} seats={edit @seats} times={edit @times}/>
     if not store.home.people.is_empty() {
       <Picker
         label="Who shares it"
@@ -150,7 +125,7 @@ pub view LineForm(id: LineId, category: Category, on.close) {
       id={added}
       suggested_name={@name}
       suggested_category={category}
-      suggested_unit={@factor?.unit else @measured_in}
+      suggested_unit={@unit}
       on.close={close_factor_form(added)}
     />
   }
@@ -172,33 +147,58 @@ view DistanceUnit(unit: Unit, on.choose: Unit) {
   </select>
 }
 
-// Its children go beside the amount, and give that one's unit.
-view AmountFields(
-  unit: Unit,
-  edit amount: Amount?,
-  edit seats: Seats?,
-  edit times: Times?,
-  children: view(),
-) {
+// `per` is the unit of the chosen factor, if there is one.
+view AmountFields(per: Unit?, edit given: GivenAmount, edit seats: Seats?, edit times: Times?) {
+  var typed: Amount? = @given.number
+  var refills = 0
+
+  live unit = per else @given.measured_in
+  live fitting = @given.each_time(per)?.amount
+
+  // The field is drawn afresh, so that a number comes back without its trailing zeros.
+  task refill {
+    restart on @fitting
+
+    if @typed == @fitting { return }
+    @typed = @fitting
+    @refills += 1
+  }
+
   <div class="field-row">
     <label>
       "Each time"
       <span class="input">
         <input
+          key={@refills}
           aria-label="Each time"
           inputmode="decimal"
           data-places={TwoPlaces.places}
-          value={edit @amount}
+          value={edit @typed}
+          on.input={@given.enter(@typed, per)}
           on.mount={await drop_trailing_zeros(element)}
         />
-        children()
+        if @unit == :seat_km or per == :km {
+          <DistanceUnit
+            unit={@given.field_unit(per)}
+            on.choose={@given.choose_distance(value == :mile)}
+          />
+        } else {
+          <span>{@unit.many}</span>
+        }
       </span>
-      if unit.is_distance() { <small>"There and back"</small> }
+      if @unit.is_distance() { <small>"There and back"</small> }
     </label>
-    if unit == :seat_km {
+    if @unit == :seat_km {
+      // Typing seats makes it a distance by the seat, so they're kept if it loses its factor.
       <label>
         "Seats"
-        <input aria-label="Seats" inputmode="numeric" data-places="0" value={edit @seats}/>
+        <input
+          aria-label="Seats"
+          inputmode="numeric"
+          data-places="0"
+          value={edit @seats}
+          on.input={@given.enter(@fitting, per)}
+        />
         <small>"One for each traveller"</small>
       </label>
     }
@@ -208,6 +208,11 @@ view AmountFields(
       <small>"Monthly is 12, weekly 52"</small>
     </label>
   </div>
+  if @given.number is some(number) and not @given.fits(per) {
+    <p class="alert warning misfit" role="status">
+      "The amount was {quantity(number, @given.unit())}, but this factor is per {@unit.one}. Enter it in {@given.field_unit(per).many}, or choose a factor that fits."
+    </p>
+  }
 }
 
 view Working(id: LineId, line: Line) {

@@ -35,7 +35,9 @@ fn enter_miles(tab: BrowserTab, name: Str, factor: Str, miles: Str) {
 pub fn open_line(tab: BrowserTab, name: Str) { tab.click(css(".item .name", text: name)) }
 
 // Each line's figure, working and range.
-pub fn lines(tab: BrowserTab) -> List<Text> { tab.texts(css(".item .figure, .working, .item .ends")) }
+pub fn lines(tab: BrowserTab) -> List<Text> {
+  tab.texts(css(".item .figure, .working, .item .ends"))
+}
 
 fn with_commute() -> BrowserTab {
   tab = open_with(blank_household())
