@@ -1,0 +1,62 @@
+// A swap's ratio, as its form goes from one pair of units to another.
+import json
+import test_tabs { BrowserTab, css }
+import ../opening { open_with, pick, stored }
+import ../samples/families { sample_household }
+
+with test_tabs
+
+const per_kwh = "Each kWh becomes"
+
+fn heat_pump_saving(tab: BrowserTab) -> Text { tab.texts(css(".coupon .saving"))[3] }
+
+test "a ratio comes back after a look at another factor, or at another line" {
+  set_time_limit(120s)
+  tab = open_with(sample_household())
+  tab.click("Edit coupon Fit a heat pump")
+  if each(true, false) {
+    tab.type("Swap that for", "Heating oil")
+    expect tab.value(per_kwh) == ""
+    tab.type("Swap that for", "Grid electricity")
+  } else {
+    pick(tab, "Lines it changes", "School run")
+    tab.press_in("Lines it changes", "backspace")
+  }
+
+  expect tab.value(per_kwh) == "0.28"
+  tab.click("Save")
+  expect tab.count(css("dialog")) == 0 and stored(tab) == sample_household()
+  expect heat_pump_saving(tab) == "Saves 1,559 kg (761–2,357)"
+}
+
+test "replacing a deleted factor asks for the ratio, whichever factors are passed on the way" {
+  set_time_limit(120s)
+  var home = sample_household()
+  home.remove_factor("grid_power")
+  tab = open_with(home)
+  tab.click("Edit coupon Fit a heat pump")
+  if each(false, true) {
+    for passed in ["Nothing, we'll just use less", "Natural gas", "Heating oil"] {
+      tab.type("Swap that for", passed)
+    }
+  }
+
+  tab.type("Swap that for", "Solar electricity")
+  expect tab.value(per_kwh) == ""
+  tab.click("Save")
+  expect tab.is_visible("Say how much of the new thing it takes.") and stored(tab) == home
+  tab.type(per_kwh, "0.28")
+  tab.click("Save")
+  expect heat_pump_saving(tab) == "Saves 2,409 kg (2,027–2,790)"
+}
+
+test "a ratio isn't saved for another unit, if the line has changed while the tab slept" {
+  var home = sample_household()
+  tab = open_with(home)
+  tab.click("Edit coupon Fit a heat pump")
+  home.lines["heating"].unit = :litre
+  home.lines["heating"].factor = "heating_oil"
+  tab.store(:local, "household", json.encode(home), is_heard: false)
+  tab.click("Save")
+  expect stored(tab) == home and tab.is_visible("Say how much of the new thing it takes.")
+}
