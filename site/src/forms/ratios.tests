@@ -2,6 +2,8 @@
 import json
 import test_tabs { BrowserTab, css }
 import ../opening { open_with, pick, stored }
+import ../rules/fixtures { small_household }
+import ../rules/household { Swap, Unit }
 import ../samples/families { sample_household }
 
 with test_tabs
@@ -59,4 +61,63 @@ test "a ratio isn't saved for another unit, if the line has changed while the ta
   tab.store(:local, "household", json.encode(home), is_heard: false)
   tab.click("Save")
   expect stored(tab) == home and tab.is_visible("Say how much of the new thing it takes.")
+}
+
+table Source | title: Str | unit: Unit {
+  commute    | "Commute"  | :km
+  heating    | "Heating"  | :kwh
+}
+
+table Target | title: Str                     | unit: Unit? {
+  nothing    | "Nothing, we'll just use less" | none
+  petrol     | "Petrol car"                   | :km
+  plane      | "Plane"                        | :seat_km
+  gas        | "Gas"                          | :kwh
+}
+
+type Step = move_to(Source) | swap_for(Target) | type_another | erase
+
+test "in any run of choices, a pair of units has the ratio that it was last given" (
+  is_deleted: Bool,
+  steps: [Step; 6],
+) {
+  set_time_limit(120s)
+  var home = small_household()
+  home.coupons["switch"].swap = Swap { from: :km, to: "electric", ratio: 2 }
+  var given = Map<(Unit, Unit), Int?>()
+  if is_deleted { home.remove_factor("electric") } else { given[(:km, :km)] = 2 }
+  tab = open_with(home)
+  tab.click("Edit coupon Switch cars")
+
+  var from = Unit.km, to: Unit? = if is_deleted { none } else { :km }, ratio: Int? = none
+  for at, step in steps[..] + [Step.swap_for(:petrol)] {
+    match step {
+      :move_to(source) => {
+        tab.press_in("Lines it changes", "backspace")
+        pick(tab, "Lines it changes", source.title)
+        from = source.unit
+      }
+      :swap_for(target) => {
+        tab.type("Swap that for", target.title)
+        to = target.unit
+      }
+      :type_another | :erase => if to is some(unit) {
+        given[(from, unit)] = if step == :erase { none } else { at + 3 }
+        tab.type("Each {from.one} becomes", if step == :erase { "" } else { "{at + 3}" })
+      }
+    }
+
+    unit = to else continue
+    usual: Int? = if from == unit and not is_deleted { 1 } else { none }
+    ratio = given.get((from, unit)) else usual
+    expect tab.value("Each {from.one} becomes") == (ratio.map(it => "{it}") else "")
+  }
+
+  tab.click("Save")
+  if ratio is some(whole) {
+    swap = stored(tab).coupons["switch"].swap else panic("it's a swap")
+    expect (swap.from, swap.to, swap.ratio.units) == (from, "petrol", 100 * whole)
+  } else {
+    expect tab.count(css("dialog")) == 1 and stored(tab) == home
+  }
 }
