@@ -39,6 +39,8 @@ Factors take three decimal places, amounts and ratios two, and seats, times a ye
 
 **Factors and swap ratios stay per km or seat-km,** so one coupon can cover lines in miles and lines in km. A line with a factor per mile can't be in one swap with those. An unknown line in miles can be swapped with either kind, and by itself is swapped per km, unless that's for a factor per mile.
 
+**A ratio belongs to the pair of units that it was typed or saved for,** and a coupon's form brings it back with that pair. Any other pair starts at 1 if its units are the same, and otherwise blank. Once a deleted factor has been replaced, every other pair starts blank.
+
 **A shared trip counts once.** Naming people only splits a line between them. A flight, a bus or a train is counted by its seats, which you enter, and the page points out a line with more people than seats. If you add or edit a trip so that it has the name of another, or its factor, distance and frequency, you're shown every such trip, and have to share one or say that this is different. Distances are compared exactly, so 625 miles is the same as 1,005.84 km, and 25 miles is neither 25 km nor 40 km. Any line that's measured by distance is a trip for this, whatever its section. A trip that's saved again with the same name and route needs no answer, though its form still offers to share.
 
 **Sharing leaves the other trip,** with the people and the coupons of both, and never an unknown line if either had a figure. If only the copy has one, the trip that's left keeps its name and section, and takes the copy's factor, unit, distance, times a year and seats. But whenever both go by seats, it has the larger number, and if everyone had a seat, everyone still has. Two one-seat flights that name nobody leave one seat.

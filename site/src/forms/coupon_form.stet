@@ -26,8 +26,10 @@ pub view CouponForm(id: CouponId, start: Coupon, on.close) {
   var line_ids = start.lines.map(line => Text(line))
   var percent: Percent = start.percent
   var swap_to = start.swap.map(swap => Text(swap.to)) else ""
-  var ratio: Ratio? = start.swap?.ratio
-  var ratio_units = (start.swap?.from, store.home.factors.get(FactorId(@swap_to))?.unit)
+
+  // A ratio that was given for one pair of units means nothing for another.
+  var ratios = saved_ratios(start)
+  var has_lost_factor = is_deleted(@swap_to)
   var price: Price? = start.price
   var alternative_ids = store.home.alternatives(id).map(other => Text(other))
   var problem: Text? = none
@@ -38,14 +40,15 @@ pub view CouponForm(id: CouponId, start: Coupon, on.close) {
   live alternatives = @alternative_ids.map(other => CouponId(other))
   live draft: Coupon? = read_fields() catch _ { none }
 
-  // A ratio that was given for one pair of units means nothing for another.
-  task reset_ratio {
-    restart on @units
+  // The ratio for a deleted factor may have been anything, so 1 would only be a guess.
+  fn ratio_for(from: Unit, to: Unit) -> Ratio? {
+    if @ratios.get((from, to)) is some(given) { return given }
+    if from == to and not @has_lost_factor { 1 } else { none }
+  }
 
-    (some(from), some(to)) = @units else return
-    if @units == @ratio_units { return }
-    @ratio_units = @units
-    @ratio = if from == to { 1 } else { none }
+  fn choose_factor(chosen: Str) {
+    if is_deleted(@swap_to) { @has_lost_factor = true }
+    @swap_to = chosen
   }
 
   // Only unknown lines in miles leave any choice.
@@ -72,13 +75,13 @@ pub view CouponForm(id: CouponId, start: Coupon, on.close) {
   }
 
   fn read_swap() -> Swap {
-    (some(from), some(_)) = @units else fail Mistake.no_factor
+    (some(from), some(to)) = @units else fail Mistake.no_factor
     if not suits_all(from) {
       are_all_miles = @lines.all((_, line) => line.unit == :mile)
       fail if are_all_miles { Mistake.mixed_rates } else { Mistake.mixed_units }
     }
 
-    Swap { from, to: FactorId(@swap_to), ratio: @ratio else fail Mistake.no_ratio }
+    Swap { from, to: FactorId(@swap_to), ratio: ratio_for(from, to) else fail Mistake.no_ratio }
   }
 
   fn save() {
@@ -114,15 +117,23 @@ pub view CouponForm(id: CouponId, start: Coupon, on.close) {
     </label>
     <label>
       "Swap that for"
-      <select value={edit @swap_to}>
+      <select value={@swap_to} on.change={choose_factor(value)}>
         <option value="">"Nothing, we'll just use less"</option>
-        if not @swap_to.is_empty() and @replacement is none {
+        if is_deleted(@swap_to) {
           <option value={@swap_to}>"A deleted factor"</option>
         }
         <FactorOptions first={@lines.values().first()?.category else :trips}/>
       </select>
     </label>
-    if @units is (some(from), some(to)) { <RatioField from={from} to={to} ratio={edit @ratio}/> }
+    if @units is (some(from), some(to)) {
+      <RatioField
+        key={(from, to)}
+        from={from}
+        to={to}
+        start={ratio_for(from, to)}
+        on.enter={@ratios[(from, to)] = value}
+      />
+    }
     <label>
       "Price"
       <input
@@ -139,6 +150,19 @@ pub view CouponForm(id: CouponId, start: Coupon, on.close) {
       <div class="preview"><Worth offer={try_out(store.home, id, coupon, @alternatives)}/></div>
     }
   </FormDialog>
+}
+
+fn saved_ratios(coupon: Coupon) -> Map<(Unit, Unit), Ratio?> {
+  var ratios = Map<(Unit, Unit), Ratio?>()
+  if coupon.swap is some(swap) and store.home.factors.get(swap.to) is some(factor) {
+    ratios[(swap.from, factor.unit)] = swap.ratio
+  }
+
+  ratios
+}
+
+fn is_deleted(swap_to: Str) -> Bool {
+  not swap_to.is_empty() and not store.home.factors.has(FactorId(swap_to))
 }
 
 view AlternativesField(id: CouponId, edit chosen: List<Text>) {
@@ -159,7 +183,9 @@ view AlternativesField(id: CouponId, edit chosen: List<Text>) {
   }
 }
 
-view RatioField(from: Unit, to: Unit, edit ratio: Ratio?) {
+view RatioField(from: Unit, to: Unit, start: Ratio?, on.enter: Ratio?) {
+  var ratio = start
+
   <label>
     "Each {from.one} becomes"
     <span class="input">
@@ -168,6 +194,7 @@ view RatioField(from: Unit, to: Unit, edit ratio: Ratio?) {
         inputmode="decimal"
         data-places={TwoPlaces.places}
         value={edit @ratio}
+        on.input={on.enter(@ratio)}
         on.mount={await drop_trailing_zeros(element)}
       />
       <span>{to.many}</span>

@@ -31,6 +31,21 @@ test "a ratio comes back after a look at another factor, or at another line" {
   expect heat_pump_saving(tab) == "Saves 1,559 kg (761–2,357)"
 }
 
+test "each pair of units keeps the ratio that was typed for it" {
+  tab = open_with(sample_household())
+  tab.click("Edit coupon Fit a heat pump")
+  typed = [("Grid electricity", "0.3"), ("Heating oil", "0.1")]
+  for (factor, ratio) in typed {
+    tab.type("Swap that for", factor)
+    tab.type(per_kwh, ratio)
+  }
+
+  for (factor, ratio) in typed {
+    tab.type("Swap that for", factor)
+    expect tab.value(per_kwh) == ratio
+  }
+}
+
 test "replacing a deleted factor asks for the ratio, whichever factors are passed on the way" {
   set_time_limit(120s)
   var home = sample_household()
@@ -50,6 +65,18 @@ test "replacing a deleted factor asks for the ratio, whichever factors are passe
   tab.type(per_kwh, "0.28")
   tab.click("Save")
   expect heat_pump_saving(tab) == "Saves 2,409 kg (2,027–2,790)"
+}
+
+test "a factor that another tab deletes while it's chosen leaves no guess for the next" {
+  var home = sample_household()
+  tab = open_with(home)
+  tab.click("Edit coupon Insulate the attic")
+  tab.type("Swap that for", "Grid electricity")
+  expect tab.value(per_kwh) == "1"
+  home.remove_factor("grid_power")
+  tab.store(:local, "household", json.encode(home))
+  tab.type("Swap that for", "Solar electricity")
+  expect tab.value(per_kwh) == ""
 }
 
 test "a ratio isn't saved for another unit, if the line has changed while the tab slept" {
