@@ -2,7 +2,7 @@
 import test_tabs { BrowserTab, becomes_true, css, open_tab, role }
 import ../opening { new_total, open_with, pick, stored, subtotal }
 import ../rules/household { Factor, Household, Line }
-import ../samples/families { blank_household }
+import ../samples/families { blank_household, sample_household }
 
 with test_tabs
 
@@ -264,4 +264,41 @@ test "an unknown line in miles stays in miles with a new factor, per mile or per
   tab.press("enter")
   tab.click("Save")
   expect lines(tab) == [figure, "1,000 miles · Van", range]
+}
+
+// Leaves the form open, on a trip that's made as often as the sample's "Visiting Grandma", of 460
+// km.
+fn add_trip_to_nan(distance: Str, unit: Str) -> BrowserTab {
+  tab = open_with(sample_household())
+  tab.click("Add a trip")
+  tab.type("Name", "Trip to Nan")
+  tab.type("Emission factor", "Petrol car")
+  tab.type("Each time", distance)
+  tab.type(unit_field, unit)
+  tab.type("Times a year", "6")
+  tab
+}
+
+test "a trip that one of us enters in whole miles is asked about, and counts once if it's shared" {
+  tab = add_trip_to_nan("286", "miles")
+  expect tab.texts(css(".twin > span")) == ["“Visiting Grandma” 460 km × 6 · Petrol car"]
+  tab.click("Save")
+  expect tab.is_visible("Say whether it's the same trip.") and stored(tab) == sample_household()
+  tab.click("Share that trip")
+  expect tab.count(css("dialog")) == 0 and subtotal(tab)[0] == "17,060 + ?"
+}
+
+test "miles and km look alike within half a mile, and km and km only if they're equal" {
+  set_time_limit(120s)
+  (distance, unit, is_asked) = each(
+    ("285.33", "miles", false),
+    ("285.34", "miles", true),
+    ("286.33", "miles", true),
+    ("286.34", "miles", false),
+    ("460.5", "km", false),
+  )
+  tab = add_trip_to_nan(distance, unit)
+  tab.click("Save")
+  expect tab.is_visible("Share that trip") == is_asked
+  expect stored(tab).lines.size == (if is_asked { 12 } else { 13 })
 }
