@@ -69,7 +69,8 @@ pub fn GivenAmount.each_time(self, per: Unit?) -> EachTime? {
   }
 }
 
-// Takes what's in the field. While a number that doesn't fit is held back, only a number replaces it.
+// Takes what's in the field. While a number that doesn't fit is held back, only a number replaces
+// it.
 pub fn GivenAmount.enter(edit self, typed: Amount?, per: Unit?) {
   claim if typed is not none or (old self).fits(per) {
     @number == typed and @unit() == (old self).field_unit(per) and @fits(per)

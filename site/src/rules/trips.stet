@@ -30,10 +30,30 @@ fn look_alike(a: Line, b: Line) -> Bool {
 }
 
 spec fn is_as_far(a: Line, b: Line) -> Bool {
+  if is_within_half_a_mile(a, b) or is_within_half_a_mile(b, a) { return true }
   match (a.unit == :mile, b.unit == :mile) {
     (true, false) => a.amount.units * 1_609_344 == b.amount.units * 1_000_000
     (false, true) => a.amount.units * 1_000_000 == b.amount.units * 1_609_344
     else => a.amount == b.amount
+  }
+}
+
+spec fn is_within_half_a_mile(miles: Line, metric: Line) -> Bool {
+  miles.unit == :mile
+    and metric.unit is :km | :seat_km
+    and (miles.amount.units - 50) * 1_609_344 <= metric.amount.units * 1_000_000
+    and metric.amount.units * 1_000_000 <= (miles.amount.units + 50) * 1_609_344
+}
+
+// A trip doesn't go unnoticed because someone converted it, to the nearest mile or the nearest km.
+pub proof fn rounding_hides_no_trip(miles: Line, metric: Line) {
+  require miles.unit == :mile and metric.unit is :km | :seat_km
+  require miles.factor == metric.factor and miles.times_a_year == metric.times_a_year
+
+  spec nearest_mile = (metric.amount.units * 1_000_000 + 80_467_200) / 160_934_400
+  spec nearest_km = (miles.amount.units * 1_609_344 + 50_000_000) / 100_000_000
+  claim if miles.amount.units == 100 * nearest_mile or metric.amount.units == 100 * nearest_km {
+    look_alike(miles, metric) and look_alike(metric, miles)
   }
 }
 
