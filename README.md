@@ -41,7 +41,7 @@ Factors take three decimal places, amounts and ratios two, and seats, times a ye
 
 **A ratio belongs to the pair of units that it was typed or saved for,** and a coupon's form brings it back with that pair. Any other pair starts at 1 if its units are the same, and otherwise blank. Once a deleted factor has been replaced, every other pair starts blank.
 
-**A shared trip counts once.** Naming people only splits a line between them. A flight, a bus or a train is counted by its seats, which you enter, and the page points out a line with more people than seats. If you add or edit a trip so that it has the name of another, or its factor, distance and frequency, you're shown every such trip, and have to share one or say that this is different. Distances are compared exactly, so 625 miles is the same as 1,005.84 km, and 25 miles is neither 25 km nor 40 km. Any line that's measured by distance is a trip for this, whatever its section. A trip that's saved again with the same name and route needs no answer, though its form still offers to share.
+**A shared trip counts once.** Naming people only splits a line between them. A flight, a bus or a train is counted by its seats, which you enter, and the page points out a line with more people than seats. If you add or edit a trip so that it has the name of another, or its factor, distance and frequency, you're shown every such trip, and have to share one or say that this is different. A distance in miles and one in km count as the same if they're at most half a mile apart, so 25 miles looks like 40 km, but not like 25 km. Two in the same unit are compared exactly. Any line that's measured by distance is a trip for this, whatever its section. A trip that's saved again with the same name and exactly the same route needs no answer, unless a change of unit makes it look like another trip. Its form still offers to share.
 
 **Sharing leaves the other trip,** with the people and the coupons of both, and never an unknown line if either had a figure. If only the copy has one, the trip that's left keeps its name and section, and takes the copy's factor, unit, distance, times a year and seats. But whenever both go by seats, it has the larger number, and if everyone had a seat, everyone still has. Two one-seat flights that name nobody leave one seat.
 
@@ -101,7 +101,7 @@ Nearly all of them are claims in site/src/rules, and they hold for every call th
 
 **People and trips** (`split`, `save_line`, `merge`)
 - A person's share is an even part of each line that they share. If anyone is listed, the shares add up to the lines, at the low, the middle and the high, with coupons or without. Rounding can move that sum by one part for each person and line, and never moves an end inward.
-- A trip is refused just if its name or route is new, it looks like another, and you haven't said that they differ. Two trips with the same factor, the same frequency and exactly the same distance always look alike, in miles or km. Others only do by their names.
+- A trip is refused just if it looks like another, you haven't said that they differ, and its name, its route or one of its look-alikes is new. Two trips with the same factor and frequency always look alike if their distances are equal, or are in miles and km and at most half a mile apart. Others only do by their names. So converting a trip to the nearest mile or km never hides it (`rounding_hides_no_trip`).
 - Merging two trips removes only the copy, and changes no third line. The trip that's left has the people, route, seats and coupons given above, and is otherwise as it was. It has a figure just if either trip had one.
 
 **What matters most** (`ranked`, `ranked_sets`, `verdict`)

@@ -4,6 +4,9 @@ import ./household {
   Coupon, CouponId, Household, Line, LineId, PersonId, most_seats, ticks_per_mile, ticks_per_unit,
 }
 
+// In the units of `length`.
+const half_a_mile = 50 * ticks_per_mile
+
 fn is_trip(line: Line) -> Bool { line.category == :trips or line.unit.is_distance() }
 
 fn has_same_name(a: Line, b: Line) -> Bool { unicode.name_key(a.name) == unicode.name_key(b.name) }
@@ -17,6 +20,15 @@ fn has_same_route(a: Line, b: Line) -> Bool {
   a.factor == b.factor and length(a) == length(b) and a.times_a_year == b.times_a_year
 }
 
+// Someone who converts a distance rounds it, so miles and km needn't be quite equal.
+fn has_like_route(a: Line, b: Line) -> Bool {
+  is_converted = (a.unit, b.unit) is (:mile, :km | :seat_km) | (:km | :seat_km, :mile)
+  leeway = if is_converted { half_a_mile } else { 0 }
+  a.factor == b.factor
+    and (length(a) - length(b)).abs() <= leeway
+    and a.times_a_year == b.times_a_year
+}
+
 fn look_alike(a: Line, b: Line) -> Bool {
   // A distance is a journey, whichever section it's entered in.
   spec are_journeys = [a, b].all(it => it.category == :trips or it.unit is :km | :mile | :seat_km)
@@ -26,7 +38,7 @@ fn look_alike(a: Line, b: Line) -> Bool {
   // Otherwise it takes a name, so 25 miles isn't mistaken for 25 km.
   claim if result and not is_one_route { has_same_name(a, b) }
 
-  is_trip(a) and is_trip(b) and (has_same_route(a, b) or has_same_name(a, b))
+  is_trip(a) and is_trip(b) and (has_like_route(a, b) or has_same_name(a, b))
 }
 
 spec fn is_as_far(a: Line, b: Line) -> Bool {
@@ -67,13 +79,17 @@ pub fn twins_of(home: Household, id: LineId, trip: Line) -> List<LineId> {
   // Unnamed trips take their factor's name, so a route is the better sign, and comes first.
   home.lines.keys()
     .filter(other => other != id and look_alike(home.lines[other], trip))
-    .sorted_by(other => not has_same_route(home.lines[other], trip))
+    .sorted_by(other => not has_like_route(home.lines[other], trip))
 }
 
 // Whether the line is already saved with this name and route, so that any question has been asked.
+// The same distance in another unit can look like a trip that it didn't before.
 pub fn is_settled(home: Household, id: LineId, line: Line) -> Bool {
   saved = home.lines.get(id) else return false
-  is_trip(saved) == is_trip(line) and has_same_route(saved, line) and has_same_name(saved, line)
+  is_trip(saved) == is_trip(line)
+    and has_same_route(saved, line)
+    and has_same_name(saved, line)
+    and twins_of(home, id, line).all(twin => look_alike(home.lines[twin], saved))
 }
 
 // Adds or replaces a line. Returns false if it has a twin, and nobody has said that they differ.

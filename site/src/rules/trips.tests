@@ -112,8 +112,26 @@ test "a route is recognised by its true distance, with a factor or without" {
   }
 
   expect twins_of(home, "new", miles) == []
-  expect twins_of(home, "new", Line { ..miles, amount: 625 }) == ["commute"]
-  expect twins_of(home, "new", Line { ..miles, amount: 625.01 }) == []
+  expect twins_of(home, "new", Line { ..miles, amount: each(624.5, 625, 625.5) }) == ["commute"]
+  expect twins_of(home, "new", Line { ..miles, amount: each(624.49, 625.51) }) == []
+}
+
+test "only miles beside km have any leeway" {
+  var home = small_household()
+  drive = Line { ..home.lines["commute"], name: "Work", factor: none }
+  home.lines["commute"] = Line { ..drive, name: "Commute", unit: :mile }
+  expect twins_of(home, "new", Line { ..drive, unit: :seat_km, amount: 80 }) == ["commute"]
+  expect twins_of(home, "new", Line { ..drive, unit: :litre, amount: 80 }) == []
+  expect twins_of(home, "new", Line { ..drive, unit: :mile, amount: 50.01 }) == []
+}
+
+test "a trip that's put into miles is asked about just if that gives it a new twin" {
+  var home = small_household()
+  home.lines["commute"].amount = each(1005.84, 1005.5)
+  second = Line { ..home.lines["commute"], name: "Work", amount: 1005.84 }
+  was_asked = not twins_of(home, "second", second).is_empty()
+  home.lines["second"] = second
+  expect save_line(edit home, "second", in_miles(Line { ..second, amount: 625 }), []) == was_asked
 }
 
 test "a trip is asked about again if only its unit changes" {
