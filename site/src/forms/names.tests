@@ -1,6 +1,8 @@
 // Names that are typed into a form's pickers, and left there without being picked.
 import test_tabs { BrowserTab, css, role }
-import ../opening { open_with, stored }
+import ../opening { open_with, pick, stored }
+import ../rules/fixtures { small_household }
+import ../rules/household { Coupon, CouponId, Household, Line, LineId, PersonId }
 import ../samples/families { sample_household }
 
 with test_tabs
@@ -69,4 +71,71 @@ test "sharing a trip goes by a typed name too" {
   tab.press("tab")
   tab.click("Share that trip")
   expect tab.texts(css(".sharing"))[0] == "Ana and Ben, counted once"
+}
+
+// Its people, its lines and its coupons all have these names among theirs.
+fn with_namesakes() -> Household {
+  var home = small_household()
+  for at, name in ["Zoë too", "Zoë", "Twin", "TWIN"] {
+    home.people[PersonId("{at}")] = name
+    home.lines[LineId("{at}")] = Line { ..home.lines["logs"], name }
+    home.coupons[CouponId("{at}")] = Coupon { ..home.coupons["attic"], name }
+  }
+
+  home
+}
+
+type Form = line | coupon
+
+fn open_form(form: Form) -> BrowserTab {
+  tab = open_with(with_namesakes())
+  match form {
+    :line => tab.click(css(".item .name", text: "Commute"))
+    :coupon => tab.click("Edit coupon Drive less")
+  }
+
+  tab
+}
+
+// Tabs through the form, so a picker that's added later is found too.
+fn pickers(form: Form) -> List<Text> {
+  tab = open_form(form)
+  var labels = Set<Text>()
+  for _ in 0..15 {
+    tab.press("tab")
+    focused = css("form [role=combobox]:focus")
+    if tab.count(focused) > 0 { labels.add(tab.name_of(focused)) }
+  }
+
+  expect 0 < labels.size and labels.size == tab.count(css("dialog [role=combobox]"))
+  tab.close()
+  labels.keys()
+}
+
+// It's none if the form refuses, in words that name the field.
+fn saved_with(form: Form, field: Str, picked: [Str], left: Str) -> Household? {
+  tab = open_form(form)
+  for name in picked { pick(tab, field, name) }
+  tab.type(field, left)
+  tab.press("tab")
+  tab.click("Save")
+  (home, is_open) = (stored(tab), tab.count(css("dialog")) > 0)
+  if is_open { expect is_refused(tab, field) and home == with_namesakes() }
+  tab.close()
+  if is_open { none } else { home }
+}
+
+test "whatever is left in any picker is saved as if it were picked, or else is refused" {
+  set_time_limit(240s)
+  form = each(Form.all)
+  for field in pickers(form) {
+    with_zoe = saved_with(form, field, ["Zoë"], "")
+    expect with_zoe is not none and with_zoe != with_namesakes()
+    for whole in ["Zoë", "  zOË "] { expect saved_with(form, field, [], whole) == with_zoe }
+    expect saved_with(form, field, ["Zoë"], "zoë") == with_zoe
+    expect saved_with(form, field, [], "  ") == with_namesakes()
+    for other in ["Zoë t", "Zoe", "Twin", "Zoë, Zoë too"] {
+      expect saved_with(form, field, [], other) is none
+    }
+  }
 }
