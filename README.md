@@ -21,6 +21,8 @@ The first visit shows a sample family. Change its receipt, or start a blank one.
 
 Changes can be undone until you reload, or another tab makes one. The receipt can be printed, or saved to a file and opened elsewhere. The page asks before a file, the sample or a blank receipt takes the place of your own, and a form warns you if what it edits has changed since it opened.
 
+Text that's left under "Who shares it", "Lines it changes" or "Its alternatives" counts as picked if it's the whole name of just one option, ignoring case and outer spaces. Any other text there that isn't blank stops the saving, or the sharing of a trip, with words that name the field.
+
 Factors take three decimal places, amounts and ratios two, and seats, times a year, percentages, prices and the budget none. A number with more is refused, in a form or a file, with words that give its limit. Saves and files from before there were prices open with no prices, choices or budget. A copy of the page from before there were miles lists a line in miles as unknown, unless its factor is per mile.
 
 ## The rules

@@ -9,7 +9,7 @@ import ../store
 import ../views/coupons { Worth }
 import ../wording { listed }
 import ./form_dialog { FormDialog }
-import ./inputs { FactorOptions, Picker, drop_trailing_zeros }
+import ./inputs { FactorOptions, Picker, drop_trailing_zeros, picks }
 
 table Mistake | message: Str {
   no_lines    | "Choose at least one line for it to change."
@@ -23,7 +23,6 @@ table Mistake | message: Str {
 pub view CouponForm(id: CouponId, start: Coupon, on.close) {
   var is_new = not store.home.coupons.has(id)
   var name = start.name
-  var line_ids = start.lines.map(line => Text(line))
   var percent: Percent = start.percent
   var swap_to = start.swap.map(swap => Text(swap.to)) else ""
 
@@ -31,13 +30,25 @@ pub view CouponForm(id: CouponId, start: Coupon, on.close) {
   var ratios = saved_ratios(start)
   var has_lost_factor = is_deleted(@swap_to)
   var price: Price? = start.price
-  var alternative_ids = store.home.alternatives(id).map(other => Text(other))
   var problem: Text? = none
 
-  live lines = store.home.lines.filter((line, _) => @line_ids.has(Text(line)))
+  live line_picks = picks(
+    "Lines it changes",
+    store.home.lines.map((key, line) => Option { value: Text(key), label: line.name }),
+    start.lines.map(line => Text(line)),
+  )
+  live alternative_picks = picks(
+    "Its alternatives",
+    store.home.coupons
+      .filter((other, _) => other != id)
+      .map((other, coupon) => Option { value: Text(other), label: coupon.name }),
+    store.home.alternatives(id).map(other => Text(other)),
+  )
+
+  live lines = store.home.lines.filter((line, _) => @line_picks.values.has(Text(line)))
   live replacement = store.home.factors.get(FactorId(@swap_to))
   live units = (swap_unit(), @replacement?.unit)
-  live alternatives = @alternative_ids.map(other => CouponId(other))
+  live alternatives = @alternative_picks.values.map(other => CouponId(other))
   live draft: Coupon? = read_fields() catch _ { none }
 
   // The ratio for a deleted factor may have been anything, so 1 would only be a guess.
@@ -85,6 +96,10 @@ pub view CouponForm(id: CouponId, start: Coupon, on.close) {
   }
 
   fn save() {
+    if (@line_picks.problem else @alternative_picks.problem) is some(message) {
+      return refuse(message)
+    }
+
     coupon = read_fields() catch mistake { return refuse(mistake.message) }
     if coupon.name.is_empty() { return refuse("Give it a name.") }
     store.save_coupon(id, coupon, @alternatives)
@@ -105,12 +120,7 @@ pub view CouponForm(id: CouponId, start: Coupon, on.close) {
     <label>
       "Name" <input autofocus maxlength="60" placeholder="Drive less" value={edit @name}/>
     </label>
-    <Picker
-      label="Lines it changes"
-      placeholder="Choose from your receipt"
-      options={store.home.lines.map((key, line) => Option { value: Text(key), label: line.name })}
-      chosen={edit @line_ids}
-    />
+    <Picker field={@line_picks} placeholder="Choose from your receipt"/>
     <label>
       "How much of them: {@percent}%"
       <input type="range" aria-label="How much of them" min="1" max="100" value={edit @percent}/>
@@ -145,7 +155,10 @@ pub view CouponForm(id: CouponId, start: Coupon, on.close) {
       />
       <small>"What it costs up front, at most 1,000,000. Enter 0 if it's free."</small>
     </label>
-    <AlternativesField id={id} chosen={edit @alternative_ids}/>
+    if @alternative_picks.is_needed {
+      <Picker field={@alternative_picks} placeholder="Coupons that you'd do instead, if any"/>
+      <RestOfChoice id={id} named={@alternatives}/>
+    }
     if @draft is some(coupon) {
       <div class="preview"><Worth offer={try_out(store.home, id, coupon, @alternatives)}/></div>
     }
@@ -165,19 +178,9 @@ fn is_deleted(swap_to: Str) -> Bool {
   not swap_to.is_empty() and not store.home.factors.has(FactorId(swap_to))
 }
 
-view AlternativesField(id: CouponId, edit chosen: List<Text>) {
-  live others = store.home.coupons.filter((other, _) => other != id)
-  live named = @chosen.map(other => CouponId(other))
-  live brought = store.home.joined_by(id, @named).filter(other => not @named.has(other))
+view RestOfChoice(id: CouponId, named: [CouponId]) {
+  live brought = store.home.joined_by(id, named).filter(other => not named.has(other))
 
-  if @others.is_empty() { return }
-
-  <Picker
-    label="Its alternatives"
-    placeholder="Coupons that you'd do instead, if any"
-    options={@others.map((other, coupon) => Option { value: Text(other), label: coupon.name })}
-    chosen={edit @chosen}
-  />
   if not @brought.is_empty() {
     <p class="muted">"That choice also has {listed(store.home.coupon_names(@brought))}."</p>
   }

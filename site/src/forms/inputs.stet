@@ -1,23 +1,58 @@
 // Fields that more than one form has.
 import browser
 import text_search
+import unicode
 import widgets/combobox { MultiSelect, Option }
 import ../rules/household { Category, FactorId }
 import ../store
 
-// Picks several of the options by name. `chosen` holds their values.
-pub view Picker(label: Str, placeholder: Str, options: [Option], edit chosen: List<Text>) {
+// What's in a Picker. A form saves its `values`, once it has no `problem`.
+pub helper picks(label: Text, options: List<Option>, start: List<Text>) {
+  var picked = start
   var search = ""
 
+  pub live name = label
+  pub live chips = @picked.filter_map(id => options.first_where(it => it.value == id))
+  pub live suggestions = options.filter(it => text_search.contains(it.label, @leftover))
+
+  // Another tab may take the last option away from under some text, which then has to be cleared.
+  pub live is_needed = not options.is_empty() or not @search.is_empty()
+
+  // Text that's left in the field counts as picked if it's the whole name of just one option.
+  live leftover = Text(unicode.trim(@search))
+  live named = if @leftover.is_empty() {
+    []
+  } else {
+    options.filter(it => unicode.name_key(it.label) == unicode.name_key(@leftover))
+  }
+
+  pub live values = if @named is [only] and not @picked.has(only.value) {
+    @picked + [only.value]
+  } else {
+    @picked
+  }
+
+  pub live problem: Text? = if @leftover.is_empty() or @named.size == 1 {
+    none
+  } else {
+    "Under “{label}”, pick from the list or clear “{@leftover}”."
+  }
+
+  pub fn set_search(typed: Str) { @search = typed }
+  pub fn set_chips(chosen: [Option]) { @picked = chosen.map(it => it.value) }
+}
+
+// Picks several of the options by name.
+pub view Picker(field: picks, placeholder: Str) {
   <label>
-    {label}
+    {field.name}
     <MultiSelect
-      aria-label={label}
-      placeholder={if @chosen.is_empty() { placeholder } else { "" }}
-      chosen={@chosen.filter_map(id => options.first_where(it => it.value == id))}
-      options={options.filter(it => text_search.contains(it.label, @search))}
-      on.search={@search = value}
-      on.change={@chosen = value.map(it => it.value)}
+      aria-label={field.name}
+      placeholder={if field.chips.is_empty() { placeholder } else { "" }}
+      chosen={field.chips}
+      options={field.suggestions}
+      on.search={field.set_search(value)}
+      on.change={field.set_chips(value)}
     />
   </label>
 }

@@ -13,7 +13,7 @@ import ../store
 import ../wording { factor_range, kg_range, line_amount, quantity, yearly_amount }
 import ./factor_form { FactorForm }
 import ./form_dialog { FormDialog }
-import ./inputs { FactorOptions, Picker, drop_trailing_zeros }
+import ./inputs { FactorOptions, Picker, drop_trailing_zeros, picks }
 
 // Edits the line that has this id, or else adds it.
 pub view LineForm(id: LineId, category: Category, on.close) {
@@ -24,7 +24,6 @@ pub view LineForm(id: LineId, category: Category, on.close) {
     @original.map(line => GivenAmount.saved_in(line)) else GivenAmount.blank(category.usual_unit)
   var times: Times? = @original?.times_a_year else 1
   var seats: Seats? = @original?.seats else 1
-  var people = (@original?.people else []).map(person => Text(person))
   var new_factor: FactorId? = none
   var differs_from: List<LineId> = []
   var problem: Text? = none
@@ -32,6 +31,11 @@ pub view LineForm(id: LineId, category: Category, on.close) {
   live factor = store.home.factors.get(FactorId(@factor_id))
   live per = @factor?.unit
   live unit = @per else @given.measured_in
+  live people = picks(
+    "Who shares it",
+    store.home.people.map((person, label) => Option { value: Text(person), label }),
+    (@original?.people else []).map(person => Text(person)),
+  )
   live draft = read_fields()
 
   // It's none while a number is missing.
@@ -47,11 +51,12 @@ pub view LineForm(id: LineId, category: Category, on.close) {
       amount: each_time.amount,
       times_a_year: try @times,
       seats: if @unit == :seat_km { try @seats } else { 1 },
-      people: @people.map(person => PersonId(person)),
+      people: @people.values.map(person => PersonId(person)),
     }
   }
 
   fn save() {
+    if @people.problem is some(message) { return refuse(message) }
     line = @draft else return refuse("Fill in each number. A rough guess will do.")
     if line.name.is_empty() { return refuse("Give it a name.") }
     if not store.save_line(id, line, @differs_from) {
@@ -60,6 +65,12 @@ pub view LineForm(id: LineId, category: Category, on.close) {
       return refuse("Say whether it's the same trip.")
     }
 
+    on.close()
+  }
+
+  fn share(twin: LineId, line: Line) {
+    if @people.problem is some(message) { return refuse(message) }
+    store.merge_trips(id, twin, line)
     on.close()
   }
 
@@ -104,20 +115,18 @@ pub view LineForm(id: LineId, category: Category, on.close) {
       </label>
     }
     <AmountFields per={@per} given={edit @given} seats={edit @seats} times={edit @times}/>
-    if not store.home.people.is_empty() {
-      <Picker
-        label="Who shares it"
-        placeholder="Everyone"
-        options={store.home.people.map((person, label) => Option { value: Text(person), label })}
-        chosen={edit @people}
-      />
-    }
+    if @people.is_needed { <Picker field={@people} placeholder="Everyone"/> }
     if @draft is some(line) {
       <Working id={id} line={line}/>
       if store.home.lacks_seats(line) {
         <p class="alert warning">"More people share this than it has seats."</p>
       }
-      <SameTrip id={id} line={line} differs_from={edit @differs_from} on.join={on.close()}/>
+      <SameTrip
+        id={id}
+        line={line}
+        differs_from={edit @differs_from}
+        on.share={share(value, line)}
+      />
     }
   </FormDialog>
   if @new_factor is some(added) {
@@ -227,13 +236,8 @@ view Working(id: LineId, line: Line) {
   </p>
 }
 
-view SameTrip(id: LineId, line: Line, edit differs_from: List<LineId>, on.join) {
+view SameTrip(id: LineId, line: Line, edit differs_from: List<LineId>, on.share: LineId) {
   live twins = twins_of(store.home, id, line)
-
-  fn join(twin: LineId) {
-    store.merge_trips(id, twin, line)
-    on.join()
-  }
 
   if @twins.is_empty() { return }
 
@@ -251,7 +255,7 @@ view SameTrip(id: LineId, line: Line, edit differs_from: List<LineId>, on.join) 
               "{line_amount(other)} · {store.home.factor_of(other)?.name else "no factor"}"
             </small>
           </span>
-          <button type="button" class="small" on.click={join(twin)}>"Share that trip"</button>
+          <button type="button" class="small" on.click={on.share(twin)}>"Share that trip"</button>
         </li>
       }
     </ul>

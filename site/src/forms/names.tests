@@ -1,4 +1,5 @@
 // Names that are typed into a form's pickers, and left there without being picked.
+import json
 import test_tabs { BrowserTab, css, role }
 import ../opening { open_with, pick, stored }
 import ../rules/fixtures { small_household }
@@ -71,6 +72,18 @@ test "sharing a trip goes by a typed name too" {
   tab.press("tab")
   tab.click("Share that trip")
   expect tab.texts(css(".sharing"))[0] == "Ana and Ben, counted once"
+}
+
+test "a name can still be cleared after another tab has removed everyone" {
+  tab = add_laptop("Ben")
+  var home = sample_household()
+  for person in home.people.keys() { home.remove_person(person) }
+  tab.store(:local, "household", json.encode(home))
+  tab.click("Save")
+  expect tab.is_visible("Under “Who shares it”, pick from the list or clear “Ben”.")
+  tab.type("Who shares it", "")
+  tab.click("Save")
+  expect stored(tab).lines.size == 13
 }
 
 // Its people, its lines and its coupons all have these names among theirs.
