@@ -100,6 +100,18 @@ test "a refusal over a look-alike trip brings its question into view" {
   expect is_in_view(tab, css("#different-trip"))
 }
 
+test "on a phone, what an amount was can be read beside the refusal to save without one" {
+  set_time_limit(120s)
+  tab = open_small()
+  tab.resize(360, 640)
+  tab.click(css(".item .name", text: "Heating"))
+  tab.type("Emission factor", "Plane")
+  tab.click("Save")
+  note = tab.bounding_box(css(".misfit"))
+  expect note.y + note.height <= tab.bounding_box(css("form [role=alert]")).y
+  expect is_in_view(tab, css(".misfit"))
+}
+
 fn is_in_view(tab: BrowserTab, target: Str) -> Bool {
   (dialog, it) = (tab.bounding_box(css("dialog")), tab.bounding_box(target))
   dialog.y <= it.y and it.y + it.height <= dialog.y + dialog.height

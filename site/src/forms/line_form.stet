@@ -173,6 +173,11 @@ view AmountFields(per: Unit?, edit given: GivenAmount, edit seats: Seats?, edit 
     @refills += 1
   }
 
+  if @given.number is some(number) and not @given.fits(per) {
+    <p class="alert warning misfit" role="status">
+      "The amount was {quantity(number, @given.unit())}, but this factor is per {@unit.one}. Enter it in {@given.field_unit(per).many}, or choose a factor that fits."
+    </p>
+  }
   <div class="field-row">
     <label>
       "Each time"
@@ -217,11 +222,6 @@ view AmountFields(per: Unit?, edit given: GivenAmount, edit seats: Seats?, edit 
       <small>"Monthly is 12, weekly 52"</small>
     </label>
   </div>
-  if @given.number is some(number) and not @given.fits(per) {
-    <p class="alert warning misfit" role="status">
-      "The amount was {quantity(number, @given.unit())}, but this factor is per {@unit.one}. Enter it in {@given.field_unit(per).many}, or choose a factor that fits."
-    </p>
-  }
 }
 
 view Working(id: LineId, line: Line) {
