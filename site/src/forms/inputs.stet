@@ -35,7 +35,7 @@ pub helper picks(label: Text, options: List<Option>, start: List<Text>) {
   pub live problem: Text? = if @leftover.is_empty() or @named.size == 1 {
     none
   } else {
-    "Under “{label}”, pick from the list or clear “{@leftover}”."
+    "Under “{label}”, pick from the list or clear what you typed."
   }
 
   pub fn set_search(typed: Str) { @search = typed }

@@ -80,7 +80,7 @@ test "a name can still be cleared after another tab has removed everyone" {
   for person in home.people.keys() { home.remove_person(person) }
   tab.store(:local, "household", json.encode(home))
   tab.click("Save")
-  expect tab.is_visible("Under “Who shares it”, pick from the list or clear “Ben”.")
+  expect tab.is_visible("Under “Who shares it”, pick from the list or clear what you typed.")
   tab.type("Who shares it", "")
   tab.click("Save")
   expect stored(tab).lines.size == 13
