@@ -46,7 +46,7 @@ test "a swap to another unit asks for its ratio, and then keeps it" {
   tab.click("Save")
   tab.click("Edit coupon Switch cars")
   tab.click("Save")
-  expect tab.texts(css(".coupon .worth"))[1] == "Emits 1,500 kg more (−4,000 to 1,000)"
+  expect tab.texts(css(".coupon .worth"))[1] == "Emits 1,500 kg more (−1,000 to 4,000)"
   expect not tab.is_checked("Clip on Switch cars")
 }
 

@@ -1,5 +1,5 @@
 import test_tabs { BrowserTab, css, open_tab }
-import ../opening { new_total, open_small, open_with, subtotal }
+import ../opening { new_total, open_small, open_with, pick, subtotal }
 import ../rules/fixtures { small_household }
 
 with test_tabs
@@ -53,10 +53,32 @@ test "a swap to something dirtier adds to the total" {
   home.factors["electric"].high = 0.96
   tab = open_with(home)
   tab.click("Clip on Switch cars")
-  expect tab.texts(css(".clipped .worth")) == ["Emits 2,500 kg more (−7,600 to 2,600)"]
+  expect tab.texts(css(".clipped .worth")) == ["Emits 2,500 kg more (−2,600 to 7,600)"]
   tab.click("Clip on Drive less")
   expect tab.texts(css(".discount .figure")) == ["−2,000", "+1,500", "+1,000"]
   expect new_total(tab) == ["6,500 + ?", "3,040–9,960"]
+}
+
+test "the range beside extra emissions is of those, and the receipt's is still of a saving" {
+  tab = open_tab("/")
+  tab.click("Add a coupon")
+  tab.type("Name", "More beef")
+  pick(tab, "Lines it changes", "Other dinners")
+  tab.type("Swap that for", "Beef or lamb meal")
+  more = "Emits 1,268 kg more (313–2,223)"
+  expect tab.texts(css(".preview .saving")) == [more]
+  tab.click("Save")
+  expect tab.texts(css(".coupon:last-child .saving, .place:last-child .saving")) == [more, more]
+  expect tab.texts(css(".discount", showing: "More beef"))
+    == ["More beef +1,268 saves −2,223 to −313"]
+}
+
+test "extra emissions that could be a saving run from that up to their worst" {
+  tab = open_tab("/")
+  tab.click("Edit coupon Fit a heat pump")
+  tab.type("Each kWh becomes", "1")
+  tab.click("Save")
+  expect tab.texts(css(".coupon .saving"))[3] == "Emits 1,012 kg more (−1,071 to 3,094)"
 }
 
 test "a swap to something with no factor takes nothing off" {

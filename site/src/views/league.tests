@@ -146,7 +146,7 @@ test "the largest set comes first, and an unknown one last, even after a loss" {
   home.remove_factor("petrol_car")
   home.coupons["cooler"].swap = Swap { from: :kwh, to: "gas", ratio: 2 }
   expect sets(open_with(home)) == [
-    "Insulate and Turn it down", "Emits 1,866 kg more (−2,084 to −1,649)",
+    "Insulate and Turn it down", "Emits 1,866 kg more (1,649–2,084)",
     "Work from home and Cycle", "Saving unknown",
   ]
 }
