@@ -1,6 +1,7 @@
 import test_tabs { BrowserTab, css, open_tab }
 import ../opening { new_total, open_small, open_with, pick, subtotal }
 import ../rules/fixtures { small_household }
+import ../rules/household { Factor, Percent, ThreePlaces }
 
 with test_tabs
 
@@ -122,4 +123,32 @@ test "38% of a third of a laptop is 22.572 to 50.16 kg, which is printed outward
   tab.click("Save")
   expect tab.texts(css(".discount .ends")) == ["22–51"]
   expect new_total(tab) == ["59", "36–82"]
+}
+
+// Each single figure that's on show, and then the ends of the range that's beside it. A discount is
+// left out, since its range is labelled as a saving.
+fn printed_numbers(tab: BrowserTab) -> List<F64> {
+  beside = css(".saving, .after, :is(.item, .subtotal, .new-total, .headline) :is(.figure, .ends)")
+  var printed = tab.texts(beside).join(" ").replace(",", "").replace("−", "-").replace("<1", "0.4")
+  for mark in ["–", "(", ")"] { printed = printed.replace(mark, " ") }
+  printed.words().list().filter_map(it => it.to_float())
+}
+
+test "every single figure is within the range beside it, however clean or dirty a swap is" (
+  base: u8,
+  spread: u8,
+  percent: Percent,
+  are_clipped: (Bool, Bool),
+) {
+  set_time_limit(120s)
+  var home = small_household()
+  low = ThreePlaces.units(2 * Int(base))
+  high = low + ThreePlaces.units(4 * Int(spread))
+  home.factors["electric"] = Factor { ..home.factors["electric"], low, high }
+  home.coupons["switch"].percent = percent
+  home.set_clipped("switch", are_clipped.0)
+  home.set_clipped("less", are_clipped.1)
+  numbers = printed_numbers(open_with(home))
+  expect numbers.size >= 3 * 13 and numbers.size % 3 == 0
+  for at in 0..numbers.size by 3 { expect numbers[at + 1] <= numbers[at] <= numbers[at + 2] }
 }
