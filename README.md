@@ -49,7 +49,7 @@ Factors take three decimal places, amounts and ratios two, and seats, times a ye
 
 **Unknown is never zero.** A line with no factor is listed as unknown, and each total that leaves it out ends in "+ ?". A total of nothing but unknowns has no number. A swap takes nothing off if its factor has been deleted, or its line's factor is now per another unit. While it's clipped, every total, share and saving that it could move ends in "+ ?" too.
 
-**Ranges are honest.** A total runs from every factor at its low to every factor at its high, and a saving from its worst case to its best. Ranges are rounded outward, and a single figure is the middle of its range. They cover the factors only, and take your amounts and percentages as exact, however many coupons are on one line.
+**Ranges are honest.** A total runs from every factor at its low to every factor at its high, and a saving from its worst case to its best. Ranges are rounded outward, and a single figure is the middle of its range. Beside "Emits … more", the range is of the extra emissions, while one that's labelled as a saving is below zero for those. They cover the factors only, and take your amounts and percentages as exact, however many coupons are on one line.
 
 **An unknown price is never free.** A coupon's price is what it costs up front, a whole number from 0 to 1,000,000 in no named currency. 0 is free, and blank is unknown. Suggested coupons start with none. The clipped coupons' total price ends in "+ ?" if any of them has no price, and has no number if none has one.
 

@@ -34,6 +34,12 @@ pub fn saving(estimate: Estimate) -> Text {
   })
 }
 
+// The range that goes beside `saving`. With "Emits … more", that's of the extra emissions.
+pub fn saving_range(saved: Range) -> Text {
+  if saved.middle >= 0 { return kg_range(saved) }
+  kg_range(Range { low: -saved.high, middle: -saved.middle, high: -saved.low })
+}
+
 // A headline figure, with its unit.
 pub fn headline(estimate: Estimate) -> Text {
   marked(estimate, range => {

@@ -6,7 +6,7 @@ import ../rules/household { Coupon }
 import ../rules/receipt { Offer }
 import ../samples/ideas { ideas_for }
 import ../store
-import ../wording { kg_range, listed, price_tag, saving }
+import ../wording { listed, price_tag, saving, saving_range }
 
 pub view CouponBook() {
   <ul class="book" tabindex="-1">
@@ -84,7 +84,7 @@ pub view Worth(offer: Offer) {
 pub view Saving(saved: Estimate) {
   <p class="saving">
     <strong>{saving(saved)}</strong>
-    if saved.range() is some(range) { <span class="ends">" ({kg_range(range)})"</span> }
+    if saved.range() is some(range) { <span class="ends">" ({saving_range(range)})"</span> }
   </p>
 }
 
