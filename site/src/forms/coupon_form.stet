@@ -25,12 +25,12 @@ pub view CouponForm(id: CouponId, start: Coupon, on.close) {
   var name = start.name
   var percent: Percent = start.percent
   var swap_to = start.swap.map(swap => Text(swap.to)) else ""
-
-  // A ratio that was given for one pair of units means nothing for another.
-  var ratios = saved_ratios(start)
   var has_lost_factor = is_deleted(@swap_to)
   var price: Price? = start.price
   var problem: Text? = none
+
+  // A ratio that was given for one pair of units means nothing for another.
+  var ratios = saved_ratios(start)
 
   live line_picks = picks(
     "Lines it changes",

@@ -20,6 +20,7 @@ pub helper picks(label: Text, options: List<Option>, start: List<Text>) {
 
   // Text that's left in the field counts as picked if it's the whole name of just one option.
   live leftover = Text(unicode.trim(@search))
+
   live named = if @leftover.is_empty() {
     []
   } else {
