@@ -27,7 +27,7 @@ Factors take three decimal places, amounts and ratios two, and seats, times a ye
 
 ## The rules
 
-**Two changes never claim the same saving.** Each coupon takes its share of what the others have left of a line, so 50% off and 60% off is 80% off. Using less comes first, then swaps from the smallest share to the largest, and the cleaner of two equal swaps. A coupon is credited with the difference between the year without it and the year with it. What either of two coupons would have saved anyway goes to neither, and is printed once, as the overlap. Beside a swap to something dirtier, a coupon is also credited with undoing that swap. So beside a swap to a truck, driving less saves the truck's kilometres, which can be more than the line weighs today.
+**Two changes never claim the same saving.** Each coupon takes its share of what the others have left of a line, so 50% off and 60% off is 80% off. Using less comes first, then swaps from the smallest share to the largest, and the cleaner of two equal swaps. A coupon is credited with the difference between the year without it and the year with it. What either of two coupons would have saved anyway goes to neither, and is printed once, as the overlap. The overlap has no "+ ?", even when it leaves out an unknown line, and can show "<1" from rounding alone. Beside a swap to something dirtier, a coupon is also credited with undoing that swap. So beside a swap to a truck, driving less saves the truck's kilometres, which can be more than the line weighs today.
 
 **Coupons that overlap are also weighed together.** Two or more clipped coupons that share a line, directly or through other clipped coupons, are a *set*, even if that line is unknown. A set saves the year without any of its coupons less the year with them all. That ends in "+ ?" if any of its coupons is incomplete, and has no number if none has one. Before rounding, the sets and the clipped coupons in no set add up to what you'd save, in single figures. Sets are listed after the coupons, largest first and unknown ones last. Equal sets go by which has the earlier coupon.
 
@@ -46,6 +46,8 @@ Factors take three decimal places, amounts and ratios two, and seats, times a ye
 **A shared trip counts once.** Naming people only splits a line between them. A flight, a bus or a train is counted by its seats, which you enter, and the page points out a line with more people than seats. If you add or edit a trip so that it has the name of another, or its factor, distance and frequency, you're shown every such trip, and have to share one or say that this is different. A distance in miles and one in km count as the same if they're at most half a mile apart, so 25 miles looks like 40 km, but not like 25 km. Two in the same unit are compared exactly. Any line that's measured by distance is a trip for this, whatever its section. A trip that's saved again with the same name and exactly the same route needs no answer, unless a change of unit makes it look like another trip. Its form still offers to share.
 
 **Sharing leaves the other trip,** with the people and the coupons of both, and never an unknown line if either had a figure. If only the copy has one, the trip that's left keeps its name and section, and takes the copy's factor, unit, distance, times a year and seats. But whenever both go by seats, it has the larger number, and if everyone had a seat, everyone still has. Two one-seat flights that name nobody leave one seat.
+
+**Removing a person leaves their lines on the receipt,** so the household's total doesn't change. Each line is split between the others that it names. One that named only that person becomes everyone's.
 
 **Unknown is never zero.** A line with no factor is listed as unknown, and each total that leaves it out ends in "+ ?". A total of nothing but unknowns has no number. A swap takes nothing off if its factor has been deleted, or its line's factor is now per another unit. While it's clipped, every total, share and saving that it could move ends in "+ ?" too.
 
@@ -70,9 +72,13 @@ Factors take three decimal places, amounts and ratios two, and seats, times a ye
 
 ## What's proved
 
-The proofs start from the lines, factors and coupons as they're saved, and stop at the figures that the page is given to draw. That a form saves what you entered, such as a distance's unit or a swap's ratio, is only tested. So is what's printed.
+Apart from those on a line's number, the proofs start from the lines, factors and coupons as they're saved, and stop at the figures that the page is given to draw. That a form saves what you entered, such as a swap's ratio or a typed name, is only tested. So is what's printed.
 
 Nearly all of them are claims in site/src/rules, and they hold for every call that returns. Figures are kept in whole *parts*, at 630,000 to a microgram. A *true* figure is the one that truth.stet defines, with no rounding at all.
+
+**A line's number** (`GivenAmount`)
+- A number starts in the unit that it was saved in, or that's beside the field as it's typed. Whatever the factor, it's only counted in its own unit, and there's no amount to save just if there's no number or the factor doesn't fit.
+- Picking a unit keeps the number, and picking the earlier unit again leaves no trace. That the form's fields and menus are wired to these rules, and what seat-km gives, are only tested.
 
 **Lines** (`Receipt.new`, `activity`)
 - Every line is listed once. Its low and high are its yearly amount times its factor's, and the subtotal's are their sums, whoever shares it. A section's total is the sum of its lines (`Receipt.total_of`).
@@ -131,8 +137,10 @@ Nearly all of them are claims in site/src/rules, and they hold for every call th
 
 - That truth.stet says what the rules above do. Each line's, coupon's and set's range and both totals are compared exactly with a separate plain model, on generated households (rules/model.tests). A coupon's preview is compared with the receipt.
 - That whole receipts, shares and best plans are identical in miles and in km, on generated households.
-- That the form saves miles as miles, through any run of changes to the factor and the unit (forms/miles.tests), and which lines it lets one swap cover.
-- That a figure with no "+ ?", or an outright verdict, stays as it is once the unknowns are filled in, on the same households.
+- That a line's form shows and saves its number in the unit that it was given (forms/amounts.tests), and that a coupon's keeps a ratio with its pair of units (forms/ratios.tests), both on generated runs of choices. Which lines one swap may cover.
+- That text left in a picker is saved as picked, or refused, in every picker of every form (forms/names.tests).
+- That the single figures on the receipt, the cards, the ranking and the headlines are within the ranges beside them, on generated swaps. A discount's range is labelled as a saving, and has the other sign.
+- That a figure with no "+ ?" other than the overlap, or an outright verdict, stays as it is once the unknowns are filled in, on generated households.
 - No saving twice beside a swap to something dirtier. The other coupons then also save part of that swap's extra emissions, so the overlap can be a plus. A line's savings never sum to more than the gap between that line at its dirtiest and as planned.
 - That the shares with coupons add up to the new total itself. The proof stops at the sum of the lines, which are each rounded to a part.
 - The best plan is also compared with the plain model's, which sorts every plan. That covers which coupons are named for an incomplete saving.
