@@ -1,7 +1,8 @@
 import test_tabs { css, open_blank_tab, open_tab, role }
-import ./opening { new_total, open_with, styles }
 import ./rules/fixtures { in_miles, small_household }
 import ./rules/household { Coupon, Line, LineId, Swap }
+import ./testing/reading { new_total, styles }
+import ./testing/saves { open_with }
 
 with test_tabs
 

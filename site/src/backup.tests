@@ -1,7 +1,8 @@
 import test_tabs { css }
-import ./opening { new_total, open_small, stored, subtotal }
 import ./rules/fixtures { small_household }
 import ./samples/families { sample_household }
+import ./testing/reading { new_total, subtotal }
+import ./testing/saves { open_small, stored }
 
 with test_tabs
 

@@ -1,6 +1,6 @@
-import json
 import test_tabs { css, open_tab, role }
-import ./opening { new_total, open_small, open_with, stored, subtotal }
+import ./testing/reading { new_total, subtotal }
+import ./testing/saves { open_small, open_with, save_elsewhere, stored }
 
 with test_tabs
 
@@ -72,7 +72,7 @@ test "a tab that slept through another's change doesn't erase it by undoing" {
   tab = open_small()
   tab.click("Clip on Drive less")
   theirs = Household { ..stored(tab), name: "Flat 4" }
-  tab.store(:local, "household", json.encode(theirs), is_heard: false)
+  save_elsewhere(tab, theirs, is_heard: false)
   tab.click("Undo last change")
   expect stored(tab) == theirs and tab.is_visible("Flat 4")
 }
@@ -143,7 +143,7 @@ test "in any run of changes, nothing is lost but by its own Undo or after a yes"
         expected.go_back()
       }
       :save_elsewhere(is_heard) => {
-        tab.store(:local, "household", json.encode(renamed), is_heard: is_heard)
+        save_elsewhere(tab, renamed, is_heard: is_heard)
         expected = Timeline { now: renamed }
       }
     }

@@ -1,9 +1,11 @@
 // What a line's number means, as its form goes from one factor or unit to another.
-import test_tabs { BrowserTab, css, open_tab, role }
-import ../opening { open_with, stored }
+import test_tabs { BrowserTab, css, open_tab }
 import ../rules/household { Unit }
 import ../samples/families { blank_household, sample_household }
-import ./miles { lines, no_factor, open_line, unit_field, with_own_factor }
+import ../testing/editing { delete_factor, no_factor, open_line, unit_field }
+import ../testing/households { with_own_factor }
+import ../testing/reading { lines }
+import ../testing/saves { open_with, stored }
 
 with test_tabs
 
@@ -97,10 +99,7 @@ test "litres stay litres when their factor is taken off, or another tab deletes 
   if each(false, true) {
     tab.type("Emission factor", no_factor)
   } else {
-    other = open_tab("/")
-    other.click(role(:tab, "Factors"))
-    other.click("Edit factor Natural gas")
-    other.click("Delete")
+    delete_factor(open_tab("/"), "Natural gas")
   }
 
   expect tab.value("Each time") == "500"

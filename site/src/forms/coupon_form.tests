@@ -1,7 +1,8 @@
-import json
 import test_tabs { css, open_tab }
-import ../opening { add_hybrid, new_total, open_small, open_with, pick, set_price, stored }
 import ../rules/fixtures { small_household }
+import ../testing/editing { enter_hybrid, pick, set_price }
+import ../testing/reading { new_total }
+import ../testing/saves { open_small, open_with, save_elsewhere, stored }
 
 with test_tabs
 
@@ -95,7 +96,9 @@ test "a suggested coupon starts with no price, even one that the sample family h
 
 test "two cars are compared as alternatives, and clipping one unclips the other in one step" {
   tab = open_tab("/")
-  add_hybrid(tab)
+  enter_hybrid(tab)
+  expect tab.texts(css(".preview .saving")) == ["Saves 759 kg (−109 to 1,628)"]
+  tab.click("Save")
   cars = css(".coupon:nth-child(2) .saving, .coupon:last-child .saving")
   savings: List<Text> = ["Saves 1,681 kg (759–2,604)", "Saves 759 kg (−109 to 1,628)"]
   expect stored(tab).coupon_names(stored(tab).clipped())
@@ -139,7 +142,7 @@ test "a form says when another tab has added to its choice, before it parts them
   tab = open_with(home)
   tab.click("Edit coupon Drive less")
   home.coupons["attic"].choice = 1
-  tab.store(:local, "household", json.encode(home), is_heard: false)
+  save_elsewhere(tab, home, is_heard: false)
   tab.click("Save")
   expect tab.is_visible("Save anyway") and stored(tab) == home
 }

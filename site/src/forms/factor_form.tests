@@ -1,5 +1,6 @@
 import test_tabs { BrowserTab, css, role }
-import ../opening { open_small, subtotal }
+import ../testing/reading { subtotal }
+import ../testing/saves { open_small }
 
 with test_tabs
 

@@ -1,16 +1,16 @@
-import json
 import test_tabs { BrowserTab, css, open_tab, role }
-import ../opening { open_small, stored }
 import ../rules/fixtures { small_household }
 import ../rules/household { Household }
+import ../testing/editing { open_factor, open_line }
+import ../testing/saves { open_small, save_elsewhere, stored }
 
 with test_tabs
 
 test "a form says when another tab has changed its line, before it saves over that" {
   (tab, other) = (open_small(), open_tab("/"))
-  tab.click(css(".item .name", text: "Commute"))
+  open_line(tab, "Commute")
   tab.type("Name", "Work")
-  other.click(css(".item .name", text: "Commute"))
+  open_line(other, "Commute")
   other.type("Each time", "70")
   other.click("Save")
   expect tab.is_visible("Save anyway") and not tab.is_visible(role(:button, "Save"))
@@ -22,12 +22,9 @@ type Thing = line | coupon | factor
 
 fn open_form(tab: BrowserTab, thing: Thing) {
   match thing {
-    :line => tab.click(css(".item .name", text: "Holiday"))
+    :line => open_line(tab, "Holiday")
     :coupon => tab.click("Edit coupon Drive less")
-    :factor => {
-      tab.click(role(:tab, "Factors"))
-      tab.click("Edit factor Gas")
-    }
+    :factor => open_factor(tab, "Gas")
   }
 }
 
@@ -51,7 +48,7 @@ test "no form replaces another tab's work unless it's told to, or is held up by 
   theirs = with_changed(changed, each(false, true))
   tab = open_small()
   open_form(tab, ours)
-  tab.store(:local, "household", json.encode(theirs), is_heard: each(false, true))
+  save_elsewhere(tab, theirs, is_heard: each(false, true))
   if tab.is_visible(role(:button, "Save")) { tab.click("Save") }
   expect stored(tab) == theirs
   expect tab.is_visible("Save anyway") == (ours == changed)
@@ -104,7 +101,7 @@ test "on a phone, what an amount was can be read beside the refusal to save with
   set_time_limit(120s)
   tab = open_small()
   tab.resize(360, 640)
-  tab.click(css(".item .name", text: "Heating"))
+  open_line(tab, "Heating")
   tab.type("Emission factor", "Plane")
   tab.click("Save")
   note = tab.bounding_box(css(".misfit"))

@@ -1,6 +1,7 @@
-import test_tabs { BrowserTab, css, role }
-import ../opening { open_small, stored }
+import test_tabs { BrowserTab, css }
 import ../rules/fixtures { small_household }
+import ../testing/editing { open_factor, open_line }
+import ../testing/saves { open_small, stored }
 
 with test_tabs
 
@@ -10,12 +11,9 @@ type Form = line | coupon | factor
 fn open_form(form: Form) -> BrowserTab {
   tab = open_small()
   match form {
-    :line => tab.click(css(".item .name", text: "Holiday"))
+    :line => open_line(tab, "Holiday")
     :coupon => tab.click("Edit coupon Switch cars")
-    :factor => {
-      tab.click(role(:tab, "Factors"))
-      tab.click("Edit factor Gas")
-    }
+    :factor => open_factor(tab, "Gas")
   }
 
   tab

@@ -1,5 +1,7 @@
-import test_tabs { BrowserTab, css, open_tab, role }
-import ../opening { open_small, pick, subtotal }
+import test_tabs { BrowserTab, css, open_tab }
+import ../testing/editing { delete_factor, open_line, pick }
+import ../testing/reading { subtotal }
+import ../testing/saves { open_small }
 
 with test_tabs
 
@@ -19,11 +21,11 @@ test "a car trip for three people is added once" {
 
 test "seats count on a plane, and stop counting if the trip is changed to a car" {
   tab = open_small()
-  tab.click(css(".item .name", text: "Holiday"))
+  open_line(tab, "Holiday")
   tab.type("Seats", "3")
   tab.click("Save")
   expect tab.texts(css(".item .figure"))[1] == "1,200"
-  tab.click(css(".item .name", text: "Holiday"))
+  open_line(tab, "Holiday")
   tab.type("Emission factor", "Petrol car")
   tab.click("Save")
   expect tab.texts(css(".item .figure"))[1] == "500"
@@ -56,7 +58,7 @@ test "a line with no factor is listed as unknown" {
 
 test "an unknown line can be given a new factor without leaving its form" {
   tab = open_small()
-  tab.click(css(".item .name", text: "Logs"))
+  open_line(tab, "Logs")
   tab.click("New factor")
   tab.press("escape")
   tab.click("New factor")
@@ -70,7 +72,7 @@ test "an unknown line can be given a new factor without leaving its form" {
 
 test "undoing a line's deletion puts it back on its coupons" {
   tab = open_small()
-  tab.click(css(".item .name", text: "Commute"))
+  open_line(tab, "Commute")
   tab.click("Delete")
   expect subtotal(tab) == ["3,500 + ?", "2,800–4,200"]
   expect tab.texts(css(".terms"))[0] == "Its lines are no longer on the receipt."
@@ -80,11 +82,8 @@ test "undoing a line's deletion puts it back on its coupons" {
 
 test "if another tab deletes the factor while the form is open, the line is saved as unknown" {
   tab = open_small()
-  tab.click(css(".item .name", text: "Heating"))
-  other = open_tab("/")
-  other.click(role(:tab, "Factors"))
-  other.click("Edit factor Gas")
-  other.click("Delete")
+  open_line(tab, "Heating")
+  delete_factor(open_tab("/"), "Gas")
   tab.type("Each time", "900")
   tab.click("Save")
   expect tab.texts(css(".item .working"))[2] == "900 kWh × 12 · no factor"
@@ -136,7 +135,7 @@ test "sharing a trip that has no factor keeps the copy's" {
 test "a third person on a flight with two seats is pointed out, and adds nothing unasked" {
   tab = open_small()
   expect not tab.is_visible("More people than seats")
-  tab.click(css(".item .name", text: "Holiday"))
+  open_line(tab, "Holiday")
   pick(tab, "Who shares it", "Cy")
   expect tab.is_visible("More people share this than it has seats.")
   expect not tab.is_visible("Share that trip")

@@ -1,26 +1,13 @@
 // Distances in miles, from the line's form to the receipt.
-import test_tabs { BrowserTab, becomes_true, css, open_tab, role }
-import ../opening { new_total, open_with, pick, stored, subtotal }
-import ../rules/household { Factor, Household, Line }
+import test_tabs { BrowserTab, becomes_true, css, open_tab }
+import ../rules/household { Line }
 import ../samples/families { blank_household, sample_household }
+import ../testing/editing { delete_factor, no_factor, open_line, pick, unit_field }
+import ../testing/households { with_own_factor }
+import ../testing/reading { lines, new_total, subtotal }
+import ../testing/saves { open_with, stored }
 
 with test_tabs
-
-pub const unit_field = "Unit of distance"
-pub const no_factor = "None yet, so list it as unknown"
-
-// Adds a factor that's per mile.
-pub fn with_own_factor(take home: Household = blank_household()) -> Household {
-  home.factors["own"] = Factor {
-    name: "Our van",
-    category: :trips,
-    unit: :mile,
-    low: 0.3,
-    high: 0.4,
-  }
-
-  home
-}
 
 // Leaves the form open.
 fn enter_miles(tab: BrowserTab, name: Str, factor: Str, miles: Str) {
@@ -30,13 +17,6 @@ fn enter_miles(tab: BrowserTab, name: Str, factor: Str, miles: Str) {
   expect tab.value(unit_field) == "km"
   tab.type("Each time", miles)
   tab.type(unit_field, "miles")
-}
-
-pub fn open_line(tab: BrowserTab, name: Str) { tab.click(css(".item .name", text: name)) }
-
-// Each line's figure, working and range.
-pub fn lines(tab: BrowserTab) -> List<Text> {
-  tab.texts(css(".item .figure, .working, .item .ends"))
 }
 
 fn with_commute() -> BrowserTab {
@@ -192,9 +172,7 @@ test "an unknown line in miles stays in miles with a factor per km, and without 
   tab.type("Emission factor", "Diesel car")
   tab.click("Save")
   expect lines(tab) == ["3,460", "10,000 miles · Diesel car", "2,735–4,185"]
-  tab.click(role(:tab, "Factors"))
-  tab.click("Edit factor Diesel car")
-  tab.click("Delete")
+  delete_factor(tab, "Diesel car")
   expect lines(tab) == unknown
   open_line(tab, "Van")
   expect tab.value("Measured in") == "mile"
@@ -242,10 +220,7 @@ test "a line stays in miles if another tab deletes its factor while the form is 
   tab.type(unit_field, "miles")
   tab.type("Each time", "80")
   tab.type("Seats", "2")
-  other = open_tab("/")
-  other.click(role(:tab, "Factors"))
-  other.click("Edit factor Train")
-  other.click("Delete")
+  delete_factor(open_tab("/"), "Train")
   tab.click("Save")
   expect lines(tab) == ["unknown", "80 miles × 2 seats · no factor"]
 }

@@ -1,10 +1,10 @@
 // Names that are typed into a form's pickers, and left there without being picked.
-import json
 import test_tabs { BrowserTab, css, role }
-import ../opening { open_with, pick, stored }
 import ../rules/fixtures { small_household }
 import ../rules/household { Coupon, CouponId, Household, Line, LineId, PersonId }
 import ../samples/families { sample_household }
+import ../testing/editing { open_line, pick }
+import ../testing/saves { open_with, save_elsewhere, stored }
 
 with test_tabs
 
@@ -78,7 +78,7 @@ test "a name can still be cleared after another tab has removed everyone" {
   tab = add_laptop("Ben")
   var home = sample_household()
   for person in home.people.keys() { home.remove_person(person) }
-  tab.store(:local, "household", json.encode(home))
+  save_elsewhere(tab, home)
   tab.click("Save")
   expect tab.is_visible("Under “Who shares it”, pick from the list or clear what you typed.")
   tab.type("Who shares it", "")
@@ -103,7 +103,7 @@ type Form = line | coupon
 fn open_form(form: Form) -> BrowserTab {
   tab = open_with(with_namesakes())
   match form {
-    :line => tab.click(css(".item .name", text: "Commute"))
+    :line => open_line(tab, "Commute")
     :coupon => tab.click("Edit coupon Drive less")
   }
 

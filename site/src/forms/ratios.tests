@@ -1,10 +1,10 @@
 // A swap's ratio, as its form goes from one pair of units to another.
-import json
 import test_tabs { BrowserTab, css }
-import ../opening { open_with, pick, stored }
 import ../rules/fixtures { small_household }
 import ../rules/household { Swap, Unit }
 import ../samples/families { sample_household }
+import ../testing/editing { pick }
+import ../testing/saves { open_with, save_elsewhere, stored }
 
 with test_tabs
 
@@ -74,7 +74,7 @@ test "a factor that another tab deletes while it's chosen leaves no guess for th
   tab.type("Swap that for", "Grid electricity")
   expect tab.value(per_kwh) == "1"
   home.remove_factor("grid_power")
-  tab.store(:local, "household", json.encode(home))
+  save_elsewhere(tab, home)
   tab.type("Swap that for", "Solar electricity")
   expect tab.value(per_kwh) == ""
 }
@@ -85,7 +85,7 @@ test "a ratio isn't saved for another unit, if the line has changed while the ta
   tab.click("Edit coupon Fit a heat pump")
   home.lines["heating"].unit = :litre
   home.lines["heating"].factor = "heating_oil"
-  tab.store(:local, "household", json.encode(home), is_heard: false)
+  save_elsewhere(tab, home, is_heard: false)
   tab.click("Save")
   expect stored(tab) == home and tab.is_visible("Say how much of the new thing it takes.")
 }

@@ -1,5 +1,5 @@
 import test_tabs { css, open_tab }
-import ../opening { new_total }
+import ../testing/reading { new_total }
 
 test "a swap has one ratio, so its lines are all in one unit" {
   for idea in Idea.all.filter(it => it.to is not none) {

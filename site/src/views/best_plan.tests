@@ -1,8 +1,10 @@
-import json
 import test_tabs { BrowserTab, becomes_true, css, open_tab, role }
-import ../opening { add_hybrid, new_total, open_with, pick, set_price, stored }
-import ../samples/families { blank_household, sample_household }
-import ../rules/household { Coupon, CouponId, Household, Line, Swap }
+import ../samples/families { sample_household }
+import ../rules/household { Coupon, CouponId, Household, Swap }
+import ../testing/editing { enter_hybrid, pick, set_price }
+import ../testing/households { commute_and_heating }
+import ../testing/reading { new_total }
+import ../testing/saves { open_with, save_elsewhere, stored }
 
 with test_tabs
 
@@ -103,7 +105,8 @@ test "an incomplete saving counts for its known part, and is marked" {
 
 test "a plan has only one of two cars" {
   tab = open_tab("/")
-  add_hybrid(tab)
+  enter_hybrid(tab)
+  tab.click("Save")
   expect plan_for(tab, "27000") == [remote, attic, pump, beans, train, "Hybrid"]
   expect figures(tab) == ["26,900", "6,014 kg", "2,742–9,285"]
   expect plan_for(tab, "60000") == [remote, car, attic, pump, beans, train]
@@ -128,32 +131,10 @@ test "a tab that slept through another's change doesn't clip a plan that's out o
   tab = open_with(home)
   expect plan(tab) == [remote, pump, beans, train]
   home.coupons["heat_pump"].price = 12_000
-  tab.store(:local, "household", json.encode(home), is_heard: false)
+  save_elsewhere(tab, home, is_heard: false)
   tab.click("Clip this plan")
   expect tab.is_visible("Another tab has changed the receipt, so look at the plan again.")
   expect stored(tab) == home and plan(tab) == [remote, attic, beans, train]
-}
-
-fn commute_and_heating() -> Household {
-  var home = blank_household()
-  home.lines["commute"] = Line {
-    name: "Commute",
-    category: :trips,
-    unit: :km,
-    factor: "petrol_car",
-    amount: 50,
-    times_a_year: 200,
-  }
-
-  home.lines["heating"] = Line {
-    name: "Heating",
-    category: :bills,
-    unit: :kwh,
-    factor: "gas",
-    amount: 14_000,
-  }
-
-  home
 }
 
 test "a plan's coupons are worked out together, so it can beat the two that save most alone" {
@@ -197,7 +178,7 @@ test "ties go to the cheaper plan, then to fewer coupons, and then to the earlie
     coupons: Map.of(free.coupons.keys().reversed(), id => (id, free.coupons[id])),
   }
 
-  tab.store(:local, "household", json.encode(turned))
+  save_elsewhere(tab, turned)
   expect plan(tab) == ["Cycle"]
 }
 

@@ -1,7 +1,9 @@
 import test_tabs { BrowserTab, css, open_tab }
-import ../opening { new_total, open_small, open_with, pick, subtotal }
 import ../rules/fixtures { small_household }
 import ../rules/household { Factor, Percent, ThreePlaces }
+import ../testing/editing { pick }
+import ../testing/reading { new_total, subtotal }
+import ../testing/saves { open_small, open_with }
 
 with test_tabs
 

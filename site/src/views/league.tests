@@ -1,8 +1,9 @@
 import test_tabs { BrowserTab, css, open_tab }
-import ../opening { new_total, open_small, open_with, styles }
 import ../rules/fixtures { small_household }
 import ../rules/household { Coupon, Household, Line, Percent, Swap }
-import ../samples/families { blank_household }
+import ../testing/households { commute_and_heating }
+import ../testing/reading { new_total, styles }
+import ../testing/saves { open_small, open_with }
 
 with test_tabs
 
@@ -65,24 +66,7 @@ test "there's no verdict if nothing is known to save anything" {
 
 // The first two coupons each take nearly all of the commute, so neither adds much to the other.
 fn commuters() -> Household {
-  var home = blank_household()
-  home.lines["commute"] = Line {
-    name: "Commute",
-    category: :trips,
-    unit: :km,
-    factor: "petrol_car",
-    amount: 50,
-    times_a_year: 200,
-  }
-
-  home.lines["heating"] = Line {
-    name: "Heating",
-    category: :bills,
-    unit: :kwh,
-    factor: "gas",
-    amount: 14_000,
-  }
-
+  var home = commute_and_heating()
   home.coupons["remote"] = Coupon { name: "Work from home", lines: ["commute"], percent: 90 }
   home.coupons["cycle"] = Coupon {
     name: "Cycle",

@@ -1,6 +1,8 @@
 import test_tabs { css, open_tab }
-import ../opening { new_total, open_small, open_with, set_price, styles, subtotal }
 import ../rules/fixtures { small_household }
+import ../testing/editing { set_price }
+import ../testing/reading { new_total, styles, subtotal }
+import ../testing/saves { open_small, open_with }
 
 with test_tabs
 

@@ -1,5 +1,6 @@
 import test_tabs { BrowserTab, css, role }
-import ../opening { open_small, styles, subtotal }
+import ../testing/reading { styles, subtotal }
+import ../testing/saves { open_small }
 
 with test_tabs
 

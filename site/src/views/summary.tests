@@ -1,5 +1,6 @@
 import test_tabs { css }
-import ../opening { open_small, styles }
+import ../testing/reading { styles }
+import ../testing/saves { open_small }
 
 test "the headlines give the year now, the year as planned and the saving" with test_tabs {
   tab = open_small()
