@@ -1,7 +1,7 @@
 import test_tabs { BrowserTab, css, open_tab, role }
 import ../rules/fixtures { small_household }
 import ../rules/household { Household }
-import ../testing/editing { open_factor, open_line }
+import ../testing/editing { Form, open_form, open_line }
 import ../testing/saves { open_small, save_elsewhere, stored }
 
 with test_tabs
@@ -18,23 +18,13 @@ test "a form says when another tab has changed its line, before it saves over th
   expect tab.texts(css(".item .working"))[0] == "70 km × 200 · Petrol car"
 }
 
-type Thing = line | coupon | factor
-
-fn open_form(tab: BrowserTab, thing: Thing) {
-  match thing {
-    :line => open_line(tab, "Holiday")
-    :coupon => tab.click("Edit coupon Drive less")
-    :factor => open_factor(tab, "Gas")
-  }
-}
-
-fn with_changed(thing: Thing, is_deleted: Bool) -> Household {
+fn with_changed(form: Form, is_deleted: Bool) -> Household {
   var home = small_household()
-  match (thing, is_deleted) {
+  match (form, is_deleted) {
     (:line, false) => home.lines["holiday"].amount = 70
     (:line, true) => home.remove_line("holiday")
-    (:coupon, false) => home.coupons["less"].percent = 70
-    (:coupon, true) => home.remove_coupon("less")
+    (:coupon, false) => home.coupons["switch"].percent = 70
+    (:coupon, true) => home.remove_coupon("switch")
     (:factor, false) => home.factors["gas"].high = 70
     (:factor, true) => home.remove_factor("gas")
   }
@@ -44,7 +34,7 @@ fn with_changed(thing: Thing, is_deleted: Bool) -> Household {
 
 test "no form replaces another tab's work unless it's told to, or is held up by any other change" {
   set_time_limit(360s)
-  (ours, changed) = (each(Thing.all), each(Thing.all))
+  (ours, changed) = (each(Form.all), each(Form.all))
   theirs = with_changed(changed, each(false, true))
   tab = open_small()
   open_form(tab, ours)
@@ -57,7 +47,7 @@ test "no form replaces another tab's work unless it's told to, or is held up by 
 
     // A coupon that had been deleted is new again, and so is clipped on.
     var restored = small_household()
-    restored.set_clipped("less", not theirs.coupons.has("less"))
+    restored.set_clipped("switch", not theirs.coupons.has("switch"))
     expect stored(tab) == restored
   }
 

@@ -1,23 +1,9 @@
 import test_tabs { BrowserTab, css }
 import ../rules/fixtures { small_household }
-import ../testing/editing { open_factor, open_line }
+import ../testing/editing { Form, fields_like, open_form }
 import ../testing/saves { open_small, stored }
 
 with test_tabs
-
-type Form = line | coupon | factor
-
-// Each is opened on something for which it shows all of its number fields.
-fn open_form(form: Form) -> BrowserTab {
-  tab = open_small()
-  match form {
-    :line => open_line(tab, "Holiday")
-    :coupon => tab.click("Edit coupon Switch cars")
-    :factor => open_factor(tab, "Gas")
-  }
-
-  tab
-}
 
 test "a number reopens with no zeros after its last decimal place, and is saved as it was" {
   (form, field, shown) = each(
@@ -25,7 +11,8 @@ test "a number reopens with no zeros after its last decimal place, and is saved 
     (Form.coupon, "Each km becomes", "1"),
     (Form.factor, "High", "0.25"),
   )
-  tab = open_form(form)
+  tab = open_small()
+  open_form(tab, form)
   expect tab.value(field) == shown
   tab.click("Save")
   expect tab.count(css("dialog")) == 0 and stored(tab) == small_household()
@@ -40,30 +27,23 @@ fn refusal(tab: BrowserTab, field: Str, typed: Str) -> List<Text> {
 
 test "a number with too many decimal places is refused with the limit" {
   set_time_limit(120s)
-  expect refusal(open_form(:factor), "Low", "0.18293") == ["“Low” takes at most 3 decimal places."]
-  expect refusal(open_form(:line), "Each time", "12.345")
-    == ["“Each time” takes at most 2 decimal places."]
-  expect refusal(open_form(:coupon), "Each km becomes", "0.285")
-    == ["“Each km becomes” takes at most 2 decimal places."]
-}
-
-// Tabs through the form, so a field that's added later is found too.
-fn number_fields(tab: BrowserTab) -> List<Text> {
-  var labels = Set<Text>()
-  for _ in 0..20 {
-    tab.press("tab")
-    focused = css("form input[inputmode]:focus")
-    if tab.count(focused) > 0 { labels.add(tab.name_of(focused)) }
-  }
-
-  expect 0 < labels.size and labels.size == tab.count(css("dialog input[inputmode]"))
-  labels.keys()
+  (form, field, typed, limit) = each(
+    (Form.factor, "Low", "0.18293", "“Low” takes at most 3 decimal places."),
+    (Form.line, "Each time", "12.345", "“Each time” takes at most 2 decimal places."),
+    (Form.coupon, "Each km becomes", "0.285", "“Each km becomes” takes at most 2 decimal places."),
+  )
+  tab = open_small()
+  open_form(tab, form)
+  expect refusal(tab, field, typed) == [limit]
 }
 
 test "every number field says just how many decimal places it takes" {
   set_time_limit(120s)
-  tab = open_form(each(Form.all))
-  for field in number_fields(tab) {
+  tab = open_small()
+  open_form(tab, each(Form.all))
+  fields = fields_like(tab, "input[inputmode]")
+  expect 0 < fields.size and fields.size == tab.count(css("dialog input[inputmode]"))
+  for field in fields {
     var places = 0, typed = "1.1"
     loop {
       tab.type(field, typed)
@@ -87,7 +67,8 @@ test "every number field says just how many decimal places it takes" {
 
 test "a factor that's too exact at both ends is mended from the first, and then saved" {
   set_time_limit(120s)
-  tab = open_form(:factor)
+  tab = open_small()
+  open_form(tab, :factor)
   tab.type("Low", "0.18293")
   expect refusal(tab, "High", "0.21297") == ["“Low” takes at most 3 decimal places."]
   expect refusal(tab, "Low", "0.183") == ["“High” takes at most 3 decimal places."]
@@ -97,7 +78,8 @@ test "a factor that's too exact at both ends is mended from the first, and then 
 }
 
 test "a number that's refused for another reason isn't blamed on its decimal places" {
-  tab = open_form(:line)
+  tab = open_small()
+  open_form(tab, :line)
   for typed in ["lots", "-1.5", "1,000,001", "1.5 miles"] {
     expect refusal(tab, "Each time", typed) == []
   }

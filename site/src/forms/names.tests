@@ -3,7 +3,7 @@ import test_tabs { BrowserTab, css, role }
 import ../rules/fixtures { small_household }
 import ../rules/household { Coupon, CouponId, Household, Line, LineId, PersonId }
 import ../samples/families { sample_household }
-import ../testing/editing { open_line, pick }
+import ../testing/editing { Form, fields_like, open_form, pick }
 import ../testing/saves { open_with, save_elsewhere, stored }
 
 with test_tabs
@@ -91,43 +91,17 @@ fn with_namesakes() -> Household {
   var home = small_household()
   for at, name in ["Zoë too", "Zoë", "Twin", "TWIN"] {
     home.people[PersonId("{at}")] = name
-    home.lines[LineId("{at}")] = Line { ..home.lines["logs"], name }
+    home.lines[LineId("{at}")] = Line { ..home.lines["commute"], name }
     home.coupons[CouponId("{at}")] = Coupon { ..home.coupons["attic"], name }
   }
 
   home
 }
 
-type Form = line | coupon
-
-fn open_form(form: Form) -> BrowserTab {
-  tab = open_with(with_namesakes())
-  match form {
-    :line => open_line(tab, "Commute")
-    :coupon => tab.click("Edit coupon Drive less")
-  }
-
-  tab
-}
-
-// Tabs through the form, so a picker that's added later is found too.
-fn pickers(form: Form) -> List<Text> {
-  tab = open_form(form)
-  var labels = Set<Text>()
-  for _ in 0..15 {
-    tab.press("tab")
-    focused = css("form [role=combobox]:focus")
-    if tab.count(focused) > 0 { labels.add(tab.name_of(focused)) }
-  }
-
-  expect 0 < labels.size and labels.size == tab.count(css("dialog [role=combobox]"))
-  tab.close()
-  labels.keys()
-}
-
 // It's none if the form refuses, in words that name the field.
 fn saved_with(form: Form, field: Str, picked: [Str], left: Str) -> Household? {
-  tab = open_form(form)
+  tab = open_with(with_namesakes())
+  open_form(tab, form)
   for name in picked { pick(tab, field, name) }
   tab.type(field, left)
   tab.press("tab")
@@ -140,8 +114,13 @@ fn saved_with(form: Form, field: Str, picked: [Str], left: Str) -> Household? {
 
 test "whatever is left in any picker is saved as if it were picked, or else is refused" {
   set_time_limit(240s)
-  form = each(Form.all)
-  for field in pickers(form) {
+  form = each(Form.line, Form.coupon)
+  tab = open_with(with_namesakes())
+  open_form(tab, form)
+  pickers = fields_like(tab, "[role=combobox]")
+  expect 0 < pickers.size and pickers.size == tab.count(css("dialog [role=combobox]"))
+  tab.close()
+  for field in pickers {
     with_zoe = saved_with(form, field, ["Zoë"], "")
     expect with_zoe is not none and with_zoe != with_namesakes()
     for whole in ["Zoë", "  zOË "] { expect saved_with(form, field, [], whole) == with_zoe }

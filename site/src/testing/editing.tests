@@ -11,6 +11,30 @@ pub fn open_factor(tab: BrowserTab, name: Str) {
   tab.click("Edit factor {name}")
 }
 
+pub type Form = line | coupon | factor
+
+// Opens a form on something of `small_household`'s for which it shows all of its fields.
+pub fn open_form(tab: BrowserTab, form: Form) {
+  match form {
+    :line => open_line(tab, "Holiday")
+    :coupon => tab.click("Edit coupon Switch cars")
+    :factor => open_factor(tab, "Gas")
+  }
+}
+
+// The labels of the open form's fields that match a selector. It tabs through the form, so a field
+// that's added later is found too.
+pub fn fields_like(tab: BrowserTab, selector: Str) -> List<Text> {
+  var labels = Set<Text>()
+  for _ in 0..20 {
+    tab.press("tab")
+    focused = css("form {selector}:focus")
+    if tab.count(focused) > 0 { labels.add(tab.name_of(focused)) }
+  }
+
+  labels.keys()
+}
+
 pub fn delete_factor(tab: BrowserTab, name: Str) {
   open_factor(tab, name)
   tab.click("Delete")
