@@ -37,29 +37,6 @@ test "a coupon needs a line and a name, and a swap needs lines in one unit" {
   expect tab.count(css(".coupon")) == 3
 }
 
-test "a swap to another unit asks for its ratio, and then keeps it" {
-  tab = open_small()
-  tab.click("Edit coupon Switch cars")
-  tab.type("Swap that for", "Plane")
-  tab.click("Save")
-  expect tab.is_visible("Say how much of the new thing it takes.")
-  tab.type("Each km becomes", "2")
-  tab.click("Save")
-  tab.click("Edit coupon Switch cars")
-  tab.click("Save")
-  expect tab.texts(css(".coupon .worth"))[1] == "Emits 1,500 kg more (−1,000 to 4,000)"
-  expect not tab.is_checked("Clip on Switch cars")
-}
-
-test "saving a swap whose factor was deleted doesn't turn it into using none at all" {
-  var home = small_household()
-  home.remove_factor("electric")
-  tab = open_with(home)
-  tab.click("Edit coupon Switch cars")
-  tab.click("Save")
-  expect tab.is_visible("Its factor has been deleted, so choose another.")
-}
-
 test "deleting a coupon gives its overlap back to the other" {
   tab = open_small()
   tab.click("Clip on Drive less")

@@ -1,7 +1,8 @@
 import test_tabs { BrowserTab, css, open_tab }
-import ../testing/editing { delete_factor, open_line, pick }
+import ../samples/families { sample_household }
+import ../testing/editing { delete_factor, open_line, pick, unit_field }
 import ../testing/reading { subtotal }
-import ../testing/saves { open_small }
+import ../testing/saves { open_small, open_with, stored }
 
 with test_tabs
 
@@ -241,4 +242,41 @@ test "if two tabs enter one trip at the same time, the second is asked" {
   for tab in tabs { tab.click("Save") }
   expect tabs[1].is_visible("Say whether it's the same trip.")
   expect tabs[0].count(css(".item")) == 5
+}
+
+// Leaves the form open, on a trip that's made as often as the sample's "Visiting Grandma", of 460
+// km.
+fn add_trip_to_nan(distance: Str, unit: Str) -> BrowserTab {
+  tab = open_with(sample_household())
+  tab.click("Add a trip")
+  tab.type("Name", "Trip to Nan")
+  tab.type("Emission factor", "Petrol car")
+  tab.type("Each time", distance)
+  tab.type(unit_field, unit)
+  tab.type("Times a year", "6")
+  tab
+}
+
+test "a trip that one of us enters in whole miles is asked about, and counts once if it's shared" {
+  tab = add_trip_to_nan("286", "miles")
+  expect tab.texts(css(".twin > span")) == ["“Visiting Grandma” 460 km × 6 · Petrol car"]
+  tab.click("Save")
+  expect tab.is_visible("Say whether it's the same trip.") and stored(tab) == sample_household()
+  tab.click("Share that trip")
+  expect tab.count(css("dialog")) == 0 and subtotal(tab)[0] == "17,060 + ?"
+}
+
+test "miles and km look alike within half a mile, and km and km only if they're equal" {
+  set_time_limit(120s)
+  (distance, unit, is_asked) = each(
+    ("285.33", "miles", false),
+    ("285.34", "miles", true),
+    ("286.33", "miles", true),
+    ("286.34", "miles", false),
+    ("460.5", "km", false),
+  )
+  tab = add_trip_to_nan(distance, unit)
+  tab.click("Save")
+  expect tab.is_visible("Share that trip") == is_asked
+  expect stored(tab).lines.size == (if is_asked { 12 } else { 13 })
 }

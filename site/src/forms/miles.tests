@@ -1,8 +1,7 @@
 // Distances in miles, from the line's form to the receipt.
 import test_tabs { BrowserTab, becomes_true, css, open_tab }
-import ../rules/household { Line }
-import ../samples/families { blank_household, sample_household }
-import ../testing/editing { delete_factor, no_factor, open_line, pick, unit_field }
+import ../samples/families { blank_household }
+import ../testing/editing { delete_factor, no_factor, open_line, unit_field }
 import ../testing/households { with_own_factor }
 import ../testing/reading { lines, new_total, subtotal }
 import ../testing/saves { open_with, stored }
@@ -14,7 +13,6 @@ fn enter_miles(tab: BrowserTab, name: Str, factor: Str, miles: Str) {
   tab.click("Add a trip")
   tab.type("Name", name)
   tab.type("Emission factor", factor)
-  expect tab.value(unit_field) == "km"
   tab.type("Each time", miles)
   tab.type(unit_field, "miles")
 }
@@ -23,13 +21,19 @@ fn with_commute() -> BrowserTab {
   tab = open_with(blank_household())
   enter_miles(tab, "Commute", "Petrol car", "25")
   tab.type("Times a year", "200")
-  expect tab.texts(css(".preview"))
-    == ["5,000 miles × 1.609344 km per mile × 0.17–0.27 kg per km 1,367–2,173 kg a year"]
   tab.click("Save")
   tab
 }
 
 const commute: List<Text> = ["1,770", "25 miles × 200 · Petrol car", "1,367–2,173"]
+
+test "a commute's preview shows how its miles are turned into km" {
+  tab = open_with(blank_household())
+  enter_miles(tab, "Commute", "Petrol car", "25")
+  tab.type("Times a year", "200")
+  expect tab.texts(css(".preview"))
+    == ["5,000 miles × 1.609344 km per mile × 0.17–0.27 kg per km 1,367–2,173 kg a year"]
+}
 
 test "a commute in miles is kept as it was entered, after a reload or from a file" {
   tab = with_commute()
@@ -66,8 +70,10 @@ test "the next line starts in km again" {
   tab = with_commute()
   tab.click("Add a trip")
   expect tab.value("Measured in") == "km"
-  tab.type("Emission factor", "Bus")
-  expect tab.value(unit_field) == "km"
+  for factor in ["Bus", "Petrol car", "Short flight", "Train"] {
+    tab.type("Emission factor", factor)
+    expect tab.value(unit_field) == "km"
+  }
 }
 
 test "a flight in miles counts its seats, and is suggested the train" {
@@ -113,50 +119,6 @@ test "one coupon covers trips in miles and in km, and the best plan counts both"
     "Go by train",
   ]
   expect tab.texts(css(".plan .figure, .plan .ends"))[..3] == ["25,400", "5,433 kg", "2,678–8,187"]
-}
-
-// Leaves the form open, on a swap of some of four lines, which each have the number 1,000.
-fn start_swap(names: [Str], to: Str) -> BrowserTab {
-  var home = with_own_factor()
-  unknown = Line { name: "Unknown", category: :trips, unit: :mile, amount: 1000 }
-  home.lines["a"] = unknown
-  home.lines["b"] = Line { ..unknown, name: "Per mile", factor: "own" }
-  home.lines["c"] = Line { ..unknown, name: "Miles", factor: "petrol_car", converted_to: :km }
-  home.lines["d"] = Line { ..unknown, name: "Metric", factor: "petrol_car", unit: :km }
-  tab = open_with(home)
-  tab.click("Add a coupon")
-  tab.type("Name", "Swap")
-  for name in names { pick(tab, "Lines it changes", name) }
-  tab.type("How much of them", "100")
-  tab.type("Swap that for", to)
-  tab
-}
-
-test "a swap on an unknown line in miles is per km, and works once that has a factor" {
-  set_time_limit(120s)
-  (names, saved) = each(("Unknown", "241 kg (112–371)"), ("Unknown Metric", "396 kg (182–611)"))
-  tab = start_swap(names.words().list(), "Electric car")
-  expect tab.value("Each km becomes") == "1"
-  tab.click("Save")
-  open_line(tab, "Unknown")
-  tab.type("Emission factor", "Diesel car")
-  tab.click("Save")
-  expect tab.texts(css(".coupon .saving")) == ["Saves {saved}"]
-}
-
-test "a swap is still per mile if that's what its factors are" {
-  set_time_limit(120s)
-  expect start_swap(["Unknown"], "Our van").value("Each mile becomes") == "1"
-  tab = start_swap(["Unknown", "Per mile"], "Electric car")
-  tab.type("Each mile becomes", "2")
-  tab.click("Save")
-  expect tab.texts(css(".coupon .saving")) == ["Saves 220 kg + ? (100–340)"]
-}
-
-test "one ratio can't serve a factor per mile and a factor per km" {
-  tab = start_swap(["Per mile", "Miles"], "Electric car")
-  tab.click("Save")
-  expect tab.is_visible("To be swapped together, lines need factors that are per the same unit.")
 }
 
 test "an unknown line in miles stays in miles with a factor per km, and without it again" {
@@ -239,41 +201,4 @@ test "an unknown line in miles stays in miles with a new factor, per mile or per
   tab.press("enter")
   tab.click("Save")
   expect lines(tab) == [figure, "1,000 miles · Van", range]
-}
-
-// Leaves the form open, on a trip that's made as often as the sample's "Visiting Grandma", of 460
-// km.
-fn add_trip_to_nan(distance: Str, unit: Str) -> BrowserTab {
-  tab = open_with(sample_household())
-  tab.click("Add a trip")
-  tab.type("Name", "Trip to Nan")
-  tab.type("Emission factor", "Petrol car")
-  tab.type("Each time", distance)
-  tab.type(unit_field, unit)
-  tab.type("Times a year", "6")
-  tab
-}
-
-test "a trip that one of us enters in whole miles is asked about, and counts once if it's shared" {
-  tab = add_trip_to_nan("286", "miles")
-  expect tab.texts(css(".twin > span")) == ["“Visiting Grandma” 460 km × 6 · Petrol car"]
-  tab.click("Save")
-  expect tab.is_visible("Say whether it's the same trip.") and stored(tab) == sample_household()
-  tab.click("Share that trip")
-  expect tab.count(css("dialog")) == 0 and subtotal(tab)[0] == "17,060 + ?"
-}
-
-test "miles and km look alike within half a mile, and km and km only if they're equal" {
-  set_time_limit(120s)
-  (distance, unit, is_asked) = each(
-    ("285.33", "miles", false),
-    ("285.34", "miles", true),
-    ("286.33", "miles", true),
-    ("286.34", "miles", false),
-    ("460.5", "km", false),
-  )
-  tab = add_trip_to_nan(distance, unit)
-  tab.click("Save")
-  expect tab.is_visible("Share that trip") == is_asked
-  expect stored(tab).lines.size == (if is_asked { 12 } else { 13 })
 }

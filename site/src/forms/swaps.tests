@@ -1,12 +1,80 @@
-// A swap's ratio, as its form goes from one pair of units to another.
+// A swap in a coupon's form: which unit it's per, and its ratio for each pair of units.
 import test_tabs { BrowserTab, css }
 import ../rules/fixtures { small_household }
-import ../rules/household { Swap, Unit }
+import ../rules/household { Line, Swap, Unit }
 import ../samples/families { sample_household }
-import ../testing/editing { pick }
-import ../testing/saves { open_with, save_elsewhere, stored }
+import ../testing/editing { open_line, pick }
+import ../testing/households { with_own_factor }
+import ../testing/saves { open_small, open_with, save_elsewhere, stored }
 
 with test_tabs
+
+// Leaves the form open, on a swap of some of four lines, which each have the number 1,000.
+fn start_swap(names: [Str], to: Str) -> BrowserTab {
+  var home = with_own_factor()
+  unknown = Line { name: "Unknown", category: :trips, unit: :mile, amount: 1000 }
+  home.lines["a"] = unknown
+  home.lines["b"] = Line { ..unknown, name: "Per mile", factor: "own" }
+  home.lines["c"] = Line { ..unknown, name: "Miles", factor: "petrol_car", converted_to: :km }
+  home.lines["d"] = Line { ..unknown, name: "Metric", factor: "petrol_car", unit: :km }
+  tab = open_with(home)
+  tab.click("Add a coupon")
+  tab.type("Name", "Swap")
+  for name in names { pick(tab, "Lines it changes", name) }
+  tab.type("How much of them", "100")
+  tab.type("Swap that for", to)
+  tab
+}
+
+test "a swap on an unknown line in miles is per km, and works once that has a factor" {
+  set_time_limit(120s)
+  (names, saved) = each(("Unknown", "241 kg (112–371)"), ("Unknown Metric", "396 kg (182–611)"))
+  tab = start_swap(names.words().list(), "Electric car")
+  expect tab.value("Each km becomes") == "1"
+  tab.click("Save")
+  open_line(tab, "Unknown")
+  tab.type("Emission factor", "Diesel car")
+  tab.click("Save")
+  expect tab.texts(css(".coupon .saving")) == ["Saves {saved}"]
+}
+
+test "a swap is still per mile if that's what its factors are" {
+  set_time_limit(120s)
+  expect start_swap(["Unknown"], "Our van").value("Each mile becomes") == "1"
+  tab = start_swap(["Unknown", "Per mile"], "Electric car")
+  tab.type("Each mile becomes", "2")
+  tab.click("Save")
+  expect tab.texts(css(".coupon .saving")) == ["Saves 220 kg + ? (100–340)"]
+}
+
+test "one ratio can't serve a factor per mile and a factor per km" {
+  tab = start_swap(["Per mile", "Miles"], "Electric car")
+  tab.click("Save")
+  expect tab.is_visible("To be swapped together, lines need factors that are per the same unit.")
+}
+
+test "a swap to another unit asks for its ratio, and then keeps it" {
+  tab = open_small()
+  tab.click("Edit coupon Switch cars")
+  tab.type("Swap that for", "Plane")
+  tab.click("Save")
+  expect tab.is_visible("Say how much of the new thing it takes.")
+  tab.type("Each km becomes", "2")
+  tab.click("Save")
+  tab.click("Edit coupon Switch cars")
+  tab.click("Save")
+  expect tab.texts(css(".coupon .worth"))[1] == "Emits 1,500 kg more (−1,000 to 4,000)"
+  expect not tab.is_checked("Clip on Switch cars")
+}
+
+test "saving a swap whose factor was deleted doesn't turn it into using none at all" {
+  var home = small_household()
+  home.remove_factor("electric")
+  tab = open_with(home)
+  tab.click("Edit coupon Switch cars")
+  tab.click("Save")
+  expect tab.is_visible("Its factor has been deleted, so choose another.")
+}
 
 const per_kwh = "Each kWh becomes"
 
