@@ -133,6 +133,48 @@ test "a number that's held back outlasts a unit of distance, and text that isn't
   expect tab.count(css("dialog")) == 0 and stored(tab) == sample_household()
 }
 
+test "litres that were typed are held back from a factor per kWh, and then come back" {
+  set_time_limit(120s)
+  tab = open_with(sample_household())
+  open_line(tab, "Heating and hot water")
+  tab.type("Emission factor", "Heating oil")
+  tab.type("Each time", "1,400")
+  tab.type("Emission factor", "Natural gas")
+  expect_refusal(tab, "1,400 litres")
+  tab.type("Emission factor", "Heating oil")
+  tab.click("Save")
+  expect lines(tab)[12..15] == ["4,270", "1,400 litres · Heating oil", "3,920–4,620"]
+}
+
+test "a number that replaces an item is in the unit of distance that was chosen for it" {
+  set_time_limit(120s)
+  tab = open_with(sample_household())
+  tab.click("Add a purchase")
+  tab.type("Name", "Rail tickets")
+  tab.type("Each time", "1")
+  tab.type("Emission factor", "Train")
+  expect tab.has_text(css(".misfit"), "The amount was 1 item,")
+  tab.type(unit_field, "miles")
+  tab.type("Each time", "100")
+  tab.type("Seats", "2")
+  tab.click("Save")
+  expect tab.texts(css(".item", showing: "Rail tickets"))
+    == ["Rail tickets 11 100 miles × 2 seats · Train 3–20 More people than seats"]
+}
+
+test "a line that's by the seat comes back to its miles after a look at km" {
+  set_time_limit(120s)
+  tab = open_with(sample_household())
+  open_line(tab, "Summer holiday")
+  tab.type(unit_field, "miles")
+  tab.type("Emission factor", no_factor)
+  choose(tab, "Measured in", ["km", "seat-km"])
+  expect tab.texts(css(".preview")) == ["8,800 seat-miles × no factor Unknown"]
+  tab.type("Emission factor", "Short flight")
+  tab.click("Save")
+  expect lines(tab)[9..12] == ["2,903", "2,200 miles × 4 seats · Short flight", "1,841–3,966"]
+}
+
 table Rate | title: Str    | per: Unit? {
   unknown  | no_factor     | none
   car      | "Petrol car"  | :km

@@ -1,5 +1,5 @@
 import test_tabs { BrowserTab, css, open_tab }
-import ../samples/families { sample_household }
+import ../samples/families { blank_household, sample_household }
 import ../testing/editing { delete_factor, open_line, pick, unit_field }
 import ../testing/reading { subtotal }
 import ../testing/saves { open_small, open_with, stored }
@@ -279,4 +279,26 @@ test "miles and km look alike within half a mile, and km and km only if they're 
   tab.click("Save")
   expect tab.is_visible("Share that trip") == is_asked
   expect stored(tab).lines.size == (if is_asked { 12 } else { 13 })
+}
+
+test "the half mile holds for a very short trip too" {
+  set_time_limit(120s)
+  (miles, is_asked) = each(("1", true), ("1.12", true), ("1.13", false))
+  tab = open_with(blank_household())
+  for (name, distance, unit) in [("Shop", "1", "km"), ("Gym", miles, "miles")] {
+    tab.click("Add a trip")
+    tab.type("Name", name)
+    tab.type("Emission factor", "Petrol car")
+    tab.type("Each time", distance)
+    tab.type(unit_field, unit)
+    tab.type("Times a year", "52")
+    tab.click("Save")
+  }
+
+  if is_asked {
+    expect tab.texts(css(".twin > span")) == ["“Shop” 1 km × 52 · Petrol car"]
+    expect tab.is_visible("Say whether it's the same trip.") and stored(tab).lines.size == 1
+  } else {
+    expect tab.count(css("dialog")) == 0 and subtotal(tab) == ["32", "24–40"]
+  }
 }

@@ -76,6 +76,28 @@ test "saving a swap whose factor was deleted doesn't turn it into using none at 
   expect tab.is_visible("Its factor has been deleted, so choose another.")
 }
 
+test "a swap from a car to the bus asks how many seats, and can emit more than the car" {
+  set_time_limit(120s)
+  tab = open_with(sample_household())
+  tab.click("Add a coupon")
+  tab.type("Name", "Take the bus")
+  pick(tab, "Lines it changes", "School run")
+  tab.type("How much of them", "100")
+  tab.type("Swap that for", "Bus")
+  expect tab.value("Each km becomes") == ""
+  expect tab.is_visible("One seat-km for each person who was in the car.")
+  tab.click("Save")
+  expect tab.is_visible("Say how much of the new thing it takes.")
+  expect stored(tab) == sample_household()
+  tab.type("Each km becomes", "3")
+  tab.click("Save")
+  card = css(".coupon:last-child .worth p")
+  expect tab.texts(card)
+    == ["Saves 0 kg (0–0)", "That's with your other coupons. Emits 148 kg more alone."]
+  tab.click("Clip on Switch to an electric car")
+  expect tab.texts(card) == ["Emits 148 kg more (−206 to 502)"]
+}
+
 const per_kwh = "Each kWh becomes"
 
 fn heat_pump_saving(tab: BrowserTab) -> Text { tab.texts(css(".coupon .saving"))[3] }

@@ -42,6 +42,17 @@ test "the coupons and their overlap add up to the new total, in either order" {
   expect new_total(tab) == ["3,800 + ?", "3,040–4,560"]
 }
 
+test "a suggested swap adds less once another swap takes some of the same meals" {
+  tab = open_tab("/")
+  tab.click("Meat-free Mondays")
+  tab.click("Save")
+  expect tab.texts(css(".coupon .saving"))[6] == "Saves 373 kg (82–664)"
+  tab.click("Clip on Beans for half the beef")
+  expect tab.texts(css(".coupon .saving"))[4] == "Saves 771 kg (357–1,184)"
+  expect tab.texts(css(".coupon .saving"))[6] == "Saves 248 kg (13–483)"
+  expect new_total(tab) == ["12,932 + ?", "8,364–17,500"]
+}
+
 test "a coupon stays clipped after a reload, until it's taken off" {
   tab = open_small()
   tab.click("Clip on Insulate")

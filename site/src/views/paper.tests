@@ -1,6 +1,6 @@
-import test_tabs { css, open_tab }
+import test_tabs { css, open_tab, role }
 import ../rules/fixtures { small_household }
-import ../testing/editing { set_price }
+import ../testing/editing { delete_factor, set_price }
 import ../testing/reading { new_total, styles, subtotal }
 import ../testing/saves { open_small, open_with }
 
@@ -56,4 +56,29 @@ test "the clipped coupons' total price never takes an unknown one as free" {
   expect tab.texts(total)[0] == "0 + ?"
   tab.click("Clip on Work from home twice a week")
   expect tab.texts(total)[0] == "unknown"
+}
+
+test "all six of the sample's coupons are credited once, and make two sets" {
+  tab = open_tab("/")
+  for name in ["Fit a heat pump", "Beans for half the beef", "Go by train"] {
+    tab.click("Clip on {name}")
+  }
+
+  expect tab.texts(css(".discount .figure"))
+    == ["−252", "−1,681", "−176", "−1,559", "−896", "−1,496", "−875"]
+  expect tab.texts(css(".discount .name")).last() == "Overlap, counted once"
+  expect new_total(tab) == ["10,125 + ?", "5,703–14,547"]
+  expect tab.texts(css(".total-price .figure")) == ["36,900"]
+  expect tab.texts(css(".set .saving"))
+    == ["Saves 2,533 kg (1,417–3,649)", "Saves 2,010 kg (1,160–2,861)"]
+}
+
+test "deleting a swap's factor marks the coupon beside it, their set and the new total" {
+  tab = open_tab("/")
+  delete_factor(tab, "Electric car")
+  tab.click(role(:tab, "Coupons"))
+  expect tab.texts(css(".discount .figure")) == ["−852 + ?", "unknown", "−452"]
+  expect new_total(tab) == ["15,757 + ?", "10,535–20,979"]
+  expect tab.has_text(css(".caveat"), "1 line and 1 swap")
+  expect tab.texts(css(".set .saving")) == ["Saves 852 kg + ? (658–1,046)"]
 }
