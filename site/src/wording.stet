@@ -3,6 +3,7 @@
 import ./rules/cost { Cost }
 import ./rules/estimate { Estimate }
 import ./rules/household { Factor, Line, Price, TwoPlaces, Unit }
+import ./rules/measure { Measure }
 import ./rules/range { Range, Weight, parts_per_kg }
 
 const tonne: Weight = 1000 * parts_per_kg
@@ -74,17 +75,19 @@ pub fn money(cost: Cost) -> Text {
   }
 }
 
-pub fn quantity(amount: TwoPlaces, unit: Unit) -> Text {
-  "{number(amount)} {if amount == 1 { unit.one } else { unit.many }}"
+pub fn quantity(amount: TwoPlaces, unit: Unit) -> Text { "{number(amount)} {noun(amount, unit)}" }
+
+fn noun(amount: TwoPlaces, unit: Unit) -> Str {
+  if amount == 1 { unit.one } else { unit.many }
 }
 
-// Such as "1,500 km × 4 seats × 2 a year".
+// Such as "1,500 km × 4 seats × 2".
 pub fn line_amount(line: Line) -> Text {
-  each_time = if line.counted_unit() == :seat_km {
-    distance = quantity(line.amount, if line.unit == :mile { :mile } else { :km })
-    "{distance} × {line.seats.with_noun("seat", "seats")}"
+  measure = Measure.of(line)
+  each_time = if measure.is_by_seat() {
+    "{quantity(line.amount, measure.unit)} × {line.seats.with_noun("seat", "seats")}"
   } else {
-    quantity(line.amount * line.seats, line.unit)
+    quantity(line.amount * line.seats, measure.unit)
   }
 
   if line.times_a_year == 1 { each_time } else { "{each_time} × {line.times_a_year.with_commas()}" }
@@ -92,9 +95,8 @@ pub fn line_amount(line: Line) -> Text {
 
 // Such as "12,000 seat-km", or "5,000 seat-miles".
 pub fn yearly_amount(line: Line) -> Text {
-  amount = line.in_a_year()
-  if line.converted_to != :seat_km { return quantity(amount, line.unit) }
-  "{number(amount)} {if amount == 1 { "seat-mile" } else { "seat-miles" }}"
+  (amount, measure) = (line.in_a_year(), Measure.of(line))
+  "{number(amount)} {if measure.is_by_seat() { "seat-" } else { "" }}{noun(amount, measure.unit)}"
 }
 
 pub fn factor_range(factor: Factor) -> Text {

@@ -71,4 +71,6 @@ test "a distance is given as it was entered" {
   flight = Line { ..home.lines["holiday"], unit: :mile, converted_to: :seat_km }
   expect [drive, flight, Line { ..flight, amount: 1 }].map(line_amount)
     == ["50 miles × 200", "2,000 miles × 2 seats", "1 mile × 2 seats"]
+  expect [drive, home.lines["holiday"], flight, Line { ..flight, amount: 0.5 }].map(yearly_amount)
+    == ["10,000 miles", "4,000 seat-km", "4,000 seat-miles", "1 seat-mile"]
 }

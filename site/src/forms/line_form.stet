@@ -8,6 +8,7 @@ import ../rules/given_amount { GivenAmount }
 import ../rules/household {
   Amount, Category, FactorId, Line, LineId, PersonId, Seats, Times, TwoPlaces, Unit,
 }
+import ../rules/measure { Distance }
 import ../rules/trips { is_settled, twins_of }
 import ../store
 import ../wording { factor_range, kg_range, line_amount, quantity, yearly_amount }
@@ -30,7 +31,7 @@ pub view LineForm(id: LineId, category: Category, on.close) {
 
   live factor = store.home.factors.get(FactorId(@factor_id))
   live per = @factor?.unit
-  live unit = @per else @given.measured_in
+  live measure = @given.beside(@per)
   live people = picks(
     "Who shares it",
     store.home.people.map((person, label) => Option { value: Text(person), label }),
@@ -50,7 +51,7 @@ pub view LineForm(id: LineId, category: Category, on.close) {
       factor: @factor.map(_ => FactorId(@factor_id)),
       amount: each_time.amount,
       times_a_year: try @times,
-      seats: if @unit == :seat_km { try @seats } else { 1 },
+      seats: if @measure.is_by_seat() { try @seats } else { 1 },
       people: @people.values.map(person => PersonId(person)),
     }
   }
@@ -109,7 +110,7 @@ pub view LineForm(id: LineId, category: Category, on.close) {
     if @factor is none {
       <label>
         "Measured in"
-        <select value={@given.measured_in} on.change={@given.measure_in(value)}>
+        <select value={@measure.per} on.change={@given.measure_in(value)}>
           for choice in Unit.all { <option value={choice.name}>{choice.many}</option> }
         </select>
       </label>
@@ -134,7 +135,7 @@ pub view LineForm(id: LineId, category: Category, on.close) {
       id={added}
       suggested_name={@name}
       suggested_category={category}
-      suggested_unit={@unit}
+      suggested_unit={@measure.per}
       on.close={close_factor_form(added)}
     />
   }
@@ -145,14 +146,14 @@ fn chosen_factor(original: Line?) -> Text? {
   if store.home.factor_of(line) is none { none } else { Text(try line.factor) }
 }
 
-view DistanceUnit(unit: Unit, on.choose: Unit) {
+view DistanceUnit(distance: Distance, on.choose: Distance) {
   <select
     class="distance-unit"
     aria-label="Unit of distance"
-    value={unit}
+    value={distance}
     on.change={on.choose(value)}
   >
-    for choice in [Unit.km, Unit.mile] { <option value={choice.name}>{choice.many}</option> }
+    for choice in Distance.all { <option value={choice.name}>{choice.unit.many}</option> }
   </select>
 }
 
@@ -161,7 +162,7 @@ view AmountFields(per: Unit?, edit given: GivenAmount, edit seats: Seats?, edit 
   var typed: Amount? = @given.number
   var refills = 0
 
-  live unit = per else @given.measured_in
+  live measure = @given.beside(per)
   live fitting = @given.each_time(per)?.amount
 
   // The field is drawn afresh, so that a number comes back without its trailing zeros.
@@ -175,7 +176,7 @@ view AmountFields(per: Unit?, edit given: GivenAmount, edit seats: Seats?, edit 
 
   if @given.number is some(number) and not @given.fits(per) {
     <p class="alert warning misfit" role="status">
-      "The amount was {quantity(number, @given.unit())}, but this factor is per {@unit.one}. Enter it in {@given.field_unit(per).many}, or choose a factor that fits."
+      "The amount was {quantity(number, @given.measure.unit)}, but this factor is per {@measure.per.one}. Enter it in {@measure.unit.many}, or choose a factor that fits."
     </p>
   }
   <div class="field-row">
@@ -191,19 +192,15 @@ view AmountFields(per: Unit?, edit given: GivenAmount, edit seats: Seats?, edit 
           on.input={@given.enter(@typed, per)}
           on.mount={await drop_trailing_zeros(element)}
         />
-        if @unit == :seat_km or per == :km {
-          <DistanceUnit
-            unit={@given.field_unit(per)}
-            on.choose={@given.choose_distance(value == :mile)}
-          />
+        if @measure.is_by_seat() or per == :km {
+          <DistanceUnit distance={@given.distance()} on.choose={@given.choose_distance(value)}/>
         } else {
-          <span>{@unit.many}</span>
+          <span>{@measure.unit.many}</span>
         }
       </span>
-      if @unit.is_distance() { <small>"There and back"</small> }
+      if @measure.unit.is_distance() { <small>"There and back"</small> }
     </label>
-    if @unit == :seat_km {
-      // Typing seats makes it a distance by the seat, so they're kept if it loses its factor.
+    if @measure.is_by_seat() {
       <label>
         "Seats"
         <input
@@ -211,7 +208,7 @@ view AmountFields(per: Unit?, edit given: GivenAmount, edit seats: Seats?, edit 
           inputmode="numeric"
           data-places="0"
           value={edit @seats}
-          on.input={@given.enter(@fitting, per)}
+          on.input={@given.count_seats()}
         />
         <small>"One for each traveller"</small>
       </label>
