@@ -1,4 +1,3 @@
-import browser
 import unicode
 import widgets/combobox { Option }
 import ../rules/household {
@@ -9,7 +8,7 @@ import ../store
 import ../views/coupons { Worth }
 import ../wording { listed }
 import ./form_dialog { FormDialog }
-import ./inputs { FactorOptions, Picker, drop_trailing_zeros, picks }
+import ./inputs { DecimalField, FactorOptions, Picker, WholeField, picks }
 
 table Mistake | message: Str {
   no_lines    | "Choose at least one line for it to change."
@@ -144,17 +143,12 @@ pub view CouponForm(id: CouponId, start: Coupon, on.close) {
         on.enter={@ratios[(from, to)] = value}
       />
     }
-    <label>
-      "Price"
-      <input
-        aria-label="Price"
-        inputmode="numeric"
-        data-places="0"
-        placeholder="Unknown"
-        value={edit @price}
-      />
-      <small>"What it costs up front, at most 1,000,000. Enter 0 if it's free."</small>
-    </label>
+    <WholeField
+      label="Price"
+      hint="What it costs up front, at most 1,000,000. Enter 0 if it's free."
+      placeholder="Unknown"
+      value={edit @price}
+    />
     if @alternative_picks.is_needed {
       <Picker field={@alternative_picks} placeholder="Coupons that you'd do instead, if any"/>
       <RestOfChoice id={id} named={@alternatives}/>
@@ -189,21 +183,15 @@ view RestOfChoice(id: CouponId, named: [CouponId]) {
 view RatioField(from: Unit, to: Unit, start: Ratio?, on.enter: Ratio?) {
   var ratio = start
 
-  <label>
-    "Each {from.one} becomes"
-    <span class="input">
-      <input
-        aria-label="Each {from.one} becomes"
-        inputmode="decimal"
-        data-places={TwoPlaces.places}
-        value={edit @ratio}
-        on.input={on.enter(@ratio)}
-        on.mount={await drop_trailing_zeros(element)}
-      />
-      <span>{to.many}</span>
-    </span>
-    <small>{ratio_hint(from, to)}</small>
-  </label>
+  <DecimalField
+    label="Each {from.one} becomes"
+    places={TwoPlaces.places}
+    hint={ratio_hint(from, to)}
+    value={edit @ratio}
+    on.input={on.enter(@ratio)}
+  >
+    <span>{to.many}</span>
+  </DecimalField>
 }
 
 table ratio_hint(from: Unit, to: Unit) -> Str {

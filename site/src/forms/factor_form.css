@@ -1,2 +1,2 @@
 /* A long unit leaves no room to type if the two ends sit side by side on a phone. */
-.field-row > label { flex-basis: 13rem }
+.field-row > :global(label) { flex-basis: 13rem }

@@ -1,10 +1,9 @@
-import browser
 import unicode
 import ../rules/household { Category, Factor, FactorId, KgPerUnit, ThreePlaces, Unit }
 import ../store
 import ../wording { listed }
 import ./form_dialog { FormDialog }
-import ./inputs { drop_trailing_zeros }
+import ./inputs { DecimalField }
 
 // Edits the factor that has this id, or else adds it, starting from the suggestions.
 pub view FactorForm(
@@ -75,17 +74,7 @@ pub view FactorForm(
 }
 
 view EndField(label: Str, unit: Unit, edit kg: KgPerUnit?) {
-  <label>
-    {label}
-    <span class="input">
-      <input
-        aria-label={label}
-        inputmode="decimal"
-        data-places={ThreePlaces.places}
-        value={edit @kg}
-        on.mount={await drop_trailing_zeros(element)}
-      />
-      <span>"kg CO₂e per {unit.one}"</span>
-    </span>
-  </label>
+  <DecimalField label={label} places={ThreePlaces.places} value={edit @kg}>
+    <span>"kg CO₂e per {unit.one}"</span>
+  </DecimalField>
 }

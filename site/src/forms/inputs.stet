@@ -69,8 +69,41 @@ pub view FactorOptions(first: Category) {
   }
 }
 
+// A field for a whole number. Its tag ties it to a var, by `value={edit …}`.
+pub view WholeField(label: Str, hint: Str, ...NumberInput) {
+  <label>{label}<NumberInput label={label} places={0} .../><small>{hint}</small></label>
+}
+
+// The same for a Decimal, with its unit as the tag's children.
+pub view DecimalField(
+  label: Str,
+  places: Int,
+  hint: Str? = none,
+  children: view(),
+  ...NumberInput,
+) {
+  <label>
+    {label}
+    <span class="input">
+      <NumberInput label={label} places={places} on.mount={await drop_trailing_zeros(element)} .../>
+      children()
+    </span>
+    if hint is some(words) { <small>{words}</small> }
+  </label>
+}
+
+// `places_problem` reads the label and the places back.
+view NumberInput(label: Str, places: Int, ...input) {
+  <input
+    aria-label={label}
+    inputmode={if places == 0 { "numeric" } else { "decimal" }}
+    data-places={places}
+    ...
+  />
+}
+
 // Stet fills a field with all of its Decimal's places, as in 2200.00, just after it appears.
-pub fn drop_trailing_zeros(field: HTMLInputElement) {
+fn drop_trailing_zeros(field: HTMLInputElement) {
   await next_draw()
   field.value = field.value.without_trailing_zeros()
 }

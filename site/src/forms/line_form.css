@@ -7,6 +7,6 @@ ul { display: grid; gap: 0.5rem; margin: 0; padding: 0 }
 .twin small { display: block }
 
 /* The largest amount still fits beside its unit. */
-.field-row > label:has(.distance-unit) { flex-basis: 10rem }
+.field-row > :global(label:has(.distance-unit)) { flex-basis: 10rem }
 .distance-unit { flex: none; width: auto; padding-inline: 0.25rem 1.8rem }
 .distance-unit:focus-visible { outline: 2px solid var(--primary); outline-offset: -2px }

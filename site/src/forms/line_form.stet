@@ -1,4 +1,3 @@
-import browser
 import page
 import unicode
 import widgets/combobox { Option }
@@ -14,7 +13,7 @@ import ../store
 import ../wording { factor_range, kg_range, line_amount, quantity, yearly_amount }
 import ./factor_form { FactorForm }
 import ./form_dialog { FormDialog }
-import ./inputs { FactorOptions, Picker, drop_trailing_zeros, picks }
+import ./inputs { DecimalField, FactorOptions, Picker, WholeField, picks }
 
 // Edits the line that has this id, or else adds it.
 pub view LineForm(id: LineId, category: Category, on.close) {
@@ -180,44 +179,29 @@ view AmountFields(per: Unit?, edit given: GivenAmount, edit seats: Seats?, edit 
     </p>
   }
   <div class="field-row">
-    <label>
-      "Each time"
-      <span class="input">
-        <input
-          key={@refills}
-          aria-label="Each time"
-          inputmode="decimal"
-          data-places={TwoPlaces.places}
-          value={edit @typed}
-          on.input={@given.enter(@typed, per)}
-          on.mount={await drop_trailing_zeros(element)}
-        />
-        if @measure.is_by_seat() or per == :km {
-          <DistanceUnit distance={@given.distance()} on.choose={@given.choose_distance(value)}/>
-        } else {
-          <span>{@measure.unit.many}</span>
-        }
-      </span>
-      if @measure.unit.is_distance() { <small>"There and back"</small> }
-    </label>
+    <DecimalField
+      key={@refills}
+      label="Each time"
+      places={TwoPlaces.places}
+      hint={if @measure.unit.is_distance() { "There and back" } else { none }}
+      value={edit @typed}
+      on.input={@given.enter(@typed, per)}
+    >
+      if @measure.is_by_seat() or per == :km {
+        <DistanceUnit distance={@given.distance()} on.choose={@given.choose_distance(value)}/>
+      } else {
+        <span>{@measure.unit.many}</span>
+      }
+    </DecimalField>
     if @measure.is_by_seat() {
-      <label>
-        "Seats"
-        <input
-          aria-label="Seats"
-          inputmode="numeric"
-          data-places="0"
-          value={edit @seats}
-          on.input={@given.count_seats()}
-        />
-        <small>"One for each traveller"</small>
-      </label>
+      <WholeField
+        label="Seats"
+        hint="One for each traveller"
+        value={edit @seats}
+        on.input={@given.count_seats()}
+      />
     }
-    <label>
-      "Times a year"
-      <input aria-label="Times a year" inputmode="numeric" data-places="0" value={edit @times}/>
-      <small>"Monthly is 12, weekly 52"</small>
-    </label>
+    <WholeField label="Times a year" hint="Monthly is 12, weekly 52" value={edit @times}/>
   </div>
 }
 
