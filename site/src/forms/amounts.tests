@@ -175,6 +175,22 @@ test "a line that's by the seat comes back to its miles after a look at km" {
   expect lines(tab)[9..12] == ["2,903", "2,200 miles × 4 seats · Short flight", "1,841–3,966"]
 }
 
+test "what's typed stays as it was typed, unless a factor holds it back" {
+  set_time_limit(120s)
+  tab = open_with(sample_household())
+  open_line(tab, "Heating and hot water")
+  tab.type("Emission factor", "Petrol car")
+  typed = each("1,400.50", "lots")
+  tab.type("Each time", typed)
+  expect tab.is_focused("Each time") and tab.value("Each time") == typed
+  tab.type(unit_field, "miles")
+  tab.type("Emission factor", "Train")
+  tab.type("Seats", "2")
+  expect tab.value("Each time") == typed
+  choose(tab, "Emission factor", ["Natural gas", "Train"])
+  expect tab.value("Each time") == (if typed == "lots" { "" } else { "1400.5" })
+}
+
 table Rate | title: Str    | per: Unit? {
   unknown  | no_factor     | none
   car      | "Petrol car"  | :km

@@ -158,41 +158,26 @@ view DistanceUnit(distance: Distance, on.choose: Distance) {
 
 // `per` is the unit of the chosen factor, if there is one.
 view AmountFields(per: Unit?, edit given: GivenAmount, edit seats: Seats?, edit times: Times?) {
-  var typed: Amount? = @given.number
-  var refills = 0
-
   live measure = @given.beside(per)
-  live fitting = @given.each_time(per)?.amount
 
-  // The field is drawn afresh, so that a number comes back without its trailing zeros.
-  task refill {
-    restart on @fitting
-
-    if @typed == @fitting { return }
-    @typed = @fitting
-    @refills += 1
-  }
-
-  if @given.number is some(number) and not @given.fits(per) {
+  if @given.held_back(per) is some(number) {
     <p class="alert warning misfit" role="status">
       "The amount was {quantity(number, @given.measure.unit)}, but this factor is per {@measure.per.one}. Enter it in {@measure.unit.many}, or choose a factor that fits."
     </p>
   }
   <div class="field-row">
-    <DecimalField
-      key={@refills}
-      label="Each time"
-      places={TwoPlaces.places}
-      hint={if @measure.unit.is_distance() { "There and back" } else { none }}
-      value={edit @typed}
-      on.input={@given.enter(@typed, per)}
+    <EachTimeField
+      key={@given.field_key(per)}
+      start={@given.each_time(per)?.amount}
+      is_distance={@measure.unit.is_distance()}
+      on.enter={@given.enter(value, per)}
     >
       if @measure.is_by_seat() or per == :km {
         <DistanceUnit distance={@given.distance()} on.choose={@given.choose_distance(value)}/>
       } else {
         <span>{@measure.unit.many}</span>
       }
-    </DecimalField>
+    </EachTimeField>
     if @measure.is_by_seat() {
       <WholeField
         label="Seats"
@@ -203,6 +188,21 @@ view AmountFields(per: Unit?, edit given: GivenAmount, edit seats: Seats?, edit 
     }
     <WholeField label="Times a year" hint="Monthly is 12, weekly 52" value={edit @times}/>
   </div>
+}
+
+// It's filled in once, and from then on only says what's typed.
+view EachTimeField(start: Amount?, is_distance: Bool, children: view(), on.enter: Amount?) {
+  var typed = start
+
+  <DecimalField
+    label="Each time"
+    places={TwoPlaces.places}
+    hint={if is_distance { "There and back" } else { none }}
+    value={edit @typed}
+    on.input={on.enter(@typed)}
+  >
+    children()
+  </DecimalField>
 }
 
 view Working(id: LineId, line: Line) {

@@ -11,6 +11,8 @@ pub type GivenAmount {
   // the second while the number isn't a distance.
   seat_distance: Distance = :km,
   next_distance: Distance = :km,
+  // How many numbers have been replaced while they were held back.
+  replaced: Int = 0,
 }
   // Only a factor turns miles into plain km.
   claim @measure.is_by_seat() or @measure.per == @measure.unit
@@ -44,6 +46,15 @@ pub fn GivenAmount.distance(self) -> Distance { @measure.distance() else @next_d
 // A number that doesn't fit the factor is held back: it's kept, but it isn't in the field.
 pub fn GivenAmount.fits(self, per: Unit?) -> Bool { @beside(per).unit == @measure.unit }
 
+pub fn GivenAmount.held_back(self, per: Unit?) -> Amount? {
+  if @fits(per) { none } else { @number }
+}
+
+// Which number the field is for. While one is held back, it's for the one that will replace that.
+pub fn GivenAmount.field_key(self, per: Unit?) -> Int {
+  if @held_back(per) is none { @replaced } else { @replaced + 1 }
+}
+
 pub fn GivenAmount.each_time(self, per: Unit?) -> EachTime? {
   spec is_convertible = @measure.unit is :km | :mile and per is some(:km | :seat_km)
   claim (result is not none)
@@ -69,7 +80,11 @@ pub fn GivenAmount.enter(edit self, typed: Amount?, per: Unit?) {
     identical(self, old self)
   }
 
+  // So the field isn't drawn afresh under someone's fingers.
+  claim @field_key(per) == (old self).field_key(per)
+
   if typed is none and not @fits(per) { return }
+  if @held_back(per) is not none { @replaced += 1 }
   @set(typed, @beside(per))
 }
 
