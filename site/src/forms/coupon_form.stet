@@ -5,7 +5,7 @@ import ../rules/household {
 }
 import ../rules/receipt { try_out }
 import ../store
-import ../views/coupons { Worth }
+import ../views/worth { Worth }
 import ../wording { listed }
 import ./form_dialog { FormDialog }
 import ./inputs { DecimalField, FactorOptions, Picker, WholeField, picks }

@@ -48,10 +48,8 @@ p, h3 { margin: 0 }
 
 .face { display: flex; flex-direction: column; padding: 0.75rem 0.6rem 0.4rem 0.9rem }
 h3 { padding-right: 1.5rem; font-size: 1.1rem; line-height: 1.2 }
-.terms, .note, .ends { font-size: 0.8rem; line-height: 1.35 }
-.terms, .note:not(.warning), .ends { color: var(--muted-foreground) }
+.terms, .note { color: var(--muted-foreground); font-size: 0.8rem; line-height: 1.35 }
 .terms { margin-block: 0.15rem 0.5rem }
-.saving strong { font-size: 1.05rem }
 .alternatives { margin-top: 0.4rem }
 .alternatives strong { color: var(--ink) }
 

@@ -1,12 +1,12 @@
 // The planned changes, drawn as coupons to clip on to the receipt.
 import icons { Icon }
 import ../forms/editor
-import ../rules/estimate { Estimate }
 import ../rules/household { Coupon }
 import ../rules/receipt { Offer }
 import ../samples/ideas { ideas_for }
 import ../store
-import ../wording { listed, price_tag, saving, saving_range }
+import ../wording { listed, price_tag }
+import ./worth { Worth }
 
 pub view CouponBook() {
   <ul class="book" tabindex="-1">
@@ -65,27 +65,6 @@ view CouponCard(offer: Offer) {
       <Icon name={if @coupon.is_clipped { icons.paperclip } else { icons.scissors }}/>
     </span>
   </li>
-}
-
-pub view Worth(offer: Offer) {
-  <div class="worth">
-    <Saving saved={offer.adds}/>
-    if saving(offer.alone) != saving(offer.adds) {
-      <p class="note">"That's with your other coupons. {saving(offer.alone)} alone."</p>
-    }
-    if not offer.unknown_lines.is_empty() {
-      <p class="note warning">
-        "It lacks a factor for {listed(offer.unknown_lines)}, so nothing is taken off there."
-      </p>
-    }
-  </div>
-}
-
-pub view Saving(saved: Estimate) {
-  <p class="saving">
-    <strong>{saving(saved)}</strong>
-    if saved.range() is some(range) { <span class="ends">" ({saving_range(range)})"</span> }
-  </p>
 }
 
 fn terms(coupon: Coupon) -> Text {

@@ -5,7 +5,7 @@ import ../rules/receipt { CouponSet, Offer }
 import ../store
 import ../wording { listed }
 import ./bars { RangeBar, Scale }
-import ./coupons { Saving, Worth }
+import ./worth { Saving, Worth }
 
 pub view Verdict() {
   found = verdict(store.totals.offers, store.totals.sets) else return
