@@ -1,5 +1,6 @@
 import unicode
 import ../rules/household { Category, Factor, FactorId, KgPerUnit, ThreePlaces, Unit }
+import ../rules/refusal { Refusal }
 import ../store
 import ../wording { listed }
 import ./form_dialog { FormDialog }
@@ -25,23 +26,21 @@ pub view FactorForm(
 
   fn save() {
     title = unicode.trim(@name)
-    if title.is_empty() { return refuse("Give the factor a name.") }
-    (some(from), some(to)) = (@low, @high) else return refuse("Give both a low and a high value.")
-    if from > to { return refuse("The low value can't be above the high one.") }
+    if title.is_empty() { fail Refusal("Give the factor a name.") }
+    (some(from), some(to)) = (@low, @high) else fail Refusal("Give both a low and a high value.")
+    if from > to { fail Refusal("The low value can't be above the high one.") }
 
     factor = Factor { name: title, category: @category, unit: @unit, low: from, high: to }
     store.save_factor(id, factor)
     on.close()
   }
 
-  fn refuse(message: Str) { @problem = message }
-
   <FormDialog
     subject={:factor(id)}
     title={if @original is none { "Add a factor" } else { "Edit factor" }}
     problem={@problem}
     can_delete={@original is not none}
-    on.save={save()}
+    on.save={save() catch refusal { @problem = refusal.message }}
     on.delete={store.delete_factor(id)}
     on.close={on.close()}
   >

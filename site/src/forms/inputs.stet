@@ -4,9 +4,10 @@ import text_search
 import unicode
 import widgets/combobox { MultiSelect, Option }
 import ../rules/household { Category, FactorId }
+import ../rules/refusal { Refusal }
 import ../store
 
-// What's in a Picker. A form saves its `values`, once it has no `problem`.
+// What's in a Picker. A form saves its `values`, once it has passed its `check`.
 pub helper picks(label: Text, options: List<Option>, start: List<Text>) {
   var picked = start
   var search = ""
@@ -33,10 +34,9 @@ pub helper picks(label: Text, options: List<Option>, start: List<Text>) {
     @picked
   }
 
-  pub live problem: Text? = if @leftover.is_empty() or @named.size == 1 {
-    none
-  } else {
-    "Under “{label}”, pick from the list or clear what you typed."
+  pub fn check() {
+    if @leftover.is_empty() or @named.size == 1 { return }
+    fail Refusal("Under “{label}”, pick from the list or clear what you typed.")
   }
 
   pub fn set_search(typed: Str) { @search = typed }

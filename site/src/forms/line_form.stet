@@ -8,6 +8,7 @@ import ../rules/household {
   Amount, Category, FactorId, Line, LineId, PersonId, Seats, Times, TwoPlaces, Unit,
 }
 import ../rules/measure { Distance }
+import ../rules/refusal { Refusal }
 import ../rules/trips { is_settled, twins_of }
 import ../store
 import ../wording { factor_range, kg_range, line_amount, quantity, yearly_amount }
@@ -56,25 +57,23 @@ pub view LineForm(id: LineId, category: Category, on.close) {
   }
 
   fn save() {
-    if @people.problem is some(message) { return refuse(message) }
-    line = @draft else return refuse("Fill in each number. A rough guess will do.")
-    if line.name.is_empty() { return refuse("Give it a name.") }
+    @people.check()
+    line = @draft else fail Refusal("Fill in each number. A rough guess will do.")
+    if line.name.is_empty() { fail Refusal("Give it a name.") }
     if not store.save_line(id, line, @differs_from) {
       // The question may have been scrolled out of view.
       Window.focus("different-trip")
-      return refuse("Say whether it's the same trip.")
+      fail Refusal("Say whether it's the same trip.")
     }
 
     on.close()
   }
 
   fn share(twin: LineId, line: Line) {
-    if @people.problem is some(message) { return refuse(message) }
+    @people.check()
     store.merge_trips(id, twin, line)
     on.close()
   }
-
-  fn refuse(message: Str) { @problem = message }
 
   fn close_factor_form(added: FactorId) {
     if store.home.factors.has(added) { @factor_id = Text(added) }
@@ -86,7 +85,7 @@ pub view LineForm(id: LineId, category: Category, on.close) {
     title="{if @original is none { "Add a" } else { "Edit" }} {category.noun}"
     problem={@problem}
     can_delete={@original is not none}
-    on.save={save()}
+    on.save={save() catch refusal { @problem = refusal.message }}
     on.delete={store.delete_line(id)}
     on.close={on.close()}
   >
@@ -125,7 +124,7 @@ pub view LineForm(id: LineId, category: Category, on.close) {
         id={id}
         line={line}
         differs_from={edit @differs_from}
-        on.share={share(value, line)}
+        on.share={share(value, line) catch refusal { @problem = refusal.message }}
       />
     }
   </FormDialog>
