@@ -10,7 +10,7 @@
 import big { Integer }
 import ./household { CouponId, Percent, Ticks, ticks_per_unit }
 import ./pricing { Portion, Rate, Truth, none_is_negative, price, weigh }
-import ./range { Range, Weight, divided, nothing, parts_per_kg }
+import ./range { Range, divided, nothing, parts_per_kg }
 import ./truth {
   credited, fractions, in_its_place, is_credit, is_saving, is_total, most_steps, per_unit,
   true_saving, true_weight, true_year, twice_saved,
@@ -143,38 +143,18 @@ pub proof fn idle_coupon_adds_nothing(activities: [Activity], made: [CouponId], 
   untouched_cancel_out(activities, fractions(activities), others, made, [id], :all_high)
 }
 
-// What some coupons save together, and what each of them adds to the others.
-pub data Credits { together: Range, each: List<Range> }
-
-pub fn credits(activities: [Activity], made: [CouponId]) -> Credits {
-  proved require are_distinct(made)
-  claim is_saving(result.together, activities, [], made)
-  claim result.each.size == made.size
-  claim every at, id in made { is_credit(result.each[at], activities, made, id) }
-  claim result.each.sum(credit => credit.middle) == made.sum(id => credited(activities, made, id))
-
-  // No saving is claimed twice. This leaves out a swap to something dirtier, since the coupons
-  // beside it also take away some of its cost, and that was never on the receipt.
+// No saving is claimed twice. This leaves out a swap to something dirtier, since the coupons beside
+// it also take away some of its cost, and that was never on the receipt.
+pub proof fn credits_fit_the_saving(together: Range, activities: [Activity], made: [CouponId]) {
+  require are_distinct(made) and is_saving(together, activities, [], made)
   claim if activities.all(it => none_is_dirtier(it.rate, it.steps, made)) {
-    result.each.sum(credit => credit.middle) <= result.together.middle
+    made.sum(id => credited(activities, made, id)) <= together.middle
   }
 
-  var ranges = List<Range>()
-  for at, id in made {
-    invariant ranges.sum(credit => credit.middle) * (2 * fractions(activities))
-      <= made[..at].sum(it => lost_without(it, activities, made))
-
-    proof middle_is_by_shares(activities, without(made, id), made)
-    ranges.push(added_by(activities, made, id))
-  }
-
-  proof claims_fit_their_shares(activities, made, made)
-  proof middle_is_by_shares(activities, [], made)
-  Credits { together: saving(activities, [], made), each: ranges }
+  credits_are_what_is_lost(activities, made, made)
+  claims_fit_their_shares(activities, made, made)
+  middle_is_by_shares(activities, [], made)
 }
-
-// The part of the saving that no coupon can claim, because another would have saved it anyway.
-pub fn Credits.overlap(self) -> Weight { @together.middle - @each.sum(credit => credit.middle) }
 
 pub spec fn are_distinct(ids: [CouponId]) -> Bool {
   every later in 0..ids.size {

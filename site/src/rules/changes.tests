@@ -31,7 +31,7 @@ test "50% off and 60% off is 80% off, and not 110%" {
   expect footprint([driving], ["half", "most"]) == kg(400, 600)
   expect added_by([driving], ["half", "most"], "half") == kg(400, 600)
   expect added_by([driving], ["half", "most"], "most") == kg(600, 900)
-  expect credits([driving], ["half", "most"]).overlap() == 750 * parts_per_kg
+  expect saving([driving], [], ["half", "most"]) == kg(1600, 2400)
 }
 
 test "driving less adds little once the car is electric" {

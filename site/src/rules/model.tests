@@ -298,7 +298,7 @@ test "every figure on a receipt is the plain model's, at both ends and in the mi
     receipt = Receipt(home)
     expect receipt.now == total(home, [])
     expect receipt.planned == total(home, made)
-    expect receipt.credits.together == excess(home, usage(home, []), usage(home, made), :floor)
+    expect receipt.together == excess(home, usage(home, []), usage(home, made), :floor)
     expect receipt.offers.map(it => it.alone) == home.coupons.map((id, _) => worth(home, [], id))
     expect receipt.offers.map(it => it.adds) == home.coupons.map((id, _) => worth(home, made, id))
     for entry in receipt.entries {
@@ -322,7 +322,7 @@ test "the sets are the plain model's, and with the other coupons make up the who
     lone = receipt.clipped().filter(it => not receipt.sets.any(set => set.ids.has(it.id)))
     savings = receipt.sets.map(it => it.saves) + lone.map(it => it.adds)
     claimed = savings.filter_map(it => it.range()).sum(it => it.middle)
-    expect 0 <= receipt.credits.together.middle - claimed < max(savings.size, 1)
+    expect 0 <= receipt.together.middle - claimed < max(savings.size, 1)
   }
 }
 
@@ -585,9 +585,7 @@ test "no way of clipping saves more for the money than the plan, whose figures a
   for id in home.coupons.keys() {
     home.set_clipped(id, rng.below(3) == 0)
     receipt = Receipt(home)
-    if receipt.cost() is :known(cost) and cost <= budget {
-      expect receipt.credits.together.middle <= most
-    }
+    if receipt.cost() is :known(cost) and cost <= budget { expect receipt.together.middle <= most }
   }
 
   expect advise(home, budget) == advice

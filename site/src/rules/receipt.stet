@@ -4,13 +4,13 @@ import ./activities {
   step_is_known,
 }
 import ./changes {
-  Activity, Credits, added_by, are_distinct, credits, footprint, idle_coupon_adds_nothing,
+  Activity, added_by, are_distinct, credits_fit_the_saving, footprint, idle_coupon_adds_nothing,
   middles_add_up, none_is_dirtier, saving,
 }
 import ./cost { Cost }
 import ./estimate { Estimate }
 import ./household { Category, Coupon, CouponId, Household, Line, LineId }
-import ./range { Figure, Range, nothing, parts_per_kg }
+import ./range { Figure, Range, Weight, nothing, parts_per_kg }
 import ./sets { add_up, are_the_sets, sets_add_up, sets_among, steps_share_a_line }
 import ./truth { credited, is_credit, is_saving, is_total }
 
@@ -57,7 +57,8 @@ pub data Receipt {
   sets: List<CouponSet>,
   now: Estimate,
   planned: Estimate,
-  credits: Credits,
+  // What the clipped coupons are known to save, all together.
+  together: Range,
 }
 
 pub fn Receipt.new(home: Household) -> Receipt {
@@ -105,7 +106,7 @@ pub fn Receipt.new(home: Household) -> Receipt {
 
   // No saving is claimed twice by the figures that are printed.
   claim if year.all(it => none_is_dirtier(it.rate, it.steps, home.clipped())) {
-    claimed <= result.credits.together.middle
+    claimed <= result.together.middle
   }
 
   // Nor is one claimed twice by the sets, even beside a dirtier swap.
@@ -115,8 +116,8 @@ pub fn Receipt.new(home: Household) -> Receipt {
 
   // The receipt's column adds up, and never to less than nothing.
   claim if result.now.range() is some(now) and result.planned.range() is some(planned) {
-    planned.middle == now.middle - result.credits.together.middle
-      and planned.middle == now.middle - claimed - result.credits.overlap()
+    planned.middle == now.middle - result.together.middle
+      and planned.middle == now.middle - claimed - result.overlap()
       and 0 <= planned.low <= planned.middle <= planned.high
   }
 
@@ -124,8 +125,9 @@ pub fn Receipt.new(home: Household) -> Receipt {
   (entries, known) = itemize(home, made)
   unknown_count = entries.size - known.size
   has_gap = home.lines.any((id, line) => has_unknown_change(home, id, line))
-  (now, planned, saved) = (footprint(known, []), footprint(known, made), credits(known, made))
-  proof middles_add_up(now, saved.together, planned, known, made)
+  (now, planned, saved) = (footprint(known, []), footprint(known, made), saving(known, [], made))
+  proof middles_add_up(now, saved, planned, known, made)
+  proof credits_fit_the_saving(saved, known, made)
   proof steps_have_lines(home, made, entries)
   proof steps_share_their_lines(home, made, entries)
   offers = all_offers(home, known, made)
@@ -139,7 +141,7 @@ pub fn Receipt.new(home: Household) -> Receipt {
     sets: all_sets(home, known, made, offers),
     now: Estimate(now, known.size, unknown_count),
     planned: Estimate(planned, known.size, unknown_count).incomplete_if(has_gap),
-    credits: saved,
+    together: saved,
   }
 }
 
@@ -307,11 +309,11 @@ fn coupon_set(known: [Activity], made: [CouponId], offers: [Offer], ids: [Coupon
   claim result.ids == ids and is_set_priced_right(known, made, offers, result)
 
   saved = saving(known, made.filter(id => not ids.has(id)), made)
-  CouponSet { ids, saves: together(saved, offers.filter(it => ids.has(it.id))) }
+  CouponSet { ids, saves: jointly(saved, offers.filter(it => ids.has(it.id))) }
 }
 
 // What some coupons save together is incomplete if any of them is, and unknown if they all are.
-fn together(saved: Range, offers: [Offer]) -> Estimate {
+fn jointly(saved: Range, offers: [Offer]) -> Estimate {
   Estimate(
     saved,
     offers.count(it => it.adds is not :unknown),
@@ -351,9 +353,16 @@ pub fn Receipt.clipped(self) -> List<Offer> { @offers.filter(it => it.coupon.is_
 pub fn Receipt.cost(self) -> Cost { Cost(@clipped().map(it => it.coupon)) }
 
 pub fn Receipt.saved(self) -> Estimate {
-  claim if result.range() is some(range) { range == @credits.together }
+  claim if result.range() is some(range) { range == @together }
   claim (result is :known(_)) == @clipped().all(it => it.adds is :known(_))
   claim (result is :unknown) == (@clipped().size > 0 and @clipped().all(it => it.adds is :unknown))
 
-  together(@credits.together, @clipped())
+  jointly(@together, @clipped())
+}
+
+// The part of the saving that no coupon can claim, because another would have saved it anyway.
+pub fn Receipt.overlap(self) -> Weight {
+  claim result == @together.middle - @clipped().sum(it => it.adds.counted().middle)
+
+  @together.middle - @clipped().filter_map(it => it.adds.range()).sum(it => it.middle)
 }

@@ -30,7 +30,7 @@ test "coupons on one line are worked out together" {
   expect receipt.saved() == :known(kg(1640, 2760))
   expect receipt.clipped().map(it => it.alone) == [:known(kg(800, 1200)), :known(kg(1400, 2600))]
   expect receipt.clipped().map(it => it.adds) == [:known(kg(160, 240)), :known(kg(840, 1560))]
-  expect receipt.credits.overlap() == 800 * parts_per_kg
+  expect receipt.overlap() == 800 * parts_per_kg
 }
 
 test "a coupon names the lines that it can't be worked out for" {
@@ -99,8 +99,9 @@ test "the new total matches a plain model, and no saving is claimed twice" (plan
   receipt = Receipt(home)
   planned = receipt.planned.range() else panic("three lines are known")
   expect (F64(Int(planned.middle)) / F64(parts_per_kg) - expected).abs() < 0.01
-  expect receipt.credits.overlap() >= 0
-  expect receipt.clipped().filter_map(it => it.adds.range()) == receipt.credits.each
+  expect receipt.overlap() >= 0
+  expect receipt.clipped().filter_map(it => it.adds.range())
+    == home.clipped().map(id => added_by(known_year(home), home.clipped(), id))
 }
 
 test "beside a dirtier swap, the others claim no more than they take off it" (
@@ -123,7 +124,7 @@ test "beside a dirtier swap, the others claim no more than they take off it" (
     .sum(it => it.middle)
 
   // Each percent of the commute that's doubled emits 25 kg more.
-  expect claimed <= receipt.credits.together.middle + 25 * percent * parts_per_kg
+  expect claimed <= receipt.together.middle + 25 * percent * parts_per_kg
 }
 
 const saved_file = [

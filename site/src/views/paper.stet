@@ -100,7 +100,7 @@ fn sharing_note(entry: Entry) -> Text? {
 }
 
 view Discounts() {
-  live overlap = store.totals.credits.overlap()
+  live overlap = store.totals.overlap()
 
   <section class="discounts">
     <h3>"Coupons"</h3>

@@ -59,6 +59,15 @@ proof fn middle_is_by_shares(activities: [Activity], from: [CouponId], to: [Coup
   }
 }
 
+proof fn credits_are_what_is_lost(activities: [Activity], made: [CouponId], owners: [CouponId]) {
+  claim owners.sum(id => credited(activities, made, id)) * (2 * fractions(activities))
+    <= owners.sum(id => lost_without(id, activities, made))
+
+  last = owners.last() else return
+  credits_are_what_is_lost(activities, made, owners[..owners.size - 1])
+  middle_is_by_shares(activities, without(made, last), made)
+}
+
 // If one coupon is dropped, the others' shares can only grow. So no more is lost than its own.
 proof fn drop_loses_own_share(
   id: CouponId,
