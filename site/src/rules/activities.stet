@@ -105,31 +105,36 @@ pub fn can_work_out(home: Household, coupon: Coupon, line: Line) -> Bool {
     and (coupon.swap is none or replacement(home, coupon, line) is not none)
 }
 
-// Whether a clipped coupon does something to this line that can't be worked out. Its figure with
-// coupons then leaves that out.
-pub fn has_unknown_change(home: Household, id: LineId, line: Line) -> Bool {
-  home.coupons.any(
-    (_, it) => it.is_clipped and it.lines.has(id) and not can_work_out(home, it, line)
-  )
-}
+// The coupons in `made` that do something to this line that can't be worked out. Its figure with
+// coupons leaves those out.
+pub fn unknown_changes(
+  home: Household,
+  made: [CouponId],
+  id: LineId,
+  line: Line,
+) -> List<CouponId> {
+  claim are_unknown_changes(result, home, made, id, line)
 
-// The same, but for a year in which the alternatives to the coupon `own` are left out.
-pub fn has_unknown_change_beside(home: Household, own: CouponId, id: LineId, line: Line) -> Bool {
-  home.coupons.any((other, it) => {
-    it.is_clipped
-      and it.lines.has(id)
-      and not can_work_out(home, it, line)
-      and not home.are_alternatives(own, other)
+  made.filter(key => {
+    home.coupons.get(key) is some(it) and it.lines.has(id) and not can_work_out(home, it, line)
   })
 }
 
-// The clipped swaps that can't be worked out for some line, though the line has a factor.
-pub fn unknown_swaps(home: Household) -> List<Coupon> {
-  home.coupons.values().filter(it => {
-    it.is_clipped
-      and home.lines_of(it)
-        .any(line => home.factor_of(line) is not none and not can_work_out(home, it, line))
-  })
+pub spec fn are_unknown_changes(
+  found: [CouponId],
+  home: Household,
+  made: [CouponId],
+  id: LineId,
+  line: Line,
+) -> Bool {
+  every key: CouponId {
+    found.has(key) == (made.has(key) and is_unknown_on(home, key, id, line))
+  }
+}
+
+pub spec fn is_unknown_on(home: Household, key: CouponId, id: LineId, line: Line) -> Bool {
+  coupon = home.coupons.get(key) else return false
+  coupon.lines.has(id) and not can_work_out(home, coupon, line)
 }
 
 fn steps_for(home: Household, id: LineId, line: Line) -> List<Step> {

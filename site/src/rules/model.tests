@@ -114,6 +114,13 @@ fn are_changes_known(home: Household, made: [CouponId], lines: Map<LineId, Line>
   lines.all((id, line) => coupons.all(it => not it.lines.has(id) or is_known_with(home, line, it)))
 }
 
+fn is_unknown_swap(home: Household, id: CouponId) -> Bool {
+  coupon = home.coupons[id]
+  home.lines.any((line_id, line) => {
+    coupon.lines.has(line_id) and is_known(home, line) and not is_known_with(home, line, coupon)
+  })
+}
+
 fn marked(range: Range, are_known: [Bool], is_rest_known: Bool) -> Estimate {
   if is_rest_known and not are_known.has(false) { return :known(range) }
   if are_known.has(true) { :partly_known(range) } else { :unknown }
@@ -304,7 +311,10 @@ test "every figure on a receipt is the plain model's, at both ends and in the mi
     for entry in receipt.entries {
       just_this = Household { ..home, lines: home.lines.filter((id, _) => id == entry.id) }
       expect entry.weights?.planned == total(just_this, made).range()
+      expect entry.with_coupons() == total(just_this, made)
     }
+
+    expect receipt.unknown_swaps().map(it => it.id) == made.filter(id => is_unknown_swap(home, id))
   }
 }
 

@@ -1,7 +1,7 @@
 // Adds up a household's year.
 import ./activities {
-  activity, can_work_out, has_unknown_change, has_unknown_change_beside, is_year_of, known_year,
-  step_is_known,
+  activity, are_unknown_changes, can_work_out, is_unknown_on, is_year_of, known_year, step_is_known,
+  unknown_changes,
 }
 import ./changes {
   Activity, added_by, are_distinct, credits_fit_the_saving, footprint, idle_coupon_adds_nothing,
@@ -19,13 +19,27 @@ part proofs/receipt
 // A line's weight as things are, and once the clipped coupons have been made.
 pub data Weights { activity: Activity, now: Range, planned: Range }
 
-pub data Entry { key id: LineId, line: Line, weights: Weights? }
+pub data Entry {
+  key id: LineId,
+  line: Line,
+  weights: Weights?,
+  // The clipped coupons that can't be worked out for this line, and are left out of its weight.
+  unknown_changes: List<CouponId>,
+}
 
 pub type Year = now | planned
 
 pub fn Entry.weight(self, year: Year) -> Range? {
   weights = try @weights
   if year == :now { weights.now } else { weights.planned }
+}
+
+// Whether its figure with coupons leaves any of them out.
+pub fn Entry.has_gap(self) -> Bool { not @unknown_changes.is_empty() }
+
+pub fn Entry.with_coupons(self) -> Estimate {
+  weights = @weights else return :unknown
+  if @has_gap() { :partly_known(weights.planned) } else { :known(weights.planned) }
 }
 
 pub spec fn Entry.counted(self, year: Year, figure: Figure) -> Int {
@@ -72,11 +86,15 @@ pub fn Receipt.new(home: Household) -> Receipt {
   claim result.entries.map(it => it.line) == lines
   claim every it in result.entries { (it.weights is none) == (home.factor_of(it.line) is none) }
 
+  claim every it in result.entries {
+    are_unknown_changes(it.unknown_changes, home, home.clipped(), it.id, it.line)
+  }
+
   // A total never passes for complete while a line or a change to one is unknown, and has no number
   // if all the lines are.
   claim (result.now is :known(_)) == (unknown == 0)
   claim (result.planned is :known(_))
-    == (unknown == 0 and every id, line in home.lines { not has_unknown_change(home, id, line) })
+    == (unknown == 0 and are_changes_known(home, home.clipped(), home.lines.keys()))
   claim if result.planned is :known(_) {
     result.offers.all(it => not it.coupon.is_clipped or it.adds is :known(_))
   }
@@ -124,13 +142,14 @@ pub fn Receipt.new(home: Household) -> Receipt {
   made = home.clipped()
   (entries, known) = itemize(home, made)
   unknown_count = entries.size - known.size
-  has_gap = home.lines.any((id, line) => has_unknown_change(home, id, line))
+  has_gap = entries.any(it => it.has_gap())
+  proof any_gap_is_found(home, made, entries)
   (now, planned, saved) = (footprint(known, []), footprint(known, made), saving(known, [], made))
   proof middles_add_up(now, saved, planned, known, made)
   proof credits_fit_the_saving(saved, known, made)
   proof steps_have_lines(home, made, entries)
   proof steps_share_their_lines(home, made, entries)
-  offers = all_offers(home, known, made)
+  offers = all_offers(home, entries, known, made)
   prove every it in offers { has_gap or not it.coupon.is_clipped or it.adds is :known(_) } by {
     unknown_offer_leaves_a_gap(home, known, made, it)
   }
@@ -168,6 +187,13 @@ spec fn is_planned_right(home: Household, made: [CouponId], entry: Entry) -> Boo
     and is_total(weights.planned, [weights.activity], made)
 }
 
+// Each of these coupons can be worked out for each of these lines that it names.
+spec fn are_changes_known(home: Household, coupons: [CouponId], lines: [LineId]) -> Bool {
+  every id, line in home.lines {
+    if lines.has(id) { coupons.all(key => not is_unknown_on(home, key, id, line)) }
+  }
+}
+
 // A saving is marked as incomplete if any of its lines is unknown, and has no number if all are.
 // What it adds is also incomplete if another clipped coupon does something unknown to them.
 // Its alternatives are in neither of the years that it's credited with.
@@ -176,16 +202,13 @@ spec fn is_priced_right(home: Household, year: [Activity], made: [CouponId], it:
 
   lines = home.lines_of(it.coupon)
   unknown = lines.filter(line => not can_work_out(home, it.coupon, line))
-  are_changes_known = every id, line in home.lines {
-    if it.coupon.lines.has(id) { not has_unknown_change_beside(home, it.id, id, line) }
-  }
-
   beside = made.filter(other => not home.are_alternatives(it.id, other))
   it.unknown_lines == unknown.map(line => line.name)
     and (if it.alone.range() is some(alone) { is_credit(alone, year, [], it.id) })
     and (if it.adds.range() is some(adds) { is_credit(adds, year, beside, it.id) })
     and (it.alone is :known(_)) == unknown.is_empty()
-    and (it.adds is :known(_)) == (unknown.is_empty() and are_changes_known)
+    and (it.adds is :known(_))
+      == (unknown.is_empty() and are_changes_known(home, beside, it.coupon.lines))
     and every saved in [it.alone, it.adds] {
       (saved is :unknown) == (0 < unknown.size and unknown.size == lines.size)
     }
@@ -215,6 +238,7 @@ fn itemize(home: Household, made: [CouponId]) -> (List<Entry>, List<Activity>) {
   claim every it in result.0 { is_weighed_right(home, it) }
   claim result.0.map(it => it.id) == home.lines.keys()
   claim every it in result.0 { is_planned_right(home, made, it) }
+  claim are_gaps_listed(home, made, result.0)
   claim result.1 == year_of(result.0)
   claim result.1 == known_year(home)
   claim result.1.size == lines.size - lines.count(line => home.factor_of(line) is none)
@@ -223,6 +247,7 @@ fn itemize(home: Household, made: [CouponId]) -> (List<Entry>, List<Activity>) {
 
   var entries = List<Entry>(), known = List<Activity>()
   for id, line in home.lines {
+    left_out = unknown_changes(home, made, id, line)
     if activity(home, id, line) is some(found) {
       weights = Weights {
         activity: found,
@@ -230,18 +255,24 @@ fn itemize(home: Household, made: [CouponId]) -> (List<Entry>, List<Activity>) {
         planned: footprint([found], made),
       }
 
-      entries.push(Entry { id, line, weights })
+      entries.push(Entry { id, line, weights, unknown_changes: left_out })
       known.push(found)
     } else {
-      entries.push(Entry { id, line, weights: none })
+      entries.push(Entry { id, line, weights: none, unknown_changes: left_out })
     }
   }
 
   (entries, known)
 }
 
-fn all_offers(home: Household, known: [Activity], made: [CouponId]) -> List<Offer> {
+fn all_offers(
+  home: Household,
+  entries: [Entry],
+  known: [Activity],
+  made: [CouponId],
+) -> List<Offer> {
   proved require made == home.clipped() and every_step_has_a_line(home, known)
+  proved require are_gaps_listed(home, made, entries)
   spec clipped = result.filter(it => it.coupon.is_clipped)
   claim result.map(it => it.id) == home.coupons.keys()
   claim clipped.map(it => it.id) == made
@@ -251,7 +282,7 @@ fn all_offers(home: Household, known: [Activity], made: [CouponId]) -> List<Offe
 
   claim clipped.sum(it => it.adds.counted().middle) == made.sum(id => credited(known, made, id))
 
-  offers = home.coupons.map((id, coupon) => offer(home, known, made, id, coupon))
+  offers = home.coupons.map((id, coupon) => offer(home, entries, known, made, id, coupon))
   proof same_are_clipped(home, offers, offers.size)
   prove every it in offers {
     if it.coupon.is_clipped { it.adds.counted().middle == credited(known, made, it.id) }
@@ -264,21 +295,23 @@ fn all_offers(home: Household, known: [Activity], made: [CouponId]) -> List<Offe
 
 fn offer(
   home: Household,
+  entries: [Entry],
   known: [Activity],
   made: [CouponId],
   id: CouponId,
   coupon: Coupon,
 ) -> Offer {
+  proved require are_gaps_listed(home, made, entries)
   claim result.id == id and result.coupon == coupon and is_priced_right(home, known, made, result)
 
   lines = home.lines_of(coupon)
   unknown_lines = lines.filter(line => not can_work_out(home, coupon, line)).map(line => line.name)
   known_count = lines.size - unknown_lines.size
-  has_gap = home.lines.any(
-    (key, line) => coupon.lines.has(key) and has_unknown_change_beside(home, id, key, line)
-  )
   alternatives = home.alternatives(id)
   beside = made.filter(other => not alternatives.has(other))
+  has_gap =
+    entries.any(it => it.unknown_changes.any(key => beside.has(key)) and coupon.lines.has(it.id))
+  proof gaps_are_found(home, made, entries, beside, coupon.lines)
   Offer {
     id,
     coupon,
@@ -325,7 +358,8 @@ fn jointly(saved: Range, offers: [Offer]) -> Estimate {
 pub fn try_out(take home: Household, id: CouponId, coupon: Coupon, named: [CouponId]) -> Offer {
   home.save_coupon(id, coupon, named)
   made = home.clipped()
-  offer(home, itemize(home, made).1, made, id, coupon)
+  (entries, known) = itemize(home, made)
+  offer(home, entries, known, made, id, coupon)
 }
 
 pub fn Receipt.entries_in(self, category: Category) -> List<Entry> {
@@ -346,6 +380,13 @@ pub fn Receipt.total_of(self, category: Category) -> Estimate {
 
 pub fn Receipt.unknown_entries(self) -> List<Entry> {
   @entries.filter(entry => entry.weights is none)
+}
+
+// The clipped swaps that can't be worked out for some line, though the line has a factor.
+pub fn Receipt.unknown_swaps(self) -> List<Offer> {
+  @offers.filter(offer => {
+    @entries.any(it => it.weights is not none and it.unknown_changes.has(offer.id))
+  })
 }
 
 pub fn Receipt.clipped(self) -> List<Offer> { @offers.filter(it => it.coupon.is_clipped) }

@@ -1,5 +1,4 @@
 // Each person's part of the household's year.
-import ./activities { has_unknown_change }
 import ./estimate { Estimate }
 import ./household { Household, PersonId }
 import ./range { Figure, Range, divided, nothing }
@@ -60,7 +59,7 @@ spec fn is_share(
 
   own = entries.filter(it => home.sharers(it.line).has(id))
   unknown = own.count(it => it.weights is none)
-  has_gap = year == :planned and own.any(it => has_unknown_change(home, it.id, it.line))
+  has_gap = year == :planned and own.any(it => it.unknown_changes.size > 0)
   (share is :known(_)) == (unknown == 0 and not has_gap)
     and (share is :unknown) == (0 < unknown and unknown == own.size)
     and every figure: Figure {
@@ -94,15 +93,12 @@ fn share_of(home: Household, entries: [Entry], id: PersonId, year: Year) -> Esti
     }
   }
 
-  has_gap = year == :planned
-    and entries.any(
-      it => home.sharers(it.line).has(id) and has_unknown_change(home, it.id, it.line)
-    )
+  has_gap = year == :planned and entries.any(it => it.has_gap() and home.sharers(it.line).has(id))
   prove has_gap
     == (year == :planned
       and entries
         .filter(it => home.sharers(it.line).has(id))
-        .any(it => has_unknown_change(home, it.id, it.line)))
+        .any(it => it.unknown_changes.size > 0))
   Estimate.sum(parts).incomplete_if(has_gap)
 }
 

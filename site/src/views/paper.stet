@@ -1,7 +1,6 @@
 // The receipt itself.
 import icons { Icon }
 import ../forms/editor
-import ../rules/activities { has_unknown_change, unknown_swaps }
 import ../rules/estimate { Estimate }
 import ../rules/household { Category }
 import ../rules/receipt { Entry }
@@ -77,8 +76,7 @@ view Item(entry: Entry, scale: Scale) {
     if store.home.lacks_seats(entry.line) { <small><mark>"More people than seats"</mark></small> }
     if entry.weights is some(weights) {
       <RangeBar class="gauge" weight={weights.now} scale={scale}/>
-      has_gap = has_unknown_change(store.home, entry.id, entry.line)
-      planned = Estimate.known(weights.planned).incomplete_if(has_gap)
+      planned = entry.with_coupons()
       if planned != :known(weights.now) {
         <small class="pair after">
           <span><Icon name={icons.paperclip}/>"with coupons"</span>
@@ -163,7 +161,7 @@ view Total(label: Str, total: Estimate, ...div) {
 
 view Unknowns() {
   live names = store.totals.unknown_entries().map(entry => entry.line.name)
-  live swaps = unknown_swaps(store.home).map(coupon => coupon.name)
+  live swaps = store.totals.unknown_swaps().map(offer => offer.coupon.name)
 
   if not @names.is_empty() or not @swaps.is_empty() {
     <section class="unknowns">

@@ -1,5 +1,4 @@
 // The three headline figures, which stay in sight while coupons are clipped.
-import ../rules/activities { unknown_swaps }
 import ../rules/estimate { Estimate }
 import ../store
 import ../wording { headline, headline_range, listed }
@@ -33,7 +32,7 @@ pub view Summary() {
 
 // Such as "2 lines" and "1 swap".
 fn unknown_things() -> List<Text> {
-  (lines, swaps) = (store.totals.unknown_entries().size, unknown_swaps(store.home).size)
+  (lines, swaps) = (store.totals.unknown_entries().size, store.totals.unknown_swaps().size)
   var things = List<Text>()
   if lines > 0 { things.push(lines.with_noun("line", "lines")) }
   if swaps > 0 { things.push(swaps.with_noun("swap", "swaps")) }

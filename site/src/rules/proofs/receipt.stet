@@ -1,4 +1,5 @@
-// Why a coupon that's printed as unknown has taken nothing off: it has no step on any line.
+// Why the receipt's marks are right. A coupon that's printed as unknown has no step on any line,
+// and every change that can't be worked out is listed in an entry.
 part of receipt
 
 spec fn every_step_has_a_line(home: Household, year: [Activity]) -> Bool {
@@ -53,6 +54,37 @@ proof fn same_are_clipped(home: Household, offers: [Offer], count: Int) {
   if count > 0 { same_are_clipped(home, offers, count - 1) }
 }
 
+spec fn are_gaps_listed(home: Household, made: [CouponId], entries: [Entry]) -> Bool {
+  entries.map(it => it.id) == home.lines.keys()
+    and entries.map(it => it.line) == home.lines.values()
+    and every it in entries {
+      are_unknown_changes(it.unknown_changes, home, made, it.id, it.line)
+    }
+}
+
+// To find an unknown change, it's enough to look at the entries.
+proof fn gaps_are_found(
+  home: Household,
+  made: [CouponId],
+  entries: [Entry],
+  coupons: [CouponId],
+  lines: [LineId],
+) {
+  require are_gaps_listed(home, made, entries) and coupons.all(key => made.has(key))
+  claim are_changes_known(home, coupons, lines)
+    == not entries.any(it => it.unknown_changes.any(key => coupons.has(key)) and lines.has(it.id))
+}
+
+proof fn any_gap_is_found(home: Household, made: [CouponId], entries: [Entry]) {
+  require are_gaps_listed(home, made, entries)
+  claim are_changes_known(home, made, home.lines.keys()) == not entries.any(it => it.has_gap())
+
+  gaps_are_found(home, made, entries, made, home.lines.keys())
+  prove every it in entries {
+    home.lines.keys().has(it.id) and if it.has_gap() { made.has(it.unknown_changes[0]) }
+  }
+}
+
 // A clipped coupon that's incomplete has a line that marks the new total as incomplete too.
 proof fn unknown_offer_leaves_a_gap(
   home: Household,
@@ -61,8 +93,13 @@ proof fn unknown_offer_leaves_a_gap(
   it: Offer,
 ) {
   require home.coupons.get(it.id) == it.coupon and is_priced_right(home, year, made, it)
+  require made.has(it.id) == it.coupon.is_clipped
   claim if it.coupon.is_clipped and it.adds is not :known(_) {
-    any id, line in home.lines { has_unknown_change(home, id, line) }
+    not are_changes_known(home, made, home.lines.keys())
+  }
+
+  if it.coupon.is_clipped and not it.unknown_lines.is_empty() {
+    prove any id, line in home.lines { is_unknown_on(home, it.id, id, line) }
   }
 }
 
