@@ -159,6 +159,11 @@ pub fn Household.lines_of(self, coupon: Coupon) -> List<Line> {
   @lines.filter((id, _) => coupon.lines.has(id)).values()
 }
 
+// The section that gives a coupon or a set its colour, which is that of its first line.
+pub fn Household.section_of(self, ids: [CouponId]) -> Category? {
+  ids.filter_map(id => @coupons.get(id)).flat_map(coupon => @lines_of(coupon)).first()?.category
+}
+
 pub fn Household.sharers(self, line: Line) -> List<PersonId> {
   spec names_nobody = not @people.keys().any(id => line.people.has(id))
   claim result == @people.keys().filter(id => names_nobody or line.people.has(id))

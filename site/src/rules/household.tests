@@ -23,6 +23,15 @@ test "a deleted line comes off its coupons" {
   expect home.coupons["attic"].lines == ["logs"]
 }
 
+test "coupons take the section of the first one's first line on the receipt" {
+  var home = small_household()
+  expect home.section_of(["attic", "less"]) == :bills
+  home.coupons["less"].lines = ["heating", "commute"]
+  expect home.section_of(["less"]) == :trips
+  home.coupons["less"].lines = []
+  expect home.section_of(["less"]) is none
+}
+
 test "a household reads back from JSON, unless it breaks a limit" {
   text = json.encode(small_household())
   expect json.try_decode<Household>(text) == small_household()

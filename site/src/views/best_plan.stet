@@ -65,7 +65,7 @@ view Plan(advice: Advice) {
   <ul>
     for id in advice.ids {
       coupon = store.home.coupons.get(id) else continue
-      <li data-category={store.home.lines_of(coupon).first()?.category}>
+      <li data-category={store.home.section_of([id])}>
         <span class="name">{coupon.name}</span><span class="tag">{price_tag(coupon.price)}</span>
       </li>
     }

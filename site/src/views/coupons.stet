@@ -26,10 +26,10 @@ pub view CouponBook() {
 
 view CouponCard(offer: Offer) {
   live coupon = offer.coupon
-  live category = store.home.lines_of(@coupon).first()?.category
+  live section = store.home.section_of([offer.id])
   live alternatives = store.home.coupon_names(store.home.alternatives(offer.id))
 
-  <li class="coupon" class.clipped={@coupon.is_clipped} data-category={@category}>
+  <li class="coupon" class.clipped={@coupon.is_clipped} data-category={@section}>
     <p class="stub">
       <strong>"{@coupon.percent}%"</strong>
       if @coupon.swap is none { " less" } else { " swap" }

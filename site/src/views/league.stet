@@ -1,5 +1,5 @@
 // The coupons in order of what they'd save.
-import ../rules/household { Coupon, CouponId }
+import ../rules/household { CouponId }
 import ../rules/ranking { ranked, ranked_sets, verdict }
 import ../rules/receipt { CouponSet, Offer }
 import ../store
@@ -26,7 +26,7 @@ pub view Verdict() {
   </p>
 }
 
-fn quoted(ids: [CouponId]) -> Text { listed(coupons_of(ids).map(it => "“{it.name}”")) }
+fn quoted(ids: [CouponId]) -> Text { listed(store.home.coupon_names(ids).map(name => "“{name}”")) }
 
 pub view League() {
   live offers = ranked(store.totals.offers)
@@ -59,7 +59,7 @@ pub view League() {
 }
 
 view Place(offer: Offer, scale: Scale) {
-  <li class="place" data-category={store.home.lines_of(offer.coupon).first()?.category}>
+  <li class="place" data-category={store.home.section_of([offer.id])}>
     <div>
       <p class="title">
         <span class="name">{offer.coupon.name}</span>
@@ -75,16 +75,11 @@ view Place(offer: Offer, scale: Scale) {
 }
 
 view SetPlace(set: CouponSet, scale: Scale) {
-  live coupons = coupons_of(set.ids)
-  live category = @coupons.flat_map(it => store.home.lines_of(it)).first()?.category
-
-  <li class="set" data-category={@category}>
+  <li class="set" data-category={store.home.section_of(set.ids)}>
     <div>
-      <p class="title"><span class="name">{listed(@coupons.map(it => it.name))}</span></p>
+      <p class="title"><span class="name">{listed(store.home.coupon_names(set.ids))}</span></p>
       if set.saves.range() is some(saves) { <RangeBar class="adds" weight={saves} scale={scale}/> }
     </div>
     <Saving saved={set.saves}/>
   </li>
 }
-
-fn coupons_of(ids: [CouponId]) -> List<Coupon> { ids.filter_map(id => store.home.coupons.get(id)) }
