@@ -8,6 +8,7 @@ import widgets/toasts
 import ./rules/household {
   Coupon, CouponId, Factor, FactorId, Household, Line, LineId, PersonId, Price,
 }
+import ./rules/merging { merge }
 import ./rules/receipt { Receipt }
 import ./rules/trips
 import ./samples/families { blank_household, sample_household }
@@ -85,9 +86,9 @@ pub fn save_line(id: LineId, line: Line, differs_from: [LineId]) -> Bool {
 
 pub fn merge_trips(id: LineId, twin: LineId, trip: Line) {
   if @home.lines.has(id) {
-    discard("The two trips now count once.", it => trips.merge(edit it, id, twin, trip))
+    discard("The two trips now count once.", it => merge(edit it, id, twin, trip))
   } else {
-    change(it => trips.merge(edit it, id, twin, trip))
+    change(it => merge(edit it, id, twin, trip))
   }
 }
 
