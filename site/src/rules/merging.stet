@@ -70,6 +70,9 @@ fn combined(home: Household, twin: Line, trip: Line) -> Line {
   Line { ..shared, seats: home.sharers(shared).size.clamp(larger, most_seats) }
 }
 
+// The most seats that a form takes. The claim has its own copy, so that it checks the code's.
+const seat_limit = 99
+
 // Nobody is left off a merged trip or loses their seat, and no seat is made up or counted twice.
 spec fn is_both(merged: Line, twin: Line, trip: Line, home: Household) -> Bool {
   travellers = home.sharers(merged)
@@ -105,5 +108,5 @@ spec fn is_both(merged: Line, twin: Line, trip: Line, home: Household) -> Bool {
   larger = max(twin.seats, trip.seats)
   were_seated = home.sharers(twin).size <= twin.seats and home.sharers(trip).size <= trip.seats
   larger <= merged.seats <= (if were_seated { max(larger, travellers.size) } else { larger })
-    and if were_seated { merged.seats >= min(travellers.size, 99) }
+    and if were_seated { merged.seats >= min(travellers.size, seat_limit) }
 }

@@ -14,17 +14,17 @@ fn length(trip: Line) -> Int {
   trip.amount.units * (if trip.unit == :mile { ticks_per_mile } else { ticks_per_unit })
 }
 
-fn has_same_route(a: Line, b: Line) -> Bool {
-  a.factor == b.factor and length(a) == length(b) and a.times_a_year == b.times_a_year
-}
-
-// Someone who converts a distance rounds it, so miles and km needn't be quite equal.
-fn has_like_route(a: Line, b: Line) -> Bool {
-  is_converted = (a.unit, b.unit) is (:mile, :km | :seat_km) | (:km | :seat_km, :mile)
-  leeway = if is_converted { half_a_mile } else { 0 }
+// They have one factor and frequency, and their lengths are at most `leeway` apart.
+fn is_route_within(a: Line, b: Line, leeway: Int) -> Bool {
   a.factor == b.factor
     and (length(a) - length(b)).abs() <= leeway
     and a.times_a_year == b.times_a_year
+}
+
+// Someone who converts a distance rounds it, so miles and km needn't be quite equal.
+fn may_be_one_route(a: Line, b: Line) -> Bool {
+  is_converted = (a.unit, b.unit) is (:mile, :km | :seat_km) | (:km | :seat_km, :mile)
+  is_route_within(a, b, if is_converted { half_a_mile } else { 0 })
 }
 
 fn look_alike(a: Line, b: Line) -> Bool {
@@ -36,23 +36,26 @@ fn look_alike(a: Line, b: Line) -> Bool {
   // Otherwise it takes a name, so 25 miles isn't mistaken for 25 km.
   claim if result and not is_one_route { has_same_name(a, b) }
 
-  is_trip(a) and is_trip(b) and (has_like_route(a, b) or has_same_name(a, b))
+  is_trip(a) and is_trip(b) and (may_be_one_route(a, b) or has_same_name(a, b))
 }
 
+// The claims measure for themselves, in hundredths of a millimetre, and not by the code's ticks.
+const exact_km = 100 * 1_000_000
+const exact_mile = 100 * 1_609_344
+
+spec fn exact_length(trip: Line) -> Int {
+  trip.amount.units * (if trip.unit == :mile { exact_mile / 100 } else { exact_km / 100 })
+}
+
+// Only miles beside km have the half mile. Any other two, such as both in km, have to be equal.
 spec fn is_as_far(a: Line, b: Line) -> Bool {
-  if is_within_half_a_mile(a, b) or is_within_half_a_mile(b, a) { return true }
-  match (a.unit == :mile, b.unit == :mile) {
-    (true, false) => a.amount.units * 1_609_344 == b.amount.units * 1_000_000
-    (false, true) => a.amount.units * 1_000_000 == b.amount.units * 1_609_344
-    else => a.amount == b.amount
-  }
+  is_within_half_a_mile(a, b) or is_within_half_a_mile(b, a) or exact_length(a) == exact_length(b)
 }
 
 spec fn is_within_half_a_mile(miles: Line, metric: Line) -> Bool {
   miles.unit == :mile
     and metric.unit is :km | :seat_km
-    and (miles.amount.units - 50) * 1_609_344 <= metric.amount.units * 1_000_000
-    and metric.amount.units * 1_000_000 <= (miles.amount.units + 50) * 1_609_344
+    and (exact_length(miles) - exact_length(metric)).abs() <= exact_mile / 2
 }
 
 // A trip doesn't go unnoticed because someone converted it, to the nearest mile or the nearest km.
@@ -60,8 +63,8 @@ pub proof fn rounding_hides_no_trip(miles: Line, metric: Line) {
   require miles.unit == :mile and metric.unit is :km | :seat_km
   require miles.factor == metric.factor and miles.times_a_year == metric.times_a_year
 
-  spec nearest_mile = (metric.amount.units * 1_000_000 + 80_467_200) / 160_934_400
-  spec nearest_km = (miles.amount.units * 1_609_344 + 50_000_000) / 100_000_000
+  spec nearest_mile = (exact_length(metric) + exact_mile / 2) / exact_mile
+  spec nearest_km = (exact_length(miles) + exact_km / 2) / exact_km
   claim if miles.amount.units == 100 * nearest_mile or metric.amount.units == 100 * nearest_km {
     look_alike(miles, metric) and look_alike(metric, miles)
   }
@@ -77,15 +80,16 @@ pub fn twins_of(home: Household, id: LineId, trip: Line) -> List<LineId> {
   // Unnamed trips take their factor's name, so a route is the better sign, and comes first.
   home.lines.keys()
     .filter(other => other != id and look_alike(home.lines[other], trip))
-    .sorted_by(other => not has_like_route(home.lines[other], trip))
+    .sorted_by(other => not may_be_one_route(home.lines[other], trip))
 }
 
 // Whether the line is already saved with this name and route, so that any question has been asked.
-// The same distance in another unit can look like a trip that it didn't before.
+// No rounding is allowed for, and even the same distance in another unit can look like a trip that
+// it didn't before.
 pub fn is_settled(home: Household, id: LineId, line: Line) -> Bool {
   saved = home.lines.get(id) else return false
   is_trip(saved) == is_trip(line)
-    and has_same_route(saved, line)
+    and is_route_within(saved, line, 0)
     and has_same_name(saved, line)
     and twins_of(home, id, line).all(twin => look_alike(home.lines[twin], saved))
 }
