@@ -16,13 +16,13 @@ pub action open_file(file: File) {
 
   text = await Files.read_text(file) else return refuse(not_a_receipt)
   home = json.decode<Household>(text) catch error { return refuse(explained(error)) }
-  question = store.Question {
+  confirmation = store.Confirmation {
     title: "Replace this receipt?",
     detail: "Your lines, coupons, people and factors will give way to those in {Files.name(file)}.",
     accept: "Replace it",
   }
 
-  await store.ask_to_replace(home, question, "Opened {Files.name(file)}.")
+  await store.ask_to_replace(home, confirmation, "Opened {Files.name(file)}.")
 }
 
 fn refuse(message: Str) { toasts.show(message, kind: :error) }

@@ -9,11 +9,11 @@ pub type Outcome = no_budget | searching | too_many | found(Advice)
 
 // Nothing is clipped in `home`, so clipping starts no search. A Map's order doesn't count for `==`,
 // but the coupons' order settles ties.
-data Question { home: Household, order: List<CouponId>, budget: Price }
+data Search { home: Household, order: List<CouponId>, budget: Price }
 
-data Answer { to: Question, advice: Advice? }
+data Answer { to: Search, advice: Advice? }
 
-live question = store.home.budget.map(budget => Question {
+live wanted = store.home.budget.map(budget => Search {
   home: store.home.with_only([]),
   order: store.home.coupons.keys(),
   budget,
@@ -21,12 +21,12 @@ live question = store.home.budget.map(budget => Question {
 
 var answer: Answer? = none
 
-pub live outcome = outcome_of(@question, @answer)
+pub live outcome = outcome_of(@wanted, @answer)
 
-task search {
-  restart on @question
+task run_search {
+  restart on @wanted
 
-  asked = @question else return
+  asked = @wanted else return
 
   // A page that has gone offline may not be able to load the worker.
   advice =
@@ -34,9 +34,9 @@ task search {
   @answer = Answer { to: asked, advice }
 }
 
-fn outcome_of(question: Question?, answer: Answer?) -> Outcome {
-  if question is none { return :no_budget }
-  if answer?.to != question { return :searching }
+fn outcome_of(wanted: Search?, answer: Answer?) -> Outcome {
+  if wanted is none { return :no_budget }
+  if answer?.to != wanted { return :searching }
   if answer?.advice is some(advice) { :found(advice) } else { :too_many }
 }
 

@@ -27,15 +27,15 @@ pub live can_redo = @history.can_redo()
 // A tab that was frozen hasn't heard what the others saved meanwhile.
 pub fn catch_up() { @saved.read_again() }
 
-pub data Question { title: Text, detail: Text, accept: Text }
+pub data Confirmation { title: Text, detail: Text, accept: Text }
 
 // Undo doesn't outlast a reload, so this asks first if there's any work to lose.
-pub fn ask_to_replace(other: Household, question: Question, notice: Text) {
+pub fn ask_to_replace(other: Household, confirmation: Confirmation, notice: Text) {
   if has_own_work() {
     is_sure = await dialog.confirm(
-      question.title,
-      detail: question.detail,
-      accept: question.accept,
+      confirmation.title,
+      detail: confirmation.detail,
+      accept: confirmation.accept,
       is_destructive: true,
     )
 

@@ -1,7 +1,6 @@
-import ./rules/fixtures { small_household }
+import ./rules/fixtures { grams_between, small_household }
 
 fn grams(count: Int) -> Weight { count * (parts_per_kg / 1000) }
-fn between(low: Int, high: Int) -> Range { fixtures.grams(low, high) }
 
 expect [0, 1, 499, 500, 1_234_567_400].map(it => kg(grams(it)))
   == ["0", "<1", "<1", "1", "1,234,567"]
@@ -9,21 +8,21 @@ expect [0, 1, 499, 500, 1_234_567_400].map(it => kg(grams(it)))
 expect [2000, 0, -2000].map(it => discount(grams(it))) == ["−2", "0", "+2"]
 
 test "a range is rounded outward" {
-  expect kg_range(between(1900, 2100)) == "1–3"
-  expect kg_range(between(-1100, 2000)) == "−2 to 2"
-  expect headline_range(between(1_290_000, 2_010_000)) == "1.2 to 2.1 t"
-  expect headline_range(between(-10_000, 3_000_000)) == "−0.1 to 3.0 t"
-  expect headline_range(between(20_000, 40_000)) == "20–40 kg"
+  expect kg_range(grams_between(1900, 2100)) == "1–3"
+  expect kg_range(grams_between(-1100, 2000)) == "−2 to 2"
+  expect headline_range(grams_between(1_290_000, 2_010_000)) == "1.2 to 2.1 t"
+  expect headline_range(grams_between(-10_000, 3_000_000)) == "−0.1 to 3.0 t"
+  expect headline_range(grams_between(20_000, 40_000)) == "20–40 kg"
 }
 
 test "a figure says when it's incomplete" {
-  expect headline(:known(between(1_000_000, 2_100_000))) == "1.6 t"
-  expect headline(:partly_known(between(20_000, 40_000))) == "30 kg + ?"
+  expect headline(:known(grams_between(1_000_000, 2_100_000))) == "1.6 t"
+  expect headline(:partly_known(grams_between(20_000, 40_000))) == "30 kg + ?"
   expect headline(:unknown) == "unknown"
 }
 
 test "a small loss isn't headlined as nothing" {
-  expect headline(:known(between(-400, -200))) == "−<1 kg"
+  expect headline(:known(grams_between(-400, -200))) == "−<1 kg"
 }
 
 test "a weight keeps its sign and its size, and only nothing prints as 0" (count: i32) {

@@ -191,34 +191,34 @@ test "what's typed stays as it was typed, unless a factor holds it back" {
   expect tab.value("Each time") == (if typed == "lots" { "" } else { "1400.5" })
 }
 
-table Rate | title: Str    | per: Unit? {
-  unknown  | no_factor     | none
-  car      | "Petrol car"  | :km
-  train    | "Train"       | :seat_km
-  van      | "Our van"     | :mile
-  gas      | "Natural gas" | :kwh
+table FactorOption | title: Str    | per: Unit? {
+  unknown          | no_factor     | none
+  car              | "Petrol car"  | :km
+  train            | "Train"       | :seat_km
+  van              | "Our van"     | :mile
+  gas              | "Natural gas" | :kwh
 }
 
-table Measure | unit: Unit {
-  km          | :km
-  miles       | :mile
-  seat_km     | :seat_km
-  kwh         | :kwh
+table UnitOption | unit: Unit {
+  km             | :km
+  miles          | :mile
+  seat_km        | :seat_km
+  kwh            | :kwh
 }
 
 type Step =
-  | choose_factor(Rate)
-  | measure_in(Measure)
+  | choose_factor(FactorOption)
+  | measure_in(UnitOption)
   | switch_distance
   | type_another
   | reopen
-  | look_at_factor(Rate)
-  | look_at_measure(Measure)
+  | look_at_factor(FactorOption)
+  | look_at_measure(UnitOption)
   | look_at_distance
 
 // What the family has told the form, by the rules in README.md. Looking tells it nothing.
 data Told {
-  rate: Rate,
+  factor: FactorOption,
   number: Int,
   // A number of seat-km is in km.
   unit: Unit,
@@ -228,7 +228,7 @@ data Told {
 }
 
 fn Told.fits(self) -> Bool {
-  match @rate {
+  match @factor {
     :unknown => true
     :car | :train => @unit is :km | :mile
     :van => @unit == :mile
@@ -239,7 +239,7 @@ fn Told.fits(self) -> Bool {
 fn Told.type_or_save(edit self, shown: Unit) {
   @unit = shown
   @seat_distance = if shown == :mile { :mile } else { :km }
-  if @rate != :unknown { @is_by_seat = @rate == :train }
+  if @factor != :unknown { @is_by_seat = @factor == :train }
 }
 
 // The unit that's beside the number's field.
@@ -258,15 +258,15 @@ fn switch_distance(tab: BrowserTab) {
 
 fn take_step(tab: BrowserTab, edit told: Told, step: Step) {
   match step {
-    :choose_factor(rate) => {
-      tab.type("Emission factor", rate.title)
-      told.rate = rate
+    :choose_factor(factor) => {
+      tab.type("Emission factor", factor.title)
+      told.factor = factor
     }
-    :measure_in(measure) => {
-      if told.rate != :unknown { take_step(tab, edit told, :choose_factor(:unknown)) }
-      tab.type("Measured in", measure.unit.many)
-      told.is_by_seat = measure == :seat_km
-      told.unit = if told.is_by_seat { told.seat_distance } else { measure.unit }
+    :measure_in(option) => {
+      if told.factor != :unknown { take_step(tab, edit told, :choose_factor(:unknown)) }
+      tab.type("Measured in", option.unit.many)
+      told.is_by_seat = option == :seat_km
+      told.unit = if told.is_by_seat { told.seat_distance } else { option.unit }
     }
     :switch_distance => if tab.is_visible(unit_field) {
       switch_distance(tab)
@@ -282,10 +282,10 @@ fn take_step(tab: BrowserTab, edit told: Told, step: Step) {
       tab.type("Each time", "{told.number}")
     }
     :reopen => save_and_reopen(tab, edit told)
-    :look_at_factor(rate) => choose(tab, "Emission factor", [rate.title, told.rate.title])
-    :look_at_measure(measure) => if told.rate == :unknown {
+    :look_at_factor(factor) => choose(tab, "Emission factor", [factor.title, told.factor.title])
+    :look_at_measure(option) => if told.factor == :unknown {
       chosen = if told.is_by_seat { Unit.seat_km } else { told.unit }
-      choose(tab, "Measured in", [measure.unit.many, chosen.many])
+      choose(tab, "Measured in", [option.unit.many, chosen.many])
     }
     :look_at_distance => if tab.is_visible(unit_field) {
       for _ in 0..2 { switch_distance(tab) }
@@ -301,12 +301,12 @@ fn save_and_reopen(tab: BrowserTab, edit told: Told) {
   expect line.amount.units == 100 * told.number
   expect (if line.unit == :seat_km { :km } else { line.unit }) == told.unit
   expect (line.counted_unit() == :seat_km) == told.is_by_seat
-  expect stored(tab).factor_of(line)?.unit == told.rate.per
+  expect stored(tab).factor_of(line)?.unit == told.factor.per
   open_line(tab, "Trip")
 }
 
 test "in any run of choices, a number is only shown or saved in the unit that it was given" (
-  first: Rate,
+  first: FactorOption,
   is_in_miles: Bool,
   steps: [Step; 8],
 ) {
@@ -316,7 +316,7 @@ test "in any run of choices, a number is only shown or saved in the unit that it
   tab.type("Name", "Trip")
   tab.type("Emission factor", first.title)
   if is_in_miles and tab.is_visible(unit_field) { switch_distance(tab) }
-  var told = Told { rate: first, number: 1, unit: :km, is_by_seat: false, seat_distance: :km }
+  var told = Told { factor: first, number: 1, unit: :km, is_by_seat: false, seat_distance: :km }
   take_step(tab, edit told, :type_another)
   for step in steps {
     take_step(tab, edit told, step)

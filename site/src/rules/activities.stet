@@ -1,7 +1,7 @@
 // Looks up a household's factors and coupons, to give changes.stet the plain numbers that it needs.
 import ./changes { Activity, Replacement, Step }
 import ./household { Coupon, CouponId, Factor, FactorId, Household, Line, LineId, ticks_per_unit }
-import ./pricing { Rate }
+import ./weighing { Rate }
 
 // It's none if the line has no factor.
 pub fn activity(home: Household, id: LineId, line: Line) -> Activity? {
@@ -158,7 +158,7 @@ fn steps_for(home: Household, id: LineId, line: Line) -> List<Step> {
 }
 
 fn step(home: Household, coupon_id: CouponId, coupon: Coupon, line: Line) -> Step? {
-  // A swap to something unknown is left out, and never priced as a swap to nothing at all.
+  // A swap to something unknown is left out, and never weighed as a swap to nothing at all.
   claim if result is some(found) { (found.instead is none) == (coupon.swap is none) }
   claim (result is not none) == can_work_out(home, coupon, line)
 

@@ -9,18 +9,19 @@
 // rounded.
 import big { Integer }
 import ./household { CouponId, Percent, Ticks, ticks_per_unit }
-import ./pricing { Portion, Rate, Truth, none_is_negative, price, weigh }
 import ./range { Range, divided, nothing, parts_per_kg }
 import ./truth {
   credited, fractions, in_its_place, is_credit, is_saving, is_total, most_steps, per_unit,
   true_saving, true_weight, true_year, twice_saved,
 }
+import ./weighing { Portion, Rate, Truth, none_is_negative, weigh, weight_range }
 
 part proofs/changes
 part proofs/exactness
 
-// A quantity is in ticks and a ratio in hundredths, and a rate is in grams.
-const parts_per_grain = parts_per_kg / (ticks_per_unit * 100 * 1000)
+// The parts that a tick weighs at a hundredth of a gram for each unit. That's the step to count in,
+// since a quantity is in ticks, a ratio in hundredths and a rate in grams.
+const tick_weight = parts_per_kg / (ticks_per_unit * 100 * 1000)
 
 // What a swap uses instead: `hundredths` of a unit for each unit that's given up.
 pub data Replacement { rate: Rate, hundredths: Int } where hundredths >= 0
@@ -31,8 +32,8 @@ pub data Step { coupon_id: CouponId, percent: Percent, instead: Replacement? = n
 // A year of one line, with every coupon that could change it, in the order that they'd be applied.
 pub data Activity { rate: Rate, quantity: Ticks, steps: List<Step> = [] }
 
-pub spec fn Activity.lowest(self) -> Int { @quantity * 100 * parts_per_grain * @rate.low }
-pub spec fn Activity.highest(self) -> Int { @quantity * 100 * parts_per_grain * @rate.high }
+pub spec fn Activity.lowest(self) -> Int { @quantity * 100 * tick_weight * @rate.low }
+pub spec fn Activity.highest(self) -> Int { @quantity * 100 * tick_weight * @rate.high }
 
 // The year's total, once the coupons whose ids are in `made` have been made.
 pub fn footprint(activities: [Activity], made: [CouponId]) -> Range {
@@ -54,7 +55,7 @@ pub fn footprint(activities: [Activity], made: [CouponId]) -> Range {
 
   proof year_is_exact(activities, made)
   scale = scale_for(activities)
-  price(year_with(activities, made, scale)).rounded(scale, :up)
+  weight_range(year_with(activities, made, scale)).rounded(scale, :up)
 }
 
 // With no share to take there are no fractions, so this is the quick way.
@@ -66,7 +67,7 @@ fn as_entered(activities: [Activity]) -> Range {
 
   var total = nothing
   for activity in activities {
-    half = i128(activity.quantity) * (50 * parts_per_grain)
+    half = i128(activity.quantity) * (50 * tick_weight)
     (low, high) = (half * activity.rate.low, half * activity.rate.high)
     total = total.plus(Range { low: 2 * low, middle: low + high, high: 2 * high })
   }
@@ -96,7 +97,7 @@ pub fn saving(activities: [Activity], from: [CouponId], to: [CouponId]) -> Range
     untouched_cancel_out(activities, scale.value(), from, to, changed, truth)
   }
 
-  price(portions).rounded(scale, :down)
+  weight_range(portions).rounded(scale, :down)
 }
 
 // A total's middle is rounded up and a saving's down, so the receipt's sum is still exact.
@@ -112,7 +113,7 @@ pub proof fn middles_add_up(
   claim planned.middle == now.middle - saved.middle
 
   scale = fractions(activities)
-  whole = activities.sum(it => it.quantity * 50 * parts_per_grain * (it.rate.low + it.rate.high))
+  whole = activities.sum(it => it.quantity * 50 * tick_weight * (it.rate.low + it.rate.high))
   middle_is_whole(activities)
   roundings_cancel(whole, twice_saved(activities, [], made), 2 * scale)
 }
@@ -193,7 +194,7 @@ fn year_with(activities: [Activity], made: [CouponId], scale: Integer) -> List<P
 
   var portions = List<Portion>()
   for activity in activities {
-    whole = scale.mul_int(parts_per_grain).mul_int(activity.quantity)
+    whole = scale.mul_int(tick_weight).mul_int(activity.quantity)
     portions += apply(activity.rate, whole, activity.steps, made)
   }
 

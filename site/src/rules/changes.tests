@@ -1,4 +1,4 @@
-import ./fixtures { grams, kg }
+import ./fixtures { grams_between, kg_between }
 
 const petrol = Rate { factor_id: "petrol", low: 200, high: 300 }
 const electric = Rate { factor_id: "electric", low: 40, high: 60 }
@@ -24,30 +24,30 @@ const driving = Activity {
   ],
 }
 
-expect footprint([], ["half"]) == kg(0, 0)
-expect footprint([driving], []) == kg(2000, 3000)
+expect footprint([], ["half"]) == kg_between(0, 0)
+expect footprint([driving], []) == kg_between(2000, 3000)
 
 test "50% off and 60% off is 80% off, and not 110%" {
-  expect footprint([driving], ["half", "most"]) == kg(400, 600)
-  expect added_by([driving], ["half", "most"], "half") == kg(400, 600)
-  expect added_by([driving], ["half", "most"], "most") == kg(600, 900)
-  expect saving([driving], [], ["half", "most"]) == kg(1600, 2400)
+  expect footprint([driving], ["half", "most"]) == kg_between(400, 600)
+  expect added_by([driving], ["half", "most"], "half") == kg_between(400, 600)
+  expect added_by([driving], ["half", "most"], "most") == kg_between(600, 900)
+  expect saving([driving], [], ["half", "most"]) == kg_between(1600, 2400)
 }
 
 test "driving less adds little once the car is electric" {
-  expect added_by([driving], [], "half") == kg(1000, 1500)
-  expect added_by([driving], ["electric"], "half") == kg(200, 300)
-  expect added_by([driving], ["half"], "electric") == kg(700, 1300)
-  expect saving([driving], [], ["half", "electric"]) == kg(1700, 2800)
+  expect added_by([driving], [], "half") == kg_between(1000, 1500)
+  expect added_by([driving], ["electric"], "half") == kg_between(200, 300)
+  expect added_by([driving], ["half"], "electric") == kg_between(700, 1300)
+  expect saving([driving], [], ["half", "electric"]) == kg_between(1700, 2800)
 }
 
 test "a swap to something dirtier is a negative saving" {
-  expect added_by([driving], [], "truck") == kg(-4000, -1000)
-  expect added_by([driving], ["truck"], "half") == kg(2000, 3000)
+  expect added_by([driving], [], "truck") == kg_between(-4000, -1000)
+  expect added_by([driving], ["truck"], "half") == kg_between(2000, 3000)
 }
 
 test "a second swap of everything finds nothing left" {
-  expect added_by([driving], ["electric"], "truck") == kg(0, 0)
+  expect added_by([driving], ["electric"], "truck") == kg_between(0, 0)
 }
 
 test "a share isn't cut to a thousandth of a unit" {
@@ -57,8 +57,8 @@ test "a share isn't cut to a thousandth of a unit" {
     steps: [Step { coupon_id: "less", percent: 38 }],
   }
 
-  expect added_by([laptop], [], "less") == grams(22_572, 50_160)
-  expect footprint([laptop], ["less"]) == grams(36_828, 81_840)
+  expect added_by([laptop], [], "less") == grams_between(22_572, 50_160)
+  expect footprint([laptop], ["less"]) == grams_between(36_828, 81_840)
 }
 
 test "forty coupons for 99% off still leave something, and each still adds something" {

@@ -2,12 +2,12 @@
 import ./household { Coupon, CouponId, Factor, FactorId, Household, Line, LineId, PersonId, Swap }
 import ./range { Range, parts_per_kg }
 
-pub fn grams(low: Int, high: Int) -> Range {
+pub fn grams_between(low: Int, high: Int) -> Range {
   gram = i128(parts_per_kg / 1000)
   Range { low: low * gram, middle: (low + high) * gram / 2, high: high * gram }
 }
 
-pub fn kg(low: Int, high: Int) -> Range { grams(1000 * low, 1000 * high) }
+pub fn kg_between(low: Int, high: Int) -> Range { grams_between(1000 * low, 1000 * high) }
 
 // A line in km or seat-km, with the same number in miles.
 pub fn in_miles(line: Line) -> Line { Line { ..line, unit: :mile, converted_to: line.unit } }

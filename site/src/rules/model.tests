@@ -28,17 +28,17 @@ fn hundredths(amount: Integer, count: Int) -> Integer {
   quotient(amount.mul_int(count), Integer.from_int(100), :floor)
 }
 
-fn priced_in(line: Line) -> Unit {
+fn counted_in(line: Line) -> Unit {
   if line.converted_to is some(unit) { unit } else { line.unit }
 }
 
 fn is_known(home: Household, line: Line) -> Bool {
-  home.factors.any((id, factor) => line.factor == id and factor.unit == priced_in(line))
+  home.factors.any((id, factor) => line.factor == id and factor.unit == counted_in(line))
 }
 
 fn is_known_with(home: Household, line: Line, coupon: Coupon) -> Bool {
   swap = coupon.swap else return is_known(home, line)
-  is_known(home, line) and swap.from == priced_in(line) and home.factors.has(swap.to)
+  is_known(home, line) and swap.from == counted_in(line) and home.factors.has(swap.to)
 }
 
 fn turn(home: Household, coupon: Coupon) -> (Int, Int) {
@@ -56,7 +56,7 @@ fn usage(home: Household, made: [CouponId]) -> List<(FactorId, Integer)> {
       (id, it) => made.has(id) and it.lines.has(line_id) and is_known_with(home, line, it)
     )
     var left = hundredths(one_unit(), line.amount.units * line.times_a_year * line.seats)
-    if line.unit == :mile and priced_in(line) != :mile {
+    if line.unit == :mile and counted_in(line) != :mile {
       left = quotient(left.mul_int(1_609_344), Integer.from_int(1_000_000), :floor)
     }
 
@@ -423,7 +423,7 @@ test "a distance gives the same figures and the same plan, in miles or in km" (s
     count = draw(edit rng, 1, 20, 3976)
     line = Line {
       ..line,
-      unit: priced_in(line),
+      unit: counted_in(line),
       converted_to: none,
       amount: TwoPlaces.units(25_146 * count),
     }

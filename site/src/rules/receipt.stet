@@ -119,7 +119,7 @@ pub fn Receipt.new(home: Household) -> Receipt {
   claim result.offers.map(it => it.id) == home.coupons.keys()
   claim result.clipped().map(it => it.id) == home.clipped()
   claim every it in result.offers {
-    home.coupons.get(it.id) == it.coupon and is_priced_right(home, year, home.clipped(), it)
+    home.coupons.get(it.id) == it.coupon and is_offer_right(home, year, home.clipped(), it)
   }
 
   // No saving is claimed twice by the figures that are printed.
@@ -129,7 +129,7 @@ pub fn Receipt.new(home: Household) -> Receipt {
 
   // Nor is one claimed twice by the sets, even beside a dirtier swap.
   claim are_the_sets(result.sets.map(it => it.ids), home, home.clipped())
-  claim every it in result.sets { is_set_priced_right(year, home.clipped(), result.offers, it) }
+  claim every it in result.sets { is_set_right(year, home.clipped(), result.offers, it) }
   claim add_up(result.sets.map(it => it.ids), year, home.clipped())
 
   // The receipt's column adds up, and never to less than nothing.
@@ -197,7 +197,7 @@ spec fn are_changes_known(home: Household, coupons: [CouponId], lines: [LineId])
 // A saving is marked as incomplete if any of its lines is unknown, and has no number if all are.
 // What it adds is also incomplete if another clipped coupon does something unknown to them.
 // Its alternatives are in neither of the years that it's credited with.
-spec fn is_priced_right(home: Household, year: [Activity], made: [CouponId], it: Offer) -> Bool {
+spec fn is_offer_right(home: Household, year: [Activity], made: [CouponId], it: Offer) -> Bool {
   opaque
 
   lines = home.lines_of(it.coupon)
@@ -214,12 +214,7 @@ spec fn is_priced_right(home: Household, year: [Activity], made: [CouponId], it:
     }
 }
 
-spec fn is_set_priced_right(
-  year: [Activity],
-  made: [CouponId],
-  offers: [Offer],
-  set: CouponSet,
-) -> Bool {
+spec fn is_set_right(year: [Activity], made: [CouponId], offers: [Offer], set: CouponSet) -> Bool {
   opaque
 
   own = offers.filter(it => set.ids.has(it.id))
@@ -277,7 +272,7 @@ fn all_offers(
   claim result.map(it => it.id) == home.coupons.keys()
   claim clipped.map(it => it.id) == made
   claim every it in result {
-    home.coupons.get(it.id) == it.coupon and is_priced_right(home, known, made, it)
+    home.coupons.get(it.id) == it.coupon and is_offer_right(home, known, made, it)
   }
 
   claim clipped.sum(it => it.adds.counted().middle) == made.sum(id => credited(known, made, id))
@@ -302,7 +297,7 @@ fn offer(
   coupon: Coupon,
 ) -> Offer {
   proved require are_gaps_listed(home, made, entries)
-  claim result.id == id and result.coupon == coupon and is_priced_right(home, known, made, result)
+  claim result.id == id and result.coupon == coupon and is_offer_right(home, known, made, result)
 
   lines = home.lines_of(coupon)
   unknown_lines = lines.filter(line => not can_work_out(home, coupon, line)).map(line => line.name)
@@ -330,7 +325,7 @@ fn all_sets(
 ) -> List<CouponSet> {
   proved require are_distinct(made) and known.all(it => steps_share_a_line(home, it))
   claim are_the_sets(result.map(it => it.ids), home, made)
-  claim every it in result { is_set_priced_right(known, made, offers, it) }
+  claim every it in result { is_set_right(known, made, offers, it) }
   claim add_up(result.map(it => it.ids), known, made)
 
   found = sets_among(home, made)
@@ -339,7 +334,7 @@ fn all_sets(
 }
 
 fn coupon_set(known: [Activity], made: [CouponId], offers: [Offer], ids: [CouponId]) -> CouponSet {
-  claim result.ids == ids and is_set_priced_right(known, made, offers, result)
+  claim result.ids == ids and is_set_right(known, made, offers, result)
 
   saved = saving(known, made.filter(id => not ids.has(id)), made)
   CouponSet { ids, saves: jointly(saved, offers.filter(it => ids.has(it.id))) }

@@ -1,5 +1,5 @@
 import json
-import ./fixtures { grams, in_miles, kg, small_household }
+import ./fixtures { grams_between, in_miles, kg_between, small_household }
 import ./household { Factor, Percent, PersonId, Swap }
 import ./range { parts_per_kg }
 
@@ -12,8 +12,8 @@ fn clipping(ids: [CouponId]) -> Household {
 test "each line is its amount times its factor, and the total leaves the logs unknown" {
   receipt = Receipt(small_household())
   expect receipt.entries.map(it => it.weights?.now)
-    == [kg(2000, 3000), kg(400, 1200), kg(2400, 3000), none]
-  expect receipt.now == :partly_known(kg(4800, 7200))
+    == [kg_between(2000, 3000), kg_between(400, 1200), kg_between(2400, 3000), none]
+  expect receipt.now == :partly_known(kg_between(4800, 7200))
   expect receipt.planned == receipt.now
 }
 
@@ -26,16 +26,18 @@ test "a trip weighs the same whoever shares it" (people: List<PersonId>) {
 
 test "coupons on one line are worked out together" {
   receipt = Receipt(clipping(["less", "switch"]))
-  expect receipt.planned == :partly_known(kg(3040, 4560))
-  expect receipt.saved() == :known(kg(1640, 2760))
-  expect receipt.clipped().map(it => it.alone) == [:known(kg(800, 1200)), :known(kg(1400, 2600))]
-  expect receipt.clipped().map(it => it.adds) == [:known(kg(160, 240)), :known(kg(840, 1560))]
+  expect receipt.planned == :partly_known(kg_between(3040, 4560))
+  expect receipt.saved() == :known(kg_between(1640, 2760))
+  expect receipt.clipped().map(it => it.alone)
+    == [:known(kg_between(800, 1200)), :known(kg_between(1400, 2600))]
+  expect receipt.clipped().map(it => it.adds)
+    == [:known(kg_between(160, 240)), :known(kg_between(840, 1560))]
   expect receipt.overlap() == 800 * parts_per_kg
 }
 
 test "a coupon names the lines that it can't be worked out for" {
   receipt = Receipt(clipping(["attic"]))
-  expect receipt.saved() == :partly_known(kg(240, 300))
+  expect receipt.saved() == :partly_known(kg_between(240, 300))
   expect receipt.clipped()[0].unknown_lines == ["Logs"]
 }
 
@@ -57,37 +59,39 @@ test "with no factors the total is unknown, and with no lines it's zero" {
   home.factors.clear()
   expect Receipt(home).now == :unknown
   home.lines.clear()
-  expect Receipt(home).now == :known(kg(0, 0))
+  expect Receipt(home).now == :known(kg_between(0, 0))
 }
 
 test "a partial swap takes its share before a whole one, and the cleaner of two whole ones wins" {
   var home = clipping(["switch"])
   home.factors["hybrid"] = Factor { ..home.factors["petrol"], low: 0.1, high: 0.2 }
   home.coupons["less"] = Coupon { ..home.coupons["switch"], swap: Swap { from: :km, to: "hybrid" } }
-  expect Receipt(home).entries[0].weights?.planned == kg(400, 600)
+  expect Receipt(home).entries[0].weights?.planned == kg_between(400, 600)
   home.coupons["less"].percent = 50
-  expect Receipt(home).entries[0].weights?.planned == kg(700, 1300)
+  expect Receipt(home).entries[0].weights?.planned == kg_between(700, 1300)
 }
 
-data Plan { percent: Percent, is_swap: Bool, is_clipped: Bool }
+data DrawnCoupon { percent: Percent, is_swap: Bool, is_clipped: Bool }
 
-fn with_plans(plans: [Plan]) -> Household {
+fn with_coupons(drawn: [DrawnCoupon]) -> Household {
   var home = Household { ..small_household(), coupons: Map() }
-  for at, plan in plans[..min(plans.size, 6)] {
+  for at, it in drawn[..min(drawn.size, 6)] {
     home.coupons[CouponId("{at}")] = Coupon {
-      name: "Plan",
-      lines: if plan.is_swap { ["commute"] } else { ["commute", "heating"] },
-      percent: plan.percent,
-      swap: if plan.is_swap { Swap { from: :km, to: "electric", ratio: 1.5 } } else { none },
-      is_clipped: plan.is_clipped,
+      name: "Coupon",
+      lines: if it.is_swap { ["commute"] } else { ["commute", "heating"] },
+      percent: it.percent,
+      swap: if it.is_swap { Swap { from: :km, to: "electric", ratio: 1.5 } } else { none },
+      is_clipped: it.is_clipped,
     }
   }
 
   home
 }
 
-test "the new total matches a plain model, and no saving is claimed twice" (plans: List<Plan>) {
-  home = with_plans(plans)
+test "the new total matches a plain model, and no saving is claimed twice" (
+  drawn: List<DrawnCoupon>,
+) {
+  home = with_coupons(drawn)
   var used = 1.0, still_petrol = 1.0
   for _, coupon in home.coupons {
     if not coupon.is_clipped { continue }
@@ -105,10 +109,10 @@ test "the new total matches a plain model, and no saving is claimed twice" (plan
 }
 
 test "beside a dirtier swap, the others claim no more than they take off it" (
-  plans: List<Plan>,
+  drawn: List<DrawnCoupon>,
   percent: Percent,
 ) {
-  var home = with_plans(plans)
+  var home = with_coupons(drawn)
   home.coupons["truck"] = Coupon {
     name: "Truck",
     lines: ["commute"],
@@ -137,7 +141,7 @@ const saved_file = [
   `"swap":{"from":"km","to":"b","ratio":1.00},"is_clipped":true}}}`,
 ].join("")
 
-expect Receipt(json.decode<Household>(saved_file)).planned == :known(kg(400, 600))
+expect Receipt(json.decode<Household>(saved_file)).planned == :known(kg_between(400, 600))
 
 test "a file from before there were prices has none, and no choice or budget" {
   home = json.decode<Household>(saved_file)
@@ -149,7 +153,7 @@ test "a mile is 1.609344 km, and a page from before miles finds no factor for it
   var home = json.decode<Household>(saved_file)
   home.lines["c"] = in_miles(Line { ..home.lines["c"], amount: 25 })
   file = json.encode(home)
-  expect Receipt(json.decode<Household>(file)).now == :known(grams(1_609_344, 2_414_016))
+  expect Receipt(json.decode<Household>(file)).now == :known(grams_between(1_609_344, 2_414_016))
   expect Receipt(json.decode<Household>(file.replace(`,"converted_to":"km"`, ""))).now == :unknown
 }
 

@@ -7,8 +7,8 @@ import big { Integer }
 import ./changes { Activity, Step, are_distinct }
 import ./household { CouponId, Household, Percent }
 import ./plans { is_earlier, is_no_worse, is_plan, price_of }
-import ./pricing { Rate, Truth }
 import ./truth { fractions, most_steps, parts_per_tick, per_unit, true_weight, twice_saved }
+import ./weighing { Rate, Truth }
 
 part proofs/cuts
 part proofs/search

@@ -2,8 +2,8 @@
 // set.
 import ./changes { Activity, Step, are_distinct }
 import ./household { CouponId, Household, LineId }
-import ./pricing { Rate, Truth }
 import ./truth { most_steps, per_unit, true_saving, true_weight }
+import ./weighing { Rate, Truth }
 
 part proofs/sets
 

@@ -1,4 +1,4 @@
-import ./fixtures { kg, small_household }
+import ./fixtures { kg_between, small_household }
 import ./household { Percent }
 import ./receipt { Receipt }
 
@@ -35,19 +35,20 @@ test "the shares add up to the household's totals, whoever is on a trip" (
 
   receipt = Receipt(home)
   shares = split(home, receipt.entries)
-  expect added_up(shares.map(it => it.now)) == kg(4800, 7200)
+  expect added_up(shares.map(it => it.now)) == kg_between(4800, 7200)
   expect added_up(shares.map(it => it.planned)) == receipt.planned.range()
 }
 
 test "a share that doesn't come out even is rounded outward" {
   home = with_people(11)
   share = split(home, Receipt(home).entries)[0].now.range() else panic("three lines are known")
-  expect 11 * share.low < kg(4800, 7200).low and 11 * share.high > kg(4800, 7200).high
+  expect 11 * share.low < kg_between(4800, 7200).low
+    and 11 * share.high > kg_between(4800, 7200).high
 }
 
 test "someone with only unknown lines has no number, and someone with no lines has zero" {
   var home = small_household()
   home.lines.retain((id, _) => id == "logs")
   expect split(home, Receipt(home).entries).map(it => it.now)
-    == [:known(kg(0, 0)), :unknown, :known(kg(0, 0))]
+    == [:known(kg_between(0, 0)), :unknown, :known(kg_between(0, 0))]
 }

@@ -2,11 +2,14 @@
 // against these definitions, which never divide until they say how a figure is rounded.
 import ./changes { Activity, Step }
 import ./household { CouponId }
-import ./pricing { Rate, Truth }
 import ./range { Range, divided, parts_per_kg }
+import ./weighing { Rate, Truth }
+
+// An activity's quantity is in ticks. This file has its own count of them, to check the code's.
+const ticks_in_a_unit = 1_562_500
 
 // What a tick weighs, at a hundredth of a gram for each unit.
-pub const parts_per_tick = parts_per_kg / 1000 / 100 / 1_562_500
+pub const parts_per_tick = parts_per_kg / 1000 / 100 / ticks_in_a_unit
 
 // The grams that one unit comes to after these steps, times 100 and another 100 for each step.
 pub spec fn per_unit(rate: Rate, steps: [Step], made: [CouponId], truth: Truth) -> Int {

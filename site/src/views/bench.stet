@@ -77,11 +77,11 @@ view FirstSteps() {
 action show_sample() {
   skip if running
 
-  question = store.Question {
+  confirmation = store.Confirmation {
     title: "Replace this receipt?",
     detail: "Your people and factors will give way to the sample family's.",
     accept: "Replace it",
   }
 
-  await store.ask_to_replace(sample_household(), question, "This is the sample family.")
+  await store.ask_to_replace(sample_household(), confirmation, "This is the sample family.")
 }

@@ -35,11 +35,11 @@ view Tool(label: Literal, children: view(), ...button) {
 action start_blank() {
   skip if running
 
-  question = store.Question {
+  confirmation = store.Confirmation {
     title: "Clear this receipt?",
     detail: "Your lines, coupons and people will go, and the factors will be the samples again.",
     accept: "Clear it",
   }
 
-  await store.ask_to_replace(blank_household(), question, "Started a blank receipt.")
+  await store.ask_to_replace(blank_household(), confirmation, "Started a blank receipt.")
 }

@@ -11,7 +11,7 @@ spec fn applied(rate: Rate, left: Int, steps: [Step], made: [CouponId], truth: T
   applied(rate, left - share, steps[1..], made, truth) + share * in_its_place(step, truth)
 }
 
-spec fn Activity.whole(self, scale: Int) -> Int { scale * parts_per_grain * @quantity }
+spec fn Activity.whole(self, scale: Int) -> Int { scale * tick_weight * @quantity }
 
 spec fn all_applied(activities: [Activity], scale: Int, made: [CouponId], truth: Truth) -> Int {
   activities.sum(it => applied(it.rate, it.whole(scale), it.steps, made, truth))
@@ -50,7 +50,7 @@ proof fn activity_is_exact(it: Activity, depth: Int, made: [CouponId], truth: Tr
     == true_weight(it, depth, made, truth)
 
   power_of_sum(100, depth - it.steps.size, it.steps.size)
-  units = it.quantity * parts_per_grain * Int(100).power(depth - it.steps.size)
+  units = it.quantity * tick_weight * Int(100).power(depth - it.steps.size)
   no_share_is_cut(it.rate, units, it.whole(Int(100).power(depth)), it.steps, made, truth)
 }
 
@@ -120,7 +120,7 @@ proof fn untouched_are_as_entered(
 ) {
   require not activities.any(it => it.is_touched_by(made))
 
-  spec entered = activities.sum(it => it.quantity * 100 * parts_per_grain * truth.grams(it.rate))
+  spec entered = activities.sum(it => it.quantity * 100 * tick_weight * truth.grams(it.rate))
   claim all_applied(activities, scale, made, truth) == entered * scale
 
   last = activities.last() else return
@@ -146,18 +146,17 @@ proof fn entered_is_total(range: Range, activities: [Activity], made: [CouponId]
   } by {
     untouched_are_as_entered(activities, scale, made, truth)
     prove every it in activities {
-      it.lowest() <= it.quantity * 100 * parts_per_grain * truth.grams(it.rate) <= it.highest()
+      it.lowest() <= it.quantity * 100 * tick_weight * truth.grams(it.rate) <= it.highest()
     }
 
     prove range.low
-      <= activities.sum(it => it.quantity * 100 * parts_per_grain * truth.grams(it.rate))
+      <= activities.sum(it => it.quantity * 100 * tick_weight * truth.grams(it.rate))
       <= range.high
   }
 }
 
 proof fn middle_is_whole(activities: [Activity]) {
-  spec whole =
-    activities.sum(it => it.quantity * 50 * parts_per_grain * (it.rate.low + it.rate.high))
+  spec whole = activities.sum(it => it.quantity * 50 * tick_weight * (it.rate.low + it.rate.high))
   claim true_year(activities, [], :all_low) + true_year(activities, [], :all_high)
     == whole * (2 * fractions(activities))
 

@@ -28,7 +28,7 @@ proof fn steps_have_lines(home: Household, made: [CouponId], entries: [Entry]) {
 }
 
 proof fn offer_is_its_credit(home: Household, year: [Activity], made: [CouponId], it: Offer) {
-  require every_step_has_a_line(home, year) and is_priced_right(home, year, made, it)
+  require every_step_has_a_line(home, year) and is_offer_right(home, year, made, it)
   require home.coupons.get(it.id) == it.coupon and made.has(it.id) and home.are_compatible(made)
   claim it.adds.counted().middle == credited(year, made, it.id)
 
@@ -92,7 +92,7 @@ proof fn unknown_offer_leaves_a_gap(
   made: [CouponId],
   it: Offer,
 ) {
-  require home.coupons.get(it.id) == it.coupon and is_priced_right(home, year, made, it)
+  require home.coupons.get(it.id) == it.coupon and is_offer_right(home, year, made, it)
   require made.has(it.id) == it.coupon.is_clipped
   claim if it.coupon.is_clipped and it.adds is not :known(_) {
     not are_changes_known(home, made, home.lines.keys())

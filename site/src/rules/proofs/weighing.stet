@@ -1,5 +1,5 @@
 // A sum over portions can be taken one factor at a time.
-part of pricing
+part of weighing
 
 spec fn net(portions: [Portion], rate: Rate) -> Int {
   portions.sum(portion => if portion.rate == rate { portion.amount.value() } else { 0 })

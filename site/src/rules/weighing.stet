@@ -3,7 +3,7 @@ import big { Integer }
 import ./household { FactorId }
 import ./range { Direction, ExactRange }
 
-part proofs/pricing
+part proofs/weighing
 
 // An emission factor, in grams for each unit. The id tells apart factors that have the same ends.
 pub data Rate { factor_id: FactorId, low: Int, high: Int } where 0 <= low <= high
@@ -45,8 +45,8 @@ pub spec fn none_is_negative(portions: [Portion]) -> Bool {
 }
 
 // A factor has one true value, though we don't know which. So its amounts are netted before they're
-// priced: 100 km less and then 30 km more is as uncertain as 70 km, and not as 130.
-pub fn price(portions: [Portion]) -> ExactRange {
+// weighed: 100 km less and then 30 km more is as uncertain as 70 km, and not as 130.
+pub fn weight_range(portions: [Portion]) -> ExactRange {
   claim result.low.value() <= result.high.value()
   claim every truth: Truth {
     result.low.value() <= weigh(portions, truth) <= result.high.value()
@@ -66,7 +66,7 @@ pub fn price(portions: [Portion]) -> ExactRange {
   proof ends_by_factor(portions, first.rate)
   proof extreme_by_factor(portions, :down)
   proof extreme_by_factor(portions, :up)
-  first.rate.times(net_amount(portions, first.rate)).plus(price(others))
+  first.rate.times(net_amount(portions, first.rate)).plus(weight_range(others))
 }
 
 fn net_amount(portions: [Portion], rate: Rate) -> Integer {
