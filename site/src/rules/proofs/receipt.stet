@@ -80,9 +80,6 @@ proof fn any_gap_is_found(home: Household, made: [CouponId], entries: [Entry]) {
   claim are_changes_known(home, made, home.lines.keys()) == not entries.any(it => it.has_gap())
 
   gaps_are_found(home, made, entries, made, home.lines.keys())
-  prove every it in entries {
-    home.lines.keys().has(it.id) and if it.has_gap() { made.has(it.unknown_changes[0]) }
-  }
 }
 
 // A clipped coupon that's incomplete has a line that marks the new total as incomplete too.
