@@ -114,6 +114,7 @@ pub fn unknown_changes(
   line: Line,
 ) -> List<CouponId> {
   claim are_unknown_changes(result, home, made, id, line)
+  claim result.is_empty() == made.all(key => not is_unknown_on(home, key, id, line))
 
   made.filter(key => {
     home.coupons.get(key) is some(it) and it.lines.has(id) and not can_work_out(home, it, line)

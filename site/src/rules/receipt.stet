@@ -143,13 +143,13 @@ pub fn Receipt.new(home: Household) -> Receipt {
   (entries, known) = itemize(home, made)
   unknown_count = entries.size - known.size
   has_gap = entries.any(it => it.has_gap())
-  proof any_gap_is_found(home, made, entries)
+  proof gaps_are_found(home, made, entries)
   (now, planned, saved) = (footprint(known, []), footprint(known, made), saving(known, [], made))
   proof middles_add_up(now, saved, planned, known, made)
   proof credits_fit_the_saving(saved, known, made)
   proof steps_have_lines(home, made, entries)
   proof steps_share_their_lines(home, made, entries)
-  offers = all_offers(home, entries, known, made)
+  offers = all_offers(home, known, made)
   prove every it in offers { has_gap or not it.coupon.is_clipped or it.adds is :known(_) } by {
     unknown_offer_leaves_a_gap(home, known, made, it)
   }
@@ -260,14 +260,8 @@ fn itemize(home: Household, made: [CouponId]) -> (List<Entry>, List<Activity>) {
   (entries, known)
 }
 
-fn all_offers(
-  home: Household,
-  entries: [Entry],
-  known: [Activity],
-  made: [CouponId],
-) -> List<Offer> {
+fn all_offers(home: Household, known: [Activity], made: [CouponId]) -> List<Offer> {
   proved require made == home.clipped() and every_step_has_a_line(home, known)
-  proved require are_gaps_listed(home, made, entries)
   spec clipped = result.filter(it => it.coupon.is_clipped)
   claim result.map(it => it.id) == home.coupons.keys()
   claim clipped.map(it => it.id) == made
@@ -277,7 +271,7 @@ fn all_offers(
 
   claim clipped.sum(it => it.adds.counted().middle) == made.sum(id => credited(known, made, id))
 
-  offers = home.coupons.map((id, coupon) => offer(home, entries, known, made, id, coupon))
+  offers = home.coupons.map((id, coupon) => offer(home, known, made, id, coupon))
   proof same_are_clipped(home, offers, offers.size)
   prove every it in offers {
     if it.coupon.is_clipped { it.adds.counted().middle == credited(known, made, it.id) }
@@ -290,13 +284,11 @@ fn all_offers(
 
 fn offer(
   home: Household,
-  entries: [Entry],
   known: [Activity],
   made: [CouponId],
   id: CouponId,
   coupon: Coupon,
 ) -> Offer {
-  proved require are_gaps_listed(home, made, entries)
   claim result.id == id and result.coupon == coupon and is_offer_right(home, known, made, result)
 
   lines = home.lines_of(coupon)
@@ -304,9 +296,11 @@ fn offer(
   known_count = lines.size - unknown_lines.size
   alternatives = home.alternatives(id)
   beside = made.filter(other => not alternatives.has(other))
-  has_gap =
-    entries.any(it => it.unknown_changes.any(key => beside.has(key)) and coupon.lines.has(it.id))
-  proof gaps_are_found(home, made, entries, beside, coupon.lines)
+  has_gap = home.lines.any((key, line) => {
+    coupon.lines.has(key) and not unknown_changes(home, beside, key, line).is_empty()
+  })
+
+  prove has_gap == not are_changes_known(home, beside, coupon.lines)
   Offer {
     id,
     coupon,
@@ -352,9 +346,7 @@ fn jointly(saved: Range, offers: [Offer]) -> Estimate {
 // What a coupon would be worth if it were saved under this id, with these alternatives named.
 pub fn try_out(take home: Household, id: CouponId, coupon: Coupon, named: [CouponId]) -> Offer {
   home.save_coupon(id, coupon, named)
-  made = home.clipped()
-  (entries, known) = itemize(home, made)
-  offer(home, entries, known, made, id, coupon)
+  offer(home, known_year(home), home.clipped(), id, coupon)
 }
 
 pub fn Receipt.entries_in(self, category: Category) -> List<Entry> {

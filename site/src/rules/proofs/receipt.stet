@@ -63,23 +63,9 @@ spec fn are_gaps_listed(home: Household, made: [CouponId], entries: [Entry]) -> 
 }
 
 // To find an unknown change, it's enough to look at the entries.
-proof fn gaps_are_found(
-  home: Household,
-  made: [CouponId],
-  entries: [Entry],
-  coupons: [CouponId],
-  lines: [LineId],
-) {
-  require are_gaps_listed(home, made, entries) and coupons.all(key => made.has(key))
-  claim are_changes_known(home, coupons, lines)
-    == not entries.any(it => it.unknown_changes.any(key => coupons.has(key)) and lines.has(it.id))
-}
-
-proof fn any_gap_is_found(home: Household, made: [CouponId], entries: [Entry]) {
+proof fn gaps_are_found(home: Household, made: [CouponId], entries: [Entry]) {
   require are_gaps_listed(home, made, entries)
   claim are_changes_known(home, made, home.lines.keys()) == not entries.any(it => it.has_gap())
-
-  gaps_are_found(home, made, entries, made, home.lines.keys())
 }
 
 // A clipped coupon that's incomplete has a line that marks the new total as incomplete too.
