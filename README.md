@@ -14,7 +14,7 @@ You need the Stet toolchain, and Node 22.15 or later. Run this in the project's 
 
 ## An example
 
-The receipt is a list of *lines*. A line is an amount of something, such as km driven, times an *emission factor*, which gives the kg of greenhouse gas (CO₂e) for each km. A factor has a low and a high value, so every result has a *range*. The *single figure* that's printed beside a range is its middle.
+The receipt lists *lines* in four *sections*: trips, fuel bills, meals and purchases. A line is an amount of something, such as km driven, times an *emission factor*, which gives the kg of greenhouse gas (CO₂e) for each km. A factor has a low and a high value, so every result has a *range*. The *single figure* that's printed beside a range is its middle.
 
 A planned change is a *coupon*, which you *clip* on to the receipt to count it. A coupon either uses less of some lines, or is a *swap*, which replaces a share of them with something that has another factor.
 
@@ -128,7 +128,7 @@ You may meet these as you use it:
 
 Stet's prover has checked what follows for every possible receipt, whenever the calculation finishes. Apart from the first point, the proofs begin with the receipt as it's saved, and end before its figures are rounded to kg and drawn. A *true* figure is what a separate definition gives with no rounding at all, and the page's own rounding at that stage is far below a microgram.
 
-- **Amounts.** The number in a line's form is only ever counted in its own unit, and can be saved just when the factor fits. Picking a unit keeps the number, and picking the earlier unit again leaves no trace.
+- **Amounts.** The number in a line's form is only ever counted in its own unit, and is held back just when the factor doesn't fit. Picking a unit keeps the number, and picking the earlier unit again leaves no trace.
 - **Miles.** A mile counts as exactly 1.609344 km, unless the factor is per mile. One distance gives the same yearly amount in either unit, and the same coupons work on it.
 - **Lines.** Every line is listed once, and weighs its yearly amount times its factor. Each section and the subtotal are the sums of their lines, whoever shares them. A line is changed by just the clipped coupons that name it and have their factors, once each and in the order given above.
 - **Ranges.** Wherever the factors lie between their ends, in whole grams, the true figure is inside its range. The range's ends are the true worst and best cases, and its single figure is the true middle. That holds for each line, both totals, the whole saving, each set, and what each coupon adds or would save alone.

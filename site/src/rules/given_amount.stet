@@ -44,7 +44,12 @@ pub fn GivenAmount.beside(self, per: Unit?) -> Measure {
 pub fn GivenAmount.distance(self) -> Distance { @measure.distance() else @next_distance }
 
 // A number that doesn't fit the factor is held back: it's kept, but it isn't in the field.
-pub fn GivenAmount.fits(self, per: Unit?) -> Bool { @beside(per).unit == @measure.unit }
+pub fn GivenAmount.fits(self, per: Unit?) -> Bool {
+  spec is_convertible = @measure.unit is :km | :mile and per is some(:km | :seat_km)
+  claim result == (per is none or per == @measure.unit or is_convertible)
+
+  @beside(per).unit == @measure.unit
+}
 
 pub fn GivenAmount.held_back(self, per: Unit?) -> Amount? {
   if @fits(per) { none } else { @number }
@@ -56,9 +61,7 @@ pub fn GivenAmount.field_key(self, per: Unit?) -> Int {
 }
 
 pub fn GivenAmount.each_time(self, per: Unit?) -> EachTime? {
-  spec is_convertible = @measure.unit is :km | :mile and per is some(:km | :seat_km)
-  claim (result is not none)
-    == (@number is not none and (per is none or per == @measure.unit or is_convertible))
+  claim (result is not none) == (@number is not none and @fits(per))
 
   // A number is never counted in a unit that it wasn't given, and always in its factor's.
   claim if result is some(found) {

@@ -34,7 +34,7 @@ pub fn Entry.weight(self, year: Year) -> Range? {
   if year == :now { weights.now } else { weights.planned }
 }
 
-// Whether its figure with coupons leaves any of them out.
+// Whether its figure with coupons leaves any coupon out.
 pub fn Entry.has_gap(self) -> Bool { not @unknown_changes.is_empty() }
 
 pub fn Entry.with_coupons(self) -> Estimate {
@@ -86,6 +86,7 @@ pub fn Receipt.new(home: Household) -> Receipt {
   claim result.entries.map(it => it.line) == lines
   claim every it in result.entries { (it.weights is none) == (home.factor_of(it.line) is none) }
 
+  // Each line names the clipped coupons that can't be worked out for it.
   claim every it in result.entries {
     are_unknown_changes(it.unknown_changes, home, home.clipped(), it.id, it.line)
   }
