@@ -243,6 +243,12 @@ fn itemize(home: Household, made: [CouponId]) -> (List<Entry>, List<Activity>) {
 
   var entries = List<Entry>(), known = List<Activity>()
   for id, line in home.lines {
+    // Without these, the prover needs its longest search.
+    invariant known
+      == home.lines.entry_list()[..entries.size].filter_map(it => activity(home, it.key, it.value))
+    invariant known.sum(it => it.lowest()) == lines[..entries.size].sum(it => ends_of(home, it).0)
+    invariant known.sum(it => it.highest()) == lines[..entries.size].sum(it => ends_of(home, it).1)
+
     left_out = unknown_changes(home, made, id, line)
     if activity(home, id, line) is some(found) {
       weights = Weights {
